@@ -1,0 +1,49 @@
+// Joint angles, kept exactly as they were written.
+//
+// A float would round 170.00000000000001 down to a limit of 170, and a Decimal has too few places
+// for the 6.123233995736766e-17 that simulators export. Angles are only compared, so this keeps
+// their digits.
+
+const decimal_digits = ascii_set("0123456789")
+
+// The value is sign × 0.digits × 10^exponent. The digits neither begin nor end with 0, and zero has
+// no digits and an exponent of 0, so equal values differ only in how they were written.
+pub type Angle { sign: Int, exponent: Int, digits: Text, written: Text }
+
+pub Angle is Shown {
+  fn text(self) -> Text { @written }
+}
+
+// Reads a number such as -12.5, +.5 or 1e-6.
+pub fn Angle.read(written: Str) -> Angle? {
+  is_negative = written.starts_with("-")
+  unsigned = if is_negative { written.trim_prefix("-") } else { written.trim_prefix("+") }
+  (mantissa, power) = unsigned.cut(if unsigned.has('E') { 'E' } else { 'e' })
+  shift = if power is some(text) { try i32.of(try text.to_int()) } else { i32(0) }
+
+  (whole, fraction) = mantissa.cut('.')
+  all_digits = "{whole}{fraction else ""}"
+  if all_digits.is_empty() or not all_digits.bytes.all(byte => decimal_digits.has(byte)) {
+    return none
+  }
+
+  digits = all_digits.trim_chars("0")
+  if digits.is_empty() { return Angle { sign: 0, exponent: 0, digits, written } }
+
+  exponent = whole.size - all_digits.skip(0, "0") + shift
+  Angle { sign: if is_negative { -1 } else { 1 }, exponent, digits, written }
+}
+
+pub fn Angle.is_negative(self) -> Bool { @sign < 0 }
+
+// Whether self <= other.
+pub fn Angle.is_at_most(self, other: Angle) -> Bool {
+  if @sign != other.sign { return @sign < other.sign }
+  if @is_negative() { other.is_no_larger_than(self) } else { @is_no_larger_than(other) }
+}
+
+// Whether |self| <= |other|.
+pub fn Angle.is_no_larger_than(self, other: Angle) -> Bool {
+  if @sign == 0 or other.sign == 0 { return @sign == 0 }
+  if @exponent != other.exponent { @exponent < other.exponent } else { @digits <= other.digits }
+}
