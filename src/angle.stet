@@ -6,9 +6,11 @@
 
 const decimal_digits = ascii_set("0123456789")
 
+type Sign = Int where -1 <= it <= 1
+
 // The value is sign × 0.digits × 10^exponent. The digits neither begin nor end with 0, and zero has
 // no digits and an exponent of 0, so equal values differ only in how they were written.
-pub type Angle { sign: Int, exponent: Int, digits: Text, written: Text }
+pub type Angle { sign: Sign, exponent: Int, digits: Text, written: Text }
 
 pub Angle is Shown {
   fn text(self) -> Text { @written }
@@ -35,6 +37,10 @@ pub fn Angle.read(written: Str) -> Angle? {
 }
 
 pub fn Angle.is_negative(self) -> Bool { @sign < 0 }
+
+pub spec fn Angle.is_zero(self) -> Bool { @sign == 0 }
+
+pub spec fn Angle.negated(self) -> Angle { Angle { ..self, sign: -@sign } }
 
 // Whether self <= other.
 pub fn Angle.is_at_most(self, other: Angle) -> Bool {

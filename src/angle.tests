@@ -1,4 +1,4 @@
-fn angle(text: Str) -> Angle { Angle.read(text) else panic("{text} should be an angle") }
+import ./helpers { angle }
 
 test "every spelling of a number has the same value" {
   a = angle(each("12.5", "+12.5", "0012.500", "1.25e1", "1.25E+01", "125e-1", ".125e2", "125.e-1"))

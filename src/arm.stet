@@ -1,0 +1,50 @@
+// The arm's limits, and the two rules that a pose is checked against.
+import ./angle { Angle }
+
+// The joint that straightens the wrist at zero. Joints are numbered from 1.
+pub const wrist_joint = 5
+
+// Both ends are within the range.
+pub data Range { min: Angle, max: Angle }
+
+// The range of each joint, beginning with joint 1.
+pub type Limits = List<Range> where it.size >= wrist_joint
+
+// The angle of each joint, beginning with joint 1.
+pub type Pose = List<Angle> where it.size >= wrist_joint
+
+pub type Tolerance = Angle where not it.is_negative()
+
+// Returns the index of each joint that lies outside its range.
+pub fn joints_out_of_limits(pose: Pose, limits: Limits) -> List<Size> {
+  require pose.size == limits.size
+
+  // Each joint that's outside its range is listed, and nothing else is.
+  claim every joint in 0..pose.size { result.has(joint) == is_outside(pose[joint], limits[joint]) }
+  claim every joint in result { joint < pose.size }
+
+  var joints = List<Size>()
+  for joint, range in limits {
+    if not (range.min.is_at_most(pose[joint]) and pose[joint].is_at_most(range.max)) {
+      joints.push(joint)
+    }
+  }
+
+  joints
+}
+
+pub spec fn is_outside(angle: Angle, range: Range) -> Bool {
+  not range.min.is_at_most(angle) or not angle.is_at_most(range.max)
+}
+
+pub fn wrist_angle(pose: Pose) -> read Angle { pose[wrist_joint - 1] }
+
+pub fn is_near_singularity(pose: Pose, tolerance: Tolerance) -> Bool {
+  // This is the spec's |j5| <= tolerance, written as -tolerance <= j5 <= tolerance.
+  claim result == (tolerance.negated().is_at_most(pose[4]) and pose[4].is_at_most(tolerance))
+
+  // A wrist that's exactly straight is flagged, however small the tolerance.
+  claim if pose[4].is_zero() { result }
+
+  wrist_angle(pose).is_no_larger_than(tolerance)
+}

@@ -1,0 +1,3 @@
+import ./angle { Angle }
+
+pub fn angle(text: Str) -> Angle { Angle.read(text) else panic("{text} should be an angle") }
