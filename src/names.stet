@@ -1,0 +1,14 @@
+// What a position's name looks like, in the table and in a job.
+
+pub const name_bytes = ascii_set_where(byte => byte is 'a'..='z' | 'A'..='Z' | '0'..='9' | '_')
+
+pub const rule = "must be ASCII letters, digits and _, and not begin with a digit"
+
+pub type Name = Text where is_name(it)
+
+pub fn is_name(text: [u8]) -> Bool {
+  text.size > 0 and not text[0].is_digit() and text.skip(0, name_bytes) == text.size
+}
+
+expect is_name(each("P0123", "HOME_2", "_x"))
+expect not is_name(each("", "12", "1P", "P 1", "P-1", "P[1]", "TÜR"))
