@@ -21,7 +21,8 @@ fn Entry.is_flagged(self) -> Bool { @is_out_of_limits() or @is_near_singularity 
 pub type Audit {
   pub readonly limits: Limits,
   pub readonly tolerance: Tolerance,
-  pub readonly entries: List<Entry>,  // In the table's order.
+  pub readonly entries: List<Entry>,                     // In the table's order.
+  pub readonly missing: Map<Text, List<Place>> = Map(),  // In the order first seen.
   pub readonly job_count: Size = 0,
   pub readonly reference_count: Size = 0,
 }
@@ -54,7 +55,12 @@ pub fn Audit.add_job(edit self, found: References) {
     }
   }
 
-  @reference_count += found.uses.size
+  for missing in found.missing {
+    edit places = @missing.get_or_insert(missing.name, [])
+    add_place(edit places, Place { job: @job_count, line: missing.line })
+  }
+
+  @reference_count += found.uses.size + found.missing.size
   @job_count += 1
 }
 
@@ -65,5 +71,5 @@ fn add_place(edit places: List<Place>, place: Place) {
 
 // A position that no job uses can't stop a changeover, whatever its pose.
 pub fn Audit.passes(self) -> Bool {
-  not @entries.any(entry => entry.is_used and entry.is_flagged())
+  @missing.is_empty() and not @entries.any(entry => entry.is_used and entry.is_flagged())
 }

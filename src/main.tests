@@ -35,9 +35,15 @@ fn refusal(message: Str) -> CommandResult {
 
 test "the report lists each finding with its jobs and lines" with scenarios {
   with_cell(() => {
-    write_file("a", "MOVJ HOME\nMOVC P123, P123\nMOVL P124\n")
-    write_file("b", "\nMOVL P123")
+    write_file("a", "MOVJ HOME\nMOVC P123, P123\nMOVL P124\nCALL P1\n")
+    write_file("b", "P1 P1234 P1\nMOVL P123")
     stdout = """
+      Missing from the table: 2
+        P1
+          a:4
+          b:1
+        P1234
+          b:1
       Out of limits: 2
         P124: j1 is -170.5, outside -170 to 170; j6 is 361, outside -360 to 360
           a:3
@@ -54,7 +60,7 @@ test "the report lists each finding with its jobs and lines" with scenarios {
       Unused positions: 2
         P12
         SPARE
-      FAILED: checked 5 positions, and 5 references in 2 jobs
+      FAILED: checked 5 positions, and 9 references in 2 jobs
       """
 
     expect audit_jobs("a b") == CommandResult { exit_code: 1, stdout: "{stdout}\n" }
@@ -69,6 +75,13 @@ test "only a flagged pose that a job uses fails the audit" with scenarios {
     expect audit_jobs("good -t 2.001").exit_code == 1
     write_file("spare", "MOVJ SPARE")
     expect audit_jobs("spare -t 0").exit_code == 1
+  })
+}
+
+test "a missing name fails the audit" with scenarios {
+  with_cell(() => {
+    write_file("typo", "MOVJ P13")
+    expect audit_jobs("good typo").exit_code == 1
   })
 }
 

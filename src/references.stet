@@ -1,22 +1,47 @@
 // Finds every reference to a position in one pass over a job.
 //
-// One automaton holds all the names, and skips to each place where one might be. Only there is the
-// whole word looked at, so the time hardly depends on how many names there are.
+// One automaton holds the table's names and the ways that a missing name can begin, and skips to
+// each place where there might be a reference. Only there is the whole word looked at, so the time
+// hardly depends on how many names there are.
 import extra/multi_search
 import ./names { Name, name_bytes }
 
 // A use of the position that has this index in the table.
 pub data Use { position: Size, line: Size }
 
-// In the order of the job's text.
-pub data References { uses: List<Use> = [] }
+// A reference to a name that the table doesn't have.
+pub data Missing { name: Text, line: Size }
 
-pub type Finder { searcher: multi_search.Searcher, names: List<Name> }
+// Each list is in the order of the job's text.
+pub data References { uses: List<Use> = [], missing: List<Missing> = [] }
+
+pub type Finder {
+  searcher: multi_search.Searcher,  // Its first needles are the names, in order. It ignores case.
+  names: List<Name>,
+  position_of: Map<List<u8>, Size>,
+  series: Set<List<u8>>,  // The series of each name that has a number in it.
+}
 
 // Returns none if the names are too large to search for.
 pub fn Finder.new(take names: List<Name>) -> Finder? {
-  searcher = try multi_search.compile(names.map(name => name.bytes), :longest, ignore_case: false)
-  Finder { searcher, names }
+  var position_of = Map<List<u8>, Size>(), series = Set<List<u8>>(), stems = Set<List<u8>>()
+  for position, name in names {
+    position_of[name.bytes] = position
+    if name.bytes.find_where(byte => byte.is_digit()) is some(first_digit) {
+      series.add(series_of(name))
+      stems.add(name.bytes[..first_digit].lower_ascii())
+    }
+  }
+
+  // A stem alone, such as P, would stop the search at far more words.
+  var needles = names.map(name => copy name.bytes)
+  for stem in stems {
+    for digit in "0123456789".bytes { needles.push(stem + [digit]) }
+  }
+
+  searcher =
+    try multi_search.compile(needles.map(needle => needle[..]), :longest, ignore_case: true)
+  Finder { searcher, names, position_of, series }
 }
 
 pub fn Finder.scan(self, job: [u8]) -> References {
@@ -25,17 +50,38 @@ pub fn Finder.scan(self, job: [u8]) -> References {
   // A needle has only a name's bytes, so a match can't hide the start of the next word.
   while @searcher.find(job, at) is some(hit) {
     at = job.skip(hit.end, name_bytes)
-    if is_whole_word(job, hit.start, hit.end) {
-      found.uses.push(Use { position: hit.index, line: lines.line_at(job, hit.start) })
+    if hit.start > 0 and name_bytes.has(job[hit.start - 1]) { continue }
+
+    word = job[hit.start..at]
+    if @position(word, hit.index) is some(position) {
+      found.uses.push(Use { position, line: lines.line_at(job, hit.start) })
+    } else if @series.has(series_of(word)) {
+      found.missing.push(Missing { name: word.utf8_lossy(), line: lines.line_at(job, hit.start) })
     }
   }
 
   found
 }
 
-fn is_whole_word(job: [u8], start: Size, end: Size) -> Bool {
-  (start == 0 or not name_bytes.has(job[start - 1]))
-    and (end == job.size or not name_bytes.has(job[end]))
+// The needle that matched is usually the word itself, which saves looking it up.
+fn Finder.position(self, word: [u8], needle: Int) -> Size? {
+  if @names.get(needle) is some(name) and name.bytes == word { return needle }
+  @position_of.get(word)
+}
+
+// Names are in one series if they differ only in their numbers and their case. The series of
+// ST12_Pick is st#_pick.
+fn series_of(name: [u8]) -> List<u8> {
+  var series = List<u8>()
+  for byte in name {
+    if not byte.is_digit() {
+      series.push(byte.lower_ascii())
+    } else if series.last() != '#' {
+      series.push('#')
+    }
+  }
+
+  series
 }
 
 // Gives line numbers for rising offsets, and reads each byte once.

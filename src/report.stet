@@ -6,7 +6,13 @@ import ./audit { Audit, Entry, Place }
 pub fn text(audit: Audit, jobs: [Text]) -> Text {
   require jobs.size == audit.job_count
 
-  var out = "Out of limits: {audit.entries.count(entry => entry.is_out_of_limits())}\n"
+  var out = "Missing from the table: {audit.missing.size}\n"
+  for name, places in audit.missing {
+    out.add("  {name}\n")
+    add_places(edit out, places, jobs)
+  }
+
+  out.add("Out of limits: {audit.entries.count(entry => entry.is_out_of_limits())}\n")
   for entry in audit.entries {
     if not entry.is_out_of_limits() { continue }
     out.add("  {entry.position.name}: {describe_joints(entry, audit.limits)}\n")
