@@ -6,6 +6,7 @@ import system
 import ./angle { Angle }
 import ./arm { Tolerance }
 import ./audit { Audit }
+import ./names { Name }
 import ./references { Finder, References }
 import ./report
 import ./tables
@@ -17,6 +18,7 @@ data Options {
   positions: cli.File,  // the position table, as CSV with the columns name, j1, j2 and so on
   limits: cli.File,     // the arm's limits, as CSV with the columns joint, min and max
   tolerance: Text,      // flag a pose if joint 5 is at most this far from zero
+  moves: List<Name>,    // another instruction that's followed by a position's name
 }
 
 type Jobs = List<cli.File> where it.size > 0
@@ -25,7 +27,8 @@ Options is cli.Cli {
   jobs as "JOB",
   positions as "-p --positions FILE",
   limits as "-l --limits FILE",
-  tolerance as "-t --tolerance ANGLE"
+  tolerance as "-t --tolerance ANGLE",
+  moves as "-m --move WORD"
 }
 
 // Why the audit couldn't be done.
@@ -50,7 +53,7 @@ fn run(options: Options) -> Bool {
   tolerance = read_tolerance(options.tolerance)
   limits = read_table(options.limits, text => tables.read_limits(text))
   positions = read_table(options.positions, text => tables.read_positions(text, limits))
-  finder = Finder.new(positions.map(position => position.name)) else fail Refusal {
+  finder = Finder.new(positions.map(position => position.name), options.moves) else fail Refusal {
     message: "{options.positions.text()}: the names are too large to search for",
   }
 

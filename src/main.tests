@@ -85,6 +85,15 @@ test "a missing name fails the audit" with scenarios {
   })
 }
 
+test "--move adds an instruction" with scenarios {
+  with_cell(() => {
+    write_file("job", "approach TRAY")
+    expect audit_jobs("job").exit_code == 0
+    expect audit_jobs("job --move APPROACH").stdout.contains("table: 1\n  TRAY\n    job:1\n")
+    expect audit_jobs("job --move {each("''", "'GO TO'")}").exit_code == 2
+  })
+}
+
 test "a job that can't be audited stops the run, with no report" with scenarios {
   with_cell(() => {
     expect audit_jobs("good absent") == refusal("absent: no such file or folder")

@@ -4,7 +4,7 @@ pub const name_bytes = ascii_set_where(byte => byte is 'a'..='z' | 'A'..='Z' | '
 
 pub const rule = "must be ASCII letters, digits and _, and not begin with a digit"
 
-pub type Name = Text where is_name(it)
+pub type Name = Text where is_name(it), "must be one word"
 
 pub fn is_name(text: [u8]) -> Bool {
   text.size > 0 and not text[0].is_digit() and text.skip(0, name_bytes) == text.size

@@ -1,9 +1,10 @@
 // Finds every reference to a position in one pass over a job.
 //
-// One automaton holds the table's names and the ways that a missing name can begin, and skips to
-// each place where there might be a reference. Only there is the whole word looked at, so the time
-// hardly depends on how many names there are.
+// One automaton holds the table's names, the ways that a missing name can begin, and the move
+// instructions. It skips to each place where there might be a reference. Only there is the whole
+// word looked at, so the time hardly depends on how many names there are.
 import extra/multi_search
+import ./moves
 import ./names { Name, name_bytes }
 
 // A use of the position that has this index in the table.
@@ -20,10 +21,11 @@ pub type Finder {
   names: List<Name>,
   position_of: Map<List<u8>, Size>,
   series: Set<List<u8>>,  // The series of each name that has a number in it.
+  instructions: List<Name>,
 }
 
 // Returns none if the names are too large to search for.
-pub fn Finder.new(take names: List<Name>) -> Finder? {
+pub fn Finder.new(take names: List<Name>, extra_moves: [Name]) -> Finder? {
   var position_of = Map<List<u8>, Size>(), series = Set<List<u8>>(), stems = Set<List<u8>>()
   for position, name in names {
     position_of[name.bytes] = position
@@ -33,15 +35,17 @@ pub fn Finder.new(take names: List<Name>) -> Finder? {
     }
   }
 
+  instructions = moves.built_in + extra_moves
+  var needles = (names + instructions).map(name => copy name.bytes)
+
   // A stem alone, such as P, would stop the search at far more words.
-  var needles = names.map(name => copy name.bytes)
   for stem in stems {
     for digit in "0123456789".bytes { needles.push(stem + [digit]) }
   }
 
   searcher =
     try multi_search.compile(needles.map(needle => needle[..]), :longest, ignore_case: true)
-  Finder { searcher, names, position_of, series }
+  Finder { searcher, names, position_of, series, instructions }
 }
 
 pub fn Finder.scan(self, job: [u8]) -> References {
@@ -57,6 +61,16 @@ pub fn Finder.scan(self, job: [u8]) -> References {
       found.uses.push(Use { position, line: lines.line_at(job, hit.start) })
     } else if @series.has(series_of(word)) {
       found.missing.push(Missing { name: word.utf8_lossy(), line: lines.line_at(job, hit.start) })
+    }
+
+    if moves.target(job, hit.start, at, @instructions) is some((start, end)) {
+      line = lines.line_at(job, start)
+      match @position_of.get(job[start..end]) {
+        some(position) => found.uses.push(Use { position, line })
+        none => found.missing.push(Missing { name: job[start..end].utf8_lossy(), line })
+      }
+
+      at = end
     }
   }
 

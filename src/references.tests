@@ -1,7 +1,7 @@
 const table_names: List<Name> = ["P12", "P123", "P1", "HOME", "HOME_2", "E_2", "ST1_PICK", "Home"]
 
 fn scan(names: [Name], job: [u8]) -> References {
-  finder = Finder.new(names) else panic("the table is small")
+  finder = Finder.new(names, []) else panic("the table is small")
   finder.scan(job)
 }
 
@@ -40,4 +40,20 @@ test "a word that's numbered like a name in the table is missing" {
   expect missing_in("P1234 P012\nHOME_30,ST22_PICK p12")
     == "P1234:1 P012:1 HOME_30:2 ST22_PICK:2 p12:2"
   expect missing_in("P12 P XP9 P9_SPEED HOME_ HOME3 ST2 ST2_PICKED V100 100 go home") == ""
+}
+
+test "what a move goes to is missing, whatever it's called" {
+  expect missing_in("MOVJ HOEM\n  MoveL tray, v100\n10: PTP\thome\nmovej(P9)")
+    == "HOEM:1 tray:2 home:3 P9:4"
+  expect missing_in("\u{feff}LIN TRAY") == "TRAY:1"
+  expect missing_in("MOVJ HOME") == "" and uses_in("MOVJ HOME") == "HOME:1"
+  expect scan([], "MOVJ HOME").missing == [Missing { name: "HOME", line: 1 }]
+}
+
+test "prose and expressions after a move aren't missing names" {
+  expect missing_in(each("; move to the tray", "MOVJ\nTRAY", "MOVJ 100", "MOVJ", "MOVJX TRAY"))
+    == ""
+  expect missing_in(each("MOVJ VJ=50", "MOVL P[1]", "MoveL tray.corner", "LIN \{X 10}")) == ""
+  expect missing_in("MoveL Offs(P9, 0, 0, 5)") == "P9:1"
+  expect uses_in("MoveL Offs(P12, 0, 0, 5)\nMOVL P1.x") == "P12:1 P1:2"
 }
