@@ -122,3 +122,74 @@ test "the command line needs a job and a tolerance" with scenarios {
     expect run_command("--help").stdout.contains("usage")
   })
 }
+
+type Degrees = Int where -3 <= it <= 4
+type Number = Int where 1 <= it <= 4
+
+// The positions are P1, P11 and P111, and a job may also name P1111.
+fn name_of(number: Int) -> Text { "P{"1".repeat(number)}" }
+
+fn plain_places(jobs: [List<Number>], number: Int) -> Text {
+  var text = ""
+  for job, lines in jobs {
+    for index, named in lines {
+      if named == number { text.add("    job{job}:{index + 1}\n") }
+    }
+  }
+
+  text
+}
+
+// Works out a run from the spec's words, with integers, for joints that range from -2 to 3.
+fn plain_audit(poses: [[Degrees; 5]], jobs: [List<Number>], tolerance: Int) -> CommandResult {
+  var missing = List<Text>(), outside = List<Text>(), near = List<Text>(), unused = List<Text>()
+  if plain_places(jobs, 4) != "" { missing.push("  P1111\n{plain_places(jobs, 4)}") }
+
+  var is_failure = not missing.is_empty()
+  for index, pose in poses {
+    name = name_of(index + 1)
+    places = plain_places(jobs, index + 1)
+    users = if places == "" { "    (no job uses it)\n" } else { places }
+    var joints = List<Text>()
+    for joint, angle in pose {
+      if angle < -2 or angle > 3 { joints.push("j{joint + 1} is {angle}, outside -2 to 3") }
+    }
+
+    if not joints.is_empty() { outside.push("  {name}: {joints.join("; ")}\n{users}") }
+    if pose[4].abs() <= tolerance { near.push("  {name}: j5 is {pose[4]}\n{users}") }
+    if places == "" {
+      unused.push("  {name}\n")
+    } else if not joints.is_empty() or pose[4].abs() <= tolerance {
+      is_failure = true
+    }
+  }
+
+  references = jobs.sum(lines => lines.size).with_noun("reference", "references")
+  stdout = "Missing from the table: {missing.size}\n{missing.join("")}"
+    + "Out of limits: {outside.size}\n{outside.join("")}"
+    + "Near a wrist singularity (|j5| <= {tolerance}): {near.size}\n{near.join("")}"
+    + "Unused positions: {unused.size}\n{unused.join("")}"
+    + "{if is_failure { "FAILED" } else { "PASSED" }}: checked 3 positions, and {references} in 2 jobs\n"
+  CommandResult { exit_code: if is_failure { 1 } else { 0 }, stdout }
+}
+
+test "a whole run matches a plain model" (
+  poses: [[Degrees; 5]; 3],
+  jobs: [List<Number>; 2],
+  tolerance: Degrees,
+) with scenarios {
+  with_cell(() => {
+    write_file("limits", "joint,min,max\n1,-2,3\n2,-2,3\n3,-2,3\n4,-2,3\n5,-2,3\n")
+    var rows = "name,j1,j2,j3,j4,j5\n"
+    for index, pose in poses {
+      rows.add("{name_of(index + 1)},{pose.map(angle => "{angle}").join(",")}\n")
+    }
+
+    write_file("table", rows)
+    for job, lines in jobs {
+      write_file("job{job}", lines.map(number => "GO {name_of(number)}\n").join(""))
+    }
+
+    expect audit_jobs("job0 job1 -t {tolerance.abs()}") == plain_audit(poses, jobs, tolerance.abs())
+  })
+}

@@ -57,3 +57,92 @@ test "prose and expressions after a move aren't missing names" {
   expect missing_in("MoveL Offs(P9, 0, 0, 5)") == "P9:1"
   expect uses_in("MoveL Offs(P12, 0, 0, 5)\nMOVL P1.x") == "P12:1 P1:2"
 }
+
+// Pieces of jobs and names. They're joined with nothing between, so names often nest and touch.
+table Piece | text: Str {
+  p         | "P"
+  small_p   | "p"
+  one       | "1"
+  two       | "2"
+  p1        | "P1"
+  p12       | "P12"
+  home      | "HOME"
+  joiner    | "_"
+  move      | "MovJ"
+  move_line | "\nLIN "
+  space     | " "
+  comma     | ","
+  bracket   | "("
+  newline   | "\n"
+}
+
+fn joined(pieces: [Piece]) -> Text { pieces.map(piece => piece.text).join("") }
+
+// README.md's rules, applied to every word of every line, for jobs that are made of Pieces.
+fn plain_scan(names: [Name], job: Str) -> References {
+  var found = References {}
+  for index, text in job.lines() {
+    var before = "", rest = copy text
+    while not rest.is_empty() {
+      size = rest.bytes.find_where(byte => " ,(".has(byte)) else rest.size
+      word = rest[..size]
+      is_target = follows_move(before)
+        and word != ""
+        and not word[0].is_digit()
+        and not rest[size..].starts_with("(")
+
+      if names.find_where(name => name == word) is some(position) {
+        found.uses.push(Use { position, line: index + 1 })
+      } else if is_target or names.any(name => is_numbered_alike(name, word)) {
+        found.missing.push(Missing { name: word, line: index + 1 })
+      }
+
+      before.add(rest.first_bytes(size + 1))
+      rest = rest[min(size + 1, rest.size)..]
+    }
+  }
+
+  found
+}
+
+fn follows_move(before: Str) -> Bool {
+  words = before.upper_ascii().split(' ').list()
+  line_number_size =
+    words.find_where(word => not word.bytes.all(byte => byte.is_digit())) else return false
+  words[line_number_size..].join(" ").trim_chars(ascii_set(" (")) is "MOVJ" | "LIN"
+    and not words[line_number_size].starts_with("(")
+}
+
+fn is_numbered_alike(a: Str, b: Str) -> Bool {
+  without_numbers(a).has('0') and without_numbers(a) == without_numbers(b)
+}
+
+fn without_numbers(word: Str) -> Text {
+  var text = word.upper_ascii().replace("1", "0").replace("2", "0")
+  while text.contains("00") { text = text.replace("00", "0") }
+  text
+}
+
+test "the search agrees with a plain reading of every word" (
+  spellings: List<(Piece, Piece?)>,
+  pieces: List<Piece>,
+) {
+  var table_of_names = List<Name>()
+  for (first, second) in spellings {
+    name = first.text + (second?.text else "")
+    if names.is_name(name) { table_of_names.push_unique(name) }
+  }
+
+  expect scan(table_of_names, joined(pieces)) == plain_scan(table_of_names, joined(pieces))
+}
+
+test "every short job agrees with the plain reading" {
+  nested: List<Name> = ["P12", "P1", "p1", "P", "HOME_2", "HOME", "LIN"]
+  finder = Finder.new(nested, []) else panic("the table is small")
+  for number in 0..Piece.all.size.pow(4) {
+    job = joined(List.filled_by(4, i => Piece.all[number / Piece.all.size.pow(i) % Piece.all.size]))
+    expect (job, finder.scan(job)) == (job, plain_scan(nested, job))
+  }
+}
+
+test "no bytes make the search panic" (job: List<u8>) { _ = scan(table_names, job) }
