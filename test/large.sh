@@ -1,0 +1,54 @@
+#!/bin/sh
+# Audits 20,000 positions and 2 million lines of jobs, and compares the whole report with one that
+# the generator works out as it goes.
+set -eu
+
+printf 'joint,min,max\n1,-170,170\n2,-90,110\n3,-70,200\n4,-190,190\n5,-120,120\n6,-360,360\n' > limits.csv
+
+awk -v count=20000 -v jobs=400 -v lines=5000 '
+function name(n) { return (n % 2 ? "P" : "HOME_") n }
+function is_outside(n) { return n % 997 == 0 }
+function is_near(n) { return n % 499 == 0 }
+function users(n) { return n in places ? places[n] : "    (no job uses it)\n" }
+
+BEGIN {
+  for (job = 0; job < jobs; job++) {
+    file = sprintf("%03d.job", job)
+    for (line = 1; line <= lines; line++) {
+      # No job uses the first 10 positions, and the last 5 numbers are not in the table.
+      n = 10 + (job * lines + line) * 7919 % (count - 5)
+      printf (line % 4 ? "  MOVL %s V=250.0 PL=0 ; weld seam\n" : "  SHIFT XP11, %s, P11_DZ\n"), name(n) > file
+      if (n >= count && !(n in places)) missing[missing_count++] = n
+      if (n >= count || is_outside(n) || is_near(n)) places[n] = places[n] "    " file ":" line "\n"
+    }
+    close(file)
+  }
+
+  print "name,j1,j2,j3,j4,j5,j6" > "positions.csv"
+  for (n = 0; n < count; n++) {
+    j2 = is_outside(n) ? "110.001" : "110.000"
+    j5 = is_near(n) ? "-1.5" : "-1.501"
+    print name(n) ",12.345," j2 ",45.678,-90.125," j5 ",180" > "positions.csv"
+    if (is_outside(n)) {
+      outside_count++
+      outside = outside "  " name(n) ": j2 is 110.001, outside -90 to 110\n" users(n)
+    }
+    if (is_near(n)) {
+      near_count++
+      near = near "  " name(n) ": j5 is -1.5\n" users(n)
+    }
+  }
+
+  print "Missing from the table: " missing_count
+  for (i = 0; i < missing_count; i++) printf "  %s\n%s", name(missing[i]), users(missing[i])
+  printf "Out of limits: %d\n%s", outside_count, outside
+  printf "Near a wrist singularity (|j5| <= 1.5): %d\n%s", near_count, near
+  print "Unused positions: 10"
+  for (n = 0; n < 10; n++) print "  " name(n)
+}' > expected
+echo 'FAILED: checked 20,000 positions, and 2,000,000 references in 400 jobs' >> expected
+
+code=0
+"$PROGRAM" -p positions.csv -l limits.csv -t 1.5 [0-9]*.job > out || code=$?
+test "$code" = 1
+diff expected out
