@@ -1,8 +1,7 @@
 // Finds every reference to a position in one pass over a job.
 //
-// One automaton holds the table's names, the ways that a missing name can begin, and the move
-// instructions. It skips to each place where there might be a reference. Only there is the whole
-// word looked at, so the time hardly depends on how many names there are.
+// One automaton holds the ways that a name or a move instruction can begin, and skips to each place
+// where there might be a reference. Only there is the whole word looked up.
 import extra/multi_search
 import ./moves
 import ./names { Name, name_bytes }
@@ -17,35 +16,34 @@ pub data Missing { name: Text, line: Size }
 pub data References { uses: List<Use> = [], missing: List<Missing> = [] }
 
 pub type Finder {
-  searcher: multi_search.Searcher,  // Its first needles are the names, in order. It ignores case.
-  names: List<Name>,
+  searcher: multi_search.Searcher,
   position_of: Map<List<u8>, Size>,
   series: Set<List<u8>>,  // The series of each name that has a number in it.
   instructions: List<Name>,
 }
 
 // Returns none if the names are too large to search for.
-pub fn Finder.new(take names: List<Name>, extra_moves: [Name]) -> Finder? {
-  var position_of = Map<List<u8>, Size>(), series = Set<List<u8>>(), stems = Set<List<u8>>()
+pub fn Finder.new(names: [Name], extra_moves: [Name]) -> Finder? {
+  instructions = moves.built_in + extra_moves
+  var needles = Set.of(instructions.map(name => name.bytes.lower_ascii()))
+  var position_of = Map<List<u8>, Size>(), series = Set<List<u8>>()
   for position, name in names {
     position_of[name.bytes] = position
-    if name.bytes.find_where(byte => byte.is_digit()) is some(first_digit) {
+    folded = name.bytes.lower_ascii()
+    if folded.find_where(byte => byte.is_digit()) is some(first_digit) {
+      // Ten needles, such as p0 to p9, find a whole series, with its missing names. A needle for
+      // each name would also make the automaton too large for the cache.
+      for digit in "0123456789".bytes { needles.add(folded[..first_digit] + [digit]) }
       series.add(series_of(name))
-      stems.add(name.bytes[..first_digit].lower_ascii())
+    } else {
+      needles.add(folded)
     }
   }
 
-  instructions = moves.built_in + extra_moves
-  var needles = (names + instructions).map(name => copy name.bytes)
-
-  // A stem alone, such as P, would stop the search at far more words.
-  for stem in stems {
-    for digit in "0123456789".bytes { needles.push(stem + [digit]) }
-  }
-
+  all_needles = needles.keys()
   searcher =
-    try multi_search.compile(needles.map(needle => needle[..]), :longest, ignore_case: true)
-  Finder { searcher, names, position_of, series, instructions }
+    try multi_search.compile(all_needles.map(needle => needle[..]), :first, ignore_case: true)
+  Finder { searcher, position_of, series, instructions }
 }
 
 pub fn Finder.scan(self, job: [u8]) -> References {
@@ -57,7 +55,7 @@ pub fn Finder.scan(self, job: [u8]) -> References {
     if hit.start > 0 and name_bytes.has(job[hit.start - 1]) { continue }
 
     word = job[hit.start..at]
-    if @position(word, hit.index) is some(position) {
+    if @position_of.get(word) is some(position) {
       found.uses.push(Use { position, line: lines.line_at(job, hit.start) })
     } else if @series.has(series_of(word)) {
       found.missing.push(Missing { name: word.utf8_lossy(), line: lines.line_at(job, hit.start) })
@@ -75,12 +73,6 @@ pub fn Finder.scan(self, job: [u8]) -> References {
   }
 
   found
-}
-
-// The needle that matched is usually the word itself, which saves looking it up.
-fn Finder.position(self, word: [u8], needle: Int) -> Size? {
-  if @names.get(needle) is some(name) and name.bytes == word { return needle }
-  @position_of.get(word)
 }
 
 // Names are in one series if they differ only in their numbers and their case. The series of
