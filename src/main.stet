@@ -1,5 +1,6 @@
 // The command: reads the files, audits them and prints the report.
 import cli
+import cores
 import io
 import printf
 import system
@@ -7,7 +8,7 @@ import ./angle { Angle }
 import ./arm { Tolerance }
 import ./audit { Audit }
 import ./names { Name }
-import ./references { Finder, References }
+import ./references { Finder }
 import ./report
 import ./tables
 
@@ -57,15 +58,13 @@ fn run(options: Options) -> Bool {
     message: "{options.positions.text()}: the names are too large to search for",
   }
 
-  var audit = Audit.new(positions, limits, tolerance)
-  for job in options.jobs {
-    // A pattern such as cell/* can take in the table, which would make every position look used.
-    if io.is_same_file(job.path(), options.positions.path()) {
-      fail Refusal { message: "{job.text()}: it's the position table, not a job" }
-    }
-
-    audit.add_job(scan_job(job, finder))
-  }
+  audit = cores.fold(
+    options.jobs,
+    :in_order,
+    Audit.new(positions, limits, tolerance),
+    job => finder.scan(read_job(job, options.positions)),
+    (edit so_far, take found) => so_far.add_job(found),
+  )
 
   job_names = options.jobs.map(job => printf.replace_control_chars(job.text()))
   io.write_stdout(report.text(audit, job_names))
@@ -86,7 +85,14 @@ fn read_table<T: Owned>(file: cli.File, parse: fn(Str) -> T fails tables.Invalid
   }
 }
 
-fn scan_job(job: cli.File, finder: Finder) -> References { finder.scan(read_plain_text(job)) }
+fn read_job(job: cli.File, table: cli.File) -> List<u8> {
+  // A pattern such as cell/* can take in the table, which would make every position look used.
+  if io.is_same_file(job.path(), table.path()) {
+    fail Refusal { message: "{job.text()}: it's the position table, not a job" }
+  }
+
+  read_plain_text(job)
+}
 
 // No name would be found in a UTF-16 or a compiled job, so it would pass unless it's refused.
 fn read_plain_text(file: cli.File) -> List<u8> {

@@ -104,6 +104,15 @@ test "a job that can't be audited stops the run, with no report" with scenarios 
   })
 }
 
+test "jobs that are scanned together are reported in the order given" with scenarios {
+  with_cell(() => {
+    jobs = List.filled_by(20, i => "job{20 - i}")
+    for job in jobs { write_file(job, "MOVJ P123") }
+    places = jobs.map(job => "    {job}:1\n").join("")
+    expect audit_jobs(jobs.join(" ")).stdout.contains("  P123: j5 is -2\n{places}  P124")
+  })
+}
+
 test "a mistake in a table is reported with its file and line" with scenarios {
   with_cell(() => {
     write_file("table", "{positions_csv}\nHOME,0,0,0,0,0,0")
