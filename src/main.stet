@@ -54,9 +54,7 @@ fn run(options: Options) -> Bool {
   tolerance = read_tolerance(options.tolerance)
   limits = read_table(options.limits, text => tables.read_limits(text))
   positions = read_table(options.positions, text => tables.read_positions(text, limits))
-  finder = Finder.new(positions.map(position => position.name), options.moves) else fail Refusal {
-    message: "{options.positions.text()}: the names are too large to search for",
-  }
+  finder = Finder.new(positions.map(position => position.name), options.moves)
 
   audit = cores.fold(
     options.jobs,

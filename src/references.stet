@@ -22,29 +22,30 @@ pub type Finder {
   instructions: List<Name>,
 }
 
-// Returns none if the names are too large to search for.
-pub fn Finder.new(names: [Name], extra_moves: [Name]) -> Finder? {
+pub fn Finder.new(names: [Name], extra_moves: [Name]) -> Finder {
   instructions = moves.built_in + extra_moves
-  var needles = Set.of(instructions.map(name => name.bytes.lower_ascii()))
+  var needles = Set.of(instructions.map(name => needle_for(name)))
   var position_of = Map<List<u8>, Size>(), series = Set<List<u8>>()
   for position, name in names {
     position_of[name.bytes] = position
-    folded = name.bytes.lower_ascii()
-    if folded.find_where(byte => byte.is_digit()) is some(first_digit) {
-      // Ten needles, such as p0 to p9, find a whole series, with its missing names. A needle for
-      // each name would also make the automaton too large for the cache.
-      for digit in "0123456789".bytes { needles.add(folded[..first_digit] + [digit]) }
+    if name.bytes.find_where(byte => byte.is_digit()) is some(first_digit) {
+      // Ten needles, such as p0 to p9, find a whole series, with its missing names.
+      for digit in 0..10 { needles.add(needle_for("{name[..first_digit]}{digit}")) }
       series.add(series_of(name))
     } else {
-      needles.add(folded)
+      needles.add(needle_for(name))
     }
   }
 
   all_needles = needles.keys()
-  searcher =
-    try multi_search.compile(all_needles.map(needle => needle[..]), :first, ignore_case: true)
+  searcher = multi_search.compile(all_needles.map(needle => needle[..]), :first, ignore_case: true)
+    else panic("needles this short can't reach the automaton's limit")
   Finder { searcher, position_of, series, instructions }
 }
+
+// A word's first bytes are enough to stop at it. Whole names would make the automaton too large for
+// the cache.
+fn needle_for(word: Str) -> List<u8> { word.bytes.first_items(4).lower_ascii() }
 
 pub fn Finder.scan(self, job: [u8]) -> References {
   var found = References {}, lines = LineCounter.new(job), at: Size = 0

@@ -1,9 +1,6 @@
 const table_names: List<Name> = ["P12", "P123", "P1", "HOME", "HOME_2", "E_2", "ST1_PICK", "Home"]
 
-fn scan(names: [Name], job: [u8]) -> References {
-  finder = Finder.new(names, []) else panic("the table is small")
-  finder.scan(job)
-}
+fn scan(names: [Name], job: [u8]) -> References { Finder.new(names, []).scan(job) }
 
 // These return each reference as NAME:LINE.
 fn uses_in(job: [u8]) -> Text {
@@ -138,7 +135,7 @@ test "the search agrees with a plain reading of every word" (
 
 test "every short job agrees with the plain reading" {
   nested: List<Name> = ["P12", "P1", "p1", "P", "HOME_2", "HOME", "LIN"]
-  finder = Finder.new(nested, []) else panic("the table is small")
+  finder = Finder.new(nested, [])
   for number in 0..Piece.all.size.pow(4) {
     job = joined(List.filled_by(4, i => Piece.all[number / Piece.all.size.pow(i) % Piece.all.size]))
     expect (job, finder.scan(job)) == (job, plain_scan(nested, job))
