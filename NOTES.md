@@ -14,3 +14,14 @@
 4. A pose is out of limits if and only if some joint lies outside its inclusive range.
 5. A pose is near a singularity exactly when the absolute value of joint 5 is at most the tolerance.
 6. Input that can't be read or understood never passes for a clean audit.
+
+## Other rules
+- A file with a NUL byte is refused, since no name would be found in UTF-16 or in a compiled job.
+- The position table is refused as a job. A folder is refused too, and isn't searched.
+- A name or a joint that's listed twice, a `min` above its `max`, and a negative tolerance are refused.
+- An exponent has to fit in 32 bits.
+- A table's headings may come in any order and case. Spaces around a cell, and empty rows, are ignored.
+- In a job, any byte that isn't ASCII ends a word.
+- A job's lines end in LF or CR LF, or in CR if it has no LF at all.
+- Positions are reported in the table's order, missing names as first seen, and jobs in the order given.
+- A line that has a name twice is listed once, and counts as two references. A job that's given twice is audited twice.
