@@ -55,12 +55,13 @@ fn run(options: Options) -> Bool {
   limits = read_table(options.limits, text => tables.read_limits(text))
   positions = read_table(options.positions, text => tables.read_positions(text, limits))
   finder = Finder.new(positions.map(position => position.name), options.moves)
+  table = TableFile.of(options.positions)
 
   audit = cores.fold(
     options.jobs,
     :in_order,
     Audit.new(positions, limits, tolerance),
-    job => finder.scan(read_job(job, options.positions)),
+    job => finder.scan(read_job(job, table)),
     (edit so_far, take found) => so_far.add_job(found),
   )
 
@@ -83,13 +84,28 @@ fn read_table<T: Owned>(file: cli.File, parse: fn(Str) -> T fails tables.Invalid
   }
 }
 
-fn read_job(job: cli.File, table: cli.File) -> List<u8> {
-  // A pattern such as cell/* can take in the table, which would make every position look used.
-  if io.is_same_file(job.path(), table.path()) {
+// The position table, and its first bytes if it can be read again, as a pipe can't.
+type TableFile { file: cli.File, start: List<u8>? }
+
+fn TableFile.of(file: cli.File) -> TableFile {
+  if io.stat(file.path())?.kind is not some(:file) { return TableFile { file, start: none } }
+  TableFile { file, start: io.open(file.path()).read_exact(0, "name,j1,j2,j3,j4,j5".size) }
+}
+
+fn read_job(job: cli.File, table: TableFile) -> List<u8> {
+  if table.start is none { refuse_if_table(job, table) }
+  contents = read_plain_text(job)
+
+  // Asking the system takes as long as reading the job, so ask only if it begins as the table does.
+  if table.start is some(start) and contents.starts_with(start) { refuse_if_table(job, table) }
+  contents
+}
+
+// A pattern such as cell/* can take in the table, which would make every position look used.
+fn refuse_if_table(job: cli.File, table: TableFile) {
+  if io.is_same_file(job.path(), table.file.path()) {
     fail Refusal { message: "{job.text()}: it's the position table, not a job" }
   }
-
-  read_plain_text(job)
 }
 
 // No name would be found in a UTF-16 or a compiled job, so it would pass unless it's refused.

@@ -104,6 +104,13 @@ test "a job that can't be audited stops the run, with no report" with scenarios 
   })
 }
 
+test "a copy of the table is a job like any other" with scenarios {
+  with_cell(() => {
+    write_file("copy", positions_csv)
+    expect audit_jobs("copy").stdout.contains("Unused positions: 0\n")
+  })
+}
+
 test "jobs that are scanned together are reported in the order given" with scenarios {
   with_cell(() => {
     jobs = List.filled_by(20, i => "job{20 - i}")

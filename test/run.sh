@@ -38,6 +38,17 @@ mkdir folder
 expect_exit 2 audit folder
 expect_text err 'folder'
 
+# The table is refused as a job by any name, and may come through a pipe.
+ln positions.csv linked.job
+expect_exit 2 audit linked.job
+expect_text err 'position table'
+
+audit_piped_table() { cat positions.csv | audit --positions /dev/stdin "$@"; }
+expect_exit 1 audit_piped_table bad.job
+expect_text out 'bad.job:2'
+expect_exit 2 audit_piped_table /dev/stdin
+expect_text err 'position table'
+
 # A report that couldn't be written doesn't pass.
 audit_to_full_disk() { audit "$@" > /dev/full; }
 if [ -w /dev/full ]; then expect_exit 2 audit_to_full_disk good.job; fi
