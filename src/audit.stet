@@ -1,36 +1,28 @@
 // Joins what the rules say of each position with where the jobs use it.
 import ./arm { Limits, Tolerance }
-import ./references { References }
+import ./name_set { Id, IdSet, NameList }
+import ./references { Place, References }
 import ./tables { Position }
-
-// A line of the job that has this index, in the order that the jobs were added.
-pub data Place { job: Size, line: Size }
 
 pub data Entry {
   position: Position,
   joints_out_of_limits: List<Size>,
   is_near_singularity: Bool,
-  is_used: Bool = false,
-  places: List<Place> = [],  // Only a flagged pose's are kept, since no others are reported.
+  places: List<Place> = [],
 }
 
 pub fn Entry.is_out_of_limits(self) -> Bool { not @joints_out_of_limits.is_empty() }
 
 fn Entry.is_flagged(self) -> Bool { @is_out_of_limits() or @is_near_singularity }
 
-pub type Audit {
-  pub readonly limits: Limits,
-  pub readonly tolerance: Tolerance,
-  pub readonly entries: List<Entry>,                     // In the table's order.
-  pub readonly missing: Map<Text, List<Place>> = Map(),  // In the order first seen.
-  pub readonly job_count: Size = 0,
-  pub readonly reference_count: Size = 0,
-}
+// A table whose poses have been checked. Only the flagged ones are kept, in the table's order.
+pub data CheckedTable { names: NameList = NameList.new(), flagged: Map<Id, Entry> = Map() }
 
-pub fn Audit.new(take positions: List<Position>, limits: Limits, tolerance: Tolerance) -> Audit {
-  var entries = List<Entry>()
-  for position in take positions { entries.push(check(position, limits, tolerance)) }
-  Audit { limits, tolerance, entries }
+pub fn CheckedTable.add(edit self, take position: Position, limits: Limits, tolerance: Tolerance) {
+  entry = check(position, limits, tolerance)
+  id = @names.id_limit
+  @names.push(entry.position.name, entry.is_flagged())
+  if entry.is_flagged() { @flagged[id] = entry }
 }
 
 fn check(take position: Position, limits: Limits, tolerance: Tolerance) -> Entry {
@@ -46,22 +38,38 @@ fn check(take position: Position, limits: Limits, tolerance: Tolerance) -> Entry
   Entry { position, joints_out_of_limits, is_near_singularity }
 }
 
-pub fn Audit.add_job(edit self, found: References) {
-  for use in found.uses {
-    edit entry = @entries[use.position]
-    entry.is_used = true
-    if entry.is_flagged() {
-      add_place(edit entry.places, Place { job: @job_count, line: use.line })
-    }
+pub type Audit {
+  pub readonly limits: Limits,
+  pub readonly tolerance: Tolerance,
+  pub readonly flagged: Map<Id, Entry>,  // In the table's order.
+  pub readonly used: IdSet,
+  pub readonly missing: Map<Text, List<Place>> = Map(),  // In the order first seen.
+  pub readonly reference_count: Size = 0,
+}
+
+pub fn Audit.new(
+  names: NameList,
+  take flagged: Map<Id, Entry>,
+  limits: Limits,
+  tolerance: Tolerance,
+) -> Audit {
+  Audit { limits, tolerance, flagged, used: IdSet.new(names) }
+}
+
+// Jobs have to be added in the order that they were given.
+pub fn Audit.add(edit self, found: References) {
+  @used.add_all(found.used)
+  for use in found.flagged {
+    edit entry = @flagged.get(use.id) else panic("a name is marked only if it has an entry")
+    add_place(edit entry.places, use.place)
   }
 
   for missing in found.missing {
     edit places = @missing.get_or_insert(missing.name, [])
-    add_place(edit places, Place { job: @job_count, line: missing.line })
+    add_place(edit places, missing.place)
   }
 
-  @reference_count += found.uses.size + found.missing.size
-  @job_count += 1
+  @reference_count += found.count
 }
 
 // A line that has a name twice is listed once.
@@ -71,5 +79,5 @@ fn add_place(edit places: List<Place>, place: Place) {
 
 // A position that no job uses can't stop a changeover, whatever its pose.
 pub fn Audit.passes(self) -> Bool {
-  @missing.is_empty() and not @entries.any(entry => entry.is_used and entry.is_flagged())
+  @missing.is_empty() and not @flagged.any((id, _) => @used.has(id))
 }

@@ -6,7 +6,8 @@ import printf
 import system
 import ./angle { Angle }
 import ./arm { Tolerance }
-import ./audit { Audit }
+import ./audit { Audit, CheckedTable }
+import ./name_set { NameSet }
 import ./names { Name }
 import ./references { Finder }
 import ./report
@@ -32,6 +33,9 @@ Options is cli.Cli {
   moves as "-m --move WORD"
 }
 
+// Each batch of jobs has a bit for every position, so there are just enough to keep the cores busy.
+const batch_count = 256
+
 // Why the audit couldn't be done.
 type Refusal { message: Text }
 
@@ -54,19 +58,30 @@ fn run(options: Options) -> Bool {
   tolerance = read_tolerance(options.tolerance)
   limits = read_table(options.limits, text => tables.read_limits(text))
   positions = read_table(options.positions, text => tables.read_positions(text, limits))
-  finder = Finder.new(positions.map(position => position.name), options.moves)
+  var checked = CheckedTable {}
+  for position in take positions { checked.add(position, limits, tolerance) }
+  names = NameSet.of(take checked.names) else panic("read_positions refuses a repeated name")
+  finder = Finder.new(names, options.moves)
   table = TableFile.of(options.positions)
 
+  batch_size = options.jobs.size.ceil_div(batch_count)
   audit = cores.fold(
-    options.jobs,
+    List.filled_by(options.jobs.size.ceil_div(batch_size), batch => batch * batch_size),
     :in_order,
-    Audit.new(positions, limits, tolerance),
-    job => finder.scan(read_job(job, table)),
-    (edit so_far, take found) => so_far.add_job(found),
+    Audit.new(finder.names.list, take checked.flagged, limits, tolerance),
+    first => {
+      var found = finder.nothing_found()
+      for index, job in options.jobs[first..].first_items(batch_size) {
+        finder.scan(read_job(job, table), first + index, edit found)
+      }
+
+      found
+    },
+    (edit so_far, take found) => so_far.add(found),
   )
 
   job_names = options.jobs.map(job => printf.replace_control_chars(job.text()))
-  io.write_stdout(report.text(audit, job_names))
+  io.write_stdout(report.text(audit, finder.names.list, job_names))
   audit.passes()
 }
 

@@ -113,7 +113,7 @@ test "a copy of the table is a job like any other" with scenarios {
 
 test "jobs that are scanned together are reported in the order given" with scenarios {
   with_cell(() => {
-    jobs = List.filled_by(20, i => "job{20 - i}")
+    jobs = List.filled_by(each(20, 2 * batch_count + 2), i => "job{1000 - i}")
     for job in jobs { write_file(job, "MOVJ P123") }
     places = jobs.map(job => "    {job}:1\n").join("")
     expect audit_jobs(jobs.join(" ")).stdout.contains("  P123: j5 is -2\n{places}  P124")

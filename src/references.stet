@@ -4,76 +4,100 @@
 // where there might be a reference. Only there is the whole word looked up.
 import extra/multi_search
 import ./moves
+import ./name_set { Id, IdSet, NameSet }
 import ./names { Name, name_bytes }
 
-// A use of the position that has this index in the table.
-pub data Use { position: Size, line: Size }
+// A line of the job that has this index, in the order that the jobs were given.
+pub data Place { job: Size, line: Size }
+
+pub data Use { id: Id, place: Place }
 
 // A reference to a name that the table doesn't have.
-pub data Missing { name: Text, line: Size }
+pub data Missing { name: Text, place: Place }
 
-// Each list is in the order of the job's text.
-pub data References { uses: List<Use> = [], missing: List<Missing> = [] }
+// What some jobs refer to. Each list is in the order of the jobs' text.
+pub data References {
+  used: IdSet,
+  flagged: List<Use> = [],  // Only these uses are kept, since no others are reported.
+  missing: List<Missing> = [],
+  count: Size = 0,
+}
 
 pub type Finder {
+  pub readonly names: NameSet,
   searcher: multi_search.Searcher,
-  position_of: Map<List<u8>, Size>,
   series: Set<List<u8>>,  // The series of each name that has a number in it.
   instructions: List<Name>,
 }
 
-pub fn Finder.new(names: [Name], extra_moves: [Name]) -> Finder {
+pub fn Finder.new(take names: NameSet, extra_moves: [Name]) -> Finder {
   instructions = moves.built_in + extra_moves
-  var needles = Set.of(instructions.map(name => needle_for(name)))
-  var position_of = Map<List<u8>, Size>(), series = Set<List<u8>>()
-  for position, name in names {
-    position_of[name.bytes] = position
-    if name.bytes.find_where(byte => byte.is_digit()) is some(first_digit) {
+  var needles = Set.of(instructions.map(name => needle_for(name))), series = Set<List<u8>>()
+  names.list.each_in(0, names.list.id_limit, (_, name) => {
+    if name.find_where(byte => byte.is_digit()) is some(first_digit) {
+      if not series.add(series_of(name)) { return }
+
       // Ten needles, such as p0 to p9, find a whole series, with its missing names.
-      for digit in 0..10 { needles.add(needle_for("{name[..first_digit]}{digit}")) }
-      series.add(series_of(name))
+      for digit in 0..10 {
+        needles.add(needle_for(concat([name[..first_digit], "{digit}"])))
+      }
     } else {
       needles.add(needle_for(name))
     }
-  }
+  })
 
   all_needles = needles.keys()
   searcher = multi_search.compile(all_needles.map(needle => needle[..]), :first, ignore_case: true)
     else panic("needles this short can't reach the automaton's limit")
-  Finder { searcher, position_of, series, instructions }
+  Finder { names, searcher, series, instructions }
 }
 
 // A word's first bytes are enough to stop at it. Whole names would make the automaton too large for
 // the cache.
-fn needle_for(word: Str) -> List<u8> { word.bytes.first_items(4).lower_ascii() }
+fn needle_for(word: [u8]) -> List<u8> { word.first_items(4).lower_ascii() }
 
-pub fn Finder.scan(self, job: [u8]) -> References {
-  var found = References {}, lines = LineCounter.new(job), at: Size = 0
+pub fn Finder.nothing_found(self) -> References { References { used: IdSet.new(@names.list) } }
+
+// Adds the references of the job that has this index.
+pub simd fn Finder.scan(self, take job: List<u8>, index: Size, edit found: References) {
+  job.reserve_exact(name_set.window)
+  job.grow_by(name_set.window, ' ')
+  var lines = LineCounter.new(job), at: Size = 0
 
   // A needle has only a name's bytes, so a match can't hide the start of the next word.
   while @searcher.find(job, at) is some(hit) {
     at = job.skip(hit.end, name_bytes)
     if hit.start > 0 and name_bytes.has(job[hit.start - 1]) { continue }
 
-    word = job[hit.start..at]
-    if @position_of.get(word) is some(position) {
-      found.uses.push(Use { position, line: lines.line_at(job, hit.start) })
-    } else if @series.has(series_of(word)) {
-      found.missing.push(Missing { name: word.utf8_lossy(), line: lines.line_at(job, hit.start) })
-    }
-
+    @add_word(job, hit.start, at, index, false, edit lines, edit found)
     if moves.target(job, hit.start, at, @instructions) is some((start, end)) {
-      line = lines.line_at(job, start)
-      match @position_of.get(job[start..end]) {
-        some(position) => found.uses.push(Use { position, line })
-        none => found.missing.push(Missing { name: job[start..end].utf8_lossy(), line })
-      }
-
+      @add_word(job, start, end, index, true, edit lines, edit found)
       at = end
     }
   }
+}
 
-  found
+inline fn Finder.add_word(
+  self,
+  job: [u8],
+  start: Size,
+  end: Size,
+  index: Size,
+  is_target: Bool,
+  edit lines: LineCounter,
+  edit found: References,
+) {
+  if @names.find(job, start, end - start) is some(id) {
+    found.used.add_if(id, true)
+    found.count += 1
+    if @names.is_flagged(id, end - start) {
+      found.flagged.push(Use { id, place: Place { job: index, line: lines.line_at(job, start) } })
+    }
+  } else if is_target or @series.has(series_of(job[start..end])) {
+    place = Place { job: index, line: lines.line_at(job, start) }
+    found.missing.push(Missing { name: job[start..end].utf8_lossy(), place })
+    found.count += 1
+  }
 }
 
 // Names are in one series if they differ only in their numbers and their case. The series of

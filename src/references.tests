@@ -1,6 +1,56 @@
+import ./name_set { NameList }
+
 const table_names: List<Name> = ["P12", "P123", "P1", "HOME", "HOME_2", "E_2", "ST1_PICK", "Home"]
 
-fn scan(names: [Name], job: [u8]) -> References { Finder.new(names, []).scan(job) }
+data NamedUse { position: Size, line: Size }
+data MissingName { name: Text, line: Size }
+
+// Every reference in a job, in order.
+data Found { uses: List<NamedUse> = [], missing: List<MissingName> = [] }
+
+// One table, with every name flagged so that each use is listed, and with none flagged.
+type Finders { flagged: Finder, plain: Finder, ids: List<Id> }
+
+fn Finders.new(names: [Name], extra_moves: [Name] = []) -> Finders {
+  var flagged = NameList.new(), plain = NameList.new(), ids = List<Id>()
+  for name in names {
+    ids.push(plain.id_limit)
+    flagged.push(name, is_flagged: true)
+    plain.push(name, is_flagged: false)
+  }
+
+  Finders { flagged: finder_of(flagged, extra_moves), plain: finder_of(plain, extra_moves), ids }
+}
+
+fn finder_of(take list: NameList, extra_moves: [Name]) -> Finder {
+  Finder.new(NameSet.of(list) else panic("the names should differ"), extra_moves)
+}
+
+fn Finders.scan(self, job: [u8]) -> Found {
+  var all = @flagged.nothing_found(), few = @plain.nothing_found()
+  @flagged.scan(job, 0, edit all)
+  @plain.scan(job, 0, edit few)
+
+  expect few.flagged == [] and few.missing == all.missing
+  for found in [all, few] {
+    expect found.count == all.flagged.size + all.missing.size
+    expect found.used.count() == Set.of(all.flagged.map(use => use.id)).size
+    expect all.flagged.all(use => found.used.has(use.id))
+  }
+
+  Found {
+    uses: all.flagged.map(use => NamedUse {
+      position: @ids.find(use.id) else panic("each use is of a name"),
+      line: use.place.line,
+    }),
+    missing: all.missing.map(missing => MissingName {
+      name: missing.name,
+      line: missing.place.line,
+    }),
+  }
+}
+
+fn scan(names: [Name], job: [u8]) -> Found { Finders.new(names).scan(job) }
 
 // These return each reference as NAME:LINE.
 fn uses_in(job: [u8]) -> Text {
@@ -27,7 +77,7 @@ test "lines are counted from 1, however they end" {
   expect uses_in("P1\n\nx P12\nP1\n".replace("\n", each("\n", "\r\n", "\r"))) == "P1:1 P12:3 P1:4"
 }
 
-test "an empty table has no uses" { expect scan([], "P1") == References {} }
+test "an empty table has no uses" { expect scan([], "P1") == Found {} }
 
 test "names that differ in case are different positions" {
   expect uses_in("Home HOME home") == "Home:1 HOME:1"
@@ -44,7 +94,7 @@ test "what a move goes to is missing, whatever it's called" {
     == "HOEM:1 tray:2 home:3 P9:4"
   expect missing_in("\u{feff}LIN TRAY") == "TRAY:1"
   expect missing_in("MOVJ HOME") == "" and uses_in("MOVJ HOME") == "HOME:1"
-  expect scan([], "MOVJ HOME").missing == [Missing { name: "HOME", line: 1 }]
+  expect scan([], "MOVJ HOME").missing == [MissingName { name: "HOME", line: 1 }]
 }
 
 test "prose and expressions after a move aren't missing names" {
@@ -76,8 +126,8 @@ table Piece | text: Str {
 fn joined(pieces: [Piece]) -> Text { pieces.map(piece => piece.text).join("") }
 
 // README.md's rules, applied to every word of every line, for jobs that are made of Pieces.
-fn plain_scan(names: [Name], job: Str) -> References {
-  var found = References {}
+fn plain_scan(names: [Name], job: Str) -> Found {
+  var found = Found {}
   for index, text in job.lines() {
     var before = "", rest = copy text
     while not rest.is_empty() {
@@ -89,9 +139,9 @@ fn plain_scan(names: [Name], job: Str) -> References {
         and not rest[size..].starts_with("(")
 
       if names.find_where(name => name == word) is some(position) {
-        found.uses.push(Use { position, line: index + 1 })
+        found.uses.push(NamedUse { position, line: index + 1 })
       } else if is_target or names.any(name => is_numbered_alike(name, word)) {
-        found.missing.push(Missing { name: word, line: index + 1 })
+        found.missing.push(MissingName { name: word, line: index + 1 })
       }
 
       before.add(rest.first_bytes(size + 1))
@@ -135,7 +185,7 @@ test "the search agrees with a plain reading of every word" (
 
 test "every short job agrees with the plain reading" {
   nested: List<Name> = ["P12", "P1", "p1", "P", "HOME_2", "HOME", "LIN"]
-  finder = Finder.new(nested, [])
+  finder = Finders.new(nested)
   for number in 0..Piece.all.size.pow(4) {
     job = joined(List.filled_by(4, i => Piece.all[number / Piece.all.size.pow(i) % Piece.all.size]))
     expect (job, finder.scan(job)) == (job, plain_scan(nested, job))

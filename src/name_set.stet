@@ -1,0 +1,179 @@
+// The table's names, packed so that they stay in the cache, and an index that finds most of them
+// without a branch.
+import masks
+import ./names { name_bytes }
+
+// A name's place in its NameList. Ids rise in the table's order, with gaps.
+pub type Id = Size
+
+// Each name starts at a multiple of this, and its Id is which multiple.
+const alignment = 8
+
+// The byte after a name. Neither can be part of one.
+const plain_mark: u8 = 0
+const flagged_mark: u8 = 1
+
+// A name is hashed and compared as this many bytes, so a text needs that many from a word's start.
+pub const window = 32
+
+// Each name is followed by its mark, and then by zeros up to where the next one starts.
+pub type NameList {
+  bytes: List<u8> = [],
+  pub readonly size: Size = 0,
+  pub readonly id_limit: Id = 0,  // Every Id is below this, and the next name gets it.
+}
+
+pub fn NameList.new() -> NameList { NameList {} }
+
+pub fn NameList.push(edit self, name: [u8], is_flagged: Bool) {
+  @bytes.extend(name)
+  @bytes.push(if is_flagged { flagged_mark } else { plain_mark })
+  @bytes.grow_to(@bytes.size.round_up(alignment), 0)
+  @size += 1
+  @id_limit = @bytes.size / alignment
+}
+
+// Visits the names whose ids are in from..to, in order.
+pub fn NameList.each_in<E>(self, from: Id, to: Id, visit: fn(Id, [u8]) fails E) {
+  for id in from..to {
+    start = id * alignment
+    is_inside_name = id > 0 and @bytes[start - 1] > flagged_mark
+    if not is_inside_name { visit(id, @bytes[start..@bytes.skip(start, name_bytes)]) }
+  }
+}
+
+// A bit for each Id of a NameList.
+pub type IdSet { words: List<u64> }
+
+pub fn IdSet.new(list: NameList) -> IdSet {
+  IdSet { words: List.filled(list.id_limit / 64 + 1, 0) }
+}
+
+pub fn IdSet.has(self, id: Id) -> Bool { (@words[id / 64] >> (id % 64)) & 1 == 1 }
+
+pub fn IdSet.count(self) -> Size { @words.sum(word => word.count_ones()) }
+
+// This takes no branch, so it suits a condition that's hard to predict.
+pub inline fn IdSet.add_if(edit self, id: Id, condition: Bool) {
+  @words[id / 64] |= u64(Int(condition)) << (id % 64)
+}
+
+pub fn IdSet.add_all(edit self, other: IdSet) {
+  require other.words.size == @words.size
+
+  for i, word in other.words { @words[i] |= word }
+}
+
+const lanes = 8
+
+// A slot is 0 if it's empty. Otherwise its low bits are an Id, and the rest are from the name's
+// hash. No two slots of a bucket have the same bits of hash.
+type Bucket = [u32; lanes]
+
+pub type NameSet {
+  pub readonly list: NameList,
+  buckets: List<Bucket>,
+  id_mask: u32,
+  overflow: Map<List<u8>, Id> = Map(),  // The names that are too long for a slot, or found none.
+}
+
+// Returns none if a name is listed twice.
+pub simd fn NameSet.of(take list: NameList) -> NameSet? {
+  id_mask = u32((1 << min(list.id_limit.bit_width(), 32)) - 1)
+  buckets = List.filled(list.size / (lanes / 2) + 1, [u32(0); lanes])
+  list.bytes.reserve_exact(window)
+  list.bytes.grow_by(window, 0)
+
+  var set = NameSet { list: NameList {}, buckets, id_mask }, has_duplicate = false
+  list.each_in(0, list.id_limit, (id, name) => {
+    if name.size < window and set.claim_slot(hash(list.bytes, id * alignment, name.size), id) {
+      return
+    }
+
+    if set.overflow.has(name) { has_duplicate = true }
+    set.overflow[name] = id
+  })
+
+  set.list = list
+  for name, id in set.overflow {
+    if set.find_in_slots(set.list.bytes, id * alignment, name.size) is not none { return none }
+  }
+
+  if has_duplicate { none } else { set }
+}
+
+// A name that's listed twice is refused a slot the second time, since its hash is the same.
+inline fn NameSet.claim_slot(edit self, hash: u64, id: Id) -> Bool {
+  at = @bucket_of(hash)
+  free = first_lane(k => @buckets[at][k] == 0)
+  if id > @id_mask or free == lanes or @matching_lane(hash) < lanes { return false }
+  @buckets[at][free] = (u32.wrap(hash) & ~@id_mask) | u32(id)
+  true
+}
+
+// Looks up the `size` bytes at `start`.
+pub inline fn NameSet.find(self, text: [u8], start: Size, size: Size) -> Id? {
+  @find_in_slots(text, start, size) else @overflow.get(text[start..start + size])
+}
+
+inline fn NameSet.find_in_slots(self, text: [u8], start: Size, size: Size) -> Id? {
+  if size >= window { return none }
+  id = @guess(hash(text, start, size))
+  if @is_named(id, text, start, size) { id } else { none }
+}
+
+// Returns the only Id that a name with this hash can have, if it has a slot. For any other word it
+// returns an arbitrary one.
+pub inline fn NameSet.guess(self, hash: u64) -> Id {
+  @buckets[@bucket_of(hash)][@matching_lane(hash) % lanes] & @id_mask
+}
+
+// Whether the name that has this Id is the word of `size` bytes at `start`.
+pub inline fn NameSet.is_named(self, id: Id, text: [u8], start: Size, size: Size) -> Bool {
+  require size < window
+
+  name = @list.bytes[id * alignment..][..window]
+  word = text[start..][..window]
+  differences = masks.bitmask_x32(k => name[k] != word[k])
+  (differences.trailing_zeros() >= size) & (name[size] <= flagged_mark)
+}
+
+// `size` is the size of the name that has this Id.
+pub inline fn NameSet.is_flagged(self, id: Id, size: Size) -> Bool {
+  @list.bytes[id * alignment + size] == flagged_mark
+}
+
+inline fn NameSet.bucket_of(self, hash: u64) -> Size { Int(hash.mul_high(u64(@buckets.size))) }
+
+inline fn NameSet.matching_lane(self, hash: u64) -> Size {
+  bucket = @buckets[@bucket_of(hash)]
+  first_lane(k => (bucket[k] ^ u32.wrap(hash)) & ~@id_mask == 0)
+}
+
+// Returns `lanes` if none passes.
+inline fn first_lane(passes: fn(Int) -> Bool) -> Size {
+  var passing: u32 = 0
+  for k in 0..lanes {
+    passing |= if passes(k) { u32(1) << k } else { 0 }
+  }
+
+  (passing | (1 << lanes)).trailing_zeros()
+}
+
+// The `window` bytes that begin `size` before the middle of this keep just a word's own bytes.
+const keep_mask: List<u8> = List.filled_by(2 * window, i => if i < window { u8(255) } else { 0 })
+
+// Hashes the `size` bytes at `start`.
+pub inline fn hash(text: [u8], start: Size, size: Size) -> u64 {
+  require size <= window
+
+  word = text[start..][..window]
+  keep = keep_mask[window - size..][..window]
+  var parts: [u64; 4] = [
+    0x9e3779b97f4a7c15, 0xd6e8feb86659fd93, 0xa0761d6478bd642f, 0xe7037ed1a0b428db,
+  ]
+  for k in 0..4 { parts[k] ^= word.load_le64(8 * k) & keep.load_le64(8 * k) }
+  mix(parts[0], parts[1]) ^ mix(parts[2], parts[3])
+}
+
+inline fn mix(a: u64, b: u64) -> u64 { (a *% b) ^ a.mul_high(b) }

@@ -1,0 +1,45 @@
+fn list_of(words: [Text]) -> NameList {
+  var list = NameList.new()
+  for index, word in words { list.push(word, is_flagged: index % 2 == 1) }
+  list
+}
+
+fn NameSet.id_of(self, word: Str) -> Id? { @find(word + " ".repeat(window), 0, word.size) }
+
+// Every word is found with its mark, and is listed in order. Nothing that's near one is found.
+fn expect_set_of(words: [Text]) {
+  set = NameSet.of(list_of(words)) else panic("the words should differ")
+  var listed = List<Text>()
+  set.list.each_in(0, set.list.id_limit, (id, name) => {
+    word = name.utf8_lossy()
+    expect set.id_of(word) == id
+    expect set.is_flagged(id, word.size) == (listed.size % 2 == 1)
+    listed.push(word)
+  })
+
+  expect listed == words.list()
+  all = Set.of(words)
+  for word in words {
+    for near in ["{word}_", "{word[..word.size - 1]}Z", "Z{word[1..]}", "Z{word}"] {
+      expect (set.id_of(near) is not none) == all.has(near)
+    }
+  }
+}
+
+test "an empty set has no names" { expect NameSet.of(NameList.new())?.id_of("P1") is none }
+
+test "names of every length are found whole" {
+  expect_set_of(List.filled_by(70, i => "p".repeat(i + 1)))
+  expect_set_of(["p".repeat(each(1..70))])
+}
+
+test "names are found when their buckets are full" {
+  words = List.filled_by(5000, i => "ST{i / 50}_APPROACH_{i % 50}")
+  expect_set_of(words)
+  expect 0 < (NameSet.of(list_of(words))?.overflow.size else 0) < 100
+}
+
+test "a name that's listed twice is refused, wherever it's kept" {
+  words = List.filled_by(500, i => "P{i}") + ["p".repeat(40)]
+  for word in words { expect NameSet.of(list_of(words + [word])) is none }
+}
