@@ -70,12 +70,12 @@ fn run(options: Options) -> Bool {
     :in_order,
     Audit.new(finder.names.list, take checked.flagged, limits, tolerance),
     first => {
-      var found = finder.nothing_found()
+      var scanner = finder.scanner()
       for index, job in options.jobs[first..].first_items(batch_size) {
-        finder.scan(read_job(job, table), first + index, edit found)
+        scanner.scan(read_job(job, table), first + index)
       }
 
-      found
+      take scanner.found
     },
     (edit so_far, take found) => so_far.add(found),
   )

@@ -14,22 +14,26 @@ const before_target = ascii_set(" \t(")
 // These make a word a call, an array, a setting or a record, as in Offs(…), P[1] and VJ=50.
 const begins_expression = ascii_set("([=.")
 
-// If the word at start..end is a move that begins its line, returns where its target starts and
-// ends. A move's name anywhere else may be prose, as in "; move to the tray".
-pub fn target(job: [u8], start: Size, end: Size, instructions: [Name]) -> (Size, Size)? {
-  require start <= end <= job.size
+// Whether the word at start..end is what a move goes to. The move has to begin its line, since its
+// name anywhere else may be prose, as in "; move to the tray".
+pub fn is_target(job: [u8], start: Size, end: Size, instructions: [Name]) -> Bool {
+  require start < end <= job.size
 
-  if not begins_line(job, start) { return none }
-  if not instructions.any(name => job[start..end].equals_no_case_ascii(name)) { return none }
+  if job[start].is_digit() { return false }
+  if job.get(end) is some(next) and begins_expression.has(next) { return false }
 
-  target_start = job.skip(end, before_target)
-  target_end = job.skip(target_start, name_bytes)
-  if target_start == target_end or job[target_start].is_digit() { return none }
-  if job.get(target_end) is some(next) and begins_expression.has(next) { return none }
-  (target_start, target_end)
+  move_end = run_start(job, start, before_target)
+  move_start = run_start(job, move_end, name_bytes)
+  begins_line(job, move_start)
+    and instructions.any(name => job[move_start..move_end].equals_no_case_ascii(name))
 }
 
 fn begins_line(job: [u8], start: Size) -> Bool {
-  before = job[..start].find_last_where(byte => not margin.has(byte)) else return true
-  job[before] is '\n' | '\r' or job[..=before] == "\u{feff}".bytes
+  before = job[..run_start(job, start, margin)]
+  before.last() is none | some('\n' | '\r') or before == "\u{feff}".bytes
+}
+
+// Returns where the run of the set's bytes that ends at `end` starts.
+inline fn run_start(job: [u8], end: Size, set: AsciiSet) -> Size {
+  if job[..end].find_last_where(byte => not set.has(byte)) is some(before) { before + 1 } else { 0 }
 }

@@ -81,8 +81,8 @@ pub type NameSet {
 pub simd fn NameSet.of(take list: NameList) -> NameSet? {
   id_mask = u32((1 << min(list.id_limit.bit_width(), 32)) - 1)
   buckets = List.filled(list.size / (lanes / 2) + 1, [u32(0); lanes])
-  list.bytes.reserve_exact(window)
-  list.bytes.grow_by(window, 0)
+  list.bytes.reserve_exact(window + 1)
+  list.bytes.grow_by(window + 1, 0)
 
   var set = NameSet { list: NameList {}, buckets, id_mask }, has_duplicate = false
   list.each_in(0, list.id_limit, (id, name) => {
@@ -96,7 +96,8 @@ pub simd fn NameSet.of(take list: NameList) -> NameSet? {
 
   set.list = list
   for name, id in set.overflow {
-    if set.find_in_slots(set.list.bytes, id * alignment, name.size) is not none { return none }
+    twin = set.find_in_slots(set.list.bytes, id * alignment, name.size)
+    if twin is some(other) and other != id { return none }
   }
 
   if has_duplicate { none } else { set }
@@ -119,7 +120,7 @@ pub inline fn NameSet.find(self, text: [u8], start: Size, size: Size) -> Id? {
 inline fn NameSet.find_in_slots(self, text: [u8], start: Size, size: Size) -> Id? {
   if size >= window { return none }
   id = @guess(hash(text, start, size))
-  if @is_named(id, text, start, size) { id } else { none }
+  if @is_named(id, text, start, size, flagged_mark) { id } else { none }
 }
 
 // Returns the only Id that a name with this hash can have, if it has a slot. For any other word it
@@ -128,14 +129,30 @@ pub inline fn NameSet.guess(self, hash: u64) -> Id {
   @buckets[@bucket_of(hash)][@matching_lane(hash) % lanes] & @id_mask
 }
 
-// Whether the name that has this Id is the word of `size` bytes at `start`.
-pub inline fn NameSet.is_named(self, id: Id, text: [u8], start: Size, size: Size) -> Bool {
-  require size < window
+pub inline fn NameSet.prefetch_bucket(self, hash: u64) { @buckets.prefetch(@bucket_of(hash)) }
 
-  name = @list.bytes[id * alignment..][..window]
+pub inline fn NameSet.prefetch_name(self, id: Id) { @list.bytes.prefetch(id * alignment) }
+
+// Whether the word of `size` bytes at `start` is the name that has this Id, and isn't flagged.
+pub inline fn NameSet.is_plain(self, id: Id, text: [u8], start: Size, size: Size) -> Bool {
+  @is_named(id, text, start, size, plain_mark)
+}
+
+// A word that fills the window is never taken for a name, since it may go on.
+inline fn NameSet.is_named(
+  self,
+  id: Id,
+  text: [u8],
+  start: Size,
+  size: Size,
+  max_mark: u8,
+) -> Bool {
+  require size <= window
+
+  name = @list.bytes[id * alignment..][..window + 1]
   word = text[start..][..window]
-  differences = masks.bitmask_x32(k => name[k] != word[k])
-  (differences.trailing_zeros() >= size) & (name[size] <= flagged_mark)
+  differences = masks.bitmask_x32(k => name[k] != word[k]) | (1 << (window - 1))
+  (differences.trailing_zeros() >= size) & (name[size] <= max_mark)
 }
 
 // `size` is the size of the name that has this Id.

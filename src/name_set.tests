@@ -43,3 +43,11 @@ test "a name that's listed twice is refused, wherever it's kept" {
   words = List.filled_by(500, i => "P{i}") + ["p".repeat(40)]
   for word in words { expect NameSet.of(list_of(words + [word])) is none }
 }
+
+test "a first name whose hash looks like an empty slot isn't taken for its own twin" {
+  others = List.filled_by(5, i => "p".repeat(100_000 + i))
+  id_mask = NameSet.of(list_of(others))?.id_mask else 0
+  var number = 0
+  while u32.wrap(hash("P{number}".pad_end(window), 0, "P{number}".size)) > id_mask { number += 1 }
+  expect_set_of(["P{number}"] + others)
+}

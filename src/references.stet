@@ -1,11 +1,12 @@
 // Finds every reference to a position in one pass over a job.
 //
-// One automaton holds the ways that a name or a move instruction can begin, and skips to each place
-// where there might be a reference. Only there is the whole word looked up.
-import extra/multi_search
+// A sieve picks out the words that might be references, and only those are looked up. The lookups
+// are made in stages, many words at a time, so that their waits for memory overlap.
+import parallel
 import ./moves
-import ./name_set { Id, IdSet, NameSet }
+import ./name_set { Id, IdSet, NameList, NameSet }
 import ./names { Name, name_bytes }
+import ./sieve { Picks, Prefix, Sieve }
 
 // A line of the job that has this index, in the order that the jobs were given.
 pub data Place { job: Size, line: Size }
@@ -25,94 +26,151 @@ pub data References {
 
 pub type Finder {
   pub readonly names: NameSet,
-  searcher: multi_search.Searcher,
+  sieve: Sieve,
   series: Set<List<u8>>,  // The series of each name that has a number in it.
   instructions: List<Name>,
 }
 
 pub fn Finder.new(take names: NameSet, extra_moves: [Name]) -> Finder {
-  instructions = moves.built_in + extra_moves
-  var needles = Set.of(instructions.map(name => needle_for(name))), series = Set<List<u8>>()
-  names.list.each_in(0, names.list.id_limit, (_, name) => {
-    if name.find_where(byte => byte.is_digit()) is some(first_digit) {
-      if not series.add(series_of(name)) { return }
+  shapes = Shapes.of(names.list)
+  var prefixes = List<Prefix>()
+  for start in shapes.plain_starts { prefixes.push(Prefix { bytes: start, ignores_case: false }) }
+  for series in shapes.series {
+    // A number may have any length, so what follows it has no fixed place.
+    prefixes.push(caseless_prefix(series.first_items(series.find_or_end('#') + 1)))
+  }
 
-      // Ten needles, such as p0 to p9, find a whole series, with its missing names.
-      for digit in 0..10 {
-        needles.add(needle_for(concat([name[..first_digit], "{digit}"])))
+  instructions = moves.built_in + extra_moves
+  sieve = Sieve.new(prefixes, instructions.map(name => caseless_prefix(name)))
+  Finder { names, sieve, series: take shapes.series, instructions }
+}
+
+fn caseless_prefix(word: [u8]) -> Prefix {
+  Prefix { bytes: word.first_items(sieve.depth), ignores_case: true }
+}
+
+// The series of the names that have a number, and the first bytes of those that have none.
+type Shapes { series: Set<List<u8>> = Set(), plain_starts: Set<List<u8>> = Set() }
+
+fn Shapes.of(list: NameList) -> Shapes {
+  part_size = 16_384
+  parts = parallel.filled_by(list.id_limit.ceil_div(part_size), part => {
+    var shapes = Shapes {}, series = List<u8>()
+    list.each_in(part * part_size, min((part + 1) * part_size, list.id_limit), (_, name) => {
+      if write_series(name, edit series) {
+        if not shapes.series.has(series) { shapes.series.add(series) }
+      } else if not shapes.plain_starts.has(name.first_items(sieve.depth)) {
+        shapes.plain_starts.add(name.first_items(sieve.depth))
       }
-    } else {
-      needles.add(needle_for(name))
-    }
+    })
+
+    shapes
   })
 
-  all_needles = needles.keys()
-  searcher = multi_search.compile(all_needles.map(needle => needle[..]), :first, ignore_case: true)
-    else panic("needles this short can't reach the automaton's limit")
-  Finder { names, searcher, series, instructions }
-}
-
-// A word's first bytes are enough to stop at it. Whole names would make the automaton too large for
-// the cache.
-fn needle_for(word: [u8]) -> List<u8> { word.first_items(4).lower_ascii() }
-
-pub fn Finder.nothing_found(self) -> References { References { used: IdSet.new(@names.list) } }
-
-// Adds the references of the job that has this index.
-pub simd fn Finder.scan(self, take job: List<u8>, index: Size, edit found: References) {
-  job.reserve_exact(name_set.window)
-  job.grow_by(name_set.window, ' ')
-  var lines = LineCounter.new(job), at: Size = 0
-
-  // A needle has only a name's bytes, so a match can't hide the start of the next word.
-  while @searcher.find(job, at) is some(hit) {
-    at = job.skip(hit.end, name_bytes)
-    if hit.start > 0 and name_bytes.has(job[hit.start - 1]) { continue }
-
-    @add_word(job, hit.start, at, index, false, edit lines, edit found)
-    if moves.target(job, hit.start, at, @instructions) is some((start, end)) {
-      @add_word(job, start, end, index, true, edit lines, edit found)
-      at = end
-    }
+  var all = Shapes {}
+  for part in parts {
+    all.series.add_all(part.series)
+    all.plain_starts.add_all(part.plain_starts)
   }
-}
 
-inline fn Finder.add_word(
-  self,
-  job: [u8],
-  start: Size,
-  end: Size,
-  index: Size,
-  is_target: Bool,
-  edit lines: LineCounter,
-  edit found: References,
-) {
-  if @names.find(job, start, end - start) is some(id) {
-    found.used.add_if(id, true)
-    found.count += 1
-    if @names.is_flagged(id, end - start) {
-      found.flagged.push(Use { id, place: Place { job: index, line: lines.line_at(job, start) } })
-    }
-  } else if is_target or @series.has(series_of(job[start..end])) {
-    place = Place { job: index, line: lines.line_at(job, start) }
-    found.missing.push(Missing { name: job[start..end].utf8_lossy(), place })
-    found.count += 1
-  }
+  all
 }
 
 // Names are in one series if they differ only in their numbers and their case. The series of
-// ST12_Pick is st#_pick.
-fn series_of(name: [u8]) -> List<u8> {
-  var series = List<u8>()
+// ST12_Pick is st#_pick. Returns false if the name has no number.
+fn write_series(name: [u8], edit series: List<u8>) -> Bool {
+  series.grow_to(name.size, 0)
+  var size: Size = 0, follows_digit = false, has_digit = false
   for byte in name {
-    if not byte.is_digit() {
-      series.push(byte.lower_ascii())
-    } else if series.last() != '#' {
-      series.push('#')
-    }
+    is_digit = byte.is_digit()
+    series[size] = if is_digit { '#' } else { byte.lower_ascii() }
+    size += Int(not (is_digit & follows_digit))
+    follows_digit = is_digit
+    has_digit |= is_digit
   }
 
-  series
+  series.truncate(size)
+  has_digit
+}
+
+// Scans jobs one after another, and keeps its working space between them.
+pub type Scanner {
+  finder: read Finder,
+  pub found: References,
+  picks: Picks = Picks.new(),
+  hashes: [u64; sieve.max_picks] = [0; sieve.max_picks],
+  sizes: [u8; sieve.max_picks] = [0; sieve.max_picks],
+  unsettled: [u16; sieve.max_picks] = [0; sieve.max_picks],
+  series: List<u8> = [],
+}
+
+pub fn Finder.scanner(self) -> Scanner {
+  Scanner { finder: self, found: References { used: IdSet.new(@names.list) } }
+}
+
+// Adds the references of the job that has this index.
+pub fn Scanner.scan(edit self, take job: List<u8>, index: Size) {
+  size = job.size
+  job.reserve_exact(sieve.overrun)
+  job.grow_by(sieve.overrun, ' ')
+
+  var lines = LineCounter.new(job)
+  @picks.begin_job()
+  for from in 0..size by sieve.stretch {
+    @finder.sieve.sift(job[from..], min(size - from, sieve.stretch), edit @picks)
+    for i in 0..@settle_plain_uses(job[from..]) {
+      @add_word(job, from + @unsettled[i], index, edit lines)
+    }
+  }
+}
+
+// Nearly every word that's picked is a use of a pose that isn't flagged. This adds those, puts the
+// starts of the other words in `unsettled`, and returns how many others there are.
+simd fn Scanner.settle_plain_uses(edit self, text: [u8]) -> Size {
+  names = @finder.names
+  starts = @picks.starts[..@picks.count]
+  for i, start in starts {
+    size = @picks.word_size(start, name_set.window)
+    hash = name_set.hash(text, start, size)
+    names.prefetch_bucket(hash)
+    (@sizes[i], @hashes[i]) = (u8(size), hash)
+  }
+
+  for edit hash in @hashes[..starts.size] {
+    id = names.guess(hash)
+    names.prefetch_name(id)
+    hash = u64(id)
+  }
+
+  var others: Size = 0
+  for i, start in starts {
+    id = Int(@hashes[i])
+    is_plain_use = names.is_plain(id, text, start, @sizes[i])
+    @found.used.add_if(id, is_plain_use)
+    @unsettled[others] = start
+    others += Int(not is_plain_use)
+  }
+
+  @found.count += starts.size - others
+  others
+}
+
+// Adds the word that starts here, if it's a reference.
+simd fn Scanner.add_word(edit self, job: [u8], start: Size, index: Size, edit lines: LineCounter) {
+  end = job.skip(start, name_bytes)
+  word = job[start..end]
+  if @finder.names.find(job, start, word.size) is some(id) {
+    @found.used.add_if(id, true)
+    @found.count += 1
+    if @finder.names.is_flagged(id, word.size) {
+      @found.flagged.push(Use { id, place: Place { job: index, line: lines.line_at(job, start) } })
+    }
+  } else if (write_series(word, edit @series) and @finder.series.has(@series))
+      or moves.is_target(job, start, end, @finder.instructions) {
+    place = Place { job: index, line: lines.line_at(job, start) }
+    @found.missing.push(Missing { name: word.utf8_lossy(), place })
+    @found.count += 1
+  }
 }
 
 // Gives line numbers for rising offsets, and reads each byte once.

@@ -1,4 +1,4 @@
-import ./name_set { NameList }
+import sim
 
 const table_names: List<Name> = ["P12", "P123", "P1", "HOME", "HOME_2", "E_2", "ST1_PICK", "Home"]
 
@@ -26,11 +26,15 @@ fn finder_of(take list: NameList, extra_moves: [Name]) -> Finder {
   Finder.new(NameSet.of(list) else panic("the names should differ"), extra_moves)
 }
 
-fn Finders.scan(self, job: [u8]) -> Found {
-  var all = @flagged.nothing_found(), few = @plain.nothing_found()
-  @flagged.scan(job, 0, edit all)
-  @plain.scan(job, 0, edit few)
+fn references_in(job: [u8], finder: Finder) -> References {
+  var scanner = finder.scanner()
+  scanner.scan(job, 0)
+  take scanner.found
+}
 
+fn Finders.scan(self, job: [u8]) -> Found {
+  all = references_in(job, @flagged)
+  few = references_in(job, @plain)
   expect few.flagged == [] and few.missing == all.missing
   for found in [all, few] {
     expect found.count == all.flagged.size + all.missing.size
@@ -192,4 +196,111 @@ test "every short job agrees with the plain reading" {
   }
 }
 
-test "no bytes make the search panic" (job: List<u8>) { _ = scan(table_names, job) }
+test "any bytes agree with the plain version" (job: List<u8>) {
+  expect scan(table_names, job) == scan_each_word(table_names, [], job)
+}
+
+// The plain version of the search, for any bytes. It looks up every word.
+fn scan_each_word(names: [Name], extra_moves: [Name], job: [u8]) -> Found {
+  instructions = moves.built_in + extra_moves
+  all_series = Set.of(names.map(name => series_of(name)).filter(series => series.has('#')))
+  line_end: u8 = if job.has('\n') { '\n' } else { '\r' }
+  var found = Found {}, line = 1, at: Size = 0, target: Size? = none
+  while at < job.size {
+    end = job.skip(at, name_bytes)
+    if end == at {
+      line += Int(job[at] == line_end)
+      at += 1
+      continue
+    }
+
+    word = job[at..end]
+    if names.find_where(name => name.bytes == word) is some(position) {
+      found.uses.push(NamedUse { position, line })
+    } else if target == at or all_series.has(series_of(word)) {
+      found.missing.push(MissingName { name: word.utf8_lossy(), line })
+    }
+
+    if instructions.any(name => word.equals_no_case_ascii(name)) {
+      target = target_of_move(job, at, end)
+    }
+
+    at = end
+  }
+
+  found
+}
+
+fn series_of(name: [u8]) -> List<u8> {
+  var series = List<u8>()
+  for byte in name {
+    if not byte.is_digit() {
+      series.push(byte.lower_ascii())
+    } else if series.last() != '#' {
+      series.push('#')
+    }
+  }
+
+  series
+}
+
+fn target_of_move(job: [u8], start: Size, end: Size) -> Size? {
+  if job[..start].find_last_where(byte => not " \t0123456789:".has(byte)) is some(before) {
+    if job[before] is not '\n' | '\r' and job[..=before] != "\u{feff}".bytes { return none }
+  }
+
+  target_start = job.skip(end, ascii_set(" \t("))
+  target_end = job.skip(target_start, name_bytes)
+  if target_start == target_end or job[target_start].is_digit() { return none }
+  if job.get(target_end) is some('(' | '[' | '=' | '.') { return none }
+  target_start
+}
+
+fn any_word() -> Text {
+  var word: Text = sim.one_of(["P", "p", "ST", "HOME_", "_", "MOV", "z", "pDoorHingeLeft"])
+  for _ in 0..Sim.below(4) {
+    word.add(sim.one_of([
+      "0",
+      "{Sim.below(100)}",
+      "_PICK",
+      "_pick",
+      "E",
+      "x".repeat(Sim.below(40)),
+    ]))
+  }
+
+  word
+}
+
+// Lines that are mostly moves, some of them long enough to push the rest over a stretch's end.
+fn any_job(words: [Text], line_count: Size) -> Text {
+  var job: Text = sim.one_of(["", "\u{feff}"])
+  line_end = sim.one_of(["\n", "\r\n", "\r"])
+  for _ in 0..line_count {
+    job.add(sim.one_of(["", "  ", "\t10: ", "7", "; ", " ".repeat(sieve.stretch - Sim.below(99))]))
+    job.add(sim.one_of(["MOVJ", "MoveL", "lin", "MoveAbsJ", "G", "CALL", "MOVJX"]))
+    for _ in 0..Sim.below(4) {
+      job.add(sim.one_of([" ", " ", "\t(", ", ", "é", " 1", " ".repeat(Sim.below(200))]))
+      job.add(sim.one_of(words) + sim.one_of(["", "", "", "1", "(", "[", "=", "."]))
+    }
+
+    job.add(sim.one_of([line_end, line_end, line_end, "\r", ""]))
+  }
+
+  job
+}
+
+test "generated jobs agree with the plain version" (size: u8) {
+  words = Set.of(List.filled_by(size / 4 + 1, _ => any_word())).keys()
+  table_of_names = words[..Sim.below(words.size + 1)].map(word => Name(word))
+  extra_moves = [Name("G"), Name("call")][..Sim.below(3)]
+  finders = Finders.new(table_of_names, extra_moves)
+  job = any_job(words, size / 4)
+  trace((table_of_names, job))
+  expect finders.scan(job) == scan_each_word(table_of_names, extra_moves, job)
+}
+
+test "a job can have a name in every other byte" {
+  job = "P ".repeat(sieve.stretch + 1)
+  expect scan(["P"], job) == scan_each_word(["P"], [], job)
+}
