@@ -53,3 +53,16 @@ pub fn Angle.is_no_larger_than(self, other: Angle) -> Bool {
   if @sign == 0 or other.sign == 0 { return @sign == 0 }
   if @exponent != other.exponent { @exponent < other.exponent } else { @digits <= other.digits }
 }
+
+// Returns the angle times 10^places, with any fraction cut off. If that has more than `max_digits`
+// digits, it returns 10^max_digits, with the angle's sign.
+pub fn Angle.truncated(self, places: Size, max_digits: Size) -> Int {
+  require max_digits <= 18
+
+  size = @exponent + places
+  if size > max_digits { return @sign * Int(10).pow(max_digits) }
+
+  var value = 0
+  for i in 0..size { value = value * 10 + (@digits.get(i) else '0') - '0' }
+  @sign * value
+}

@@ -18,11 +18,39 @@ fn Entry.is_flagged(self) -> Bool { @is_out_of_limits() or @is_near_singularity 
 // A table whose poses have been checked. Only the flagged ones are kept, in the table's order.
 pub data CheckedTable { names: NameList = NameList.new(), flagged: Map<Id, Entry> = Map() }
 
-pub fn CheckedTable.add(edit self, take position: Position, limits: Limits, tolerance: Tolerance) {
+pub fn CheckedTable.of(
+  take positions: List<Position>,
+  limits: Limits,
+  tolerance: Tolerance,
+) -> CheckedTable {
+  var table = CheckedTable {}
+  for position in take positions {
+    id = table.names.id_limit
+    table.names.push(position.name)
+    table.check(id, position, limits, tolerance)
+  }
+
+  table
+}
+
+// Checks the position whose name has this Id. Ids have to come in rising order.
+pub fn CheckedTable.check(
+  edit self,
+  id: Id,
+  take position: Position,
+  limits: Limits,
+  tolerance: Tolerance,
+) {
   entry = check(position, limits, tolerance)
-  id = @names.id_limit
-  @names.push(entry.position.name, entry.is_flagged())
-  if entry.is_flagged() { @flagged[id] = entry }
+  if entry.is_flagged() {
+    @names.flag(id)
+    @flagged[id] = entry
+  }
+}
+
+pub fn CheckedTable.append(edit self, take more: CheckedTable) {
+  for id, entry in take more.flagged { @flagged[@names.id_limit + id] = entry }
+  @names.append(more.names)
 }
 
 fn check(take position: Position, limits: Limits, tolerance: Tolerance) -> Entry {

@@ -5,12 +5,13 @@ import io
 import printf
 import system
 import ./angle { Angle }
-import ./arm { Tolerance }
-import ./audit { Audit, CheckedTable }
-import ./name_set { NameSet }
+import ./arm { Limits, Tolerance }
+import ./audit { Audit, CheckedTable, Entry }
+import ./name_set { Id, NameSet }
 import ./names { Name }
 import ./references { Finder }
 import ./report
+import ./skim
 import ./tables
 
 // Checks the taught positions that robot jobs refer to. Exits with 0 if the jobs pass, 1 if they
@@ -57,10 +58,7 @@ fn main() -> u8 {
 fn run(options: Options) -> Bool {
   tolerance = read_tolerance(options.tolerance)
   limits = read_table(options.limits, text => tables.read_limits(text))
-  positions = read_table(options.positions, text => tables.read_positions(text, limits))
-  var checked = CheckedTable {}
-  for position in take positions { checked.add(position, limits, tolerance) }
-  names = NameSet.of(take checked.names) else panic("read_positions refuses a repeated name")
+  (names, flagged) = read_positions(options.positions, limits, tolerance)
   finder = Finder.new(names, options.moves)
   table = TableFile.of(options.positions)
 
@@ -68,7 +66,7 @@ fn run(options: Options) -> Bool {
   audit = cores.fold(
     List.filled_by(options.jobs.size.ceil_div(batch_size), batch => batch * batch_size),
     :in_order,
-    Audit.new(finder.names.list, take checked.flagged, limits, tolerance),
+    Audit.new(finder.names.list, flagged, limits, tolerance),
     first => {
       var scanner = finder.scanner()
       for index, job in options.jobs[first..].first_items(batch_size) {
@@ -88,6 +86,32 @@ fn run(options: Options) -> Bool {
 fn read_tolerance(text: Str) -> Tolerance {
   if Angle.read(text) is some(angle) and not angle.is_negative() { return angle }
   fail Refusal { message: "--tolerance has to be a number, 0 or more" }
+}
+
+fn read_positions(
+  file: cli.File,
+  limits: Limits,
+  tolerance: Tolerance,
+) -> (NameSet, Map<Id, Entry>) {
+  if skim_positions(file, limits, tolerance) is some(table) {
+    if NameSet.of(table.names) is some(names) { return (names, table.flagged) }
+  }
+
+  positions = read_table(file, text => tables.read_positions(text, limits))
+  table = CheckedTable.of(positions, limits, tolerance)
+  (NameSet.of(table.names) else panic("a repeated name has been refused"), table.flagged)
+}
+
+// If this returns none the table is read again, so it doesn't try a pipe. That second reading
+// reports whatever went wrong.
+fn skim_positions(file: cli.File, limits: Limits, tolerance: Tolerance) -> CheckedTable? {
+  {
+    if io.stat(file.path())?.kind is not some(:file) { return none }
+    opened = io.open(file.path())
+    opened.fail_if_changed(() => skim.read(opened.reader(), limits, tolerance))
+  } catch _ {
+    none
+  }
 }
 
 fn read_table<T: Owned>(file: cli.File, parse: fn(Str) -> T fails tables.Invalid) -> T {

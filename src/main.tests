@@ -129,6 +129,14 @@ test "a mistake in a table is reported with its file and line" with scenarios {
   })
 }
 
+test "a table that can't be skimmed gives the same report" with scenarios {
+  with_cell(() => {
+    expected = audit_jobs("good")
+    write_file("table", "\n{positions_csv}")
+    expect audit_jobs("good") == expected
+  })
+}
+
 test "the command line needs a job and a tolerance" with scenarios {
   with_cell(() => {
     expect audit_jobs("good -t {each("-1", "nan", "''")}")

@@ -25,12 +25,24 @@ pub type NameList {
 
 pub fn NameList.new() -> NameList { NameList {} }
 
-pub fn NameList.push(edit self, name: [u8], is_flagged: Bool) {
+pub fn NameList.push(edit self, name: [u8]) {
+  require not name.is_empty()
+
   @bytes.extend(name)
-  @bytes.push(if is_flagged { flagged_mark } else { plain_mark })
+  @bytes.push(plain_mark)
   @bytes.grow_to(@bytes.size.round_up(alignment), 0)
   @size += 1
   @id_limit = @bytes.size / alignment
+}
+
+pub fn NameList.append(edit self, more: NameList) {
+  @bytes.extend(more.bytes)
+  @size += more.size
+  @id_limit += more.id_limit
+}
+
+pub fn NameList.flag(edit self, id: Id) {
+  @bytes[@bytes.skip(id * alignment, name_bytes)] = flagged_mark
 }
 
 // Visits the names whose ids are in from..to, in order.

@@ -1,6 +1,11 @@
 fn list_of(words: [Text]) -> NameList {
   var list = NameList.new()
-  for index, word in words { list.push(word, is_flagged: index % 2 == 1) }
+  for index, word in words {
+    id = list.id_limit
+    list.push(word)
+    if index % 2 == 1 { list.flag(id) }
+  }
+
   list
 }
 

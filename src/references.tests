@@ -12,13 +12,14 @@ data Found { uses: List<NamedUse> = [], missing: List<MissingName> = [] }
 type Finders { flagged: Finder, plain: Finder, ids: List<Id> }
 
 fn Finders.new(names: [Name], extra_moves: [Name] = []) -> Finders {
-  var flagged = NameList.new(), plain = NameList.new(), ids = List<Id>()
+  var plain = NameList.new(), ids = List<Id>()
   for name in names {
     ids.push(plain.id_limit)
-    flagged.push(name, is_flagged: true)
-    plain.push(name, is_flagged: false)
+    plain.push(name)
   }
 
+  var flagged = copy plain
+  for id in ids { flagged.flag(id) }
   Finders { flagged: finder_of(flagged, extra_moves), plain: finder_of(plain, extra_moves), ids }
 }
 

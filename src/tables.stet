@@ -34,34 +34,51 @@ pub fn read_limits(text: Str) -> Limits {
 
 // The columns are name, and j1, j2 and so on for each of the arm's joints.
 pub fn read_positions(text: Str, limits: Limits) -> List<Position> {
-  joint_columns = List.filled_by(limits.size, index => "j{index + 1}")
-  var reader = open(text, ["name"] + joint_columns)
-
-  // Other columns are ignored, but ignoring a joint would leave it unchecked.
-  for column in reader.names {
-    if column.starts_with("j")
-        and joint_number(column) is not none
-        and not joint_columns.has(column) {
-      fail invalid(reader, "{column} has no limits")
-    }
-  }
-
+  joints = joint_columns(limits)
+  var reader = open_positions(text, joints)
   var positions = List<Position>(), line_of = Map<Text, Size>()
   while next_row(edit reader) {
     name = cell(reader, "name")
     if not names.is_name(name) { fail invalid(reader, "the name \"{name}\" {names.rule}") }
     if line_of.get(name) is some(line) { fail invalid(reader, "{name} is already on line {line}") }
     line_of[name] = reader.line
-    positions.push(Position { name, pose: joint_columns.map(column => angle_in(reader, column)) })
+    positions.push(Position { name, pose: joints.map(column => angle_in(reader, column)) })
   }
 
   positions
+}
+
+// The heading of each column of a position table, trimmed and in lower case.
+pub fn position_headings(text: Str, limits: Limits) -> List<Text> {
+  open_positions(text, joint_columns(limits)).names
+}
+
+pub fn joint_columns(limits: Limits) -> List<Text> {
+  List.filled_by(limits.size, index => "j{index + 1}")
+}
+
+fn open_positions(text: Str, joints: [Text]) -> csv.Reader {
+  from text
+
+  columns = ["name"] + joints.list()
+  reader = open(text, columns)
+
+  // Other columns are ignored, but ignoring a joint would leave it unchecked.
+  for column in reader.names {
+    if column.starts_with("j") and joint_number(column) is not none and not joints.has(column) {
+      fail invalid(reader, "{column} has no limits")
+    }
+  }
+
+  reader
 }
 
 // Reads 3, j3 or J3.
 fn joint_number(label: Str) -> Int? { label.lower_ascii().trim_prefix("j").parse_digits(10) }
 
 fn open(text: Str, columns: [Text]) -> csv.Reader {
+  from text
+
   var reader = csv.named_reader(text, ',') catch e { fail malformed(e) }
   reader.rename_columns(name => name.trim().lower_ascii()) catch e { fail malformed(e) }
   for column in columns {

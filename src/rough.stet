@@ -1,0 +1,64 @@
+// Angles as whole numbers of hundred-millionths, with the rest cut off.
+//
+// A larger angle never has a smaller rough value. So if two rough values differ, the angles differ
+// the same way, and only a tie needs their exact digits.
+import ./angle { Angle }
+import ./arm { Limits, Tolerance }
+
+const places = 8
+const digit_bytes = ascii_set("0123456789")
+
+// `read` needs this many bytes after a number.
+pub const overrun = 16
+
+// Angles beyond ten digits all tie, which `read` never reaches.
+pub fn of(angle: Angle) -> Int { angle.truncated(places, max_digits: 18) }
+
+// Reads a number such as -12.345 at `start`, and returns its rough value and where it stops.
+// Returns none unless it has from one to seven digits before any point.
+pub inline fn read(text: [u8], start: Size) -> (Int, Size)? {
+  is_negative = text[start] == '-'
+  var at = start + Int(is_negative)
+  (whole, whole_size) = digits_at(text, at)
+  if whole_size is 0 | 8 { return none }
+
+  at += whole_size
+  var value = value_of(whole <<% (64 - 8 * whole_size)) * Int(10).pow(places)
+  if text[at] == '.' {
+    (fraction, size) = digits_at(text, at + 1)
+    value += value_of(fraction)
+    at += 1 + size
+    if size == places { at = text.skip(at, digit_bytes) }
+  }
+
+  (value * (1 - 2 * Int(is_negative)), at)
+}
+
+// Returns the values of up to eight digits, one in each byte with zeros after them, and how many.
+inline fn digits_at(text: [u8], at: Size) -> (u64, Size) {
+  values = text.load_le64(at) ^ 0x3030_3030_3030_3030
+
+  // Only a byte that's no digit can carry into the next, and the first of those ends the number.
+  not_digits = ((values +% 0x7676_7676_7676_7676) | values) & 0x8080_8080_8080_8080
+  before_first = ((not_digits >> 7) -% 1) & ~(not_digits >> 7)
+  (values & before_first, not_digits.trailing_zeros() / 8)
+}
+
+// Joins eight digits into pairs, then fours, and then one number. The lowest byte comes first.
+inline fn value_of(digits: u64) -> Int {
+  pairs = ((digits *% (10 * 0x100 + 1)) >> 8) & 0x00ff_00ff_00ff_00ff
+  fours = ((pairs *% (100 * 0x1_0000 + 1)) >> 16) & 0x0000_ffff_0000_ffff
+  Int((fours *% (10_000 * 0x1_0000_0000 + 1)) >> 32)
+}
+
+// The rough values that settle that a joint breaks neither rule.
+pub type Safe { above: Int, below: Int, size_above: Int }
+
+pub fn Safe.for_joint(joint: Size, limits: Limits, tolerance: Tolerance) -> Safe {
+  size_above = if joint == arm.wrist_joint - 1 { of(tolerance) } else { -1 }
+  Safe { above: of(limits[joint].min), below: of(limits[joint].max), size_above }
+}
+
+pub inline fn Safe.has(self, value: Int) -> Bool {
+  (@above < value) & (value < @below) & (value.abs() > @size_above)
+}
