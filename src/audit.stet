@@ -1,30 +1,38 @@
 // Joins what the rules say of each position with where the jobs use it.
 import ./arm { Limits, Tolerance }
 import ./name_set { Id, IdSet, NameList }
-import ./references { Place, References }
+import ./names { Name }
+import ./places { Places }
+import ./references { References }
 import ./tables { Position }
 
+// A joint's index, and its angle as it was written.
+pub data Joint { index: Size, angle: Text }
+
+// What the report says of a position.
 pub data Entry {
-  position: Position,
-  joints_out_of_limits: List<Size>,
-  is_near_singularity: Bool,
-  places: List<Place> = [],
+  name: Name,
+  out_of_limits: List<Joint>,
+  singular_wrist: Text?,  // The angle of joint 5, if it's near a singularity.
+  places: Places = Places.new(),
 }
 
-pub fn Entry.is_out_of_limits(self) -> Bool { not @joints_out_of_limits.is_empty() }
+pub fn Entry.is_out_of_limits(self) -> Bool { not @out_of_limits.is_empty() }
 
-fn Entry.is_flagged(self) -> Bool { @is_out_of_limits() or @is_near_singularity }
+pub fn Entry.is_near_singularity(self) -> Bool { @singular_wrist is not none }
+
+fn Entry.is_flagged(self) -> Bool { @is_out_of_limits() or @is_near_singularity() }
 
 // A table whose poses have been checked. Only the flagged ones are kept, in the table's order.
 pub data CheckedTable { names: NameList = NameList.new(), flagged: Map<Id, Entry> = Map() }
 
 pub fn CheckedTable.of(
-  take positions: List<Position>,
+  positions: [Position],
   limits: Limits,
   tolerance: Tolerance,
 ) -> CheckedTable {
   var table = CheckedTable {}
-  for position in take positions {
+  for position in positions {
     id = table.names.id_limit
     table.names.push(position.name)
     table.check(id, position, limits, tolerance)
@@ -37,7 +45,7 @@ pub fn CheckedTable.of(
 pub fn CheckedTable.check(
   edit self,
   id: Id,
-  take position: Position,
+  position: Position,
   limits: Limits,
   tolerance: Tolerance,
 ) {
@@ -53,17 +61,24 @@ pub fn CheckedTable.append(edit self, take more: CheckedTable) {
   @names.append(more.names)
 }
 
-fn check(take position: Position, limits: Limits, tolerance: Tolerance) -> Entry {
+fn check(position: Position, limits: Limits, tolerance: Tolerance) -> Entry {
   require position.pose.size == limits.size
 
-  claim result.is_out_of_limits()
-    == any joint in 0..limits.size { arm.is_outside(result.position.pose[joint], limits[joint]) }
-  claim result.is_near_singularity == arm.is_near_singularity(result.position.pose, tolerance)
-  claim result.position == old position
+  tested claim result.is_out_of_limits()
+    == any joint in 0..limits.size { arm.is_outside(position.pose[joint], limits[joint]) }
+  tested claim result.is_near_singularity() == arm.is_near_singularity(position.pose, tolerance)
+  tested claim result.name == position.name
 
-  joints_out_of_limits = arm.joints_out_of_limits(position.pose, limits)
-  is_near_singularity = arm.is_near_singularity(position.pose, tolerance)
-  Entry { position, joints_out_of_limits, is_near_singularity }
+  pose = position.pose
+  out_of_limits =
+    arm.joints_out_of_limits(pose, limits).map(index => Joint { index, angle: "{pose[index]}" })
+  singular_wrist: Text? = if arm.is_near_singularity(pose, tolerance) {
+    "{arm.wrist_angle(pose)}"
+  } else {
+    none
+  }
+
+  Entry { name: position.name, out_of_limits, singular_wrist }
 }
 
 pub type Audit {
@@ -71,7 +86,7 @@ pub type Audit {
   pub readonly tolerance: Tolerance,
   pub readonly flagged: Map<Id, Entry>,  // In the table's order.
   pub readonly used: IdSet,
-  pub readonly missing: Map<Text, List<Place>> = Map(),  // In the order first seen.
+  pub readonly missing: Map<Text, Places> = Map(),  // In the order first seen.
   pub readonly reference_count: Size = 0,
 }
 
@@ -89,20 +104,14 @@ pub fn Audit.add(edit self, found: References) {
   @used.add_all(found.used)
   for use in found.flagged {
     edit entry = @flagged.get(use.id) else panic("a name is marked only if it has an entry")
-    add_place(edit entry.places, use.place)
+    entry.places.add(use.place)
   }
 
   for missing in found.missing {
-    edit places = @missing.get_or_insert(missing.name, [])
-    add_place(edit places, missing.place)
+    @missing.get_or_insert(missing.name, Places.new()).add(missing.place)
   }
 
   @reference_count += found.count
-}
-
-// A line that has a name twice is listed once.
-fn add_place(edit places: List<Place>, place: Place) {
-  if places.last() != place { places.push(place) }
 }
 
 // A position that no job uses can't stop a changeover, whatever its pose.

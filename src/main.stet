@@ -10,7 +10,7 @@ import ./audit { Audit, CheckedTable, Entry }
 import ./name_set { Id, NameSet }
 import ./names { Name }
 import ./references { Finder }
-import ./report
+import ./report { JobLabels }
 import ./skim
 import ./tables
 
@@ -78,8 +78,9 @@ fn run(options: Options) -> Bool {
     (edit so_far, take found) => so_far.add(found),
   )
 
-  job_names = options.jobs.map(job => printf.replace_control_chars(job.text()))
-  io.write_stdout(report.text(audit, finder.names.list, job_names))
+  var labels = JobLabels.new()
+  for job in options.jobs { labels.add(printf.replace_control_chars(job.text())) }
+  report.write(audit, finder.names.list, labels, piece => io.write_stdout(piece))
   audit.passes()
 }
 

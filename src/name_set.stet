@@ -41,17 +41,28 @@ pub fn NameList.append(edit self, more: NameList) {
   @id_limit += more.id_limit
 }
 
-pub fn NameList.flag(edit self, id: Id) {
-  @bytes[@bytes.skip(id * alignment, name_bytes)] = flagged_mark
-}
+pub fn NameList.flag(edit self, id: Id) { @bytes[id * alignment + @name(id).size] = flagged_mark }
 
 // Visits the names whose ids are in from..to, in order.
 pub fn NameList.each_in<E>(self, from: Id, to: Id, visit: fn(Id, [u8]) fails E) {
   for id in from..to {
-    start = id * alignment
-    is_inside_name = id > 0 and @bytes[start - 1] > flagged_mark
-    if not is_inside_name { visit(id, @bytes[start..@bytes.skip(start, name_bytes)]) }
+    if @starts_name(id) { visit(id, @name(id)) }
   }
+}
+
+// Visits the names whose ids aren't in the set, in order.
+pub fn NameList.each_not_in<E>(self, ids: IdSet, visit: fn([u8]) fails E) {
+  for id in 0..@id_limit {
+    if @starts_name(id) & (not ids.has(id)) { visit(@name(id)) }
+  }
+}
+
+inline fn NameList.starts_name(self, id: Id) -> Bool {
+  id == 0 or @bytes[id * alignment - 1] <= flagged_mark
+}
+
+inline fn NameList.name(self, id: Id) -> [u8] {
+  @bytes[id * alignment..@bytes.skip(id * alignment, name_bytes)]
 }
 
 // A bit for each Id of a NameList.

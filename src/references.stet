@@ -6,10 +6,8 @@ import parallel
 import ./moves
 import ./name_set { Id, IdSet, NameList, NameSet }
 import ./names { Name, name_bytes }
+import ./places { Place }
 import ./sieve { Picks, Prefix, Sieve }
-
-// A line of the job that has this index, in the order that the jobs were given.
-pub data Place { job: Size, line: Size }
 
 pub data Use { id: Id, place: Place }
 

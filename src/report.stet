@@ -2,51 +2,84 @@
 import ./arm
 import ./audit { Audit, Entry }
 import ./name_set { NameList }
-import ./references { Place }
+import ./places { Places }
 
-// `jobs` has the name of each job, in the order that they were given.
-pub fn text(audit: Audit, names: NameList, jobs: [Text]) -> Text {
-  var out = "Missing from the table: {audit.missing.size}\n"
+// The report is passed on in pieces of about this many bytes, so that it's never all in memory.
+// A pipe can take this much at once, so `| head` doesn't cut short a report that's any smaller.
+const piece_size = 1 << 20
+
+// The text that comes before each job's line numbers, in the order that the jobs were given.
+pub type JobLabels { text: List<u8> = [], bounds: List<Size> = [0] }
+
+pub fn JobLabels.new() -> JobLabels { JobLabels {} }
+
+pub fn JobLabels.add(edit self, name: Str) {
+  @text.extend("    {name}:")
+  @bounds.push(@text.size)
+}
+
+pub fn write<E>(audit: Audit, names: NameList, jobs: JobLabels, send: fn([u8]) fails E) {
+  var out = List<u8>()
+  out.extend("Missing from the table: {audit.missing.size}\n")
   for name, places in audit.missing {
-    out.add("  {name}\n")
-    add_places(edit out, places, jobs)
+    out.extend("  {name}\n")
+    add_places(edit out, places, jobs, send)
   }
 
-  out.add("Out of limits: {audit.flagged.count((_, entry) => entry.is_out_of_limits())}\n")
+  out.extend("Out of limits: {audit.flagged.count((_, entry) => entry.is_out_of_limits())}\n")
   for _, entry in audit.flagged {
     if not entry.is_out_of_limits() { continue }
-    out.add("  {entry.position.name}: {describe_joints(entry, audit.limits)}\n")
-    add_places(edit out, entry.places, jobs)
+    out.extend("  {entry.name}: {describe_joints(entry, audit.limits)}\n")
+    add_places(edit out, entry.places, jobs, send)
   }
 
-  near_count = audit.flagged.count((_, entry) => entry.is_near_singularity)
-  out.add("Near a wrist singularity (|j5| <= {audit.tolerance}): {near_count}\n")
+  near_count = audit.flagged.count((_, entry) => entry.is_near_singularity())
+  out.extend("Near a wrist singularity (|j5| <= {audit.tolerance}): {near_count}\n")
   for _, entry in audit.flagged {
-    if not entry.is_near_singularity { continue }
-    out.add("  {entry.position.name}: j5 is {arm.wrist_angle(entry.position.pose)}\n")
-    add_places(edit out, entry.places, jobs)
+    angle = entry.singular_wrist else continue
+    out.extend("  {entry.name}: j5 is {angle}\n")
+    add_places(edit out, entry.places, jobs, send)
   }
 
-  out.add("Unused positions: {names.size - audit.used.count()}\n")
-  names.each_in(0, names.id_limit, (id, name) => {
-    if not audit.used.has(id) { out.add("  {name.utf8_lossy()}\n") }
+  out.extend("Unused positions: {names.size - audit.used.count()}\n")
+  names.each_not_in(audit.used, name => {
+    out.extend("  ")
+    out.extend(name)
+    end_line(edit out, send)
   })
 
-  out + summary(audit, names.size, jobs.size)
+  out.extend(summary(audit, names.size, jobs.bounds.size - 1))
+  send(out)
 }
 
 fn describe_joints(entry: Entry, limits: arm.Limits) -> Text {
-  descriptions = entry.joints_out_of_limits.map(joint => {
-    range = limits[joint]
-    "j{joint + 1} is {entry.position.pose[joint]}, outside {range.min} to {range.max}"
+  descriptions = entry.out_of_limits.map(joint => {
+    range = limits[joint.index]
+    "j{joint.index + 1} is {joint.angle}, outside {range.min} to {range.max}"
   })
 
   descriptions.join("; ")
 }
 
-fn add_places(edit out: Text, places: [Place], jobs: [Text]) {
-  if places.is_empty() { out.add("    (no job uses it)\n") }
-  for place in places { out.add("    {jobs[place.job]}:{place.line}\n") }
+fn add_places<E>(edit out: List<u8>, places: Places, jobs: JobLabels, send: fn([u8]) fails E) {
+  if places.is_empty() {
+    out.extend("    (no job uses it)")
+    end_line(edit out, send)
+  }
+
+  places.each(place => {
+    out.extend(jobs.text[jobs.bounds[place.job]..jobs.bounds[place.job + 1]])
+    out.extend_number(place.line, 10)
+    end_line(edit out, send)
+  })
+}
+
+inline fn end_line<E>(edit out: List<u8>, send: fn([u8]) fails E) {
+  out.push('\n')
+  if out.size >= piece_size {
+    send(out)
+    out.clear()
+  }
 }
 
 fn summary(audit: Audit, position_count: Size, job_count: Size) -> Text {

@@ -114,7 +114,7 @@ simd fn Skimmer.check(self, take rows: List<u8>) -> CheckedTable {
   }
 
   positions = tables.read_positions(doubtful.utf8_lossy(), @limits)
-  for index, position in take positions {
+  for index, position in positions {
     table.check(doubtful_ids[index], position, @limits, @tolerance)
   }
 

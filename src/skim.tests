@@ -16,7 +16,10 @@ fn describe(table: CheckedTable) -> Text {
     text.add(" {name.utf8_lossy()} {set.is_flagged(id, name.size)}")
   })
 
-  for id, entry in table.flagged { text.add("\n{id} {entry}") }
+  for id, entry in table.flagged {
+    text.add("\n{id} {entry.name} {entry.out_of_limits} {entry.singular_wrist else "-"}")
+  }
+
   text
 }
 

@@ -52,3 +52,18 @@ code=0
 "$PROGRAM" -p positions.csv -l limits.csv -t 1.5 [0-9]*.job > out || code=$?
 test "$code" = 1
 diff expected out
+
+# A report of several megabytes is written in pieces.
+awk 'BEGIN { for (line = 1; line <= 200000; line++) print "MOVJ TRAY" }' > typos.job
+echo 'name,j1,j2,j3,j4,j5,j6' > empty.csv
+awk 'BEGIN {
+  print "Missing from the table: 1\n  TRAY"
+  for (line = 1; line <= 200000; line++) print "    typos.job:" line
+  print "Out of limits: 0\nNear a wrist singularity (|j5| <= 1): 0\nUnused positions: 0"
+  print "FAILED: checked 0 positions, and 200,000 references in 1 job"
+}' > expected
+
+code=0
+"$PROGRAM" -p empty.csv -l limits.csv -t 1 typos.job > out || code=$?
+test "$code" = 1
+cmp expected out
