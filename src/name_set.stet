@@ -154,7 +154,10 @@ pub inline fn NameSet.guess(self, hash: u64) -> Id {
 
 pub inline fn NameSet.prefetch_bucket(self, hash: u64) { @buckets.prefetch(@bucket_of(hash)) }
 
-pub inline fn NameSet.prefetch_name(self, id: Id) { @list.bytes.prefetch(id * alignment) }
+pub inline fn NameSet.prefetch_name(self, id: Id) {
+  @list.bytes.prefetch(id * alignment)
+  @list.bytes.prefetch(id * alignment + window - 1)
+}
 
 // Whether the word of `size` bytes at `start` is the name that has this Id, and isn't flagged.
 pub inline fn NameSet.is_plain(self, id: Id, text: [u8], start: Size, size: Size) -> Bool {

@@ -112,13 +112,11 @@ pub fn Scanner.scan(edit self, take job: List<u8>, index: Size) {
   job.reserve_exact(sieve.overrun)
   job.grow_by(sieve.overrun, ' ')
 
-  var lines = LineCounter.new(job)
-  @picks.begin_job()
+  @picks.begin_job(job)
   for from in 0..size by sieve.stretch {
     @finder.sieve.sift(job[from..], min(size - from, sieve.stretch), edit @picks)
-    for i in 0..@settle_plain_uses(job[from..]) {
-      @add_word(job, from + @unsettled[i], index, edit lines)
-    }
+    count = @settle_plain_uses(job[from..])
+    for i in 0..count { @add_word(job, from + @unsettled[i], index) }
   }
 }
 
@@ -154,33 +152,17 @@ simd fn Scanner.settle_plain_uses(edit self, text: [u8]) -> Size {
 }
 
 // Adds the word that starts here, if it's a reference.
-simd fn Scanner.add_word(edit self, job: [u8], start: Size, index: Size, edit lines: LineCounter) {
+simd fn Scanner.add_word(edit self, job: [u8], start: Size, index: Size) {
+  place = Place { job: index, line: @picks.line_at(start % sieve.stretch) }
   end = job.skip(start, name_bytes)
   word = job[start..end]
   if @finder.names.find(job, start, word.size) is some(id) {
     @found.used.add_if(id, true)
     @found.count += 1
-    if @finder.names.is_flagged(id, word.size) {
-      @found.flagged.push(Use { id, place: Place { job: index, line: lines.line_at(job, start) } })
-    }
+    if @finder.names.is_flagged(id, word.size) { @found.flagged.push(Use { id, place }) }
   } else if (write_series(word, edit @series) and @finder.series.has(@series))
       or moves.is_target(job, start, end, @finder.instructions) {
-    place = Place { job: index, line: lines.line_at(job, start) }
     @found.missing.push(Missing { name: word.utf8_lossy(), place })
     @found.count += 1
   }
-}
-
-// Gives line numbers for rising offsets, and reads each byte once.
-type LineCounter { line_end: u8, counted_to: Size = 0, line: Size = 1 }
-
-// Lines end in LF or CR LF, or in CR if the job has no LF at all.
-fn LineCounter.new(job: [u8]) -> LineCounter {
-  LineCounter { line_end: if job.has('\n') { '\n' } else { '\r' } }
-}
-
-fn LineCounter.line_at(edit self, job: [u8], offset: Size) -> Size {
-  @line += job[@counted_to..offset].count(byte => byte == @line_end)
-  @counted_to = offset
-  @line
 }

@@ -73,6 +73,13 @@ pub type Picks {
   pub readonly count: Size = 0,
   name_mask: [u8; stretch / 8 + 16] = [0; stretch / 8 + 16],  // A bit for each byte of a word.
 
+  line_ends: [u64; stretch / block] = [0; stretch / block],  // A bit for each line's end.
+  // The line that each block starts on.
+  first_lines: [Int; stretch / block] = [0; stretch / block],
+
+  line_end: u8 = '\n',
+  next_line: Int = 1,
+
   // These carry over to the next stretch, as 0 or 1.
   ends_in_word: u64 = 0,
   ends_after_move: u64 = 0,
@@ -80,7 +87,17 @@ pub type Picks {
 
 pub fn Picks.new() -> Picks { Picks {} }
 
-pub fn Picks.begin_job(edit self) { (@ends_in_word, @ends_after_move) = (0, 0) }
+// Lines end in LF or CR LF, or in CR if the job has no LF at all.
+pub fn Picks.begin_job(edit self, job: [u8]) {
+  @line_end = if job.has('\n') { '\n' } else { '\r' }
+  (@next_line, @ends_in_word, @ends_after_move) = (1, 0, 0)
+}
+
+// Returns the job's line for a place in the stretch.
+pub inline fn Picks.line_at(self, at: Size) -> Size {
+  earlier_bytes = (u64(1) << (at % block)) - 1
+  @first_lines[at / block] + (@line_ends[at / block] & earlier_bytes).count_ones()
+}
 
 // Returns the size of the word that starts here, or `limit` if that's less.
 pub inline fn Picks.word_size(self, start: Size, limit: Size) -> Size {
@@ -95,7 +112,8 @@ pub simd fn Sieve.sift(self, text: [u8], size: Size, edit picks: Picks) {
 
   tests = copy @tests
   var count: Size = 0, in_word = picks.ends_in_word, after_move = picks.ends_after_move
-  var at: Size = 0
+  line_end = picks.line_end
+  var at: Size = 0, line = picks.next_line
   while at < size {
     bytes = text[at..at + block + depth]
     var groups = [u8(255); block]
@@ -106,6 +124,10 @@ pub simd fn Sieve.sift(self, text: [u8], size: Size, edit picks: Picks) {
         groups[k] &= low[bytes[k + place] & 15] & high[bytes[k + place] >> 4]
       }
     }
+
+    line_ends = masks.bitmask_x64(k => bytes[k] == line_end)
+    (picks.line_ends[at / block], picks.first_lines[at / block]) = (line_ends, line)
+    line += line_ends.count_ones()
 
     word_bytes = masks.bitmask_x64(k => is_name_byte(bytes[k]))
     picks.name_mask.store_le64(at / 8, word_bytes)
@@ -140,7 +162,8 @@ pub simd fn Sieve.sift(self, text: [u8], size: Size, edit picks: Picks) {
   // The last word may run on into the next block.
   rest = text[at..at + block]
   picks.name_mask.store_le64(at / 8, masks.bitmask_x64(k => is_name_byte(rest[k])))
-  (picks.count, picks.ends_in_word, picks.ends_after_move) = (count, in_word, after_move)
+  (picks.count, picks.next_line) = (count, line)
+  (picks.ends_in_word, picks.ends_after_move) = (in_word, after_move)
 }
 
 // This is names.name_bytes, in a form that vectors can test.

@@ -11,6 +11,7 @@ fn picked_words(text: Str) -> Text {
 
   padded = text + " ".repeat(overrun)
   var picks = Picks.new(), words = List<Str>()
+  picks.begin_job(text)
   for from in 0..text.size by stretch {
     sieve.sift(padded.bytes[from..], min(text.size - from, stretch), edit picks)
     for start in picks.starts[..picks.count] {
