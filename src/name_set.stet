@@ -118,32 +118,37 @@ pub simd fn NameSet.of(take list: NameList) -> NameSet? {
   })
 
   set.list = list
-  for name, id in set.overflow {
-    twin = set.find_in_slots(set.list.bytes, id * alignment, name.size)
-    if twin is some(other) and other != id { return none }
-  }
-
+  has_duplicate |= set.overflow.any(
+    (name, id) => set.find(set.list.bytes, id * alignment, name.size) != id
+  )
   if has_duplicate { none } else { set }
 }
 
 // A name that's listed twice is refused a slot the second time, since its hash is the same.
 inline fn NameSet.claim_slot(edit self, hash: u64, id: Id) -> Bool {
-  at = @bucket_of(hash)
-  free = first_lane(k => @buckets[at][k] == 0)
-  if id > @id_mask or free == lanes or @matching_lane(hash) < lanes { return false }
-  @buckets[at][free] = (u32.wrap(hash) & ~@id_mask) | u32(id)
+  if id > @id_mask or not @has_room_for(hash) { return false }
+  edit bucket = @buckets[@bucket_of(hash)]
+  bucket[first_lane(k => bucket[k] == 0)] = (u32.wrap(hash) & ~@id_mask) | u32(id)
   true
+}
+
+// Once this is false it stays false, since a bucket fills in order and is never emptied.
+inline fn NameSet.has_room_for(self, hash: u64) -> Bool {
+  (@buckets[@bucket_of(hash)][lanes - 1] == 0) & (@matching_lane(hash) == lanes)
 }
 
 // Looks up the `size` bytes at `start`.
 pub inline fn NameSet.find(self, text: [u8], start: Size, size: Size) -> Id? {
-  @find_in_slots(text, start, size) else @overflow.get(text[start..start + size])
-}
+  if size < window {
+    word_hash = hash(text, start, size)
+    id = @guess(word_hash)
+    if @is_named(id, text, start, size, flagged_mark) { return id }
 
-inline fn NameSet.find_in_slots(self, text: [u8], start: Size, size: Size) -> Id? {
-  if size >= window { return none }
-  id = @guess(hash(text, start, size))
-  if @is_named(id, text, start, size, flagged_mark) { id } else { none }
+    // If the table had this name, it would have been given a slot.
+    if @has_room_for(word_hash) and @list.id_limit <= @id_mask { return none }
+  }
+
+  @overflow.get(text[start..start + size])
 }
 
 // Returns the only Id that a name with this hash can have, if it has a slot. For any other word it

@@ -2,6 +2,7 @@
 //
 // A sieve picks out the words that might be references, and only those are looked up. The lookups
 // are made in stages, many words at a time, so that their waits for memory overlap.
+import masks
 import parallel
 import ./moves
 import ./name_set { Id, IdSet, NameList, NameSet }
@@ -154,15 +155,24 @@ simd fn Scanner.settle_plain_uses(edit self, text: [u8]) -> Size {
 // Adds the word that starts here, if it's a reference.
 simd fn Scanner.add_word(edit self, job: [u8], start: Size, index: Size) {
   place = Place { job: index, line: @picks.line_at(start % sieve.stretch) }
-  end = job.skip(start, name_bytes)
+  size = @picks.word_size(start % sieve.stretch, name_set.window)
+  end = if size < name_set.window { start + size } else { job.skip(start, name_bytes) }
   word = job[start..end]
   if @finder.names.find(job, start, word.size) is some(id) {
     @found.used.add_if(id, true)
     @found.count += 1
     if @finder.names.is_flagged(id, word.size) { @found.flagged.push(Use { id, place }) }
-  } else if (write_series(word, edit @series) and @finder.series.has(@series))
+  } else if @is_in_series(job, start, end)
       or moves.is_target(job, start, end, @finder.instructions) {
     @found.missing.push(Missing { name: word.utf8_lossy(), place })
     @found.count += 1
   }
+}
+
+inline fn Scanner.is_in_series(edit self, job: [u8], start: Size, end: Size) -> Bool {
+  // Most words have no digit, and a vector can tell that quickly.
+  first_bytes = job[start..start + 32]
+  digits = masks.bitmask_x32(k => first_bytes[k] -% '0' < 10)
+  if digits.trailing_zeros() >= end - start { return false }
+  write_series(job[start..end], edit @series) and @finder.series.has(@series)
 }

@@ -25,6 +25,10 @@ pub fn read(
     header = try input.read_until('\n')
     if input.fill(1) == 0 { return none }  // The header may have had no LF.
     skimmer = Skimmer.new(header, limits, tolerance)
+    if input.fill(piece_size) < piece_size {
+      return skimmer.check(try next_rows(edit input, piece_size))  // It isn't worth starting cores.
+    }
+
     (table, _) = cores.fold_stream(
       input,
       (edit rest) => next_rows(edit rest, piece_size),
