@@ -64,10 +64,10 @@ pub fn CheckedTable.append(edit self, take more: CheckedTable) {
 fn check(position: Position, limits: Limits, tolerance: Tolerance) -> Entry {
   require position.pose.size == limits.size
 
-  tested claim result.is_out_of_limits()
+  claim result.is_out_of_limits()
     == any joint in 0..limits.size { arm.is_outside(position.pose[joint], limits[joint]) }
-  tested claim result.is_near_singularity() == arm.is_near_singularity(position.pose, tolerance)
-  tested claim result.name == position.name
+  claim result.is_near_singularity() == arm.is_near_singularity(position.pose, tolerance)
+  claim result.name == position.name
 
   pose = position.pose
   out_of_limits =
