@@ -120,6 +120,13 @@ test "jobs that are scanned together are reported in the order given" with scena
   })
 }
 
+test "of several jobs that can't be audited, the first is reported" with scenarios {
+  with_cell(() => {
+    jobs = List.filled_by(2 * batch_count, i => if i < 101 { "good" } else { "absent{i}" })
+    expect audit_jobs(jobs.join(" ")) == refusal("absent101: no such file or folder")
+  })
+}
+
 test "a mistake in a table is reported with its file and line" with scenarios {
   with_cell(() => {
     write_file("table", "{positions_csv}\nHOME,0,0,0,0,0,0")

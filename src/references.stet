@@ -133,6 +133,7 @@ simd fn Scanner.settle_plain_uses(edit self, text: [u8]) -> Size {
     (@sizes[i], @hashes[i]) = (u8(size), hash)
   }
 
+  // Each hash is replaced by the Id that it leads to.
   for edit hash in @hashes[..starts.size] {
     id = names.guess(hash)
     names.prefetch_name(id)

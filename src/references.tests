@@ -301,6 +301,11 @@ test "generated jobs agree with the plain version" (size: u8) {
   expect finders.scan(job) == scan_each_word(table_of_names, extra_moves, job)
 }
 
+test "the last names of a large table are found like the first" {
+  many = List.filled_by(20_000, i => Name("P{i}")) + [Name("zone"), Name("Rack_1")]
+  expect scan(many, "zone rack_2") == scan_each_word(many, [], "zone rack_2")
+}
+
 test "a job can have a name in every other byte" {
   job = "P ".repeat(sieve.stretch + 1)
   expect scan(["P"], job) == scan_each_word(["P"], [], job)

@@ -11,7 +11,7 @@ const digit_bytes = ascii_set("0123456789")
 // `read` needs this many bytes after a number.
 pub const overrun = 16
 
-// Angles beyond ten digits all tie, which `read` never reaches.
+// Angles of 1e10 or more all tie with each other, and are beyond any that `read` accepts.
 pub fn of(angle: Angle) -> Int { angle.truncated(places, max_digits: 18) }
 
 // Reads a number such as -12.345 at `start`, and returns its rough value and where it stops.

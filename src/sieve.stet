@@ -67,20 +67,21 @@ pub const max_picks = stretch / 2
 // A stretch is read this far past its end.
 pub const overrun = 2 * block + depth
 
-// The words that start in one stretch.
+// The words that were picked from one stretch, and what's needed to find their sizes and lines.
 pub type Picks {
   pub readonly starts: [u16; max_picks + block] = [0; max_picks + block],
   pub readonly count: Size = 0,
-  name_mask: [u8; stretch / 8 + 16] = [0; stretch / 8 + 16],  // A bit for each byte of a word.
+  line_end: u8 = '\n',
 
-  line_ends: [u64; stretch / block] = [0; stretch / block],  // A bit for each line's end.
+  // These have a bit for each byte that's part of a word, and for each that ends a line.
+  name_mask: [u8; stretch / 8 + 16] = [0; stretch / 8 + 16],
+  line_ends: [u64; stretch / block] = [0; stretch / block],
+
   // The line that each block starts on.
   first_lines: [Int; stretch / block] = [0; stretch / block],
 
-  line_end: u8 = '\n',
+  // These carry over to the next stretch. The last two are 0 or 1.
   next_line: Int = 1,
-
-  // These carry over to the next stretch, as 0 or 1.
   ends_in_word: u64 = 0,
   ends_after_move: u64 = 0,
 }
@@ -107,6 +108,7 @@ pub inline fn Picks.word_size(self, start: Size, limit: Size) -> Size {
 }
 
 // Sifts the first `size` bytes of `text`, which follow the last stretch that was sifted.
+// Call it from an ordinary function, since it loses its AVX-512 version if it's inlined.
 pub simd fn Sieve.sift(self, text: [u8], size: Size, edit picks: Picks) {
   require size <= stretch, size + overrun <= text.size
 
