@@ -41,8 +41,21 @@ Any other word is reported as missing if either of these holds:
 So `CALL TRAY` isn't reported when the table has no TRAY, unless you pass `--move CALL`. A job's own variable is reported if it meets either rule.
 
 ## What's proved and what's tested
-Two rules are proved, both in terms of the code that compares two angles. That comparison, and reading an angle, are only tested, against integers and on very long numbers.
-- A pose is marked out of limits if and only if some joint is outside its inclusive range, and exactly those joints are listed.
-- A pose is marked near a singularity exactly when joint 5 is between minus and plus the tolerance, inclusive. A joint 5 of zero always is.
+Two rules are proved for each pose that's checked exactly, both in terms of the code that compares two angles. That comparison, and reading an angle, are only tested, against integers and on very long numbers.
+- The pose is marked out of limits if and only if some joint is outside its inclusive range, and exactly those joints are listed.
+- The pose is marked near a singularity exactly when joint 5 is between minus and plus the tolerance, inclusive. A joint 5 of zero always is.
 
-The rest is only tested: reading the tables, finding references and missing names, the report and the exit codes. The search is compared with a plain reading of every word, and whole runs with a plain model. One test audits 20,000 positions and 2 million lines of jobs (75 MB), which takes about 0.2 s on four cores. Indexes and arithmetic that aren't proved safe are checked at run time.
+Every pose that's reported has been checked exactly. But most rows never are, because a quick reading to eight decimal places shows that they break neither rule. That this passes no row that it shouldn't is only tested, against the exact reading of generated and damaged tables.
+
+The rest is only tested too: reading the tables, finding references and missing names, the report and the exit codes. The search is compared with a plain reading of every word, and whole runs with a plain model. One test audits 20,000 positions and 2 million lines of jobs (75 MB). Indexes and arithmetic that aren't proved safe are checked at run time.
+
+## Speed
+`bench/plant.py` writes a plant to time it on. On four cores, with the files in the system's cache:
+
+| Positions | Jobs | Time | Memory |
+|-|-|-|-|
+| 20,000 | 2,000 (65 MB) | 0.03 s | 8 MB |
+| 200,000 | 20,000 (660 MB) | 0.25 s | 30 MB |
+| 600,000 | 60,000 (2 GB) | 0.8 s | 75 MB |
+
+The table is read more slowly, and takes far more memory, if it comes through a pipe or its headings aren't all on its first line.
