@@ -1,5 +1,6 @@
 // The arm's limits, and the two rules that a pose is checked against.
 import ./angle { Angle }
+import ./number { Number }
 
 // The joint that straightens the wrist at zero. Joints are numbered from 1.
 pub const wrist_joint = 5
@@ -15,12 +16,24 @@ pub type Pose = List<Angle> where it.size >= wrist_joint
 
 pub type Tolerance = Angle where not it.is_negative()
 
+// The spec's two rules, on exact numbers.
+pub spec fn is_outside(angle: Number, range: Range) -> Bool {
+  not range.min.value().is_at_most(angle) or not angle.is_at_most(range.max.value())
+}
+
+pub spec fn is_singular(joint_5: Number, tolerance: Tolerance) -> Bool {
+  joint_5.abs().is_at_most(tolerance.value())
+}
+
 // Returns the index of each joint that lies outside its range.
 pub fn joints_out_of_limits(pose: Pose, limits: Limits) -> List<Size> {
   require pose.size == limits.size
 
   // Each joint that's outside its range is listed, and nothing else is.
-  claim every joint in 0..pose.size { result.has(joint) == is_outside(pose[joint], limits[joint]) }
+  claim every joint in 0..pose.size {
+    result.has(joint) == is_outside(pose[joint].value(), limits[joint])
+  }
+
   claim every joint in result { joint < pose.size }
 
   var joints = List<Size>()
@@ -33,18 +46,18 @@ pub fn joints_out_of_limits(pose: Pose, limits: Limits) -> List<Size> {
   joints
 }
 
-pub spec fn is_outside(angle: Angle, range: Range) -> Bool {
-  not range.min.is_at_most(angle) or not angle.is_at_most(range.max)
-}
-
 pub fn wrist_angle(pose: Pose) -> read Angle { pose[wrist_joint - 1] }
 
 pub fn is_near_singularity(pose: Pose, tolerance: Tolerance) -> Bool {
-  // This is the spec's |j5| <= tolerance, written as -tolerance <= j5 <= tolerance.
-  claim result == (tolerance.negated().is_at_most(pose[4]) and pose[4].is_at_most(tolerance))
+  claim result == is_singular(pose[4].value(), tolerance)
+
+  // That's the same as -tolerance <= j5 <= tolerance.
+  claim result
+    == (tolerance.value().negated().is_at_most(pose[4].value()) and pose[4].is_at_most(tolerance))
 
   // A wrist that's exactly straight is flagged, however small the tolerance.
-  claim if pose[4].is_zero() { result }
+  claim if pose[4].value().units == 0 { result }
 
+  proof number.size_is_within(pose[4].value(), tolerance.value())
   wrist_angle(pose).is_no_larger_than(tolerance)
 }

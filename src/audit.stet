@@ -65,7 +65,7 @@ fn check(position: Position, limits: Limits, tolerance: Tolerance) -> Entry {
   require position.pose.size == limits.size
 
   claim result.is_out_of_limits()
-    == any joint in 0..limits.size { arm.is_outside(position.pose[joint], limits[joint]) }
+    == any joint in 0..limits.size { arm.is_outside(position.pose[joint].value(), limits[joint]) }
   claim result.is_near_singularity() == arm.is_near_singularity(position.pose, tolerance)
   claim result.name == position.name
 
