@@ -97,10 +97,18 @@ pub fn Angle.is_no_larger_than(self, other: Angle) -> Bool {
 pub fn Angle.truncated(self, places: Size, max_digits: Size) -> Int {
   require max_digits <= 18
 
+  claim result == max(-pow10(max_digits), min(@value().truncated(places), pow10(max_digits)))
+
+  proof truncates_to_digits(self, places, max_digits)
   size = @exponent + places
   if size > max_digits { return @sign * Int(10).pow(max_digits) }
 
   var value = 0
-  for i in 0..size { value = value * 10 + (@digits.get(i) else '0') - '0' }
+  for i in 0..size {
+    invariant value == leading(@digits, i)
+
+    value = value * 10 + (@digits.get(i) else '0') - '0'
+  }
+
   @sign * value
 }

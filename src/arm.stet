@@ -25,6 +25,13 @@ pub spec fn is_singular(joint_5: Number, tolerance: Tolerance) -> Bool {
   joint_5.abs().is_at_most(tolerance.value())
 }
 
+// Whether a joint with this index breaks neither rule at this angle.
+pub spec fn is_sound(angle: Number, joint: Int, limits: Limits, tolerance: Tolerance) -> Bool {
+  0 <= joint < limits.size
+    and not is_outside(angle, limits[joint])
+    and not (joint == 4 and is_singular(angle, tolerance))
+}
+
 // Returns the index of each joint that lies outside its range.
 pub fn joints_out_of_limits(pose: Pose, limits: Limits) -> List<Size> {
   require pose.size == limits.size

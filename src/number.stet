@@ -52,3 +52,11 @@ pub spec fn Number.negated(self) -> Number { Number { units: -@units, places: @p
 pub spec fn Number.abs(self) -> Number {
   if @units < 0 { @negated() } else { self }
 }
+
+// The number times 10^places, with any fraction cut off toward zero.
+pub spec fn Number.truncated(self, places: Int) -> Int {
+  opaque
+
+  size = @abs().scaled(max(@places, places)) / pow10(@places - places)
+  if @units < 0 { -size } else { size }
+}

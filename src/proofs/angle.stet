@@ -218,3 +218,37 @@ proof fn zeros_around(all: [u8], start: Int, end: Int) {
   number.digits_join(all[..end], all[end..])
   prove all[..start] + all[start..end] == all[..end] and all[..end] + all[end..] == all
 }
+
+proof fn leading_is_whole_part(digits: [u8], count: Int, more: Int) {
+  require are_digits(digits), more >= 0
+  decreases more
+  claim number.is_whole_part(leading(digits, count), leading(digits, count + more), pow10(more))
+
+  if more > 0 { leading_is_whole_part(digits, count, more - 1) }
+}
+
+proof fn truncates_to_digits(angle: Angle, places: Int, max_digits: Int) {
+  require max_digits >= 0
+
+  spec size = leading(angle.digits, angle.exponent + places)
+  claim angle.value().truncated(places) == angle.sign * size
+  claim size >= 0 and Int(10).power(max_digits) == pow10(max_digits)
+  claim if angle.exponent + places <= max_digits {
+    size < pow10(max_digits)
+  } else {
+    angle.sign == 0 or size >= pow10(max_digits)
+  }
+
+  count = angle.exponent + places
+  fine = max(places, enough_places(angle))
+  scales_to_digits(angle, fine)
+  leading_is_whole_part(angle.digits, count, fine - places)
+  number.truncates_to(angle.value(), places, fine, size)
+  leading_is_bounded(angle.digits, count)
+  leading_is_value(angle.digits, max(count, 0))
+  if count <= max_digits {
+    pow10_grows(count, max_digits)
+  } else {
+    pow10_grows(max_digits, count - 1)
+  }
+}
