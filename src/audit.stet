@@ -24,39 +24,43 @@ pub fn Entry.is_near_singularity(self) -> Bool { @singular_wrist is not none }
 fn Entry.is_flagged(self) -> Bool { @is_out_of_limits() or @is_near_singularity() }
 
 // A table whose poses have been checked. Only the flagged ones are kept, in the table's order.
-pub data CheckedTable { names: NameList = NameList.new(), flagged: Map<Id, Entry> = Map() }
+pub type CheckedTable {
+  pub readonly limits: Limits,
+  pub readonly tolerance: Tolerance,
+  pub readonly names: NameList = NameList.new(),
+  pub readonly flagged: Map<Id, Entry> = Map(),
+}
+
+pub fn CheckedTable.new(limits: Limits, tolerance: Tolerance) -> CheckedTable {
+  CheckedTable { limits, tolerance }
+}
 
 pub fn CheckedTable.of(
   positions: [Position],
   limits: Limits,
   tolerance: Tolerance,
 ) -> CheckedTable {
-  var table = CheckedTable {}
-  for position in positions {
-    id = table.names.id_limit
-    table.names.push(position.name)
-    table.check(id, position, limits, tolerance)
-  }
-
+  var table = CheckedTable.new(limits, tolerance)
+  for position in positions { table.add(position) }
   table
 }
 
-// Checks the position whose name has this Id. Ids have to come in rising order.
-pub fn CheckedTable.check(
-  edit self,
-  id: Id,
-  position: Position,
-  limits: Limits,
-  tolerance: Tolerance,
-) {
-  entry = check(position, limits, tolerance)
+pub fn CheckedTable.add(edit self, position: Position) {
+  entry = check(position, @limits, @tolerance)
+  id = @names.id_limit
+  @names.push(position.name)
   if entry.is_flagged() {
     @names.flag(id)
     @flagged[id] = entry
   }
 }
 
+// Adds a position whose pose is known to break neither rule.
+pub inline fn CheckedTable.add_sound(edit self, name: [u8]) { @names.push(name) }
+
 pub fn CheckedTable.append(edit self, take more: CheckedTable) {
+  require more.limits == @limits, more.tolerance == @tolerance
+
   for id, entry in take more.flagged { @flagged[@names.id_limit + id] = entry }
   @names.append(more.names)
 }

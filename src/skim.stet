@@ -1,16 +1,16 @@
 // Reads the position table quickly, a piece at a time on all cores.
 //
 // Most rows are plainly within the limits and far from a singularity, so only their names are kept.
-// Every other row goes to tables.read_positions and the exact rules. If anything is wrong with the
-// table, this gives up, and leaves it to that reader to say what.
+// Every other row has its angles read exactly, and goes to the exact rules. If anything is wrong
+// with the table, this gives up, and leaves it to tables.read_positions to say what.
 import cores
 import io
-import ./arm { Limits, Tolerance }
+import ./angle { Angle }
+import ./arm { Limits, Pose, Tolerance }
 import ./audit { CheckedTable }
-import ./name_set { Id }
 import ./names
 import ./rough { Safe }
-import ./tables
+import ./tables { Position }
 
 type GaveUp {}
 
@@ -33,7 +33,7 @@ pub fn read(
       input,
       (edit rest) => next_rows(edit rest, piece_size),
       :in_order,
-      CheckedTable {},
+      CheckedTable.new(limits, tolerance),
       (take rows) => skimmer.check(rows),
       (edit all, take piece) => all.append(piece),
     )
@@ -76,24 +76,30 @@ fn take_rows(edit input: io.Reader, size: Size) -> List<u8> {
 
 type Column = name | joint(Safe) | ignored
 
-type Skimmer { header: Text, columns: List<Column>, limits: Limits, tolerance: Tolerance }
+type Skimmer {
+  columns: List<Column>,
+  joint_columns: List<Size>,  // The index of each joint's column.
+  limits: Limits,
+  tolerance: Tolerance,
+}
 
-fn Skimmer.new(header_line: [u8], limits: Limits, tolerance: Tolerance) -> Skimmer {
-  if header_line.has(0) { fail GaveUp {} }
+fn Skimmer.new(header: [u8], limits: Limits, tolerance: Tolerance) -> Skimmer {
+  if header.has(0) { fail GaveUp {} }
 
-  header = header_line.utf8_lossy() + "\n"
-  joints = tables.joint_columns(limits)
-  columns = tables.position_headings(header, limits).map(heading => {
-    if joints.find(heading) is some(joint) {
-      Column.joint(Safe.for_joint(joint, limits, tolerance))
-    } else if heading == "name" {
-      Column.name
-    } else {
-      Column.ignored
-    }
-  })
+  headings = tables.position_headings(header.utf8_lossy() + "\n", limits)
+  var columns = List.filled(headings.size, Column.ignored), joint_columns = List<Size>()
+  columns[index_of("name", headings)] = :name
+  for joint, heading in tables.joint_columns(limits) {
+    index = index_of(heading, headings)
+    columns[index] = :joint(Safe.for_joint(joint, limits, tolerance))
+    joint_columns.push(index)
+  }
 
-  Skimmer { header, columns, limits, tolerance }
+  Skimmer { columns, joint_columns, limits, tolerance }
+}
+
+fn index_of(heading: Text, headings: [Text]) -> Size {
+  headings.find(heading) else panic("position_headings has checked the columns")
 }
 
 simd fn Skimmer.check(self, take rows: List<u8>) -> CheckedTable {
@@ -102,27 +108,42 @@ simd fn Skimmer.check(self, take rows: List<u8>) -> CheckedTable {
   size = rows.size
   rows.grow_by(rough.overrun, '\n')
 
-  var table = CheckedTable {}, doubtful: List<u8> = @header.bytes, doubtful_ids = List<Id>()
-  var at = rows.skip(0, "\n")
+  var table = CheckedTable.new(@limits, @tolerance), at: Size = 0
   while at < size {
-    row = @skim_row(rows, at)
-
-    // A row that has no name is either blank or wrong, so it never becomes a position.
-    if names.is_name(row.name) {
-      if not row.is_safe { doubtful_ids.push(table.names.id_limit) }
-      table.names.push(row.name)
+    if rows[at] == '\n' or rows[at..].starts_with("\r\n") {
+      at += 1
+      continue
     }
 
-    if not row.is_safe or not names.is_name(row.name) { doubtful.extend(rows[at..row.end]) }
-    at = rows.skip(row.end, "\n")
-  }
+    row = @skim_row(rows, at)
+    if row.is_safe and names.is_name(row.name) {
+      table.add_sound(row.name)
+    } else if @read_row(rows, at, row.name) is some(position) {
+      table.add(position)
+    }
 
-  positions = tables.read_positions(doubtful.utf8_lossy(), @limits)
-  for index, position in positions {
-    table.check(doubtful_ids[index], position, @limits, @tolerance)
+    at = row.end
   }
 
   table
+}
+
+// Reads a row that skim_row has found, exactly. Returns none if it's blank.
+fn Skimmer.read_row(self, text: [u8], start: Size, name: [u8]) -> Position? {
+  var cells = List<Text>(), at = start
+  for _ in @columns {
+    cell = cell_at(text, at)
+    cells.push(text[cell.start..cell.end].utf8_lossy())
+    at = cell.next + 1
+  }
+
+  if not names.is_name(name) {
+    if cells.all(cell => cell.is_blank()) { return none }
+    fail GaveUp {}
+  }
+
+  pose: Pose = @joint_columns.map(index => Angle.read(cells[index]) else fail GaveUp {})
+  Position { name: name.utf8_lossy(), pose }
 }
 
 // `end` is just after the row's LF.
@@ -130,8 +151,6 @@ data Row { name: [u8], is_safe: Bool, end: Size }
 
 inline fn Skimmer.skim_row(self, text: [u8], start: Size) -> Row {
   var name = text[..0], is_safe = true, at = start
-  if text[at..].starts_with("\r\n") { return Row { name, is_safe, end: at + 2 } }
-
   for index, column in @columns {
     if index > 0 {
       if text[at] != ',' { fail GaveUp {} }

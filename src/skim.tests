@@ -44,6 +44,14 @@ test "a table from a spreadsheet is skimmed, however it's cut into pieces" {
   expect skimmed(text, wide_limits, each(1..150)) == expected
 }
 
+test "a row of blank cells doesn't shift the names of the rows after it" {
+  blank = each(",,,,,,", "\"\",\" \",,,,,\"\n\"", "\u{a0},,,,,,\u{feff}", "", "\r")
+  text = "{header}{blank}\nP1,1,1,1,1,1,\n{blank}\nP2,10,1,1,1,1,\n{blank}\nP3,1,1,1,1,0,\n"
+  expected = plainly_read(text, wide_limits) else panic("the table should be valid")
+  expect expected.starts_with("3 names: P1 false P2 true P3 true")
+  expect skimmed(text, wide_limits, each(1, 1000)) == expected
+}
+
 test "a table that's wrong is left to the plain reader" {
   row = each(
     "P1,1,1,1,1,1",
