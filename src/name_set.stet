@@ -1,7 +1,9 @@
 // The table's names, packed so that they stay in the cache, and an index that finds most of them
 // without a branch.
+part proofs/name_list
+
 import masks
-import ./names { name_bytes }
+import ./names { is_word, name_bytes }
 
 // A name's place in its NameList. Ids rise in the table's order, with gaps.
 pub type Id = Size
@@ -16,32 +18,68 @@ const flagged_mark: u8 = 1
 // A name is hashed and compared as this many bytes, so a text needs that many from a word's start.
 pub const window = 32
 
+// This many zeros follow the last name, so that a window and a mark can be read at any Id.
+const padding = window + 1
+
 // Each name is followed by its mark, and then by zeros up to where the next one starts.
 pub type NameList {
-  bytes: List<u8> = [],
+  bytes: List<u8> = List.filled(padding, 0),
   pub readonly size: Size = 0,
   pub readonly id_limit: Id = 0,  // Every Id is below this, and the next name gets it.
 }
+  claim is_packed(@bytes, @id_limit)
 
-pub fn NameList.new() -> NameList { NameList {} }
+pub spec data Listed { name: List<u8>, is_flagged: Bool }
+
+// The name that has this Id, if one does.
+pub spec fn NameList.get(self, id: Int) -> Listed? { listed_at(@bytes, @id_limit, id) }
+
+pub fn NameList.new() -> NameList {
+  claim result.id_limit == 0
+
+  NameList {}
+}
 
 pub fn NameList.push(edit self, name: [u8]) {
-  require not name.is_empty()
+  proved require is_word(name)
 
-  @bytes.extend(name)
-  @bytes.push(plain_mark)
-  @bytes.grow_to(@bytes.size.round_up(alignment), 0)
+  claim @get(old @id_limit) == Listed { name, is_flagged: false }
+  claim every id: Int { id == old @id_limit or @get(id) == (old self).get(id) }
+
+  spec before = @bytes
+  start = @id_limit * alignment
+  id_count = name.size / alignment + 1
+  @bytes.grow_by(id_count * alignment, 0)
+  @bytes[start..start + name.size].copy_from(name)
+  proof pushing_keeps_names(before, @id_limit, name, @bytes)
   @size += 1
-  @id_limit = @bytes.size / alignment
+  @id_limit += id_count
 }
 
 pub fn NameList.append(edit self, more: NameList) {
+  claim @id_limit == old @id_limit + more.id_limit
+  claim every id: Int {
+    @get(id) == if id < old @id_limit { (old self).get(id) } else { more.get(id - old @id_limit) }
+  }
+
+  spec before = @bytes
+  @bytes.truncate(@id_limit * alignment)
   @bytes.extend(more.bytes)
+  proof joining_keeps_names(before, @id_limit, more.bytes, more.id_limit, @bytes)
   @size += more.size
   @id_limit += more.id_limit
 }
 
-pub fn NameList.flag(edit self, id: Id) { @bytes[id * alignment + @name(id).size] = flagged_mark }
+pub fn NameList.flag(edit self, id: Id) {
+  proved require @get(id) is not none
+
+  claim (old self).get(id) is some(was) and @get(id) == Listed { name: was.name, is_flagged: true }
+  claim every other: Int { other == id or @get(other) == (old self).get(other) }
+
+  spec before = @bytes
+  @bytes[id * alignment + @name(id).size] = flagged_mark
+  proof marking_keeps_names(before, @id_limit, id, @bytes)
+}
 
 // Visits the names whose ids are in from..to, in order.
 pub fn NameList.each_in<E>(self, from: Id, to: Id, visit: fn(Id, [u8]) fails E) {
@@ -58,10 +96,17 @@ pub fn NameList.each_not_in<E>(self, ids: IdSet, visit: fn([u8]) fails E) {
 }
 
 inline fn NameList.starts_name(self, id: Id) -> Bool {
+  claim if id < @id_limit { result == (@get(id) is not none) }
+
+  proof unfold listed_at(@bytes, @id_limit, id)
   id == 0 or @bytes[id * alignment - 1] <= flagged_mark
 }
 
 inline fn NameList.name(self, id: Id) -> [u8] {
+  claim if @get(id) is some(listed) { result == listed.name }
+  claim result.size == @bytes.skip(id * alignment, name_bytes) - id * alignment
+
+  proof unfold listed_at(@bytes, @id_limit, id)
   @bytes[id * alignment..@bytes.skip(id * alignment, name_bytes)]
 }
 
@@ -104,8 +149,6 @@ pub type NameSet {
 pub simd fn NameSet.of(take list: NameList) -> NameSet? {
   id_mask = u32((1 << min(list.id_limit.bit_width(), 32)) - 1)
   buckets = List.filled(list.size / (lanes / 2) + 1, [u32(0); lanes])
-  list.bytes.reserve_exact(window + 1)
-  list.bytes.grow_by(window + 1, 0)
 
   var set = NameSet { list: NameList {}, buckets, id_mask }, has_duplicate = false
   list.each_in(0, list.id_limit, (id, name) => {

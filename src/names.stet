@@ -7,7 +7,13 @@ pub const rule = "must be ASCII letters, digits and _, and not begin with a digi
 pub type Name = Text where is_name(it), "must be one word"
 
 pub fn is_name(text: [u8]) -> Bool {
+  claim if result { is_word(text) }
+
   text.size > 0 and not text[0].is_digit() and text.skip(0, name_bytes) == text.size
+}
+
+pub spec fn is_word(text: [u8]) -> Bool {
+  text.size > 0 and every byte in text { name_bytes.has(byte) }
 }
 
 expect is_name(each("P0123", "HOME_2", "_x"))
