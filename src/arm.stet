@@ -43,6 +43,9 @@ pub fn joints_out_of_limits(pose: Pose, limits: Limits) -> List<Size> {
 
   claim every joint in result { joint < pose.size }
 
+  // They're listed once each, in order.
+  claim every i in 1..result.size { result[i - 1] < result[i] }
+
   var joints = List<Size>()
   for joint, range in limits {
     if not (range.min.is_at_most(pose[joint]) and pose[joint].is_at_most(range.max)) {

@@ -1,10 +1,10 @@
 // Joins what the rules say of each position with where the jobs use it.
 import ./arm { Limits, Tolerance }
-import ./name_set { Id, IdSet, NameList }
+import ./name_set { Id, IdSet, Listed, NameList }
 import ./names { Name }
 import ./places { Places }
 import ./references { References }
-import ./tables { Position }
+import ./tables { Position, WrittenRow }
 
 // A joint's index, and its angle as it was written.
 pub data Joint { index: Size, angle: Text }
@@ -23,15 +23,73 @@ pub fn Entry.is_near_singularity(self) -> Bool { @singular_wrist is not none }
 
 fn Entry.is_flagged(self) -> Bool { @is_out_of_limits() or @is_near_singularity() }
 
+// The entry has the row's name, and just the joints that break a rule, with their angles.
+pub spec fn Entry.describes(self, row: WrittenRow, limits: Limits, tolerance: Tolerance) -> Bool {
+  listed = @out_of_limits
+  @name == row.name
+    and (every joint in 0..limits.size {
+      row.angle(joint) is some(angle)
+        and arm.is_outside(angle, limits[joint]) == any each in listed { each.index == joint }
+    })
+    and (every each in listed {
+      each.index < limits.size and row.angles.get(each.index) == each.angle.bytes
+    })
+    and (every i in 1..listed.size { listed[i - 1].index < listed[i].index })
+    and row.angle(4) is some(joint_5)
+    and (@singular_wrist is not none) == arm.is_singular(joint_5, tolerance)
+    and if @singular_wrist is some(angle) { angle == row.angles[4] }
+}
+
+// Every joint has an angle, and none of them breaks a rule.
+pub spec fn is_sound(row: WrittenRow, limits: Limits, tolerance: Tolerance) -> Bool {
+  every joint in 0..limits.size {
+    row.angle(joint) is some(angle) and arm.is_sound(angle, joint, limits, tolerance)
+  }
+}
+
+// A row's name is listed. It's flagged, and has an entry, if and only if it breaks a rule.
+pub spec fn is_recorded(
+  row: WrittenRow,
+  listed: Listed?,
+  entry: Entry?,
+  limits: Limits,
+  tolerance: Tolerance,
+) -> Bool {
+  opaque
+
+  is_flagged = not is_sound(row, limits, tolerance)
+  listed == Listed { name: row.name, is_flagged }
+    and (entry is not none) == is_flagged
+    and if entry is some(found) { found.describes(row, limits, tolerance) }
+}
+
 // A table whose poses have been checked. Only the flagged ones are kept, in the table's order.
 pub type CheckedTable {
   pub readonly limits: Limits,
   pub readonly tolerance: Tolerance,
   pub readonly names: NameList = NameList.new(),
   pub readonly flagged: Map<Id, Entry> = Map(),
+  pub readonly rows: ProofOnly<List<WrittenRow>> = proof_only([]),
+  pub readonly ids: ProofOnly<List<Id>> = proof_only([]),
+}
+  // This covers every row, whether it was checked exactly or passed by the skim.
+  claim @ids.size == @rows.size
+  claim every i, id in @ids {
+    is_recorded(@rows[i], @names.get(id), @flagged.get(id), @limits, @tolerance)
+  }
+
+  // There's no name or entry that isn't a row's.
+  claim every id in @ids { id < @names.id_limit }
+  claim every id: Id { @names.get(id) is none or @ids.has(id) }
+  claim every id, _ in @flagged { @names.get(id) is not none }
+
+pub spec fn CheckedTable.has_rules(self, limits: Limits, tolerance: Tolerance) -> Bool {
+  @limits == limits and @tolerance == tolerance
 }
 
 pub fn CheckedTable.new(limits: Limits, tolerance: Tolerance) -> CheckedTable {
+  claim result.rows == [] and result.has_rules(limits, tolerance)
+
   CheckedTable { limits, tolerance }
 }
 
@@ -40,29 +98,55 @@ pub fn CheckedTable.of(
   limits: Limits,
   tolerance: Tolerance,
 ) -> CheckedTable {
+  claim result.rows == positions.map(position => position.written())
+  claim result.has_rules(limits, tolerance)
+
   var table = CheckedTable.new(limits, tolerance)
   for position in positions { table.add(position) }
   table
 }
 
 pub fn CheckedTable.add(edit self, position: Position) {
+  claim @rows == old @rows + [position.written()]
+
   entry = check(position, @limits, @tolerance)
+  prove entry.is_flagged() == not is_sound(position.written(), @limits, @tolerance)
   id = @names.id_limit
   @names.push(position.name)
   if entry.is_flagged() {
     @names.flag(id)
     @flagged[id] = entry
   }
+
+  prove is_recorded(position.written(), @names.get(id), @flagged.get(id), @limits, @tolerance)
+  (@rows, @ids) = (proof_only(@rows + [position.written()]), proof_only(@ids + [id]))
 }
 
 // Adds a position whose pose is known to break neither rule.
-pub inline fn CheckedTable.add_sound(edit self, name: [u8]) { @names.push(name) }
+pub inline fn CheckedTable.add_sound(edit self, name: [u8], row: ProofOnly<WrittenRow>) {
+  proved require names.is_word(name) and row.name == name and is_sound(row, @limits, @tolerance)
+
+  claim @rows == old @rows + [row]
+
+  (@rows, @ids) = (proof_only(@rows + [row]), proof_only(@ids + [@names.id_limit]))
+  @names.push(name)
+}
 
 pub fn CheckedTable.append(edit self, take more: CheckedTable) {
   require more.limits == @limits, more.tolerance == @tolerance
 
-  for id, entry in take more.flagged { @flagged[@names.id_limit + id] = entry }
+  claim @rows == old @rows + more.rows
+
+  offset = @names.id_limit
+  spec (before, added) = (@flagged, more)
+  for id, entry in take more.flagged { @flagged[offset + id] = entry }
+  prove every id: Id {
+    @flagged.get(id) == if id < offset { before.get(id) } else { added.flagged.get(id - offset) }
+  }
+
   @names.append(more.names)
+  @rows = proof_only(@rows + added.rows)
+  @ids = proof_only(@ids + added.ids.map(id => Id(offset + id)))
 }
 
 fn check(position: Position, limits: Limits, tolerance: Tolerance) -> Entry {
@@ -72,6 +156,7 @@ fn check(position: Position, limits: Limits, tolerance: Tolerance) -> Entry {
     == any joint in 0..limits.size { arm.is_outside(position.pose[joint].value(), limits[joint]) }
   claim result.is_near_singularity() == arm.is_near_singularity(position.pose, tolerance)
   claim result.name == position.name
+  claim result.describes(position.written(), limits, tolerance)
 
   pose = position.pose
   out_of_limits =
@@ -82,6 +167,7 @@ fn check(position: Position, limits: Limits, tolerance: Tolerance) -> Entry {
     none
   }
 
+  prove every joint in 0..limits.size { position.written().angle(joint) == pose[joint].value() }
   Entry { name: position.name, out_of_limits, singular_wrist }
 }
 

@@ -3,8 +3,18 @@ import csv
 import ./angle { Angle }
 import ./arm { Limits, Pose, Range }
 import ./names { Name }
+import ./number { Number, number_in }
 
 pub data Position { name: Name, pose: Pose }
+
+// A row of the position table as it was written, with its angles in the order of the joints.
+pub spec data WrittenRow { name: List<u8>, angles: List<List<u8>> }
+
+pub spec fn WrittenRow.angle(self, joint: Int) -> Number? { number_in(try @angles.get(joint)) }
+
+pub spec fn Position.written(self) -> WrittenRow {
+  WrittenRow { name: @name, angles: @pose.map(angle => angle.written.bytes) }
+}
 
 // What's wrong with a file, and where, if one line is to blame.
 pub data Invalid { line: Size?, message: Text }
@@ -54,6 +64,8 @@ pub fn position_headings(text: Str, limits: Limits) -> List<Text> {
 }
 
 pub fn joint_columns(limits: Limits) -> List<Text> {
+  claim result.size == limits.size
+
   List.filled_by(limits.size, index => "j{index + 1}")
 }
 
