@@ -51,7 +51,7 @@ test "a name that's listed twice is refused, wherever it's kept" {
 
 test "a first name whose hash looks like an empty slot isn't taken for its own twin" {
   others = List.filled_by(5, i => "p".repeat(100_000 + i))
-  id_mask = NameSet.of(list_of(others))?.id_mask else 0
+  id_mask = NameSet.of(list_of(others))?.slots.id_mask else 0
   var number = 0
   while u32.wrap(hash("P{number}".pad_end(window), 0, "P{number}".size)) > id_mask { number += 1 }
   expect_set_of(["P{number}"] + others)
