@@ -132,21 +132,26 @@ pub inline fn CheckedTable.add_sound(edit self, name: [u8], row: ProofOnly<Writt
   @names.push(name)
 }
 
-pub fn CheckedTable.append(edit self, take more: CheckedTable) {
+pub fn CheckedTable.append(edit self, more: CheckedTable) {
   require more.limits == @limits, more.tolerance == @tolerance
 
   claim @rows == old @rows + more.rows
 
   offset = @names.id_limit
-  spec (before, added) = (@flagged, more)
-  for id, entry in take more.flagged { @flagged[offset + id] = entry }
-  prove every id: Id {
-    @flagged.get(id) == if id < offset { before.get(id) } else { added.flagged.get(id - offset) }
+  for id, entry in more.flagged {
+    invariant every other in 0..offset { @flagged.get(other) == (old @flagged).get(other) }
+    invariant every other: Id {
+      other < offset
+        or @flagged.get(other)
+          == if _rest.has(other - offset) { none } else { more.flagged.get(other - offset) }
+    }
+
+    @flagged[offset + id] = entry
   }
 
   @names.append(more.names)
-  @rows = proof_only(@rows + added.rows)
-  @ids = proof_only(@ids + added.ids.map(id => Id(offset + id)))
+  @rows = proof_only(@rows + more.rows)
+  @ids = proof_only(@ids + more.ids.map(id => Id(offset + id)))
 }
 
 fn check(position: Position, limits: Limits, tolerance: Tolerance) -> Entry {

@@ -16,5 +16,19 @@ pub spec fn is_word(text: [u8]) -> Bool {
   text.size > 0 and every byte in text { name_bytes.has(byte) }
 }
 
+// A whole word starts here: it isn't the tail of a longer one.
+pub spec fn starts_word(job: [u8], at: Int) -> Bool {
+  is_in_word(job, at) and not is_in_word(job, at - 1)
+}
+
+pub spec fn is_in_word(job: [u8], at: Int) -> Bool {
+  0 <= at < job.size and name_bytes.has(job[at])
+}
+
+// The word that starts here, to its very end.
+pub spec fn word_at(job: [u8], at: Int) -> [u8] {
+  if 0 <= at <= job.size { job[at..job.skip(at, name_bytes)] } else { [] }
+}
+
 expect is_name(each("P0123", "HOME_2", "_x"))
 expect not is_name(each("", "12", "1P", "P 1", "P-1", "P[1]", "TÜR"))

@@ -115,7 +115,7 @@ pub fn Scanner.scan(edit self, take job: List<u8>, index: Size) {
 
   @picks.begin_job(job)
   for from in 0..size by sieve.stretch {
-    @finder.sieve.sift(job[from..], min(size - from, sieve.stretch), edit @picks)
+    @finder.sieve.sift(job, from, min(size - from, sieve.stretch), edit @picks)
     count = @settle_plain_uses(job[from..])
     for i in 0..count { @add_word(job, from + @unsettled[i], index) }
   }

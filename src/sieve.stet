@@ -2,7 +2,10 @@
 //
 // A word is picked if it begins as a name does, or if the word before it begins as a move
 // instruction does. Others may be picked too, so each still has to be looked up.
+part proofs/sieve
+
 import masks
+import ./names { is_in_word, name_bytes, starts_word }
 
 // How many of a word's first bytes are tested.
 pub const depth = 3
@@ -18,41 +21,112 @@ const name_bits: u8 = (1 << name_groups) - 1
 
 type ByteTest { low: [u8; 16] = [0; 16], high: [u8; 16] = [0; 16] }
 
-fn ByteTest.allow(edit self, byte: u8, group: u8) {
-  @low[byte & 15] |= group
-  @high[byte >> 4] |= group
+fn ByteTest.allow(edit self, byte: u8, group: Size) {
+  require group < 8
+
+  claim @covers(old self) and @passes(byte, group)
+
+  @low[byte & 15] |= u8(1) << group
+  @high[byte >> 4] |= u8(1) << group
 }
 
 pub type Sieve { tests: [ByteTest; depth] }
 
+// Whether a text that has these bytes from `at` on begins with the prefix.
+pub spec fn begins_with(text: [u8], at: Int, prefix: [u8], ignores_case: Bool) -> Bool {
+  0 <= at
+    and at + prefix.size <= text.size
+    and every place in 0..prefix.size { suits(text[at + place], prefix[place], ignores_case) }
+}
+
+pub spec fn suits(byte: u8, wanted: u8, ignores_case: Bool) -> Bool {
+  if wanted == '#' { return '0' <= byte <= '9' }
+  byte == wanted or (ignores_case and byte.lower_ascii() == wanted.lower_ascii())
+}
+
+// Whatever begins with this prefix passes as a name, or as a move.
+pub spec fn Sieve.has_name(self, prefix: [u8], ignores_case: Bool) -> Bool {
+  @has_among(prefix, ignores_case, 0, name_groups)
+}
+
+pub spec fn Sieve.has_move(self, prefix: [u8], ignores_case: Bool) -> Bool {
+  @has_among(prefix, ignores_case, name_groups, move_groups)
+}
+
 pub fn Sieve.new(names: [Prefix], moves: [Prefix]) -> Sieve {
+  claim every prefix in names { result.has_name(prefix.bytes, prefix.ignores_case) }
+  claim every prefix in moves { result.has_move(prefix.bytes, prefix.ignores_case) }
+
   var sieve = Sieve { tests: [ByteTest {}; depth] }
   sieve.add(names, 0, name_groups)
+  spec before = sieve
   sieve.add(moves, name_groups, move_groups)
+  proof growing_keeps_prefixes(before, sieve, names, 0, name_groups)
   sieve
 }
 
 // A group passes any mix of its prefixes' bytes, so it's best that they're alike.
 fn Sieve.add(edit self, prefixes: [Prefix], first_group: Size, group_count: Size) {
+  claim @covers(old self)
+  claim every prefix in prefixes {
+    @has_among(prefix.bytes, prefix.ignores_case, first_group, group_count)
+  }
+
   var group_of = Map<(u8, Size, Bool), Size>()
-  for prefix in prefixes {
+  for done, prefix in prefixes {
+    invariant @covers(old self)
+    invariant every _, group in group_of { first_group <= group < first_group + group_count }
+    invariant every earlier in prefixes[..done] {
+      @has_among(earlier.bytes, earlier.ignores_case, first_group, group_count)
+    }
+
     kind = (prefix.bytes[0], prefix.bytes.find_or_end('#'), prefix.ignores_case)
     group = group_of.get_or_insert(kind, first_group + group_of.size % group_count)
-    @allow(prefix, u8(1) << group)
+    spec before = self
+    @allow(prefix, group)
+    proof growing_keeps_prefixes(before, self, prefixes[..done], first_group, group_count)
   }
 }
 
-fn Sieve.allow(edit self, prefix: Prefix, group: u8) {
-  for place, edit test in @tests {
-    match prefix.bytes.get(place) {
-      none => for half in u8(0)..16 { test.allow(half * 17, group) }
-      some('#') => for digit in "0123456789".bytes { test.allow(digit, group) }
-      some(byte) if prefix.ignores_case => {
-        test.allow(byte.lower_ascii(), group)
-        test.allow(byte.upper_ascii(), group)
-      }
-      some(byte) => test.allow(byte, group)
+fn Sieve.allow(edit self, prefix: Prefix, group: Size) {
+  require group < 8
+
+  claim @covers(old self) and @has_in(prefix.bytes, prefix.ignores_case, group)
+
+  for place in 0..depth {
+    invariant @covers(old self)
+    invariant every done in 0..place {
+      @tests[done].passes_all(prefix.bytes.get(done), prefix.ignores_case, group)
     }
+
+    @tests[place].allow_all(prefix.bytes.get(place), prefix.ignores_case, group)
+  }
+}
+
+// Allows each byte that suits the one that's wanted, or any byte at all if none is.
+fn ByteTest.allow_all(edit self, wanted: u8?, ignores_case: Bool, group: Size) {
+  require group < 8
+
+  claim @covers(old self) and @passes_all(wanted, ignores_case, group)
+
+  match wanted {
+    none => for half in 0..16 {
+      invariant @covers(old self)
+      invariant every done in 0..half { has_bit(@low[done], group) and has_bit(@high[done], group) }
+
+      @allow(u8(half * 17), group)
+    }
+    some('#') => for digit in 0..10 {
+      invariant @covers(old self)
+      invariant every done in 0..digit { has_bit(@low[done], group) and has_bit(@high[3], group) }
+
+      @allow(u8('0' + digit), group)
+    }
+    some(byte) if ignores_case => {
+      @allow(byte.lower_ascii(), group)
+      @allow(byte.upper_ascii(), group)
+    }
+    some(byte) => @allow(byte, group)
   }
 }
 
@@ -89,13 +163,53 @@ pub type Picks {
 pub fn Picks.new() -> Picks { Picks {} }
 
 // Lines end in LF or CR LF, or in CR if the job has no LF at all.
+pub spec fn line_end_of(job: [u8]) -> u8 {
+  if job.has('\n') { '\n' } else { '\r' }
+}
+
+pub spec fn line_of(job: [u8], at: Int) -> Int {
+  opaque
+
+  1 + job[..max(0, min(at, job.size))].count_of(line_end_of(job))
+}
+
+// Whether the last word that starts before `at` passes as a move.
+pub spec fn Sieve.follows_move(self, job: [u8], at: Int) -> Bool {
+  decreases max(at, 0)
+
+  if at <= 0 { return false }
+  if starts_word(job, at - 1) { @passes_move(job, at - 1) } else { @follows_move(job, at - 1) }
+}
+
+pub spec fn Sieve.must_pick(self, job: [u8], at: Int) -> Bool {
+  starts_word(job, at) and (@passes_name(job, at) or @follows_move(job, at))
+}
+
+// What carries over is right for a stretch that starts at `from`.
+pub spec fn Picks.is_ready(self, sieve: Sieve, job: [u8], from: Int) -> Bool {
+  @line_end == line_end_of(job)
+    and @next_line == line_of(job, from)
+    and @ends_in_word == Int(is_in_word(job, from - 1))
+    and @ends_after_move == Int(sieve.follows_move(job, from))
+}
+
+// The sizes and the lines are right for each word that starts in `size` bytes at `from`.
+pub spec fn Picks.describes(self, job: [u8], from: Int, size: Int) -> Bool {
+  (every at in 0..size + block { @is_in_word(at) == is_in_word(job, from + at) })
+    and every at in 0..size { @line(at) == line_of(job, from + at) }
+}
+
 pub fn Picks.begin_job(edit self, job: [u8]) {
+  claim every sieve: Sieve { @is_ready(sieve, job, 0) }
+
   @line_end = if job.has('\n') { '\n' } else { '\r' }
   (@next_line, @ends_in_word, @ends_after_move) = (1, 0, 0)
 }
 
 // Returns the job's line for a place in the stretch.
 pub inline fn Picks.line_at(self, at: Size) -> Size {
+  claim result == @line(at)
+
   earlier_bytes = (u64(1) << (at % block)) - 1
   @first_lines[at / block] + (@line_ends[at / block] & earlier_bytes).count_ones()
 }
@@ -104,71 +218,177 @@ pub inline fn Picks.line_at(self, at: Size) -> Size {
 pub inline fn Picks.word_size(self, start: Size, limit: Size) -> Size {
   require limit <= 56
 
-  ((~@name_mask.load_le64(start / 8) >> (start % 8)) | (u64(1) << limit)).trailing_zeros()
+  claim result <= limit and (result == limit or not @is_in_word(start + result))
+  claim every at in start..start + result { @is_in_word(at) }
+
+  bits = @name_mask.load_le64(start / 8)
+  proof loaded_bits(@name_mask, start / 8)
+  run_size(bits, start % 8, limit)
 }
 
-// Sifts the first `size` bytes of `text`, which follow the last stretch that was sifted.
-// Call it from an ordinary function, since it loses its AVX-512 version if it's inlined.
-pub simd fn Sieve.sift(self, text: [u8], size: Size, edit picks: Picks) {
-  require size <= stretch, size + overrun <= text.size
+// How many bits in a row are set from this one on, up to `limit`.
+inline fn run_size(bits: u64, first: Size, limit: Size) -> Size {
+  require first < 8, limit <= 56
 
+  claim result <= limit and (result == limit or not has_bit(bits, first + result))
+  claim every k in 0..64 {
+    if first <= k < first + result { has_bit(bits, k) }
+  }
+
+  ((~bits >> first) | (u64(1) << limit)).trailing_zeros()
+}
+
+// Sifts the `size` bytes at `from`, which follow the last stretch that was sifted, and any others
+// in their last block. Call it from an ordinary function, since it loses its AVX-512 version if
+// it's inlined.
+pub simd fn Sieve.sift(self, job: [u8], from: Size, size: Size, edit picks: Picks) {
+  require size <= stretch, from + size + overrun <= job.size
+  proved require picks.is_ready(self, job, from)
+
+  spec sifted = (size + block - 1) / block * block
+  claim picks.is_ready(self, job, from + sifted) and picks.describes(job, from, sifted)
+
+  // Only the start of a whole word is picked, and none that may be a reference is passed over.
+  claim @has_picked(picks.starts, picks.count, job, from, sifted)
+
+  text = job[from..]
   tests = copy @tests
   var count: Size = 0, in_word = picks.ends_in_word, after_move = picks.ends_after_move
   line_end = picks.line_end
   var at: Size = 0, line = picks.next_line
   while at < size {
+    invariant at % block == 0 and at < size + block and picks.line_end == line_end
+    invariant in_word == Int(is_in_word(job, from + at - 1))
+    invariant after_move == Int(@follows_move(job, from + at))
+    invariant line == line_of(job, from + at)
+    invariant has_lines(picks.first_lines, picks.line_ends, job, from, at / block)
+    invariant has_word_bits(picks.name_mask, job, from, at)
+    invariant @has_picked(picks.starts, count, job, from, at)
+
+    spec base = from + at
     bytes = text[at..at + block + depth]
-    var groups = [u8(255); block]
-    for place in 0..depth {
-      low = tests[place].low
-      high = tests[place].high
-      for k in 0..block {
-        groups[k] &= low[bytes[k + place] & 15] & high[bytes[k + place] >> 4]
-      }
-    }
+    groups = groups_of(tests, bytes)
+    proof groups_are_right(self, job, base, groups)
 
     line_ends = masks.bitmask_x64(k => bytes[k] == line_end)
+    prove marks_line_ends(line_ends, job, base)
+    proof counts_lines(line_ends, job, base, block)
     (picks.line_ends[at / block], picks.first_lines[at / block]) = (line_ends, line)
     line += line_ends.count_ones()
 
-    word_bytes = masks.bitmask_x64(k => is_name_byte(bytes[k]))
-    picks.name_mask.store_le64(at / 8, word_bytes)
+    word_bytes = store_word_bits(edit picks.name_mask, bytes, at, proof_only(job), proof_only(from))
     starts = word_bytes & ~((word_bytes <<% 1) | in_word)
+    proof finds_starts(word_bytes, in_word, job, base)
     in_word = word_bytes >> 63
 
     // A bit that's added just after a move's start is carried up to the next word's start.
-    moves = starts & masks.bitmask_x64(k => groups[k] > name_bits)
+    move_like = masks.bitmask_x64(k => groups[k] > name_bits)
+    name_like = masks.bitmask_x64(k => groups[k] & name_bits != 0)
+    moves = starts & move_like
     carried = ~starts +% ((moves <<% 1) | after_move)
+    proof carries_moves(self, job, base, starts, move_like, name_like, after_move)
     after_move = u64(Int(carried < ~starts)) | (moves >> 63)
 
-    var picked = starts & (carried | masks.bitmask_x64(k => groups[k] & name_bits != 0))
-    edit out = picks.starts[count..count + block]
+    picked = starts & (carried | name_like)
+    spec before = picks.starts
+    write_starts(edit picks.starts, count, at, picked)
+    proof block_is_picked(self, before, picks.starts, count, job, from, at, picked)
     count += picked.count_ones()
-
-    // Writing a few too many is quicker than a loop whose end can't be predicted.
-    for k in 0..4 {
-      out[k] = u16(at + picked.trailing_zeros())
-      picked = masks.clear_first_set_bit(picked)
-    }
-
-    var next: Size = 4
-    while picked != 0 {
-      out[next] = u16(at + picked.trailing_zeros())
-      picked = masks.clear_first_set_bit(picked)
-      next += 1
-    }
-
     at += block
   }
 
   // The last word may run on into the next block.
-  rest = text[at..at + block]
-  picks.name_mask.store_le64(at / 8, masks.bitmask_x64(k => is_name_byte(rest[k])))
+  _ = store_word_bits(
+    edit picks.name_mask,
+    text[at..at + block],
+    at,
+    proof_only(job),
+    proof_only(from),
+  )
   (picks.count, picks.next_line) = (count, line)
   (picks.ends_in_word, picks.ends_after_move) = (in_word, after_move)
+  prove at == sifted
+  proof lines_are_right(picks, job, from, at / block)
+}
+
+// Returns the groups that pass the word at each place in a block.
+inline fn groups_of(tests: [ByteTest; depth], bytes: [u8]) -> [u8; block] {
+  require bytes.size == block + depth
+
+  claim every k in 0..block { result[k] == groups_at(tests, bytes, k, depth) }
+
+  var groups = [u8(255); block]
+  for place in 0..depth {
+    invariant every k in 0..block { groups[k] == groups_at(tests, bytes, k, place) }
+
+    low = tests[place].low
+    high = tests[place].high
+    for k in 0..block {
+      invariant every j in 0..block { groups[j] == groups_at(tests, bytes, j, place + Int(j < k)) }
+
+      groups[k] &= low[bytes[k + place] & 15] & high[bytes[k + place] >> 4]
+    }
+  }
+
+  groups
+}
+
+// Notes which bytes of the block at `at` are part of a word, and returns them as a mask.
+inline fn store_word_bits(
+  edit name_mask: [u8],
+  bytes: [u8],
+  at: Size,
+  job: ProofOnly<List<u8>>,
+  from: ProofOnly<Size>,
+) -> u64 {
+  require bytes.size >= block
+  proved require at % block == 0 and appears_at(job, bytes, from + at)
+  proved require has_word_bits(name_mask, job, from, at)
+
+  claim has_word_bits(name_mask, job, from, at + block) and marks_words(result, job, from + at)
+
+  bits = masks.bitmask_x64(k => is_name_byte(bytes[k]))
+  prove marks_words(bits, job, from + at)
+  spec before = name_mask
+  name_mask.store_le64(at / 8, bits)
+  proof stores_word_bits(before, name_mask, bits, job, from, at)
+  bits
+}
+
+// Writes the place of each bit that's picked, after the first `count` starts.
+inline fn write_starts(edit starts: [u16], count: Size, at: Size, picked: u64) {
+  claim starts.size == old starts.size and starts[..count] == (old starts)[..count]
+  claim count + picked.count_ones() <= starts.size
+  claim every i in 0..picked.count_ones() { starts[count + i] == at + nth_bit(picked, i) }
+
+  edit out = starts[count..count + block]
+  var left = picked
+
+  // Writing a few too many is quicker than a loop whose end can't be predicted.
+  for k in 0..4 {
+    invariant left == without_bits(picked, k)
+    invariant every i in 0..k { out[i] == at + nth_bit(picked, i) }
+
+    out[k] = u16(at + left.trailing_zeros())
+    left = masks.clear_first_set_bit(left)
+  }
+
+  var next: Size = 4
+  while left != 0 {
+    invariant left == without_bits(picked, next) and next <= block
+    invariant every i in 0..next { out[i] == at + nth_bit(picked, i) }
+
+    out[next] = u16(at + left.trailing_zeros())
+    left = masks.clear_first_set_bit(left)
+    next += 1
+  }
+
+  proof counts_bits_left(picked, next)
 }
 
 // This is names.name_bytes, in a form that vectors can test.
 inline fn is_name_byte(byte: u8) -> Bool {
+  claim result == name_bytes.has(byte)
+
   ((byte | 32) -% 'a' < 26) | (byte -% '0' < 10) | (byte == '_')
 }

@@ -1,5 +1,3 @@
-import ./names { name_bytes }
-
 fn picked_words(text: Str) -> Text {
   sieve = Sieve.new(
     [
@@ -13,7 +11,7 @@ fn picked_words(text: Str) -> Text {
   var picks = Picks.new(), words = List<Str>()
   picks.begin_job(text)
   for from in 0..text.size by stretch {
-    sieve.sift(padded.bytes[from..], min(text.size - from, stretch), edit picks)
+    sieve.sift(padded, from, min(text.size - from, stretch), edit picks)
     for start in picks.starts[..picks.count] {
       words.push(padded[from + start..][..picks.word_size(start, 32)])
     }
