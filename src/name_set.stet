@@ -41,6 +41,10 @@ pub spec fn NameList.has_name(self, id: Int, word: [u8]) -> Bool {
   @get(id) is some(listed) and listed.name == word
 }
 
+pub spec fn NameList.has_word(self, word: [u8]) -> Bool {
+  any id: Id { @has_name(id, word) }
+}
+
 pub spec fn NameList.has_no_repeats(self) -> Bool {
   every a: Id {
     every b: Id {
@@ -99,13 +103,6 @@ pub fn NameList.flag(edit self, id: Id) {
   proof marking_keeps_names(before, @id_limit, id, @bytes)
 }
 
-// Visits the names whose ids are in from..to, in order.
-pub fn NameList.each_in<E>(self, from: Id, to: Id, visit: fn(Id, [u8]) fails E) {
-  for id in from..to {
-    if @starts_name(id) { visit(id, @name(id)) }
-  }
-}
-
 // Visits the names whose ids aren't in the set, in order.
 pub fn NameList.each_not_in<E>(self, ids: IdSet, visit: fn([u8]) fails E) {
   for id in 0..@id_limit {
@@ -113,14 +110,14 @@ pub fn NameList.each_not_in<E>(self, ids: IdSet, visit: fn([u8]) fails E) {
   }
 }
 
-inline fn NameList.starts_name(self, id: Id) -> Bool {
+pub inline fn NameList.starts_name(self, id: Id) -> Bool {
   claim if id < @id_limit { result == (@get(id) is not none) }
 
   proof unfold listed_at(@bytes, @id_limit, id)
   id == 0 or @bytes[id * alignment - 1] <= flagged_mark
 }
 
-inline fn NameList.name(self, id: Id) -> [u8] {
+pub inline fn NameList.name(self, id: Id) -> [u8] {
   claim if @get(id) is some(listed) { result == listed.name }
   claim result.size == @bytes.skip(id * alignment, name_bytes) - id * alignment
 

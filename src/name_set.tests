@@ -1,3 +1,5 @@
+import ./helpers { ids_in }
+
 fn list_of(words: [Text]) -> NameList {
   var list = NameList.new()
   for index, word in words {
@@ -15,12 +17,12 @@ fn NameSet.id_of(self, word: Str) -> Id? { @find(word + " ".repeat(window), 0, w
 fn expect_set_of(words: [Text]) {
   set = NameSet.of(list_of(words)) else panic("the words should differ")
   var listed = List<Text>()
-  set.list.each_in(0, set.list.id_limit, (id, name) => {
-    word = name.utf8_lossy()
+  for id in ids_in(set.list) {
+    word = set.list.name(id).utf8_lossy()
     expect set.id_of(word) == id
     expect set.is_flagged(id, word.size) == (listed.size % 2 == 1)
     listed.push(word)
-  })
+  }
 
   expect listed == words.list()
   all = Set.of(words)

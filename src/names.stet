@@ -30,5 +30,13 @@ pub spec fn word_at(job: [u8], at: Int) -> [u8] {
   if 0 <= at <= job.size { job[at..job.skip(at, name_bytes)] } else { [] }
 }
 
+pub proof fn word_is_whole(job: [u8], at: Int) {
+  require starts_word(job, at)
+
+  spec word = word_at(job, at)
+  claim is_word(word) and appears_at(job, word, at) and not is_in_word(job, at + word.size)
+  claim every inside in at..at + word.size { is_in_word(job, inside) }
+}
+
 expect is_name(each("P0123", "HOME_2", "_x"))
 expect not is_name(each("", "12", "1P", "P 1", "P-1", "P[1]", "TÜR"))

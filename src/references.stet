@@ -2,8 +2,11 @@
 //
 // A sieve picks out the words that might be references, and only those are looked up. The lookups
 // are made in stages, many words at a time, so that their waits for memory overlap.
+part proofs/finder
+
 import masks
 import parallel
+import ./mentions { Vocabulary, has_number, series_of }
 import ./moves
 import ./name_set { Id, IdSet, NameList, NameSet }
 import ./names { Name, name_bytes }
@@ -29,18 +32,28 @@ pub type Finder {
   series: Set<List<u8>>,  // The series of each name that has a number in it.
   instructions: List<Name>,
 }
+  claim are_all_series(@series, @names.list)
+    and sifts_for(@sieve, @names.list, @series, @instructions)
+
+pub spec fn Finder.vocabulary(self) -> Vocabulary {
+  Vocabulary { names: @names.list, instructions: @instructions }
+}
 
 pub fn Finder.new(take names: NameSet, extra_moves: [Name]) -> Finder {
-  shapes = Shapes.of(names.list)
-  var prefixes = List<Prefix>()
-  for start in shapes.plain_starts { prefixes.push(Prefix { bytes: start, ignores_case: false }) }
-  for series in shapes.series {
-    // A number may have any length, so what follows it has no fixed place.
-    prefixes.push(caseless_prefix(series.first_items(series.find_or_end('#') + 1)))
-  }
+  claim result.vocabulary()
+    == Vocabulary { names: names.list, instructions: moves.built_in + extra_moves }
 
+  shapes = Shapes.of(names.list)
+  plain = shapes.plain_starts.map(start => Prefix { bytes: start, ignores_case: false })
+
+  // A number may have any length, so what follows it has no fixed place.
+  numbered =
+    shapes.series.map(series => caseless_prefix(series.first_items(series.find_or_end('#') + 1)))
   instructions = moves.built_in + extra_moves
-  sieve = Sieve.new(prefixes, instructions.map(name => caseless_prefix(name)))
+  sieve = Sieve.new(plain + numbered, instructions.map(name => caseless_prefix(name)))
+  prove every start in shapes.plain_starts { sieve.has_name(start, false) }
+  prove every series in shapes.series { sieve.has_name(series_prefix(series), true) }
+  prove every name in instructions { sieve.has_move(first_bytes(name), true) }
   Finder { names, sieve, series: take shapes.series, instructions }
 }
 
@@ -52,22 +65,18 @@ fn caseless_prefix(word: [u8]) -> Prefix {
 type Shapes { series: Set<List<u8>> = Set(), plain_starts: Set<List<u8>> = Set() }
 
 fn Shapes.of(list: NameList) -> Shapes {
+  claim result.are_of(list, 0, list.id_limit)
+
   part_size = 16_384
   parts = parallel.filled_by(list.id_limit.ceil_div(part_size), part => {
-    var shapes = Shapes {}, series = List<u8>()
-    list.each_in(part * part_size, min((part + 1) * part_size, list.id_limit), (_, name) => {
-      if write_series(name, edit series) {
-        if not shapes.series.has(series) { shapes.series.add(series) }
-      } else if not shapes.plain_starts.has(name.first_items(sieve.depth)) {
-        shapes.plain_starts.add(name.first_items(sieve.depth))
-      }
-    })
-
-    shapes
+    Shapes.of_part(list, part * part_size, min((part + 1) * part_size, list.id_limit))
   })
 
   var all = Shapes {}
-  for part in parts {
+  for done, part in parts {
+    invariant all.are_of(list, 0, min(done * part_size, list.id_limit))
+
+    prove part.are_of(list, done * part_size, min((done + 1) * part_size, list.id_limit))
     all.series.add_all(part.series)
     all.plain_starts.add_all(part.plain_starts)
   }
@@ -75,12 +84,42 @@ fn Shapes.of(list: NameList) -> Shapes {
   all
 }
 
-// Names are in one series if they differ only in their numbers and their case. The series of
-// ST12_Pick is st#_pick. Returns false if the name has no number.
+fn Shapes.of_part(list: NameList, from: Id, to: Id) -> Shapes {
+  require to <= list.id_limit
+
+  claim result.are_of(list, from, to)
+
+  var shapes = Shapes {}, series = List<u8>()
+  for id in from..to {
+    invariant shapes.are_of(list, from, id)
+
+    if not list.starts_name(id) { continue }
+    name = list.name(id)
+    if write_series(name, edit series) {
+      prove mentions.is_series_in(series, list)
+      if not shapes.series.has(series) { shapes.series.add(series) }
+    } else if not shapes.plain_starts.has(name.first_items(sieve.depth)) {
+      shapes.plain_starts.add(name.first_items(sieve.depth))
+    }
+  }
+
+  shapes
+}
+
+// Returns false if the name has no number.
 fn write_series(name: [u8], edit series: List<u8>) -> Bool {
+  claim series == series_of(name) and result == has_number(name)
+
   series.grow_to(name.size, 0)
   var size: Size = 0, follows_digit = false, has_digit = false
-  for byte in name {
+  for done, byte in name {
+    invariant size <= done
+      and name.size <= series.size
+      and series[..size] == series_of(name[..done])
+    invariant has_digit == has_number(name[..done])
+    invariant follows_digit == (done > 0 and name[done - 1] is '0'..='9')
+
+    prove name[..done + 1][..done] == name[..done]
     is_digit = byte.is_digit()
     series[size] = if is_digit { '#' } else { byte.lower_ascii() }
     size += Int(not (is_digit & follows_digit))
@@ -172,8 +211,8 @@ simd fn Scanner.add_word(edit self, job: [u8], start: Size, index: Size) {
 
 inline fn Scanner.is_in_series(edit self, job: [u8], start: Size, end: Size) -> Bool {
   // Most words have no digit, and a vector can tell that quickly.
-  first_bytes = job[start..start + 32]
-  digits = masks.bitmask_x32(k => first_bytes[k] -% '0' < 10)
+  bytes = job[start..start + 32]
+  digits = masks.bitmask_x32(k => bytes[k] -% '0' < 10)
   if digits.trailing_zeros() >= end - start { return false }
   write_series(job[start..end], edit @series) and @finder.series.has(@series)
 }

@@ -204,7 +204,7 @@ test "any bytes agree with the plain version" (job: List<u8>) {
 // The plain version of the search, for any bytes. It looks up every word.
 fn scan_each_word(names: [Name], extra_moves: [Name], job: [u8]) -> Found {
   instructions = moves.built_in + extra_moves
-  all_series = Set.of(names.map(name => series_of(name)).filter(series => series.has('#')))
+  all_series = Set.of(names.map(name => plain_series(name)).filter(series => series.has('#')))
   line_end: u8 = if job.has('\n') { '\n' } else { '\r' }
   var found = Found {}, line = 1, at: Size = 0, target: Size? = none
   while at < job.size {
@@ -218,7 +218,7 @@ fn scan_each_word(names: [Name], extra_moves: [Name], job: [u8]) -> Found {
     word = job[at..end]
     if names.find_where(name => name.bytes == word) is some(position) {
       found.uses.push(NamedUse { position, line })
-    } else if target == at or all_series.has(series_of(word)) {
+    } else if target == at or all_series.has(plain_series(word)) {
       found.missing.push(MissingName { name: word.utf8_lossy(), line })
     }
 
@@ -232,7 +232,7 @@ fn scan_each_word(names: [Name], extra_moves: [Name], job: [u8]) -> Found {
   found
 }
 
-fn series_of(name: [u8]) -> List<u8> {
+fn plain_series(name: [u8]) -> List<u8> {
   var series = List<u8>()
   for byte in name {
     if not byte.is_digit() {

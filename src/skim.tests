@@ -1,6 +1,6 @@
 import sim
 import system { FakeDisk }
-import ./helpers { angle }
+import ./helpers { angle, ids_in }
 import ./name_set { NameSet }
 
 with Fs, Disk, FileInfo, FileControl = FakeDisk.new()
@@ -12,9 +12,10 @@ const header = "name,j1,j2,j3,j4,j5,note\n"
 fn describe(table: CheckedTable) -> Text {
   var text = "{table.names.size} names:"
   set = NameSet.of(table.names) else return "a name is repeated"
-  set.list.each_in(0, set.list.id_limit, (id, name) => {
+  for id in ids_in(set.list) {
+    name = set.list.name(id)
     text.add(" {name.utf8_lossy()} {set.is_flagged(id, name.size)}")
-  })
+  }
 
   for id, entry in table.flagged {
     text.add("\n{id} {entry.name} {entry.out_of_limits} {entry.singular_wrist else "-"}")

@@ -1,0 +1,45 @@
+// What counts as a reference, a word at a time. Only claims use this, so none of it is built.
+import ./moves
+import ./name_set { Id, NameList }
+import ./names { Name, starts_word, word_at }
+
+// The table's names, and the instructions that are followed by a name.
+pub spec data Vocabulary { names: NameList, instructions: List<Name> }
+
+// The whole word at `at` is the name that has this Id. So P12 isn't used by P123, or by XP12.
+pub spec fn Vocabulary.is_use(self, text: [u8], at: Int, id: Int) -> Bool {
+  starts_word(text, at) and @names.has_name(id, word_at(text, at))
+}
+
+// The whole word at `at` isn't in the table, but is numbered like a name there, or a move goes to
+// it.
+pub spec fn Vocabulary.is_missing(self, text: [u8], at: Int) -> Bool {
+  word = word_at(text, at)
+  starts_word(text, at)
+    and not @names.has_word(word)
+    and ((has_number(word) and is_series_in(series_of(word), @names))
+      or moves.goes_to(text, at, at + word.size, @instructions))
+}
+
+pub spec fn is_series_in(series: [u8], list: NameList) -> Bool {
+  opaque
+
+  any id: Id {
+    list.get(id) is some(listed) and has_number(listed.name) and series_of(listed.name) == series
+  }
+}
+
+pub spec fn has_number(word: [u8]) -> Bool {
+  any byte in word { byte is '0'..='9' }
+}
+
+// Names are in one series if they differ only in their numbers and their case. The series of
+// ST12_Pick is st#_pick.
+pub spec fn series_of(word: [u8]) -> [u8] {
+  claim result.size <= word.size
+
+  last = word.last() else return []
+  before = word[..word.size - 1]
+  if last is not '0'..='9' { return series_of(before) + [last.lower_ascii()] }
+  if before.last() is some('0'..='9') { series_of(before) } else { series_of(before) + ['#'] }
+}
