@@ -73,9 +73,9 @@ fn run(options: Options) -> Bool {
         scanner.scan(read_job(job, table), first + index)
       }
 
-      take scanner.found
+      scanner.batch
     },
-    (edit so_far, take found) => so_far.add(found),
+    (edit so_far, take batch) => so_far.add(batch.found),
   )
 
   var labels = JobLabels.new()

@@ -2,6 +2,15 @@
 import ./moves
 import ./name_set { Id, NameList }
 import ./names { Name, starts_word, word_at }
+import ./places { Place }
+import ./sieve { line_of }
+
+// A job's text, and its index in the order that the jobs were given.
+pub spec data Job { index: Int, text: List<u8> }
+
+pub spec fn Job.is_place_of(self, place: Place, at: Int) -> Bool {
+  place.job == @index and place.line == line_of(@text, at)
+}
 
 // The table's names, and the instructions that are followed by a name.
 pub spec data Vocabulary { names: NameList, instructions: List<Name> }
@@ -19,6 +28,27 @@ pub spec fn Vocabulary.is_missing(self, text: [u8], at: Int) -> Bool {
     and not @names.has_word(word)
     and ((has_number(word) and is_series_in(series_of(word), @names))
       or moves.goes_to(text, at, at + word.size, @instructions))
+}
+
+// Some job uses the name that has this Id: anywhere, or else on the line that's given.
+pub spec fn Vocabulary.is_used_in(self, jobs: [Job], id: Int, place: Place?) -> Bool {
+  opaque
+
+  any job in jobs {
+    any at in 0..job.text.size {
+      @is_use(job.text, at, id) and if place is some(line) { job.is_place_of(line, at) }
+    }
+  }
+}
+
+pub spec fn Vocabulary.is_missing_in(self, jobs: [Job], name: [u8], place: Place) -> Bool {
+  opaque
+
+  any job in jobs {
+    any at in 0..job.text.size {
+      @is_missing(job.text, at) and word_at(job.text, at) == name and job.is_place_of(place, at)
+    }
+  }
 }
 
 pub spec fn is_series_in(series: [u8], list: NameList) -> Bool {
@@ -42,4 +72,25 @@ pub spec fn series_of(word: [u8]) -> [u8] {
   before = word[..word.size - 1]
   if last is not '0'..='9' { return series_of(before) + [last.lower_ascii()] }
   if before.last() is some('0'..='9') { series_of(before) } else { series_of(before) + ['#'] }
+}
+
+pub proof fn more_jobs_keep_mentions(vocabulary: Vocabulary, few: [Job], many: [Job]) {
+  require every job in few { many.has(job) }
+  claim every id: Id {
+    every place: Place? {
+      if vocabulary.is_used_in(few, id, place) { vocabulary.is_used_in(many, id, place) }
+    }
+  } by {
+    unfold vocabulary.is_used_in(few, id, place)
+    unfold vocabulary.is_used_in(many, id, place)
+  }
+
+  claim every name: Text {
+    every place: Place {
+      if vocabulary.is_missing_in(few, name, place) { vocabulary.is_missing_in(many, name, place) }
+    }
+  } by {
+    unfold vocabulary.is_missing_in(few, name, place)
+    unfold vocabulary.is_missing_in(many, name, place)
+  }
 }

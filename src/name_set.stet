@@ -45,6 +45,10 @@ pub spec fn NameList.has_word(self, word: [u8]) -> Bool {
   any id: Id { @has_name(id, word) }
 }
 
+pub spec fn NameList.has_flag(self, id: Int) -> Bool {
+  @get(id) is some(listed) and listed.is_flagged
+}
+
 pub spec fn NameList.has_no_repeats(self) -> Bool {
   every a: Id {
     every b: Id {

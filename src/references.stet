@@ -2,14 +2,14 @@
 //
 // A sieve picks out the words that might be references, and only those are looked up. The lookups
 // are made in stages, many words at a time, so that their waits for memory overlap.
-part proofs/finder
+part proofs/finder, proofs/scanner
 
 import masks
 import parallel
-import ./mentions { Vocabulary, has_number, series_of }
+import ./mentions { Job, Vocabulary, has_number, series_of }
 import ./moves
 import ./name_set { Id, IdSet, NameList, NameSet }
-import ./names { Name, name_bytes }
+import ./names { Name, name_bytes, starts_word, word_at }
 import ./places { Place }
 import ./sieve { Picks, Prefix, Sieve }
 
@@ -24,6 +24,45 @@ pub data References {
   flagged: List<Use> = [],  // Only these uses are kept, since no others are reported.
   missing: List<Missing> = [],
   count: Size = 0,
+}
+
+// The references of some jobs.
+pub type Batch {
+  pub readonly found: References,
+  pub readonly vocabulary: ProofOnly<Vocabulary>,
+  pub readonly jobs: ProofOnly<List<Job>> = proof_only([]),
+}
+  claim @found.are_real(@vocabulary, @jobs)
+  claim every job in @jobs {
+    every at in 0..job.text.size { @found.cover(@vocabulary, job, at) }
+  }
+
+// All that was found is in the jobs as a whole word, on the line that's given.
+pub spec fn References.are_real(self, vocabulary: Vocabulary, jobs: [Job]) -> Bool {
+  (every id: Id {
+    if @used.contains(id) { vocabulary.is_used_in(jobs, id, none) }
+  })
+    and (every use in @flagged { vocabulary.is_used_in(jobs, use.id, use.place) })
+    and every missing in @missing { vocabulary.is_missing_in(jobs, missing.name, missing.place) }
+}
+
+// If a reference starts at `at`, it wasn't overlooked.
+pub spec fn References.cover(self, vocabulary: Vocabulary, job: Job, at: Int) -> Bool {
+  opaque
+
+  (every id: Id {
+    if vocabulary.is_use(job.text, at, id) {
+      @used.contains(id)
+        and if vocabulary.names.has_flag(id) {
+          any use in @flagged { use.id == id and job.is_place_of(use.place, at) }
+        }
+    }
+  })
+    and if vocabulary.is_missing(job.text, at) {
+      any missing in @missing {
+        missing.name == word_at(job.text, at) and job.is_place_of(missing.place, at)
+      }
+    }
 }
 
 pub type Finder {
@@ -132,9 +171,11 @@ fn write_series(name: [u8], edit series: List<u8>) -> Bool {
 }
 
 // Scans jobs one after another, and keeps its working space between them.
-pub type Scanner {
+pub type Scanner { pub readonly batch: Batch, search: Search }
+  claim @batch.vocabulary == @search.finder.vocabulary()
+
+type Search {
   finder: read Finder,
-  pub found: References,
   picks: Picks = Picks.new(),
   hashes: [u64; sieve.max_picks] = [0; sieve.max_picks],
   sizes: [u8; sieve.max_picks] = [0; sieve.max_picks],
@@ -143,37 +184,143 @@ pub type Scanner {
 }
 
 pub fn Finder.scanner(self) -> Scanner {
-  Scanner { finder: self, found: References { used: IdSet.new(@names.list) } }
+  claim result.batch.jobs == [] and result.batch.vocabulary == @vocabulary()
+
+  found = References { used: IdSet.new(@names.list) }
+  Scanner {
+    batch: Batch { found, vocabulary: proof_only(@vocabulary()) },
+    search: Search { finder: self },
+  }
 }
 
 // Adds the references of the job that has this index.
-pub fn Scanner.scan(edit self, take job: List<u8>, index: Size) {
-  size = job.size
-  job.reserve_exact(sieve.overrun)
-  job.grow_by(sieve.overrun, ' ')
+pub fn Scanner.scan(edit self, take text: List<u8>, index: Size) {
+  claim @batch.jobs == old @batch.jobs + [Job { index, text }]
+  claim @batch.vocabulary == old @batch.vocabulary
 
-  @picks.begin_job(job)
-  for from in 0..size by sieve.stretch {
-    @finder.sieve.sift(job, from, min(size - from, sieve.stretch), edit @picks)
-    count = @settle_plain_uses(job[from..])
-    for i in 0..count { @add_word(job, from + @unsettled[i], index) }
+  spec job = Job { index, text }
+  spec jobs = @batch.jobs + [job]
+  spec before = @batch.found
+  proof mentions.more_jobs_keep_mentions(@batch.vocabulary, @batch.jobs, jobs)
+  size = text.size
+  text.reserve_exact(sieve.overrun)
+  text.grow_by(sieve.overrun, ' ')
+  @search.scan(
+    text,
+    size,
+    index,
+    edit @batch.found,
+    proof_only(Scope { vocabulary: @batch.vocabulary, jobs, job }),
+  )
+  proof growing_keeps_jobs(before, @batch.found, @batch.vocabulary, @batch.jobs)
+  @batch.jobs = proof_only(jobs)
+}
+
+// `text` is the job's `size` bytes, and then spaces.
+fn Search.scan(
+  edit self,
+  text: [u8],
+  size: Size,
+  index: Size,
+  edit found: References,
+  scope: ProofOnly<Scope>,
+) {
+  proved require scope.is_of(@finder, text)
+    and scope.job.index == index
+    and scope.job.text.size == size
+  proved require found.are_real(scope.vocabulary, scope.jobs)
+
+  claim scope.has_grown(old found, found) and scope.is_covered(found, size)
+  claim identical(@finder, old @finder)
+
+  @picks.begin_job(text)
+  var from: Size = 0
+  while from < size {
+    invariant from == size or (from < size and @picks.is_ready(@finder.sieve, text, from))
+    invariant scope.has_grown(old found, found) and scope.is_covered(found, from)
+    invariant identical(@finder, old @finder)
+
+    length = min(size - from, sieve.stretch)
+    @finder.sieve.sift(text, from, length, edit @picks)
+    spec sifted = (length + 63) / 64 * 64
+    spec before = found
+    count = @settle_plain_uses(text, from, edit found, scope, proof_only(sifted))
+    spec settled = found
+    spec picks = @picks
+    spec unsettled = @unsettled
+    for i in 0..count {
+      invariant identical(@finder, old @finder)
+        and identical(@picks, picks)
+        and @unsettled == unsettled
+      invariant scope.has_grown(settled, found)
+      invariant every done in 0..i { scope.covers(found, from + unsettled[done]) }
+
+      spec earlier = found
+      @add_word(text, from, @unsettled[i], index, edit found, scope, proof_only(sifted))
+      proof scope.growing_keeps_words(earlier, found)
+    }
+
+    proof {
+      scope.growing_keeps_words(before, found)
+      scope.growing_keeps_words(settled, found)
+      stretch_is_covered(
+        scope,
+        @finder,
+        text,
+        picks,
+        from,
+        length,
+        sifted,
+        unsettled[..count],
+        found,
+      )
+    }
+
+    from += length
   }
 }
 
 // Nearly every word that's picked is a use of a pose that isn't flagged. This adds those, puts the
 // starts of the other words in `unsettled`, and returns how many others there are.
-simd fn Scanner.settle_plain_uses(edit self, text: [u8]) -> Size {
+simd fn Search.settle_plain_uses(
+  edit self,
+  job: [u8],
+  from: Size,
+  edit found: References,
+  scope: ProofOnly<Scope>,
+  sifted: ProofOnly<Size>,
+) -> Size {
+  proved require scope.is_of(@finder, job) and found.are_real(scope.vocabulary, scope.jobs)
+  proved require @picks.describes(job, from, sifted)
+  proved require @finder.sieve.has_picked(@picks.starts, @picks.count, job, from, sifted)
+
+  claim identical(@finder, old @finder) and identical(@picks, old @picks)
+  claim scope.has_grown(old found, found) and result <= sieve.max_picks
+  claim every i in 0..result {
+    @unsettled[i] < sifted and starts_word(job, from + @unsettled[i])
+  }
+
+  claim every i in 0..@picks.count {
+    scope.covers(found, from + @picks.starts[i]) or @unsettled[..result].has(@picks.starts[i])
+  }
+
+  text = job[from..]
   names = @finder.names
   starts = @picks.starts[..@picks.count]
   for i, start in starts {
+    invariant every done in 0..i { @sizes[done] == window_size(job, from + starts[done]) }
+
     size = @picks.word_size(start, name_set.window)
+    proof measures_word(@picks, job, from, sifted, start, size)
     hash = name_set.hash(text, start, size)
     names.prefetch_bucket(hash)
     (@sizes[i], @hashes[i]) = (u8(size), hash)
   }
 
   // Each hash is replaced by the Id that it leads to.
-  for edit hash in @hashes[..starts.size] {
+  for i, edit hash in @hashes[..starts.size] {
+    invariant every done in 0..i { names.list.is_guess(@hashes[done]) }
+
     id = names.guess(hash)
     names.prefetch_name(id)
     hash = u64(id)
@@ -181,38 +328,110 @@ simd fn Scanner.settle_plain_uses(edit self, text: [u8]) -> Size {
 
   var others: Size = 0
   for i, start in starts {
+    invariant scope.has_grown(old found, found) and others <= i
+    invariant every k in 0..others {
+      @unsettled[k] < sifted and starts_word(job, from + @unsettled[k])
+    }
+
+    invariant every done in 0..i {
+      scope.covers(found, from + starts[done]) or @unsettled[..others].has(starts[done])
+    }
+
     id = Int(@hashes[i])
+    proof window_is_word(job, from, start)
     is_plain_use = names.is_plain(id, text, start, @sizes[i])
-    @found.used.add_if(id, is_plain_use)
+    spec before = found
+    found.used.add_if(id, is_plain_use)
+    proof {
+      if is_plain_use {
+        adds_use(scope, @finder, job, from + start, id, before, found)
+      }
+
+      scope.growing_keeps_words(before, found)
+    }
+
+    spec listed = @unsettled[..others]
     @unsettled[others] = start
     others += Int(not is_plain_use)
+    prove @unsettled[..others] == if is_plain_use { listed } else { listed + [start] }
   }
 
-  @found.count += starts.size - others
+  spec uncounted = found
+  found.count += starts.size - others
+  proof scope.growing_keeps_words(uncounted, found)
   others
 }
 
-// Adds the word that starts here, if it's a reference.
-simd fn Scanner.add_word(edit self, job: [u8], start: Size, index: Size) {
-  place = Place { job: index, line: @picks.line_at(start % sieve.stretch) }
-  size = @picks.word_size(start % sieve.stretch, name_set.window)
+// Adds the word that starts at this place in the stretch, if it's a reference.
+simd fn Search.add_word(
+  edit self,
+  job: [u8],
+  from: Size,
+  at: Size,
+  index: Size,
+  edit found: References,
+  scope: ProofOnly<Scope>,
+  sifted: ProofOnly<Size>,
+) {
+  proved require scope.is_of(@finder, job) and scope.job.index == index
+  proved require found.are_real(scope.vocabulary, scope.jobs)
+  proved require @picks.describes(job, from, sifted) and at < sifted and starts_word(job, from + at)
+
+  claim identical(self, Search { ..old self, series: @series })
+  claim scope.has_grown(old found, found) and scope.covers(found, from + at)
+
+  start = from + at
+  place = Place { job: index, line: @picks.line_at(at) }
+  size = @picks.word_size(at, name_set.window)
+  proof measures_word(@picks, job, from, sifted, at, size)
   end = if size < name_set.window { start + size } else { job.skip(start, name_bytes) }
   word = job[start..end]
+  proof {
+    names.word_is_whole(job, start)
+    padding_changes_nothing(scope, @finder, job, start)
+    prove word == word_at(job, start) and scope.job.is_place_of(place, start)
+  }
+
+  spec before = found
   if @finder.names.find(job, start, word.size) is some(id) {
-    @found.used.add_if(id, true)
-    @found.count += 1
-    if @finder.names.is_flagged(id, word.size) { @found.flagged.push(Use { id, place }) }
-  } else if @is_in_series(job, start, end)
+    found.used.add_if(id, true)
+    found.count += 1
+    if @finder.names.is_flagged(id, word.size) { found.flagged.push(Use { id, place }) }
+    proof adds_use(scope, @finder, job, start, id, before, found)
+  } else if @finder.is_in_series(job, start, end, edit @series)
       or moves.is_target(job, start, end, @finder.instructions) {
-    @found.missing.push(Missing { name: word.utf8_lossy(), place })
-    @found.count += 1
+    prove is_utf8(word)
+    found.missing.push(Missing { name: word.utf8_lossy(), place })
+    found.count += 1
+    proof adds_missing(scope, @finder, job, start, before, found)
+  } else {
+    proof other_word_is_covered(scope, @finder, job, start, found)
   }
 }
 
-inline fn Scanner.is_in_series(edit self, job: [u8], start: Size, end: Size) -> Bool {
+inline fn Finder.is_in_series(
+  self,
+  job: [u8],
+  start: Size,
+  end: Size,
+  edit series: List<u8>,
+) -> Bool {
+  proved require start <= end <= job.size
+
+  spec word = job[start..end]
+  claim result == (has_number(word) and mentions.is_series_in(series_of(word), @names.list))
+
   // Most words have no digit, and a vector can tell that quickly.
-  bytes = job[start..start + 32]
-  digits = masks.bitmask_x32(k => bytes[k] -% '0' < 10)
-  if digits.trailing_zeros() >= end - start { return false }
-  write_series(job[start..end], edit @series) and @finder.series.has(@series)
+  if first_digit(job[start..start + 32]) >= end - start { return false }
+  proof has_each_series(self, series_of(word))
+  write_series(job[start..end], edit series) and @series.has(series)
+}
+
+// Returns 32 if there's none.
+inline fn first_digit(bytes: [u8]) -> Size {
+  require bytes.size == 32
+
+  claim result <= 32 and every k in 0..result { bytes[k] is not '0'..='9' }
+
+  masks.bitmask_x32(k => bytes[k] -% '0' < 10).trailing_zeros()
 }

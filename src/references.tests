@@ -30,7 +30,7 @@ fn finder_of(take list: NameList, extra_moves: [Name]) -> Finder {
 fn references_in(job: [u8], finder: Finder) -> References {
   var scanner = finder.scanner()
   scanner.scan(job, 0)
-  take scanner.found
+  scanner.batch.found
 }
 
 fn Finders.scan(self, job: [u8]) -> Found {

@@ -1,0 +1,248 @@
+part of references
+
+// The job that's being scanned, among those of its batch.
+spec data Scope { vocabulary: Vocabulary, jobs: List<Job>, job: Job }
+
+// `text` is the job, and then spaces.
+spec fn Scope.is_of(self, finder: Finder, text: [u8]) -> Bool {
+  @vocabulary == finder.vocabulary()
+    and @jobs.has(@job)
+    and @job.text.is_prefix_of(text)
+    and text.size > @job.text.size
+    and every at in @job.text.size..text.size { text[at] == ' ' }
+}
+
+spec fn Scope.covers(self, found: References, at: Int) -> Bool {
+  found.cover(@vocabulary, @job, at)
+}
+
+spec fn Scope.is_covered(self, found: References, size: Int) -> Bool {
+  every at in 0..size { @covers(found, at) }
+}
+
+spec fn References.keep(self, was: References) -> Bool {
+  (every id: Id {
+    if was.used.contains(id) { @used.contains(id) }
+  })
+    and was.flagged.is_prefix_of(@flagged)
+    and was.missing.is_prefix_of(@missing)
+}
+
+spec fn Scope.has_grown(self, was: References, now: References) -> Bool {
+  now.keep(was) and now.are_real(@vocabulary, @jobs)
+}
+
+proof fn growing_keeps_word(
+  was: References,
+  now: References,
+  vocabulary: Vocabulary,
+  job: Job,
+  at: Int,
+) {
+  require now.keep(was), was.cover(vocabulary, job, at)
+  claim now.cover(vocabulary, job, at)
+
+  unfold was.cover(vocabulary, job, at)
+  unfold now.cover(vocabulary, job, at)
+  prove every use in was.flagged { now.flagged.has(use) }
+  prove every missing in was.missing { now.missing.has(missing) }
+}
+
+proof fn Scope.growing_keeps_words(self, was: References, now: References) {
+  require now.keep(was)
+  claim every at: Int {
+    if @covers(was, at) { @covers(now, at) }
+  } by {
+    growing_keeps_word(was, now, @vocabulary, @job, at)
+  }
+}
+
+proof fn growing_keeps_jobs(was: References, now: References, vocabulary: Vocabulary, jobs: [Job]) {
+  require now.keep(was),
+    every job in jobs {
+      every at in 0..job.text.size { was.cover(vocabulary, job, at) }
+    }
+
+  claim every job in jobs {
+    every at in 0..job.text.size { now.cover(vocabulary, job, at) }
+  } by {
+    growing_keeps_word(was, now, vocabulary, job, at)
+  }
+}
+
+proof fn padding_changes_nothing(scope: Scope, finder: Finder, text: [u8], at: Int) {
+  require scope.is_of(finder, text)
+
+  spec job = scope.job.text
+  claim starts_word(text, at) == starts_word(job, at)
+  claim if starts_word(text, at) {
+    word_at(text, at) == word_at(job, at) and sieve.line_of(text, at) == sieve.line_of(job, at)
+  }
+
+  claim scope.vocabulary.is_missing(text, at) == scope.vocabulary.is_missing(job, at)
+
+  prove every i in at - 1..at + 1 { names.is_in_word(text, i) == names.is_in_word(job, i) }
+  if starts_word(job, at) {
+    end = job.skip(at, name_bytes)
+    prove every i in at..end { name_bytes.has(text[i]) } by { prove text[i] == job[i] }
+    prove not name_bytes.has(text[end])
+    prove text.skip(at, name_bytes) == end
+    prove word_at(text, at) == word_at(job, at)
+    moves.padding_keeps_target(job, text, at, end, scope.vocabulary.instructions)
+    prove text.has('\n') == job.has('\n')
+    prove text[..at] == job[..at]
+    unfold sieve.line_of(text, at)
+    unfold sieve.line_of(job, at)
+  }
+}
+
+// The size of the word that starts here, up to a window's.
+spec fn window_size(text: [u8], at: Int) -> Int {
+  opaque
+
+  min(word_at(text, at).size, name_set.window)
+}
+
+proof fn measures_word(picks: Picks, text: [u8], from: Int, sifted: Int, at: Int, size: Int) {
+  require picks.describes(text, from, sifted), 0 <= at < sifted, starts_word(text, from + at)
+  require 0 <= size <= name_set.window, size == name_set.window or not picks.is_in_word(at + size)
+  require every inside in at..at + size { picks.is_in_word(inside) }
+  claim size == window_size(text, from + at)
+  claim size == min(word_at(text, from + at).size, name_set.window)
+
+  whole = word_at(text, from + at).size
+  names.word_is_whole(text, from + at)
+  unfold window_size(text, from + at)
+  prove picks.is_in_word(at + size) == names.is_in_word(text, from + at + size)
+  if whole < size {
+    prove picks.is_in_word(at + whole) == names.is_in_word(text, from + at + whole)
+  }
+}
+
+proof fn window_is_word(text: [u8], from: Int, at: Int) {
+  require from >= 0, at >= 0, starts_word(text, from + at)
+
+  spec size = window_size(text, from + at)
+  claim size > 0 and from + at + size <= text.size and names.is_word(text[from..][at..at + size])
+  claim if size < name_set.window { text[from..][at..at + size] == word_at(text, from + at) }
+
+  names.word_is_whole(text, from + at)
+  unfold window_size(text, from + at)
+  prove text[from..][at..at + size] == word_at(text, from + at)[..size]
+}
+
+proof fn adds_use(
+  scope: Scope,
+  finder: Finder,
+  text: [u8],
+  at: Int,
+  id: Id,
+  was: References,
+  now: References,
+) {
+  require scope.is_of(finder, text), scope.vocabulary.is_use(text, at, id)
+  require was.are_real(scope.vocabulary, scope.jobs), now.missing == was.missing
+  require every other: Id {
+    now.used.contains(other) == (was.used.contains(other) or other == id)
+  }
+
+  require if finder.names.list.has_flag(id) {
+    now.flagged.last() is some(use)
+      and now.flagged == was.flagged + [use]
+      and use.id == id
+      and scope.job.is_place_of(use.place, at)
+  } else {
+    now.flagged == was.flagged
+  }
+
+  claim scope.has_grown(was, now) and scope.covers(now, at)
+
+  padding_changes_nothing(scope, finder, text, at)
+  prove scope.vocabulary.is_use(scope.job.text, at, id)
+  prove every other: Id {
+    if scope.vocabulary.is_use(scope.job.text, at, other) { other == id }
+  }
+
+  unfold now.cover(scope.vocabulary, scope.job, at)
+  unfold scope.vocabulary.is_used_in(scope.jobs, id, none)
+  prove scope.vocabulary.is_used_in(scope.jobs, id, none)
+  if finder.names.list.has_flag(id) and now.flagged.last() is some(use) {
+    unfold scope.vocabulary.is_used_in(scope.jobs, id, use.place)
+    prove scope.vocabulary.is_used_in(scope.jobs, id, use.place)
+  }
+}
+
+proof fn adds_missing(
+  scope: Scope,
+  finder: Finder,
+  text: [u8],
+  at: Int,
+  was: References,
+  now: References,
+) {
+  require scope.is_of(finder, text), scope.vocabulary.is_missing(text, at)
+  require was.are_real(scope.vocabulary, scope.jobs),
+    now.flagged == was.flagged,
+    now.used == was.used
+  require now.missing.last() is some(missing)
+    and now.missing == was.missing + [missing]
+    and missing.name == word_at(text, at)
+    and scope.job.is_place_of(missing.place, at)
+  claim scope.has_grown(was, now) and scope.covers(now, at)
+
+  padding_changes_nothing(scope, finder, text, at)
+  unfold now.cover(scope.vocabulary, scope.job, at)
+  if now.missing.last() is some(added) {
+    unfold scope.vocabulary.is_missing_in(scope.jobs, added.name, added.place)
+    prove scope.vocabulary.is_missing_in(scope.jobs, added.name, added.place)
+  }
+}
+
+proof fn other_word_is_covered(
+  scope: Scope,
+  finder: Finder,
+  text: [u8],
+  at: Int,
+  found: References,
+) {
+  require scope.is_of(finder, text), not scope.vocabulary.is_missing(text, at)
+  require every id: Id { not scope.vocabulary.is_use(text, at, id) }
+  claim scope.covers(found, at)
+
+  padding_changes_nothing(scope, finder, text, at)
+  unfold found.cover(scope.vocabulary, scope.job, at)
+}
+
+proof fn stretch_is_covered(
+  scope: Scope,
+  finder: Finder,
+  text: [u8],
+  picks: Picks,
+  from: Int,
+  length: Int,
+  sifted: Int,
+  unsettled: [u16],
+  found: References,
+) {
+  require scope.is_of(finder, text), length <= sifted, scope.is_covered(found, from)
+  require finder.sieve.has_picked(picks.starts, picks.count, text, from, sifted)
+  require every i in 0..picks.count {
+    scope.covers(found, from + picks.starts[i]) or unsettled.has(picks.starts[i])
+  }
+
+  require every start in unsettled { scope.covers(found, from + start) }
+  claim scope.is_covered(found, from + length)
+
+  prove every at in from..from + length { scope.covers(found, at) } by {
+    if finder.sieve.must_pick(text, from + (at - from)) {
+      prove any i in 0..picks.count { picks.starts[i] == at - from }
+    } else {
+      prove every id: Id { not scope.vocabulary.is_use(text, at, id) } by {
+        use_is_picked(finder, text, at, id)
+      }
+
+      if scope.vocabulary.is_missing(text, at) { missing_name_is_picked(finder, text, at) }
+      other_word_is_covered(scope, finder, text, at, found)
+    }
+  }
+}
