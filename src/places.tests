@@ -7,9 +7,7 @@ test "places come back in order, without repeats" (steps: List<(u16, u32, Bool)>
   }
 
   for place in added { places.add(place) }
-  var listed = List<Place>()
-  places.each(place => listed.push(place))
   added.dedup()
-  expect listed == added
+  expect places.iter().list() == added
   expect places.is_empty() == steps.is_empty()
 }

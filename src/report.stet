@@ -67,11 +67,11 @@ fn add_places<E>(edit out: List<u8>, places: Places, jobs: JobLabels, send: fn([
     end_line(edit out, send)
   }
 
-  places.each(place => {
+  for place in places.iter() {
     out.extend(jobs.text[jobs.bounds[place.job]..jobs.bounds[place.job + 1]])
     out.extend_number(place.line, 10)
     end_line(edit out, send)
-  })
+  }
 }
 
 inline fn end_line<E>(edit out: List<u8>, send: fn([u8]) fails E) {
