@@ -1,9 +1,12 @@
 // Joins what the rules say of each position with where the jobs use it.
+part proofs/audit
+
 import ./arm { Limits, Tolerance }
+import ./mentions { Job, Vocabulary }
 import ./name_set { Id, IdSet, Listed, NameList }
-import ./names { Name }
-import ./places { Places }
-import ./references { References }
+import ./names { Name, starts_word, word_at }
+import ./places { Place, Places }
+import ./references { Batch, Finder, Missing, Use }
 import ./tables { Position, WrittenRow }
 
 // A joint's index, and its angle as it was written.
@@ -60,7 +63,9 @@ pub spec fn is_recorded(
   is_flagged = not is_sound(row, limits, tolerance)
   listed == Listed { name: row.name, is_flagged }
     and (entry is not none) == is_flagged
-    and if entry is some(found) { found.describes(row, limits, tolerance) }
+    and if entry is some(found) {
+      found.describes(row, limits, tolerance) and found.places.added == []
+    }
 }
 
 // A table whose poses have been checked. Only the flagged ones are kept, in the table's order.
@@ -162,6 +167,7 @@ fn check(position: Position, limits: Limits, tolerance: Tolerance) -> Entry {
   claim result.is_near_singularity() == arm.is_near_singularity(position.pose, tolerance)
   claim result.name == position.name
   claim result.describes(position.written(), limits, tolerance)
+  claim result.places.added == []
 
   pose = position.pose
   out_of_limits =
@@ -183,33 +189,201 @@ pub type Audit {
   pub readonly used: IdSet,
   pub readonly missing: Map<Text, Places> = Map(),  // In the order first seen.
   pub readonly reference_count: Size = 0,
+
+  // What was audited. The lemmas below say what an Audit holds, in terms of these.
+  pub readonly table: ProofOnly<CheckedTable>,
+  pub readonly vocabulary: ProofOnly<Vocabulary>,
+  pub readonly jobs: ProofOnly<List<Job>> = proof_only([]),
+
+  // Whether each batch was scanned with this vocabulary. A fold on several cores can't be proved to
+  // meet a `proved require` in `add`, so `passes` asks for this instead.
+  pub readonly has_own_batches: ProofOnly<Bool> = proof_only(true),
+}
+  claim @vocabulary.names == @table.names and @table.has_rules(@limits, @tolerance)
+  claim have_same_findings(@flagged, @table.flagged)
+  claim if @has_own_batches { are_real(@used, @flagged, @missing, @vocabulary, @jobs) }
+  claim if @has_own_batches {
+    every job in @jobs {
+      every at in 0..job.text.size { cover(@used, @flagged, @missing, @vocabulary, job, at) }
+    }
+  }
+
+// The whole word at `at` is the name of the row that has this index.
+pub spec fn Audit.is_use_of(self, job: Job, at: Int, row: Int) -> Bool {
+  0 <= row < @table.rows.size
+    and starts_word(job.text, at)
+    and word_at(job.text, at) == @table.rows[row].name
 }
 
+pub spec fn Audit.breaks_a_rule(self, row: Int) -> Bool {
+  0 <= row < @table.rows.size and not is_sound(@table.rows[row], @limits, @tolerance)
+}
+
+// A position counts as used if and only if a job has its name as a whole word.
+pub proof fn uses_are_whole_names(audit: Audit, row: Int) {
+  require audit.has_own_batches, 0 <= row < audit.table.rows.size
+  claim audit.used.contains(audit.table.ids[row]) == any job in audit.jobs {
+    any at in 0..job.text.size { audit.is_use_of(job, at, row) }
+  }
+
+  row_has_its_id(audit, row)
+  unfold audit.vocabulary.is_used_in(audit.jobs, audit.table.ids[row], none)
+  prove every job in audit.jobs {
+    every at in 0..job.text.size {
+      if audit.is_use_of(job, at, row) { audit.used.contains(audit.table.ids[row]) }
+    }
+  } by {
+    unfold cover(audit.used, audit.flagged, audit.missing, audit.vocabulary, job, at)
+  }
+}
+
+// A pose has an entry if and only if it breaks a rule, and the entry says which joints do.
+pub proof fn entries_are_broken_rules(audit: Audit, row: Int) {
+  require 0 <= row < audit.table.rows.size
+  claim audit.flagged.has(audit.table.ids[row]) == audit.breaks_a_rule(row)
+  claim if audit.flagged.get(audit.table.ids[row]) is some(entry) {
+    entry.describes(audit.table.rows[row], audit.limits, audit.tolerance)
+  }
+
+  row_has_its_id(audit, row)
+}
+
+// An entry lists each job and line that has the pose's name as a whole word, and no others.
+pub proof fn entries_list_their_uses(audit: Audit, row: Int, entry: Entry) {
+  require audit.has_own_batches
+  require 0 <= row < audit.table.rows.size, audit.flagged.get(audit.table.ids[row]) == entry
+  claim every job in audit.jobs {
+    every at in 0..job.text.size {
+      if audit.is_use_of(job, at, row) { lists(entry.places, job, at) }
+    }
+  } by {
+    unfold cover(audit.used, audit.flagged, audit.missing, audit.vocabulary, job, at)
+  }
+
+  claim every place in entry.places.added {
+    any job in audit.jobs {
+      any at in 0..job.text.size { audit.is_use_of(job, at, row) and job.is_place_of(place, at) }
+    }
+  } by {
+    prove has_use(audit.flagged, audit.table.ids[row], place)
+    unfold audit.vocabulary.is_used_in(audit.jobs, audit.table.ids[row], place)
+  }
+
+  row_has_its_id(audit, row)
+}
+
+// A name is reported as missing only if no row has it. Each word that the rules take for a missing
+// name is reported with its line, and nothing else is.
+pub proof fn missing_names_are_absent(audit: Audit) {
+  require audit.has_own_batches
+  claim every name, _ in audit.missing {
+    every row in audit.table.rows { row.name != name }
+  } by {
+    missing_name_is_in_a_job(audit, name)
+    names_are_the_rows(audit.table, name)
+  }
+
+  claim every name, places in audit.missing {
+    every place in places.added { audit.vocabulary.is_missing_in(audit.jobs, name, place) }
+  }
+
+  claim every job in audit.jobs {
+    every at in 0..job.text.size {
+      if audit.vocabulary.is_missing(job.text, at) { lists_missing(audit.missing, job, at) }
+    }
+  } by {
+    unfold cover(audit.used, audit.flagged, audit.missing, audit.vocabulary, job, at)
+  }
+}
+
+pub spec fn lists(places: Places, job: Job, at: Int) -> Bool {
+  any place in places.added { job.is_place_of(place, at) }
+}
+
+pub spec fn lists_missing(missing: Map<Text, Places>, job: Job, at: Int) -> Bool {
+  any name, places in missing { name == word_at(job.text, at) and lists(places, job, at) }
+}
+
+// `flagged` and the finder's names have to be the table's.
 pub fn Audit.new(
-  names: NameList,
+  finder: Finder,
   take flagged: Map<Id, Entry>,
   limits: Limits,
   tolerance: Tolerance,
+  table: ProofOnly<CheckedTable>,
 ) -> Audit {
-  Audit { limits, tolerance, flagged, used: IdSet.new(names) }
+  proved require finder.names.list == table.names and identical(flagged, table.flagged)
+  proved require table.has_rules(limits, tolerance)
+
+  claim identical(result.table, table)
+    and result.vocabulary == finder.vocabulary()
+    and result.jobs == []
+  claim result.has_own_batches
+
+  proof entries_start_unused(table)
+  vocabulary: ProofOnly<Vocabulary> = proof_only(finder.vocabulary())
+  Audit { limits, tolerance, flagged, used: IdSet.new(finder.names.list), table, vocabulary }
 }
 
 // Jobs have to be added in the order that they were given.
-pub fn Audit.add(edit self, found: References) {
-  @used.add_all(found.used)
-  for use in found.flagged {
-    edit entry = @flagged.get(use.id) else panic("a name is marked only if it has an entry")
+pub fn Audit.add(edit self, batch: Batch) {
+  claim @has_own_batches == (old @has_own_batches and batch.vocabulary == @vocabulary)
+  claim @jobs == old @jobs + batch.jobs
+  claim @vocabulary == old @vocabulary and identical(@table, old @table)
+
+  spec before = self
+  @used.add_all(batch.found.used)
+  add_uses(edit @flagged, batch.found.flagged)
+  add_missing(edit @missing, batch.found.missing)
+  @has_own_batches = proof_only(@has_own_batches and batch.vocabulary == @vocabulary)
+  proof if @has_own_batches {
+    adding_keeps_claims(before, batch, @used, @flagged, @missing)
+  }
+
+  @reference_count += batch.found.count
+  @jobs = proof_only(@jobs + batch.jobs)
+}
+
+fn add_uses(edit flagged: Map<Id, Entry>, uses: [Use]) {
+  claim has_added_uses(old flagged, uses, flagged)
+
+  for done, use in uses {
+    invariant has_added_uses(old flagged, uses[..done], flagged)
+
+    edit entry = flagged.get(use.id) else panic("a name is marked only if it has an entry")
     entry.places.add(use.place)
   }
+}
 
-  for missing in found.missing {
-    @missing.get_or_insert(missing.name, Places.new()).add(missing.place)
+fn add_missing(edit missing: Map<Text, Places>, found: [Missing]) {
+  claim has_added_missing(old missing, found, missing)
+
+  for done, each in found {
+    invariant has_added_missing(old missing, found[..done], missing)
+
+    missing.get_or_insert(each.name, Places.new()).add(each.place)
   }
-
-  @reference_count += found.count
 }
 
 // A position that no job uses can't stop a changeover, whatever its pose.
 pub fn Audit.passes(self) -> Bool {
+  proved require @has_own_batches
+
+  claim result == @has_clean_jobs()
+
+  proof verdict_is_right(self)
   @missing.is_empty() and not @flagged.any((id, _) => @used.has(id))
+}
+
+// No job has a missing name, or the name of a pose that's out of limits or near a singularity.
+pub spec fn Audit.has_clean_jobs(self) -> Bool {
+  opaque
+
+  every job in @jobs {
+    every at in 0..job.text.size {
+      not @vocabulary.is_missing(job.text, at) and every row in 0..@table.rows.size {
+        not (@is_use_of(job, at, row) and @breaks_a_rule(row))
+      }
+    }
+  }
 }

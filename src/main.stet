@@ -9,7 +9,7 @@ import ./arm { Limits, Tolerance }
 import ./audit { Audit, CheckedTable, Entry }
 import ./name_set { Id, NameSet }
 import ./names { Name }
-import ./references { Finder }
+import ./references { Batch, Finder }
 import ./report { JobLabels }
 import ./skim
 import ./tables
@@ -58,30 +58,57 @@ fn main() -> u8 {
 fn run(options: Options) -> Bool {
   tolerance = read_tolerance(options.tolerance)
   limits = read_table(options.limits, text => tables.read_limits(text))
-  (names, flagged) = read_positions(options.positions, limits, tolerance)
+  (names, flagged, checked) = read_positions(options.positions, limits, tolerance)
   finder = Finder.new(names, options.moves)
   table = TableFile.of(options.positions)
 
-  batch_size = options.jobs.size.ceil_div(batch_count)
-  audit = cores.fold(
-    List.filled_by(options.jobs.size.ceil_div(batch_size), batch => batch * batch_size),
-    :in_order,
-    Audit.new(finder.names.list, flagged, limits, tolerance),
-    first => {
-      var scanner = finder.scanner()
-      for index, job in options.jobs[first..].first_items(batch_size) {
-        scanner.scan(read_job(job, table), first + index)
-      }
-
-      scanner.batch
-    },
-    (edit so_far, take batch) => so_far.add(batch.found),
-  )
+  var audit = Audit.new(finder, flagged, limits, tolerance, checked)
+  audit = add_jobs(audit, options.jobs, finder, table)
 
   var labels = JobLabels.new()
   for job in options.jobs { labels.add(printf.replace_control_chars(job.text())) }
   report.write(audit, finder.names.list, labels, piece => io.write_stdout(piece))
   audit.passes()
+}
+
+fn add_jobs(take audit: Audit, jobs: Jobs, finder: Finder, table: TableFile) -> Audit {
+  proved require audit.vocabulary == finder.vocabulary() and audit.has_own_batches
+
+  claim if succeeds {
+    result.vocabulary == finder.vocabulary() and identical(result.table, audit.table)
+  }
+
+  claim if succeeds { result.has_own_batches }
+
+  batch_size = jobs.size.ceil_div(batch_count)
+  cores.fold(
+    List.filled_by(jobs.size.ceil_div(batch_size), batch => batch * batch_size),
+    :in_order,
+    audit,
+    first => scan_batch(jobs[first..].first_items(batch_size), first, finder, table),
+    (edit so_far, take batch) => so_far.add(batch),
+  )
+}
+
+// `first` is the index of the first of these jobs.
+fn scan_batch(jobs: [cli.File], first: Size, finder: Finder, table: TableFile) -> Batch {
+  claim if succeeds {
+    result.vocabulary == finder.vocabulary() and result.jobs.size == jobs.size
+  }
+
+  claim if succeeds {
+    every i, job in result.jobs { job.index == first + i }
+  }
+
+  var scanner = finder.scanner()
+  for index, job in jobs {
+    invariant scanner.batch.vocabulary == finder.vocabulary() and scanner.batch.jobs.size == index
+    invariant every i, done in scanner.batch.jobs { done.index == first + i }
+
+    scanner.scan(read_job(job, table), first + index)
+  }
+
+  scanner.batch
 }
 
 fn read_tolerance(text: Str) -> Tolerance {
@@ -93,14 +120,23 @@ fn read_positions(
   file: cli.File,
   limits: Limits,
   tolerance: Tolerance,
-) -> (NameSet, Map<Id, Entry>) {
+) -> (NameSet, Map<Id, Entry>, ProofOnly<CheckedTable>) {
+  claim if succeeds {
+    (names, flagged, table) = result
+    names.list == table.names
+      and identical(flagged, table.flagged)
+      and table.has_rules(limits, tolerance)
+  }
+
   if skim_positions(file, limits, tolerance) is some(table) {
-    if NameSet.of(table.names) is some(names) { return (names, table.flagged) }
+    checked: ProofOnly<CheckedTable> = proof_only(table)
+    if NameSet.of(table.names) is some(names) { return (names, table.flagged, checked) }
   }
 
   positions = read_table(file, text => tables.read_positions(text, limits))
   table = CheckedTable.of(positions, limits, tolerance)
-  (NameSet.of(table.names) else panic("a repeated name has been refused"), table.flagged)
+  checked: ProofOnly<CheckedTable> = proof_only(table)
+  (NameSet.of(table.names) else panic("a repeated name has been refused"), table.flagged, checked)
 }
 
 // If this returns none the table is read again, so it doesn't try a pipe. That second reading

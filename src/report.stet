@@ -19,6 +19,8 @@ pub fn JobLabels.add(edit self, name: Str) {
 }
 
 pub fn write<E>(audit: Audit, names: NameList, jobs: JobLabels, send: fn([u8]) fails E) {
+  proved require audit.has_own_batches
+
   var out = List<u8>()
   out.extend("Missing from the table: {audit.missing.size}\n")
   for name, places in audit.missing {
@@ -83,6 +85,8 @@ inline fn end_line<E>(edit out: List<u8>, send: fn([u8]) fails E) {
 }
 
 fn summary(audit: Audit, position_count: Size, job_count: Size) -> Text {
+  proved require audit.has_own_batches
+
   verdict = if audit.passes() { "PASSED" } else { "FAILED" }
   positions = position_count.with_noun("position", "positions")
   references = audit.reference_count.with_noun("reference", "references")
