@@ -7,6 +7,7 @@ import system
 import ./angle { Angle }
 import ./arm { Limits, Tolerance }
 import ./audit { Audit, CheckedTable, Entry }
+import ./mentions { Job }
 import ./name_set { Id, NameSet }
 import ./names { Name }
 import ./references { Batch, Finder }
@@ -41,6 +42,11 @@ const batch_count = 256
 type Refusal { message: Text }
 
 fn main() -> u8 {
+  // Once the command line is read, 0 is only for jobs that pass, and 1 for jobs that fail.
+  claim if run called {
+    (result == 0) == (run returned true) and (result == 1) == (run returned false)
+  }
+
   options = cli.read<Options>("posaudit") catch e { return cli.report(e) }
   passes = run(options) catch failure {
     message = match failure {
@@ -56,6 +62,24 @@ fn main() -> u8 {
 
 // Prints nothing until every file has been read, and returns whether the jobs pass.
 fn run(options: Options) -> Bool {
+  // The verdict is that of an audit of every job, against the table that was read.
+  claim if succeeds {
+    any add_jobs(_, _, _, _) returned audit {
+      result == audit.has_clean_jobs() and audit.jobs.size == options.jobs.size
+    }
+  }
+
+  claim before add_jobs(audit, _, _, _) {
+    (any read_positions(_, _, _) returned table { identical(audit.table, table.2) })
+      and (any read_tolerance(_) returned tolerance { tolerance == audit.tolerance })
+      and any tables.read_limits(_) returned limits { limits == audit.limits }
+  }
+
+  // There's no verdict if the tolerance, a table or a job was refused.
+  claim if succeeds {
+    read_tolerance never failed and read_table never failed and read_job never failed
+  }
+
   tolerance = read_tolerance(options.tolerance)
   limits = read_table(options.limits, text => tables.read_limits(text))
   (names, flagged, checked) = read_positions(options.positions, limits, tolerance)
@@ -73,6 +97,7 @@ fn run(options: Options) -> Bool {
 
 fn add_jobs(take audit: Audit, jobs: Jobs, finder: Finder, table: TableFile) -> Audit {
   proved require audit.vocabulary == finder.vocabulary() and audit.has_own_batches
+  proved require audit.jobs == []
 
   claim if succeeds {
     result.vocabulary == finder.vocabulary() and identical(result.table, audit.table)
@@ -80,14 +105,39 @@ fn add_jobs(take audit: Audit, jobs: Jobs, finder: Finder, table: TableFile) -> 
 
   claim if succeeds { result.has_own_batches }
 
+  // Each job is added once, under its own index.
+  claim if succeeds { indexes_of(result.jobs) == range_list(0, jobs.size) }
+
   batch_size = jobs.size.ceil_div(batch_count)
-  cores.fold(
-    List.filled_by(jobs.size.ceil_div(batch_size), batch => batch * batch_size),
+  firsts = List.filled_by(jobs.size.ceil_div(batch_size), batch => batch * batch_size)
+  whole = cores.fold(
+    firsts,
     :in_order,
     audit,
     first => scan_batch(jobs[first..].first_items(batch_size), first, finder, table),
     (edit so_far, take batch) => so_far.add(batch),
   )
+
+  prove indexes_of(whole.jobs) == firsts.flat_map(first => batch_at(first, batch_size, jobs.size))
+  proof batches_fill_the_range(firsts, batch_size, jobs.size)
+  whole
+}
+
+spec fn indexes_of(jobs: [Job]) -> [Int] { jobs.map(job => job.index) }
+
+spec fn batch_at(first: Int, batch_size: Int, count: Int) -> [Int] {
+  range_list(first, min(first + batch_size, count))
+}
+
+proof fn batches_fill_the_range(firsts: [Int], batch_size: Int, count: Int) {
+  require batch_size > 0, count >= 0, every batch, first in firsts { first == batch * batch_size }
+  decreases firsts.size
+  claim firsts.flat_map(first => batch_at(first, batch_size, count))
+    == range_list(0, min(firsts.size * batch_size, count))
+
+  if firsts.size > 0 {
+    batches_fill_the_range(firsts[..firsts.size - 1], batch_size, count)
+  }
 }
 
 // `first` is the index of the first of these jobs.
@@ -97,7 +147,14 @@ fn scan_batch(jobs: [cli.File], first: Size, finder: Finder, table: TableFile) -
   }
 
   claim if succeeds {
-    every i, job in result.jobs { job.index == first + i }
+    indexes_of(result.jobs) == range_list(first, first + jobs.size)
+  }
+
+  // What's scanned is what that job's file held.
+  claim before references.Scanner.scan(_, text, index) {
+    any io.read(path, _) returned contents {
+      contents == text and jobs.get(index - first)?.path() == path
+    }
   }
 
   var scanner = finder.scanner()
@@ -186,6 +243,8 @@ fn refuse_if_table(job: cli.File, table: TableFile) {
 
 // No name would be found in a UTF-16 or a compiled job, so it would pass unless it's refused.
 fn read_plain_text(file: cli.File) -> List<u8> {
+  claim if succeeds { not result.has(0) }
+
   contents = io.read(file.path())
   if contents.has(0) {
     fail Refusal {
