@@ -111,6 +111,15 @@ spec fn Skimmer.rows_from(self, text: [u8], at: Int) -> [WrittenRow] {
 fn Skimmer.new(header: [u8], limits: Limits, tolerance: Tolerance) -> Skimmer {
   claim if succeeds { result.limits == limits and result.tolerance == tolerance }
 
+  // The name and each joint are read from the column that has that heading.
+  claim if succeeds {
+    any tables.position_headings(_, _) returned headings {
+      headings.size == result.columns.size
+        and headings[result.name_column] == "name"
+        and every joint, column in result.joint_columns { headings[column] == "j{joint + 1}" }
+    }
+  }
+
   if header.has(0) { fail GaveUp {} }
 
   headings = tables.position_headings(header.utf8_lossy() + "\n", limits)
@@ -118,7 +127,8 @@ fn Skimmer.new(header: [u8], limits: Limits, tolerance: Tolerance) -> Skimmer {
   name_column = index_of("name", headings)
   columns[name_column] = :name
   for joint, heading in tables.joint_columns(limits) {
-    invariant joint_columns.size == joint
+    invariant joint_columns.size == joint and columns.size == headings.size
+    invariant every done, column in joint_columns { headings.get(column) == "j{done + 1}" }
     invariant are_laid_out(columns, name_column, joint_columns, limits, tolerance)
 
     index = index_of(heading, headings)
