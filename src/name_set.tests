@@ -1,10 +1,11 @@
 import ./helpers { ids_in }
+import ./names { Name }
 
 fn list_of(words: [Text]) -> NameList {
   var list = NameList.new()
   for index, word in words {
     id = list.id_limit
-    list.push(word)
+    list.push(Name(word))
     if index % 2 == 1 { list.flag(id) }
   }
 
@@ -34,6 +35,13 @@ fn expect_set_of(words: [Text]) {
 }
 
 test "an empty set has no names" { expect NameSet.of(NameList.new())?.id_of("P1") is none }
+
+test "a name can be added to a set's list" {
+  var list = copy (NameSet.of(list_of(["P1"])) else panic("there's one name")).list
+  id = list.id_limit
+  list.push("P2")
+  expect NameSet.of(list)?.id_of("P2") == id
+}
 
 test "names of every length are found whole" {
   expect_set_of(List.filled_by(70, i => "p".repeat(i + 1)))

@@ -76,6 +76,12 @@ test "a table that's wrong is left to the plain reader" {
   expect skimmed(text, wide_limits, each(1, 1000)) is none
 }
 
+test "an angle that isn't UTF-8 is left to the plain reader" {
+  text = concat(["{header}P1,1,1,1,1,1", [u8(0xb0)], ",\n"])
+  expect plainly_read(text, wide_limits) is none
+  expect skimmed(text, wide_limits, 1000) is none
+}
+
 test "a header that's wrong is left to the plain reader" {
   text = each("", "{header.trim()}\r", "\u{feff}\u{feff}{header}\n", "\u{0},{header}\n", "name\n\n")
   expect plainly_read(text, wide_limits) is none
