@@ -199,6 +199,9 @@ fn read_positions(
 // If this returns none the table is read again, so it doesn't try a pipe. That second reading
 // reports whatever went wrong.
 fn skim_positions(file: cli.File, limits: Limits, tolerance: Tolerance) -> CheckedTable? {
+  // A table that changed while it was skimmed isn't used.
+  claim if result is not none { io.File.fail_if_changed returned _ }
+
   {
     if io.stat(file.path())?.kind is not some(:file) { return none }
     opened = io.open(file.path())

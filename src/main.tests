@@ -104,6 +104,23 @@ test "a job that can't be audited stops the run, with no report" with scenarios 
   })
 }
 
+test "a table with a NUL byte is refused, even in a column that's ignored" with scenarios {
+  with_cell(() => {
+    (file, text) = each(("table", positions_csv), ("limits", limits_csv))
+    write_file(file, text.replace("\n", ",\u{0}\n") + ",")
+    expect audit_jobs("good")
+      == refusal("{file}: it has a NUL byte, so it's binary or UTF-16, not plain text")
+  })
+}
+
+test "a job's name can't add a line to the report" with scenarios {
+  with_cell(() => {
+    write_file("a\nPASSED", "MOVJ P123")
+    run = audit_jobs("'a\nPASSED'")
+    expect run.exit_code == 1 and not run.stdout.contains("\nPASSED")
+  })
+}
+
 test "a copy of the table is a job like any other" with scenarios {
   with_cell(() => {
     write_file("copy", positions_csv)

@@ -102,6 +102,13 @@ test "what a move goes to is missing, whatever it's called" {
   expect scan([], "MOVJ HOME").missing == [MissingName { name: "HOME", line: 1 }]
 }
 
+test "each instruction that README.md lists is a move" {
+  listed = "MOVE MOVJ MOVL MOVC MOVS MOVEJ MOVEL MOVEC MOVEABSJ JMOVE LMOVE PTP LIN CIRC"
+  for move in listed.words() {
+    expect missing_in("{move} TRAY\n{move.lower_ascii()} TRAY") == "TRAY:1 TRAY:2"
+  }
+}
+
 test "prose and expressions after a move aren't missing names" {
   expect missing_in(each("; move to the tray", "MOVJ\nTRAY", "MOVJ 100", "MOVJ", "MOVJX TRAY"))
     == ""

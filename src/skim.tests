@@ -68,12 +68,16 @@ test "a table that's wrong is left to the plain reader" {
     "P1,1,1,1,1,1,a\rb",
     "P1,1,1,1,1,1,\u{0}",
     "\u{feff}P1,1,1,1,1,1,",
+    "\rP1,1,1,1,1,1,",
+    "x",
     " ",
   )
 
   text = "{header}P0,1,1,1,1,1,\n{row}"
   expect plainly_read(text, wide_limits) is none
-  expect skimmed(text, wide_limits, each(1, 1000)) is none
+
+  // With pieces of 14 bytes, the wrong row is left to the last one.
+  expect skimmed(text, wide_limits, each(1, 14, 1000)) is none
 }
 
 test "an angle that isn't UTF-8 is left to the plain reader" {
@@ -129,5 +133,17 @@ test "a damaged table is skimmed only if the plain reader takes it" (size: u8) {
   limits = limits_csv.replace("-2e-9,0", "-1,1")
   if skimmed(text, limits, Sim.below(200) + 1) is some(table) and table != "a name is repeated" {
     expect plainly_read(text, limits) == table
+  }
+}
+
+test "one wrong byte anywhere is skimmed only as the plain reader takes it" {
+  whole = "{header}P1,1,\"2\", 3,4.5,0,\"a\"\"\n\"\r\n,,,,,,\nP2,10,-1,1,1,1,b\n"
+  damage = each("", ",", "\"", "\r", "\n", " ", "x")
+  for at in 0..whole.size {
+    for removed in 0..=1 {
+      text = whole[..at] + damage + whole[at + removed..]
+      table = skimmed(text, wide_limits, 1000) else continue
+      expect (text, plainly_read(text, wide_limits)) == (text, some(table))
+    }
   }
 }
