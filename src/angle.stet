@@ -37,9 +37,7 @@ pub fn Angle.read(written: Str) -> Angle? {
   spec end = start + mantissa.size
   proof {
     point = start + whole.size
-    prove unsigned == written[start..] and mantissa == written[start..end]
     prove all_digits == written[start..point] + written[min(point + 1, end)..end]
-    prove if power is some(text) { text == written[end..][1..] } else { end == written.size }
     cuts_find_parts(written, start, if unsigned.has('E') { 'E' } else { 'e' }, end, point)
   }
 
@@ -64,7 +62,6 @@ pub fn Angle.read(written: Str) -> Angle? {
 pub fn Angle.is_negative(self) -> Bool {
   claim result == (@value().units < 0)
 
-  proof scales_to_digits(self, enough_places(self))
   @sign < 0
 }
 
@@ -75,9 +72,6 @@ pub fn Angle.is_at_most(self, other: Angle) -> Bool {
     places = max(enough_places(self), enough_places(other))
     scales_to_digits(self, places)
     scales_to_digits(other, places)
-    number.compares_at(@value(), other.value(), places)
-    number.compares_at(@value().abs(), other.value().abs(), places)
-    number.compares_at(other.value().abs(), @value().abs(), places)
   }
 
   if @sign != other.sign { return @sign < other.sign }

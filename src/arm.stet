@@ -68,6 +68,5 @@ pub fn is_near_singularity(pose: Pose, tolerance: Tolerance) -> Bool {
   // A wrist that's exactly straight is flagged, however small the tolerance.
   claim if pose[4].value().units == 0 { result }
 
-  proof number.size_is_within(pose[4].value(), tolerance.value())
   wrist_angle(pose).is_no_larger_than(tolerance)
 }

@@ -123,7 +123,6 @@ pub fn CheckedTable.add(edit self, position: Position) {
     @flagged[id] = entry
   }
 
-  prove is_recorded(position.written(), @names.get(id), @flagged.get(id), @limits, @tolerance)
   (@rows, @ids) = (proof_only(@rows + [position.written()]), proof_only(@ids + [id]))
 }
 
@@ -178,7 +177,6 @@ fn check(position: Position, limits: Limits, tolerance: Tolerance) -> Entry {
     none
   }
 
-  prove every joint in 0..limits.size { position.written().angle(joint) == pose[joint].value() }
   Entry { name: position.name, out_of_limits, singular_wrist }
 }
 
@@ -225,16 +223,6 @@ pub proof fn uses_are_whole_names(audit: Audit, row: Int) {
   claim audit.used.contains(audit.table.ids[row]) == any job in audit.jobs {
     any at in 0..job.text.size { audit.is_use_of(job, at, row) }
   }
-
-  row_has_its_id(audit, row)
-  unfold audit.vocabulary.is_used_in(audit.jobs, audit.table.ids[row], none)
-  prove every job in audit.jobs {
-    every at in 0..job.text.size {
-      if audit.is_use_of(job, at, row) { audit.used.contains(audit.table.ids[row]) }
-    }
-  } by {
-    unfold cover(audit.used, audit.flagged, audit.missing, audit.vocabulary, job, at)
-  }
 }
 
 // A pose has an entry if and only if it breaks a rule, and the entry says which joints do.
@@ -244,8 +232,6 @@ pub proof fn entries_are_broken_rules(audit: Audit, row: Int) {
   claim if audit.flagged.get(audit.table.ids[row]) is some(entry) {
     entry.describes(audit.table.rows[row], audit.limits, audit.tolerance)
   }
-
-  row_has_its_id(audit, row)
 }
 
 // An entry lists each job and line that has the pose's name as a whole word, and no others.
@@ -256,8 +242,6 @@ pub proof fn entries_list_their_uses(audit: Audit, row: Int, entry: Entry) {
     every at in 0..job.text.size {
       if audit.is_use_of(job, at, row) { lists(entry.places, job, at) }
     }
-  } by {
-    unfold cover(audit.used, audit.flagged, audit.missing, audit.vocabulary, job, at)
   }
 
   claim every place in entry.places.added {
@@ -265,11 +249,8 @@ pub proof fn entries_list_their_uses(audit: Audit, row: Int, entry: Entry) {
       any at in 0..job.text.size { audit.is_use_of(job, at, row) and job.is_place_of(place, at) }
     }
   } by {
-    prove has_use(audit.flagged, audit.table.ids[row], place)
     unfold audit.vocabulary.is_used_in(audit.jobs, audit.table.ids[row], place)
   }
-
-  row_has_its_id(audit, row)
 }
 
 // A name is reported as missing only if no row has it. Each word that the rules take for a missing

@@ -75,10 +75,7 @@ pub inline fn cell_at(text: [u8], at: Size) -> Cell {
       and result.next == cell_end(text, at)
   }
 
-  proof {
-    unfold cell_text(text, at)
-    unfold cell_end(text, at)
-  }
+  proof { unfold cell_end(text, at) }
 
   if text[at] != '"' {
     end = at + text[at..].find_in_or_end(cell_ends_or_quote)
@@ -110,9 +107,4 @@ pub proof fn number_fills_cell(text: [u8], at: Int, end: Int) {
   require 0 <= at < end < text.size, cell_ends.has(text[end])
   require every i in at..end { text[i] is '0'..='9' | '-' | '.' }
   claim cell_end(text, at) == end and cell_text(text, at) == text[at..end]
-
-  unfold cell_text(text, at)
-  unfold cell_end(text, at)
-  prove text.skip_out(at, cell_ends_or_quote) == end
-  prove text[at..end].trim_start() == text[at..end]
 }

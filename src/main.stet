@@ -62,13 +62,14 @@ fn main() -> u8 {
 
 // Prints nothing until every file has been read, and returns whether the jobs pass.
 fn run(options: Options) -> Bool {
-  // The verdict is that of an audit of every job, against the table that was read.
+  // The verdict is that of an audit of every job.
   claim if succeeds {
     any add_jobs(_, _, _, _) returned audit {
       result == audit.has_clean_jobs() and audit.jobs.size == options.jobs.size
     }
   }
 
+  // It begins with the table, the tolerance and the limits that were read.
   claim before add_jobs(audit, _, _, _) {
     (any read_positions(_, _, _) returned table { identical(audit.table, table.2) })
       and (any read_tolerance(_) returned tolerance { tolerance == audit.tolerance })
@@ -158,12 +159,7 @@ fn scan_batch(jobs: [cli.File], first: Size, finder: Finder, table: TableFile) -
   }
 
   var scanner = finder.scanner()
-  for index, job in jobs {
-    invariant scanner.batch.vocabulary == finder.vocabulary() and scanner.batch.jobs.size == index
-    invariant every i, done in scanner.batch.jobs { done.index == first + i }
-
-    scanner.scan(read_job(job, table), first + index)
-  }
+  for index, job in jobs { scanner.scan(read_job(job, table), first + index) }
 
   scanner.batch
 }

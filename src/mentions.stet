@@ -80,17 +80,11 @@ pub proof fn more_jobs_keep_mentions(vocabulary: Vocabulary, few: [Job], many: [
     every place: Place? {
       if vocabulary.is_used_in(few, id, place) { vocabulary.is_used_in(many, id, place) }
     }
-  } by {
-    unfold vocabulary.is_used_in(few, id, place)
-    unfold vocabulary.is_used_in(many, id, place)
   }
 
   claim every name: Text {
     every place: Place {
       if vocabulary.is_missing_in(few, name, place) { vocabulary.is_missing_in(many, name, place) }
     }
-  } by {
-    unfold vocabulary.is_missing_in(few, name, place)
-    unfold vocabulary.is_missing_in(many, name, place)
   }
 }

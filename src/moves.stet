@@ -46,18 +46,6 @@ pub proof fn target_follows_instruction(job: [u8], start: Int, end: Int, instruc
       and names.is_word(name)
       and every k in 0..name.size { job[move_start + k].lower_ascii() == name[k].lower_ascii() }
   }
-
-  unfold goes_to(job, start, end, instructions)
-  move_end = job[..start].skip_back(before_target)
-  prove every name in instructions { names.is_word(name) }
-  prove move_start < move_end
-  prove every at in move_start..move_end { names.is_in_word(job, at) } by {
-    prove job[..move_end][at] == job[at]
-  }
-
-  prove every at in move_end..start { not names.is_in_word(job, at) } by {
-    prove job[..start][at] == job[at]
-  }
 }
 
 pub proof fn padding_keeps_target(
@@ -69,15 +57,6 @@ pub proof fn padding_keeps_target(
 ) {
   require job.is_prefix_of(padded), padded.get(job.size) == ' ', 0 <= start < end <= job.size
   claim goes_to(padded, start, end, instructions) == goes_to(job, start, end, instructions)
-
-  unfold goes_to(job, start, end, instructions)
-  unfold goes_to(padded, start, end, instructions)
-  move_end = job[..start].skip_back(before_target)
-  move_start = job[..move_end].skip_back(name_bytes)
-  line_start = job[..move_start].skip_back(margin)
-  prove padded[..start] == job[..start] and padded[..move_end] == job[..move_end]
-  prove padded[..move_start] == job[..move_start] and padded[..line_start] == job[..line_start]
-  prove padded[move_start..move_end] == job[move_start..move_end]
 }
 
 // Whether the word at start..end is what a move goes to. The move has to begin its line, since its
@@ -87,7 +66,6 @@ pub fn is_target(job: [u8], start: Size, end: Size, instructions: [Name]) -> Boo
 
   claim result == goes_to(job, start, end, instructions)
 
-  proof unfold goes_to(job, start, end, instructions)
   if job[start].is_digit() { return false }
   if job.get(end) is some(next) and begins_expression.has(next) { return false }
 

@@ -117,7 +117,6 @@ pub fn NameList.each_not_in<E>(self, ids: IdSet, visit: fn([u8]) fails E) {
 pub inline fn NameList.starts_name(self, id: Id) -> Bool {
   claim if id < @id_limit { result == (@get(id) is not none) }
 
-  proof unfold listed_at(@bytes, @id_limit, id)
   id == 0 or @bytes[id * alignment - 1] <= flagged_mark
 }
 
@@ -125,7 +124,6 @@ pub inline fn NameList.name(self, id: Id) -> [u8] {
   claim if @get(id) is some(listed) { result == listed.name }
   claim result.size == @bytes.skip(id * alignment, name_bytes) - id * alignment
 
-  proof unfold listed_at(@bytes, @id_limit, id)
   @bytes[id * alignment..@bytes.skip(id * alignment, name_bytes)]
 }
 
@@ -219,7 +217,6 @@ pub simd fn NameSet.of(take list: NameList) -> NameSet? {
     if name.size >= window { continue }
     prove list.has_name(id, name)
     proof listed_has_bytes(list.bytes, list.id_limit, id)
-    prove list.bytes[id * alignment..id * alignment + name.size] == name
     twin = slots.guess(hash(list.bytes, id * alignment, name.size))
     if twin != id and list.is_named(twin, list.bytes, id * alignment, name.size, flagged_mark) {
       return none
@@ -370,14 +367,12 @@ pub inline fn NameSet.is_flagged(self, id: Id, size: Size) -> Bool {
     result == listed.is_flagged
   }
 
-  proof listed_has_bytes(@list.bytes, @list.id_limit, id)
   @list.bytes[id * alignment + size] == flagged_mark
 }
 
 inline fn Slots.bucket_of(self, hash: u64) -> Size {
   claim result == bucket_index(hash, @buckets.size)
 
-  proof unfold bucket_index(hash, @buckets.size)
   Int(hash.mul_high(u64(@buckets.size)))
 }
 
@@ -419,7 +414,6 @@ pub inline fn hash(text: [u8], start: Size, size: Size) -> u64 {
     proof mask_keeps_word(word, keep, text[start..start + size], k)
   }
 
-  proof unfold hash_of(text[start..start + size])
   mix_parts(parts[0], parts[1], parts[2], parts[3])
 }
 

@@ -61,7 +61,6 @@ pub PlaceReader is Iterator {
     }
 
     if @at == @bytes.size { return none }
-    proof unpacks_first(@bytes, @at, @job, @rest)
     var at: Int = @at
     @job += next_number(@bytes, edit at, proof_only(@rest[0].job - @job))
     line = next_number(@bytes, edit at, proof_only(@rest[0].line))
@@ -75,6 +74,5 @@ inline fn next_number(bytes: [u8], edit at: Int, number: ProofOnly<Size>) -> Siz
 
   claim result == number and at == old at + leb128.encoding(number).size
 
-  proof leb128.reads_back(bytes[at..], u64(number))
   Int(leb128.read(bytes, edit at) else panic("add writes whole places"))
 }

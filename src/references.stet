@@ -92,7 +92,6 @@ pub fn Finder.new(take names: NameSet, extra_moves: [Name]) -> Finder {
   sieve = Sieve.new(plain + numbered, instructions.map(name => caseless_prefix(name)))
   prove every start in shapes.plain_starts { sieve.has_name(start, false) }
   prove every series in shapes.series { sieve.has_name(series_prefix(series), true) }
-  prove every name in instructions { sieve.has_move(first_bytes(name), true) }
   Finder { names, sieve, series: take shapes.series, instructions }
 }
 
@@ -115,7 +114,6 @@ fn Shapes.of(list: NameList) -> Shapes {
   for done, part in parts {
     invariant all.are_of(list, 0, min(done * part_size, list.id_limit))
 
-    prove part.are_of(list, done * part_size, min((done + 1) * part_size, list.id_limit))
     all.series.add_all(part.series)
     all.plain_starts.add_all(part.plain_starts)
   }
@@ -135,7 +133,6 @@ fn Shapes.of_part(list: NameList, from: Id, to: Id) -> Shapes {
     if not list.starts_name(id) { continue }
     name = list.name(id)
     if write_series(name, edit series) {
-      prove mentions.is_series_in(series, list)
       if not shapes.series.has(series) { shapes.series.add(series) }
     } else if not shapes.plain_starts.has(name.first_items(sieve.depth)) {
       shapes.plain_starts.add(name.first_items(sieve.depth))
@@ -155,10 +152,8 @@ fn write_series(name: [u8], edit series: List<u8>) -> Bool {
     invariant size <= done
       and name.size <= series.size
       and series[..size] == series_of(name[..done])
-    invariant has_digit == has_number(name[..done])
     invariant follows_digit == (done > 0 and name[done - 1] is '0'..='9')
 
-    prove name[..done + 1][..done] == name[..done]
     is_digit = byte.is_digit()
     series[size] = if is_digit { '#' } else { byte.lower_ascii() }
     size += Int(not (is_digit & follows_digit))
@@ -236,33 +231,23 @@ fn Search.scan(
   @picks.begin_job(text)
   var from: Size = 0
   while from < size {
-    invariant from == size or (from < size and @picks.is_ready(@finder.sieve, text, from))
+    // Each word before `from` has been dealt with, and the sieve can go on from there.
     invariant scope.has_grown(old found, found) and scope.is_covered(found, from)
-    invariant identical(@finder, old @finder)
+    invariant from == size or (from < size and @picks.is_ready(@finder.sieve, text, from))
 
     length = min(size - from, sieve.stretch)
     @finder.sieve.sift(text, from, length, edit @picks)
     spec sifted = (length + 63) / 64 * 64
-    spec before = found
     count = @settle_plain_uses(text, from, edit found, scope, proof_only(sifted))
-    spec settled = found
     spec picks = @picks
     spec unsettled = @unsettled
     for i in 0..count {
-      invariant identical(@finder, old @finder)
-        and identical(@picks, picks)
-        and @unsettled == unsettled
-      invariant scope.has_grown(settled, found)
-      invariant every done in 0..i { scope.covers(found, from + unsettled[done]) }
-
       spec earlier = found
       @add_word(text, from, @unsettled[i], index, edit found, scope, proof_only(sifted))
       proof scope.growing_keeps_words(earlier, found)
     }
 
     proof {
-      scope.growing_keeps_words(before, found)
-      scope.growing_keeps_words(settled, found)
       stretch_is_covered(
         scope,
         @finder,
@@ -386,11 +371,7 @@ simd fn Search.add_word(
   proof measures_word(@picks, job, from, sifted, at, size)
   end = if size < name_set.window { start + size } else { job.skip(start, name_bytes) }
   word = job[start..end]
-  proof {
-    names.word_is_whole(job, start)
-    padding_changes_nothing(scope, @finder, job, start)
-    prove word == word_at(job, start) and scope.job.is_place_of(place, start)
-  }
+  proof { padding_changes_nothing(scope, @finder, job, start) }
 
   spec before = found
   if @finder.names.find(job, start, word.size) is some(id) {
@@ -400,12 +381,9 @@ simd fn Search.add_word(
     proof adds_use(scope, @finder, job, start, id, before, found)
   } else if @finder.is_in_series(job, start, end, edit @series)
       or moves.is_target(job, start, end, @finder.instructions) {
-    prove is_utf8(word)
     found.missing.push(Missing { name: word.utf8_lossy(), place })
     found.count += 1
     proof adds_missing(scope, @finder, job, start, before, found)
-  } else {
-    proof other_word_is_covered(scope, @finder, job, start, found)
   }
 }
 
@@ -423,7 +401,6 @@ inline fn Finder.is_in_series(
 
   // Most words have no digit, and a vector can tell that quickly.
   if first_digit(job[start..start + 32]) >= end - start { return false }
-  proof has_each_series(self, series_of(word))
   write_series(job[start..end], edit series) and @series.has(series)
 }
 

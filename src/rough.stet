@@ -109,10 +109,8 @@ pub proof fn safe_is_sound(
 
   (low, high) = (limits[joint].min.value(), limits[joint].max.value())
   number.any_two_compare(exact, low)
-  number.any_two_compare(exact, high)
   number.truncating_keeps_order(exact, low, places)
   number.truncating_keeps_order(high, exact, places)
-  number.truncating_keeps_order(exact.abs(), tolerance.value(), places)
   number.truncates_at(exact, places, max(places, exact.places))
 }
 

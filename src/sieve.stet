@@ -74,11 +74,7 @@ fn Sieve.add(edit self, prefixes: [Prefix], first_group: Size, group_count: Size
 
   var group_of = Map<(u8, Size, Bool), Size>()
   for done, prefix in prefixes {
-    invariant @covers(old self)
     invariant every _, group in group_of { first_group <= group < first_group + group_count }
-    invariant every earlier in prefixes[..done] {
-      @has_among(earlier.bytes, earlier.ignores_case, first_group, group_count)
-    }
 
     kind = (prefix.bytes[0], prefix.bytes.find_or_end('#'), prefix.ignores_case)
     group = group_of.get_or_insert(kind, first_group + group_of.size % group_count)
@@ -93,13 +89,8 @@ fn Sieve.allow(edit self, prefix: Prefix, group: Size) {
 
   claim @covers(old self) and @has_in(prefix.bytes, prefix.ignores_case, group)
 
-  for place in 0..depth {
-    invariant @covers(old self)
-    invariant every done in 0..place {
-      @tests[done].passes_all(prefix.bytes.get(done), prefix.ignores_case, group)
-    }
-
-    @tests[place].allow_all(prefix.bytes.get(place), prefix.ignores_case, group)
+  for place, edit test in @tests {
+    test.allow_all(prefix.bytes.get(place), prefix.ignores_case, group)
   }
 }
 
@@ -111,17 +102,11 @@ fn ByteTest.allow_all(edit self, wanted: u8?, ignores_case: Bool, group: Size) {
 
   match wanted {
     none => for half in 0..16 {
-      invariant @covers(old self)
       invariant every done in 0..half { has_bit(@low[done], group) and has_bit(@high[done], group) }
 
       @allow(u8(half * 17), group)
     }
-    some('#') => for digit in 0..10 {
-      invariant @covers(old self)
-      invariant every done in 0..digit { has_bit(@low[done], group) and has_bit(@high[3], group) }
-
-      @allow(u8('0' + digit), group)
-    }
+    some('#') => for digit in 0..10 { @allow(u8('0' + digit), group) }
     some(byte) if ignores_case => {
       @allow(byte.lower_ascii(), group)
       @allow(byte.upper_ascii(), group)
@@ -259,9 +244,13 @@ pub simd fn Sieve.sift(self, job: [u8], from: Size, size: Size, edit picks: Pick
   while at < size {
     invariant at % block == 0 and at < size + block and picks.line_end == line_end
     invariant in_word == Int(is_in_word(job, from + at - 1))
+
+    // What's carried from block to block depends only on the job, and not on where blocks begin.
     invariant after_move == Int(@follows_move(job, from + at))
     invariant line == line_of(job, from + at)
     invariant has_lines(picks.first_lines, picks.line_ends, job, from, at / block)
+
+    // The blocks so far have their words marked, and the right ones picked.
     invariant has_word_bits(picks.name_mask, job, from, at)
     invariant @has_picked(picks.starts, count, job, from, at)
 
@@ -271,14 +260,12 @@ pub simd fn Sieve.sift(self, job: [u8], from: Size, size: Size, edit picks: Pick
     proof groups_are_right(self, job, base, groups)
 
     line_ends = masks.bitmask_x64(k => bytes[k] == line_end)
-    prove marks_line_ends(line_ends, job, base)
     proof counts_lines(line_ends, job, base, block)
     (picks.line_ends[at / block], picks.first_lines[at / block]) = (line_ends, line)
     line += line_ends.count_ones()
 
     word_bytes = store_word_bits(edit picks.name_mask, bytes, at, proof_only(job), proof_only(from))
     starts = word_bytes & ~((word_bytes <<% 1) | in_word)
-    proof finds_starts(word_bytes, in_word, job, base)
     in_word = word_bytes >> 63
 
     // A bit that's added just after a move's start is carried up to the next word's start.
@@ -307,7 +294,6 @@ pub simd fn Sieve.sift(self, job: [u8], from: Size, size: Size, edit picks: Pick
   )
   (picks.count, picks.next_line) = (count, line)
   (picks.ends_in_word, picks.ends_after_move) = (in_word, after_move)
-  prove at == sifted
   proof lines_are_right(picks, job, from, at / block)
 }
 
@@ -319,13 +305,9 @@ inline fn groups_of(tests: [ByteTest; depth], bytes: [u8]) -> [u8; block] {
 
   var groups = [u8(255); block]
   for place in 0..depth {
-    invariant every k in 0..block { groups[k] == groups_at(tests, bytes, k, place) }
-
     low = tests[place].low
     high = tests[place].high
     for k in 0..block {
-      invariant every j in 0..block { groups[j] == groups_at(tests, bytes, j, place + Int(j < k)) }
-
       groups[k] &= low[bytes[k + place] & 15] & high[bytes[k + place] >> 4]
     }
   }
@@ -349,9 +331,7 @@ inline fn store_word_bits(
 
   bits = masks.bitmask_x64(k => is_name_byte(bytes[k]))
   prove marks_words(bits, job, from + at)
-  spec before = name_mask
   name_mask.store_le64(at / 8, bits)
-  proof stores_word_bits(before, name_mask, bits, job, from, at)
   bits
 }
 

@@ -154,14 +154,11 @@ simd fn Skimmer.check(self, take rows: List<u8>) -> CheckedTable {
   // A CR at the very end would pass for CR LF once the rows are padded.
   if rows.has(0) or rows.last() == '\r' { fail GaveUp {} }
   size = rows.size
-  spec padded = rows + repeated_byte('\n', rough.overrun)
   rows.grow_by(rough.overrun, '\n')
-  prove rows == padded
 
   var table = CheckedTable.new(@limits, @tolerance), at: Size = 0
   while at < size {
     invariant table.rows + @rows_from(rows, at) == @rows_from(rows, 0)
-    invariant table.has_rules(@limits, @tolerance)
 
     if rows[at] is '\r' | '\n' {
       if rows[at] == '\r' and rows[at + 1] != '\n' { fail GaveUp {} }
@@ -209,7 +206,6 @@ fn Skimmer.read_row(self, text: [u8], start: Size, name: [u8]) -> Position? {
     fail GaveUp {}
   }
 
-  proof named_row_is_not_blank(self, text, start)
   pose: Pose = @joint_columns.map(index => angle_in(texts[index]))
   Position { name: name.utf8() else fail GaveUp {}, pose }
 }

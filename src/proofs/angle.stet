@@ -68,7 +68,6 @@ proof fn leading_keeps_order(a: [u8], b: [u8], count: Int) {
     leading_keeps_order(a, b, count - 1)
     if leading(a, count - 1) == leading(b, count - 1) and leading(a, count) < leading(b, count) {
       common = min(count - 1, a.size)
-      prove every i in 0..common { a[i] == b[i] } by { prove digit_at(a, i) == digit_at(b, i) }
       less_past(a, b, common)
     }
   }
@@ -85,11 +84,7 @@ proof fn scales_to_digits(angle: Angle, places: Int) {
 
   exact = kept(angle.sign, angle.exponent, angle.digits)
   number.compares_at(angle.value(), exact, places)
-  number.compares_at(exact, angle.value(), places)
-  number.scaling_keeps_sign(angle.value(), places)
   leading_is_value(angle.digits, angle.exponent + places)
-  leading_is_bounded(angle.digits, angle.exponent + places)
-  prove exact.scaled(places) == angle.sign * size by { cases angle.sign }
 }
 
 proof fn sizes_compare_by_digits(a: Angle, b: Angle) {
@@ -120,8 +115,6 @@ proof fn same_length_compares(a: [u8], b: [u8], count: Int) {
   leading_keeps_order(b, a, count)
   if leading(a, count) == leading(b, count) {
     prove digit_at(a, a.size - 1) == digit_at(b, a.size - 1)
-    prove digit_at(a, b.size - 1) == digit_at(b, b.size - 1)
-    prove every i in 0..a.size { a[i] == b[i] } by { prove digit_at(a, i) == digit_at(b, i) }
   }
 }
 
@@ -139,42 +132,6 @@ proof fn cuts_find_parts(text: [u8], start: Int, mark: u8, end: Int, point: Int)
   claim if number_in(text) is some(value) and exponent_in(text[end..]) is some(exponent) {
     value.units == value_of_digits(digits, 10) * (if text[0] == '-' { -1 } else { 1 })
       and value.places == end - fraction_start - exponent
-  }
-
-  unfold number_in(text)
-  first_stop = text.skip(start, decimal_digits)
-  second_stop = text.skip(first_stop + Int(text.get(first_stop) == '.'), decimal_digits)
-  if are_digits(digits) {
-    prove every i in start..point { decimal_digits.has(text[i]) } by {
-      prove digits[i - start] == text[i]
-    }
-
-    prove every i in fraction_start..end { decimal_digits.has(text[i]) } by {
-      prove digits[point - start + i - fraction_start] == text[i]
-    }
-
-    prove first_stop == point
-    prove second_stop == end
-  } else {
-    if number_in(text) is not none {
-      prove exponent_in(text[second_stop..]) is not none
-      prove every i in second_stop + 1..text.size { text[i] != 'E' } by {
-        prove text[second_stop + 1..][i - second_stop - 1] == text[i]
-        exponent_has_no_mark(text[second_stop + 1..])
-      }
-
-      prove if second_stop < text.size { text[start..][second_stop - start] == mark }
-      prove second_stop == end
-      prove first_stop == point
-    }
-  }
-}
-
-proof fn exponent_has_no_mark(text: [u8]) {
-  require parsed_int(text) is not none
-  claim every i in 0..text.size { text[i] != 'E' } by {
-    start = Int(text.starts_with("-") or text.starts_with("+"))
-    if i >= start { prove text[start..][i - start] == text[i] }
   }
 }
 
@@ -194,16 +151,7 @@ proof fn trimming_keeps_value(all: [u8], sign: Int, places: Int) {
   start = all[..end].skip(0, "0")
   prove digits == all[start..end]
   zeros_around(all, start, end)
-  if digits.size == 0 {
-    number.moving_point_keeps_value(value, kept(0, 0, digits))
-  } else {
-    prove start == all.skip(0, "0") by {
-      prove all[start] != '0'
-      prove every i in 0..start { all[i] == '0' } by { prove all[..end][i] == all[i] }
-    }
-
-    number.moving_point_keeps_value(value, kept(sign, all.size - places - start, digits))
-  }
+  if digits.size == 0 { number.moving_point_keeps_value(value, kept(0, 0, digits)) }
 }
 
 proof fn zeros_around(all: [u8], start: Int, end: Int) {
@@ -212,11 +160,9 @@ proof fn zeros_around(all: [u8], start: Int, end: Int) {
   require every digit in all[end..] { digit == '0' }
   claim value_of_digits(all, 10) == value_of_digits(all[start..end], 10) * pow10(all.size - end)
 
-  number.zeros_are_zero(all[..start])
   number.zeros_are_zero(all[end..])
   number.digits_join(all[..start], all[start..end])
   number.digits_join(all[..end], all[end..])
-  prove all[..start] + all[start..end] == all[..end] and all[..end] + all[end..] == all
 }
 
 proof fn leading_is_whole_part(digits: [u8], count: Int, more: Int) {
@@ -245,7 +191,6 @@ proof fn truncates_to_digits(angle: Angle, places: Int, max_digits: Int) {
   leading_is_whole_part(angle.digits, count, fine - places)
   number.truncates_to(angle.value(), places, fine, size)
   leading_is_bounded(angle.digits, count)
-  leading_is_value(angle.digits, max(count, 0))
   if count <= max_digits {
     pow10_grows(count, max_digits)
   } else {

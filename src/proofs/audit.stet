@@ -87,43 +87,15 @@ spec fn cover(
   }) and if vocabulary.is_missing(job.text, at) { lists_missing(missing, job, at) }
 }
 
-proof fn row_is_recorded(table: CheckedTable, row: Int) {
-  require 0 <= row < table.rows.size
-
-  spec id = table.ids[row]
-  claim table.names.has_name(id, table.rows[row].name)
-  claim table.names.has_flag(id) == table.flagged.has(id)
-  claim table.flagged.has(id) == not is_sound(table.rows[row], table.limits, table.tolerance)
-  claim if table.flagged.get(id) is some(entry) {
-    entry.describes(table.rows[row], table.limits, table.tolerance) and entry.places.added == []
-  }
-
-  unfold is_recorded(
-    table.rows[row],
-    table.names.get(id),
-    table.flagged.get(id),
-    table.limits,
-    table.tolerance,
-  )
-}
-
 proof fn entries_start_unused(table: CheckedTable) {
   claim every id: Id {
     table.names.has_flag(id) == table.flagged.has(id)
       and if table.flagged.get(id) is some(entry) { entry.places.added == [] }
-  } by {
-    if table.ids.find(id) is some(row) { row_is_recorded(table, row) }
   }
 }
 
 proof fn names_are_the_rows(table: CheckedTable, word: [u8]) {
   claim table.names.has_word(word) == any row in table.rows { row.name == word }
-
-  prove every row in 0..table.rows.size {
-    table.names.has_name(table.ids[row], table.rows[row].name)
-  } by {
-    row_is_recorded(table, row)
-  }
 }
 
 proof fn row_has_its_id(audit: Audit, row: Int) {
@@ -135,9 +107,6 @@ proof fn row_has_its_id(audit: Audit, row: Int) {
   claim if audit.flagged.get(id) is some(entry) {
     entry.describes(audit.table.rows[row], audit.limits, audit.tolerance)
   }
-
-  row_is_recorded(audit.table, row)
-  prove has_same_findings(audit.flagged.get(id), audit.table.flagged.get(id))
 }
 
 proof fn missing_name_is_in_a_job(audit: Audit, name: Text) {
@@ -146,11 +115,6 @@ proof fn missing_name_is_in_a_job(audit: Audit, name: Text) {
     any at in 0..job.text.size {
       audit.vocabulary.is_missing(job.text, at) and word_at(job.text, at) == name
     }
-  }
-
-  if audit.missing.get(name) is some(places) {
-    prove has_missing(audit.missing, name, places.added[0])
-    unfold audit.vocabulary.is_missing_in(audit.jobs, name, places.added[0])
   }
 }
 
@@ -209,7 +173,6 @@ proof fn earlier_word_is_kept(
   claim cover(used, flagged, missing, audit.vocabulary, job, at)
 
   unfold cover(audit.used, audit.flagged, audit.missing, audit.vocabulary, job, at)
-  unfold cover(used, flagged, missing, audit.vocabulary, job, at)
   prove every id, entry in audit.flagged {
     every place in entry.places.added { has_use(flagged, id, place) }
   } by {
@@ -253,15 +216,8 @@ proof fn verdict_is_right(audit: Audit) {
   unfold audit.has_clean_jobs()
   if audit.has_clean_jobs() {
     prove every name, _ in audit.missing { false } by { missing_name_is_in_a_job(audit, name) }
-    prove every id, _ in audit.flagged { not audit.used.contains(id) } by {
-      prove audit.table.flagged.has(id)
-      if audit.table.ids.find(id) is some(row) {
-        row_has_its_id(audit, row)
-        uses_are_whole_names(audit, row)
-      }
-    }
+    prove every id, _ in audit.flagged { not audit.used.contains(id) }
   } else {
-    missing_names_are_absent(audit)
     prove every row in 0..audit.table.rows.size {
       if are_flagged_unused and audit.breaks_a_rule(row) {
         every job in audit.jobs {

@@ -37,8 +37,6 @@ spec fn sifts_for(filter: Sieve, list: NameList, all: Set<List<u8>>, instruction
 
 proof fn has_each_series(finder: Finder, series: [u8]) {
   claim finder.series.has(series) == mentions.is_series_in(series, finder.names.list)
-
-  unfold mentions.is_series_in(series, finder.names.list)
 }
 
 proof fn series_begins_as_word(word: [u8], count: Int) {
@@ -83,7 +81,6 @@ proof fn series_is_picked(finder: Finder, text: [u8], at: Int) {
 
   claim finder.sieve.passes_name(text, at)
 
-  names.word_is_whole(text, at)
   has_each_series(finder, series_of(word))
   word_has_its_series_prefix(word)
   sieve.passes_its_prefixes(finder.sieve, text, at, series_prefix(series_of(word)), true)
@@ -95,9 +92,7 @@ pub proof fn use_is_picked(finder: Finder, text: [u8], at: Int, id: Id) {
   claim finder.sieve.must_pick(text, at)
 
   word = names.word_at(text, at)
-  names.word_is_whole(text, at)
   if has_number(word) {
-    unfold mentions.is_series_in(series_of(word), finder.names.list)
     series_is_picked(finder, text, at)
   } else {
     sieve.passes_its_prefixes(finder.sieve, text, at, first_bytes(word), false)

@@ -19,26 +19,6 @@ spec fn listed_at(bytes: [u8], id_limit: Int, id: Int) -> Listed? {
   Listed { name: bytes[id * alignment..end], is_flagged: bytes.get(end) == flagged_mark }
 }
 
-proof fn is_listed_at(bytes: [u8], id_limit: Int, id: Int, name: [u8]) {
-  require is_packed(bytes, id_limit), 0 <= id < id_limit
-  require id == 0 or bytes[id * alignment - 1] <= flagged_mark
-  require appears_at(bytes, name, id * alignment), every byte in name { name_bytes.has(byte) }
-
-  spec end = id * alignment + name.size
-
-  require end < bytes.size and bytes[end] <= flagged_mark
-
-  claim listed_at(bytes, id_limit, id) == Listed { name, is_flagged: bytes[end] == flagged_mark }
-
-  unfold listed_at(bytes, id_limit, id)
-  prove every at in id * alignment..end { name_bytes.has(bytes[at]) } by {
-    prove bytes[at] == name[at - id * alignment]
-  }
-
-  prove bytes.skip(id * alignment, name_bytes) == end
-  prove bytes[id * alignment..end] == name
-}
-
 proof fn listed_has_bytes(bytes: [u8], id_limit: Int, id: Int) {
   require is_packed(bytes, id_limit)
   claim (listed_at(bytes, id_limit, id) is not none)
@@ -50,31 +30,6 @@ proof fn listed_has_bytes(bytes: [u8], id_limit: Int, id: Int) {
       and end == bytes.skip(id * alignment, name_bytes)
       and end < id_limit * alignment
       and bytes[end] == if listed.is_flagged { flagged_mark } else { plain_mark }
-  }
-
-  unfold listed_at(bytes, id_limit, id)
-}
-
-// A name is as it was if its bytes are, though they may have moved by `shift` Ids.
-proof fn name_is_kept(was: [u8], was_limit: Int, now: [u8], now_limit: Int, id: Int, shift: Int) {
-  require is_packed(was, was_limit), is_packed(now, now_limit)
-  require 0 <= id < was_limit, 0 <= shift <= now_limit - was_limit
-  require every at in 0..was_limit * alignment { now[at + shift * alignment] == was[at] }
-  require shift == 0 or now[shift * alignment - 1] <= flagged_mark
-  claim listed_at(now, now_limit, id + shift) == listed_at(was, was_limit, id)
-
-  listed_has_bytes(was, was_limit, id)
-  listed_has_bytes(now, now_limit, id + shift)
-  if id > 0 {
-    prove now[id * alignment - 1 + shift * alignment] == was[id * alignment - 1]
-  }
-
-  if listed_at(was, was_limit, id) is some(listed) {
-    prove every k in 0..listed.name.size + 1 {
-      now[(id + shift) * alignment + k] == was[id * alignment + k]
-    }
-
-    is_listed_at(now, now_limit, id + shift, listed.name)
   }
 }
 
@@ -93,19 +48,6 @@ proof fn pushing_keeps_names(was: [u8], was_limit: Int, name: [u8], now: [u8]) {
   claim every id: Int {
     id == was_limit or listed_at(now, now_limit, id) == listed_at(was, was_limit, id)
   }
-
-  prove is_packed(now, now_limit)
-  is_listed_at(now, now_limit, was_limit, name)
-  prove every id in 0..was_limit {
-    listed_at(now, now_limit, id) == listed_at(was, was_limit, id)
-  } by {
-    name_is_kept(was, was_limit, now, now_limit, id, 0)
-  }
-
-  prove every id in was_limit + 1..now_limit { listed_at(now, now_limit, id) is none } by {
-    listed_has_bytes(now, now_limit, id)
-    prove now[id * alignment - 1] == name[id * alignment - 1 - start]
-  }
 }
 
 proof fn joining_keeps_names(a: [u8], a_limit: Int, b: [u8], b_limit: Int, now: [u8]) {
@@ -116,17 +58,6 @@ proof fn joining_keeps_names(a: [u8], a_limit: Int, b: [u8], b_limit: Int, now: 
   claim every id: Int {
     listed_at(now, limit, id)
       == if id < a_limit { listed_at(a, a_limit, id) } else { listed_at(b, b_limit, id - a_limit) }
-  }
-
-  prove is_packed(now, limit)
-  prove every id in 0..a_limit { listed_at(now, limit, id) == listed_at(a, a_limit, id) } by {
-    name_is_kept(a, a_limit, now, limit, id, 0)
-  }
-
-  prove every id in a_limit..limit {
-    listed_at(now, limit, id) == listed_at(b, b_limit, id - a_limit)
-  } by {
-    name_is_kept(b, b_limit, now, limit, id - a_limit, a_limit)
   }
 }
 
@@ -142,19 +73,5 @@ proof fn marking_keeps_names(was: [u8], limit: Int, id: Int, now: [u8]) {
     and listed_at(now, limit, id) == Listed { name: listed.name, is_flagged: true }
   claim every other: Int {
     other == id or listed_at(now, limit, other) == listed_at(was, limit, other)
-  }
-
-  listed_has_bytes(was, limit, id)
-  prove is_packed(now, limit)
-  if listed_at(was, limit, id) is some(listed) { is_listed_at(now, limit, id, listed.name) }
-  prove every other in 0..limit {
-    other == id or listed_at(now, limit, other) == listed_at(was, limit, other)
-  } by {
-    listed_has_bytes(was, limit, other)
-    listed_has_bytes(now, limit, other)
-    if listed_at(was, limit, other) is some(listed) {
-      prove if other != id { was.skip(other * alignment, name_bytes) != end }
-      is_listed_at(now, limit, other, listed.name)
-    }
   }
 }

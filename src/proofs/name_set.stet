@@ -29,21 +29,10 @@ proof fn mask_keeps_word(text: [u8], keep: [u8], word: [u8], k: Int) {
   spec part = text.load_le64(8 * k) & keep.load_le64(8 * k)
   claim part == part_of(word, k)
 
-  loaded_word_has_bytes(text, 8 * k)
   loaded_word_has_bytes(keep, 8 * k)
   prove every j in 0..8 { byte_of(part, j) == byte_or_zero(word, 8 * k + j) } by {
     prove keep[8 * k + j] == if 8 * k + j < word.size { 255 } else { 0 }
-    prove byte_of(part, j) == byte_of(text.load_le64(8 * k), j) & byte_of(keep.load_le64(8 * k), j)
   }
-
-  bytes_make_part(part, word, k)
-}
-
-proof fn bytes_make_part(part: u64, word: [u8], k: Int) {
-  require every j in 0..8 { byte_of(part, j) == byte_or_zero(word, 8 * k + j) }
-  claim part == part_of(word, k)
-
-  unfold part_of(word, k)
 }
 
 spec fn bucket_index(hash: u64, count: Int) -> Int {
@@ -124,12 +113,6 @@ proof fn indexed_names_differ(list: NameList, slots: Slots, overflow: Map<List<u
     every b: Id {
       if list.get(a) is some(listed) and list.has_name(b, listed.name) { a == b }
     }
-  } by {
-    prove is_indexed(a, list, slots, overflow) and is_indexed(b, list, slots, overflow)
-    if list.get(a) is some(first) {
-      unfold slots.hold(hash_of(first.name), a)
-      unfold slots.hold(hash_of(first.name), b)
-    }
   }
 }
 
@@ -170,7 +153,6 @@ proof fn filling_keeps_slots(was: Slots, now: Slots, hash: u64, id: Id, lane: In
   slot = (u32.wrap(hash) & ~was.id_mask) | u32(id)
   slot_has_parts(was.id_mask, u32.wrap(hash), u32(id))
   prove not was.match_at(hash, lane) and now.match_at(hash, lane)
-  unfold now.hold(hash, id)
   prove every other: u64 {
     if was.are_closed_to(other) { now.are_closed_to(other) }
   } by {
@@ -188,8 +170,6 @@ proof fn filling_keeps_slots(was: Slots, now: Slots, hash: u64, id: Id, lane: In
       if was.hold(other, held) { now.hold(other, held) }
     }
   } by {
-    unfold was.hold(other, held)
-    unfold now.hold(other, held)
     if was.hold(other, held) {
       prove every k in 0..lanes {
         now.slot(other, k) == was.slot(other, k)
@@ -199,7 +179,6 @@ proof fn filling_keeps_slots(was: Slots, now: Slots, hash: u64, id: Id, lane: In
           prove every j in 0..lanes {
             if was.match_at(other, j) { not now.match_at(other, k) }
           } by {
-            prove not was.match_at(hash, j)
             hashes_differ(was.id_mask, was.slot(hash, j), u32.wrap(other), u32.wrap(hash), slot)
           }
         }
@@ -231,11 +210,5 @@ proof fn window_shows_name(list: NameList, id: Int, word: [u8]) {
     == (appears_at(list.bytes, word, at) and list.bytes[at + word.size] <= flagged_mark)
   claim if list.get(id) is some(listed) and listed.name == word {
     listed.is_flagged == (list.bytes[at + word.size] == flagged_mark)
-  }
-
-  listed_has_bytes(list.bytes, list.id_limit, id)
-  if appears_at(list.bytes, word, at) and list.bytes[at + word.size] <= flagged_mark {
-    prove list.bytes[at] == word[0]
-    is_listed_at(list.bytes, list.id_limit, id, word)
   }
 }

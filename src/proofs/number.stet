@@ -6,10 +6,8 @@ pub proof fn compares_at(a: Number, b: Number, places: Int) {
   claim a.is_at_most(b) == (a.scaled(places) <= b.scaled(places))
 
   least = max(a.places, b.places)
-  unfold a.is_at_most(b)
   rescales(a, least, places)
   rescales(b, least, places)
-  scaling_keeps_order(a.scaled(least), b.scaled(least), pow10(places - least))
 }
 
 pub proof fn rescales(number: Number, few: Int, many: Int) {
@@ -30,10 +28,7 @@ pub proof fn digits_join(high: [u8], low: [u8]) {
   claim value_of_digits(high + low, 10)
     == value_of_digits(high, 10) * pow10(low.size) + value_of_digits(low, 10)
 
-  if low.size > 0 {
-    digits_join(high, low[..low.size - 1])
-    prove (high + low)[..high.size + low.size - 1] == high + low[..low.size - 1]
-  }
+  if low.size > 0 { digits_join(high, low[..low.size - 1]) }
 }
 
 pub proof fn zeros_are_zero(digits: [u8]) {
@@ -45,22 +40,12 @@ pub proof fn size_is_within(number: Number, bound: Number) {
   spec is_within = number.abs().is_at_most(bound)
   claim is_within == (bound.negated().is_at_most(number) and number.is_at_most(bound))
   claim if number.units == 0 and bound.units >= 0 { is_within }
-
-  places = max(number.places, bound.places)
-  compares_at(number.abs(), bound, places)
-  compares_at(bound.negated(), number, places)
-  compares_at(number, bound, places)
-  scaling_keeps_sign(number, places)
-  scaling_keeps_sign(bound, places)
 }
 
 pub proof fn moving_point_keeps_value(long: Number, short: Number) {
   require (long.units == 0 and short.units == 0)
     or (long.places >= short.places and long.units == short.scaled(long.places))
   claim long.is_equal_to(short)
-
-  compares_at(long, short, max(long.places, short.places))
-  compares_at(short, long, max(long.places, short.places))
 }
 
 // `whole` is the number's size with its fraction cut off, if it's within one of it at a finer
@@ -72,8 +57,6 @@ pub spec fn is_whole_part(whole: Int, size: Int, unit: Int) -> Bool {
 pub proof fn whole_parts_keep_order(a: Int, a_size: Int, b: Int, b_size: Int, unit: Int) {
   require unit > 0, is_whole_part(a, a_size, unit), is_whole_part(b, b_size, unit)
   claim if a_size <= b_size { a <= b }
-
-  scaling_keeps_order(b, a, unit)
 }
 
 pub proof fn truncates_at(number: Number, places: Int, fine: Int) {
@@ -84,10 +67,6 @@ pub proof fn truncates_at(number: Number, places: Int, fine: Int) {
   claim number.truncated(places) == if number.units < 0 { -size } else { size }
 
   least = max(number.places, places)
-  unfold number.truncated(places)
-  unfold number.abs().truncated(places)
-  scaling_keeps_sign(number, least)
-  prove pow10(number.places - places) == pow10(least - places)
   rescales(number.abs(), least, fine)
   pow10_of_sum(least - places, fine - least)
   quotient_is_whole_part(number.abs().scaled(least), pow10(least - places), pow10(fine - least))
@@ -96,24 +75,15 @@ pub proof fn truncates_at(number: Number, places: Int, fine: Int) {
 proof fn quotient_is_whole_part(size: Int, unit: Int, factor: Int) {
   require size >= 0, unit > 0, factor > 0
   claim size / unit >= 0 and is_whole_part(size / unit, size * factor, unit * factor)
-
-  scaling_keeps_order(size / unit * unit, size, factor)
-  scaling_keeps_order(size, size / unit * unit + unit, factor)
 }
 
 pub proof fn truncating_keeps_order(a: Number, b: Number, places: Int) {
   claim if a.is_at_most(b) { a.truncated(places) <= b.truncated(places) }
 
   fine = max(places, max(a.places, b.places))
-  (a_size, b_size) = (a.abs().truncated(places), b.abs().truncated(places))
   compares_at(a, b, fine)
-  scaling_keeps_sign(a, fine)
-  scaling_keeps_sign(b, fine)
   truncates_at(a, places, fine)
   truncates_at(b, places, fine)
-  unit = pow10(fine - places)
-  whole_parts_keep_order(a_size, a.abs().scaled(fine), b_size, b.abs().scaled(fine), unit)
-  whole_parts_keep_order(b_size, b.abs().scaled(fine), a_size, a.abs().scaled(fine), unit)
 }
 
 pub proof fn truncates_to(number: Number, places: Int, fine: Int, whole: Int) {
@@ -121,18 +91,10 @@ pub proof fn truncates_to(number: Number, places: Int, fine: Int, whole: Int) {
   require is_whole_part(whole, number.abs().scaled(fine), pow10(fine - places))
   claim number.truncated(places) == if number.units < 0 { -whole } else { whole }
 
-  (size, unit) = (number.abs().scaled(fine), pow10(fine - places))
   truncates_at(number, places, fine)
-  whole_parts_keep_order(whole, size, number.abs().truncated(places), size, unit)
-  whole_parts_keep_order(number.abs().truncated(places), size, whole, size, unit)
 }
 
-pub proof fn any_two_compare(a: Number, b: Number) {
-  claim a.is_at_most(b) or b.is_at_most(a)
-
-  unfold a.is_at_most(b)
-  unfold b.is_at_most(a)
-}
+pub proof fn any_two_compare(a: Number, b: Number) { claim a.is_at_most(b) or b.is_at_most(a) }
 
 pub proof fn digits_are_bounded(digits: [u8]) {
   require every digit in digits { '0' <= digit <= '9' }

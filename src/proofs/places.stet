@@ -26,20 +26,6 @@ proof fn packs_one_more(bytes: [u8], job: Int, places: [Place], place: Place) {
 
   if places.first() is some(first) {
     size = packed(first, job).size
-    more = packed(place, last_job)
     packs_one_more(bytes[size..], first.job, places[1..], place)
-    prove (bytes + more)[size..] == bytes[size..] + more
-    prove (places + [place])[1..] == places[1..] + [place]
   }
-}
-
-proof fn unpacks_first(bytes: [u8], at: Int, job: Int, places: [Place]) {
-  require 0 <= at < bytes.size, packs(bytes[at..], job, places)
-  claim places.first() is some(first)
-    and job <= first.job
-    and at + packed(first, job).size <= bytes.size
-    and leb128.encoding(first.job - job).is_prefix_of(bytes[at..])
-    and leb128.encoding(first.line)
-      .is_prefix_of(bytes[at + leb128.encoding(first.job - job).size..])
-    and packs(bytes[at + packed(first, job).size..], first.job, places[1..])
 }

@@ -32,19 +32,13 @@ proof fn bytes_spell_digits(text: [u8], at: Int, word: u64, count: Int, done: In
   claim value_of_bytes(word, done)
     == value_of_digits(text[at..at + min(done, count)], 10) * pow10(done - count)
 
-  if done > 0 {
-    bytes_spell_digits(text, at, word, count, done - 1)
-    prove byte_of(word, done - 1) < 10
-    if done <= count {
-      prove text[at..at + done][..done - 1] == text[at..at + done - 1]
-    }
-  }
+  if done > 0 { bytes_spell_digits(text, at, word, count, done - 1) }
 }
 
 proof fn padding_scales_value(text: [u8], at: Int, word: u64, count: Int) {
   require has_digits(text, at, word, count)
   claim value_of_bytes(word, 8) == value_of_digits(text[at..at + count], 10) * pow10(8 - count)
-  claim every i in at..at + count { '0' <= text[i] <= '9' } by { prove byte_of(word, i - at) < 10 }
+  claim every i in at..at + count { '0' <= text[i] <= '9' }
 
   bytes_spell_digits(text, at, word, count, 8)
 }
@@ -53,11 +47,10 @@ proof fn shifting_keeps_value(text: [u8], at: Int, word: u64, count: Int) {
   require has_digits(text, at, word, count), 0 < count < 8
 
   spec shifted = word <<% (64 - 8 * count)
-  claim are_digit_values(shifted) by { cases count }
+  claim are_digit_values(shifted)
   claim value_of_bytes(shifted, 8) == value_of_digits(text[at..at + count], 10)
   claim every i in at..at + count { '0' <= text[i] <= '9' }
 
-  padding_scales_value(text, at, word, count)
   bytes_spell_digits(text, at, word, count, count)
   shifted_bytes(word, count, count)
 }
@@ -97,18 +90,6 @@ proof fn spells_decimal(text: [u8], start: Int, point: Int, end: Int) {
   spec size = value_of_digits(text[first_digit(text, start)..point] + fraction, 10)
   claim number_in(text[start..end])
     == Number { units: signed(text, start, size), places: fraction.size }
-
-  cell = text[start..end]
-  first = first_digit(text, start) - start
-  fraction_start = min(point + 1, end) - start
-  unfold number_in(cell)
-  prove first == Int(cell[0] is '+' | '-')
-  prove every i in first..point - start { decimal_digits.has(cell[i]) }
-  prove cell.skip(first, decimal_digits) == point - start
-  prove every i in fraction_start..cell.size { decimal_digits.has(cell[i]) }
-  prove cell.skip(fraction_start, decimal_digits) == cell.size
-  prove cell[first..point - start] == text[start + first..point]
-    and cell[fraction_start..] == fraction
 }
 
 proof fn reads_decimal(text: [u8], start: Int, point: Int, end: Int) {
@@ -125,7 +106,6 @@ proof fn reads_decimal(text: [u8], start: Int, point: Int, end: Int) {
   whole = text[first_digit(text, start)..point]
   fraction = text[from..end]
   spells_decimal(text, start, point, end)
-  prove fraction[..count] == text[from..from + count]
   cuts_fraction(whole, fraction, text[start] == '-')
 }
 
@@ -141,22 +121,11 @@ proof fn cuts_fraction(whole: [u8], fraction: [u8], is_negative: Bool) {
   claim rough_value(exact) == if is_negative { -size } else { size }
 
   (kept, rest) = (fraction[..count], fraction[count..])
-  prove whole + fraction == (whole + kept) + rest
   number.digits_join(whole + kept, rest)
-  number.digits_join(whole, kept)
   number.digits_are_bounded(whole)
-  number.digits_are_bounded(kept)
   number.digits_are_bounded(rest)
   pow10_grows(whole.size, 8)
   pow10_of_sum(count, 8 - count)
-  prove pow10(8) == 100_000_000
-  prove pow10(18) == 1_000_000_000_000_000_000
-  prove size == value_of_digits(whole + kept, 10) * pow10(8 - count)
-  scaling_keeps_order(value_of_digits(kept, 10), pow10(count), pow10(8 - count))
-  prove 0 <= size < pow10(18)
-  prove number.is_whole_part(size, exact.abs().scaled(max(8, fraction.size)), pow10(rest.size)) by {
-    cases fraction.size <= 8
-  }
 
   number.truncates_to(exact, 8, max(8, fraction.size), size)
 }

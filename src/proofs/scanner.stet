@@ -32,28 +32,10 @@ spec fn Scope.has_grown(self, was: References, now: References) -> Bool {
   now.keep(was) and now.are_real(@vocabulary, @jobs)
 }
 
-proof fn growing_keeps_word(
-  was: References,
-  now: References,
-  vocabulary: Vocabulary,
-  job: Job,
-  at: Int,
-) {
-  require now.keep(was), was.cover(vocabulary, job, at)
-  claim now.cover(vocabulary, job, at)
-
-  unfold was.cover(vocabulary, job, at)
-  unfold now.cover(vocabulary, job, at)
-  prove every use in was.flagged { now.flagged.has(use) }
-  prove every missing in was.missing { now.missing.has(missing) }
-}
-
 proof fn Scope.growing_keeps_words(self, was: References, now: References) {
   require now.keep(was)
   claim every at: Int {
     if @covers(was, at) { @covers(now, at) }
-  } by {
-    growing_keeps_word(was, now, @vocabulary, @job, at)
   }
 }
 
@@ -65,8 +47,6 @@ proof fn growing_keeps_jobs(was: References, now: References, vocabulary: Vocabu
 
   claim every job in jobs {
     every at in 0..job.text.size { now.cover(vocabulary, job, at) }
-  } by {
-    growing_keeps_word(was, now, vocabulary, job, at)
   }
 }
 
@@ -81,18 +61,9 @@ proof fn padding_changes_nothing(scope: Scope, finder: Finder, text: [u8], at: I
 
   claim scope.vocabulary.is_missing(text, at) == scope.vocabulary.is_missing(job, at)
 
-  prove every i in at - 1..at + 1 { names.is_in_word(text, i) == names.is_in_word(job, i) }
   if starts_word(job, at) {
     end = job.skip(at, name_bytes)
-    prove every i in at..end { name_bytes.has(text[i]) } by { prove text[i] == job[i] }
-    prove not name_bytes.has(text[end])
-    prove text.skip(at, name_bytes) == end
-    prove word_at(text, at) == word_at(job, at)
     moves.padding_keeps_target(job, text, at, end, scope.vocabulary.instructions)
-    prove text.has('\n') == job.has('\n')
-    prove text[..at] == job[..at]
-    unfold sieve.line_of(text, at)
-    unfold sieve.line_of(job, at)
   }
 }
 
@@ -110,13 +81,7 @@ proof fn measures_word(picks: Picks, text: [u8], from: Int, sifted: Int, at: Int
   claim size == window_size(text, from + at)
   claim size == min(word_at(text, from + at).size, name_set.window)
 
-  whole = word_at(text, from + at).size
   names.word_is_whole(text, from + at)
-  unfold window_size(text, from + at)
-  prove picks.is_in_word(at + size) == names.is_in_word(text, from + at + size)
-  if whole < size {
-    prove picks.is_in_word(at + whole) == names.is_in_word(text, from + at + whole)
-  }
 }
 
 proof fn window_is_word(text: [u8], from: Int, at: Int) {
@@ -125,10 +90,6 @@ proof fn window_is_word(text: [u8], from: Int, at: Int) {
   spec size = window_size(text, from + at)
   claim size > 0 and from + at + size <= text.size and names.is_word(text[from..][at..at + size])
   claim if size < name_set.window { text[from..][at..at + size] == word_at(text, from + at) }
-
-  names.word_is_whole(text, from + at)
-  unfold window_size(text, from + at)
-  prove text[from..][at..at + size] == word_at(text, from + at)[..size]
 }
 
 proof fn adds_use(
@@ -159,17 +120,6 @@ proof fn adds_use(
 
   padding_changes_nothing(scope, finder, text, at)
   prove scope.vocabulary.is_use(scope.job.text, at, id)
-  prove every other: Id {
-    if scope.vocabulary.is_use(scope.job.text, at, other) { other == id }
-  }
-
-  unfold now.cover(scope.vocabulary, scope.job, at)
-  unfold scope.vocabulary.is_used_in(scope.jobs, id, none)
-  prove scope.vocabulary.is_used_in(scope.jobs, id, none)
-  if finder.names.list.has_flag(id) and now.flagged.last() is some(use) {
-    unfold scope.vocabulary.is_used_in(scope.jobs, id, use.place)
-    prove scope.vocabulary.is_used_in(scope.jobs, id, use.place)
-  }
 }
 
 proof fn adds_missing(
@@ -191,11 +141,6 @@ proof fn adds_missing(
   claim scope.has_grown(was, now) and scope.covers(now, at)
 
   padding_changes_nothing(scope, finder, text, at)
-  unfold now.cover(scope.vocabulary, scope.job, at)
-  if now.missing.last() is some(added) {
-    unfold scope.vocabulary.is_missing_in(scope.jobs, added.name, added.place)
-    prove scope.vocabulary.is_missing_in(scope.jobs, added.name, added.place)
-  }
 }
 
 proof fn other_word_is_covered(
@@ -210,7 +155,6 @@ proof fn other_word_is_covered(
   claim scope.covers(found, at)
 
   padding_changes_nothing(scope, finder, text, at)
-  unfold found.cover(scope.vocabulary, scope.job, at)
 }
 
 proof fn stretch_is_covered(
@@ -234,9 +178,7 @@ proof fn stretch_is_covered(
   claim scope.is_covered(found, from + length)
 
   prove every at in from..from + length { scope.covers(found, at) } by {
-    if finder.sieve.must_pick(text, from + (at - from)) {
-      prove any i in 0..picks.count { picks.starts[i] == at - from }
-    } else {
+    if finder.sieve.must_pick(text, from + (at - from)) {} else {
       prove every id: Id { not scope.vocabulary.is_use(text, at, id) } by {
         use_is_picked(finder, text, at, id)
       }

@@ -53,29 +53,7 @@ proof fn growing_keeps_prefixes(
 
   claim every prefix in prefixes {
     now.has_among(prefix.bytes, prefix.ignores_case, first, count)
-  } by {
-    prove every group in first..first + count {
-      if was.has_in(prefix.bytes, prefix.ignores_case, group) {
-        now.has_in(prefix.bytes, prefix.ignores_case, group)
-      }
-    } by {
-      growing_keeps_prefix(was, now, prefix.bytes, prefix.ignores_case, group)
-    }
   }
-}
-
-proof fn growing_keeps_prefix(
-  was: Sieve,
-  now: Sieve,
-  prefix: [u8],
-  ignores_case: Bool,
-  group: Int,
-) {
-  require now.covers(was), was.has_in(prefix, ignores_case, group)
-  claim now.has_in(prefix, ignores_case, group)
-
-  unfold was.has_in(prefix, ignores_case, group)
-  unfold now.has_in(prefix, ignores_case, group)
 }
 
 // The groups that pass the first `count` bytes at `at`.
@@ -114,38 +92,6 @@ pub proof fn passes_its_prefixes(
   groups = groups_at(sieve.tests, job, at, depth)
   prove every group in 0..8 {
     if sieve.has_in(prefix, ignores_case, group) { has_bit(groups, group) }
-  } by {
-    group_passes(sieve, job, at, prefix, ignores_case, group, depth)
-  }
-
-  prove every group in 0..8 {
-    if has_bit(groups, group) {
-      if group < name_groups { groups & name_bits != 0 } else { groups > name_bits }
-    }
-  } by bits
-
-  unfold sieve.passes_name(job, at)
-  unfold sieve.passes_move(job, at)
-}
-
-proof fn group_passes(
-  sieve: Sieve,
-  job: [u8],
-  at: Int,
-  prefix: [u8],
-  ignores_case: Bool,
-  group: Int,
-  count: Int,
-) {
-  require begins_with(job, at, prefix, ignores_case), sieve.has_in(prefix, ignores_case, group)
-  require 0 <= count <= depth
-  decreases count
-  claim has_bit(groups_at(sieve.tests, job, at, count), group)
-
-  unfold sieve.has_in(prefix, ignores_case, group)
-  if count > 0 {
-    group_passes(sieve, job, at, prefix, ignores_case, group, count - 1)
-    prove sieve.tests[count - 1].passes(job.get(at + count - 1) else 0, group)
   }
 }
 
@@ -159,11 +105,6 @@ proof fn groups_are_right(sieve: Sieve, job: [u8], base: Int, groups: [u8]) {
   claim every k in 0..block {
     (groups[k] > name_bits) == sieve.passes_move(job, base + k)
       and (groups[k] & name_bits != 0) == sieve.passes_name(job, base + k)
-  } by {
-    unfold groups_at(sieve.tests, bytes, k, depth) 4
-    unfold groups_at(sieve.tests, job, base + k, depth) 4
-    unfold sieve.passes_name(job, base + k)
-    unfold sieve.passes_move(job, base + k)
   }
 }
 
@@ -206,8 +147,6 @@ proof fn counts_lines(mask: u64, job: [u8], base: Int, count: Int) {
   if count > 0 {
     counts_lines(mask, job, base, count - 1)
     counts_one_more_bit(mask, count - 1)
-    unfold line_of(job, base + count)
-    unfold line_of(job, base + count - 1)
   }
 }
 
@@ -242,7 +181,6 @@ proof fn loaded_bits(bytes: [u8], first: Int) {
     bit_in(bytes, at) == has_bit(bytes.load_le64(first), at - 8 * first)
   } by {
     loaded_word_has_bytes(bytes, first)
-    unfold bit_in(bytes, at)
     byte_has_bit(bytes.load_le64(first), at / 8 - first, at % 8)
   }
 }
@@ -252,47 +190,8 @@ proof fn byte_has_bit(word: u64, byte: Int, bit: Int) {
   claim has_bit(byte_of(word, byte), bit) == has_bit(word, 8 * byte + bit) by bits
 }
 
-proof fn stores_word_bits(was: [u8], now: [u8], bits: u64, job: [u8], from: Int, size: Int) {
-  require size >= 0,
-    size % block == 0,
-    has_word_bits(was, job, from, size),
-    marks_words(bits, job, from + size)
-  require now.size == was.size, size / 8 + 8 <= now.size, now.load_le64(size / 8) == bits
-  require every i in 0..size / 8 { now[i] == was[i] }
-  claim has_word_bits(now, job, from, size + block)
-
-  loaded_bits(now, size / 8)
-  prove every at in 0..size { bit_in(now, at) == bit_in(was, at) } by {
-    unfold bit_in(now, at)
-    unfold bit_in(was, at)
-  }
-
-  prove every at in size..size + block { bit_in(now, at) == is_in_word(job, from + at) } by {
-    prove has_bit(bits, at - size) == is_in_word(job, from + size + (at - size))
-  }
-}
-
 spec fn marks_starts(mask: u64, job: [u8], base: Int) -> Bool {
   every k in 0..block { has_bit(mask, k) == starts_word(job, base + k) }
-}
-
-proof fn finds_starts(words: u64, in_word: u64, job: [u8], base: Int) {
-  require marks_words(words, job, base), in_word == Int(is_in_word(job, base - 1))
-
-  spec starts = words & ~((words <<% 1) | in_word)
-  claim marks_starts(starts, job, base) and starts & (starts <<% 1) == 0
-  claim words >> 63 == Int(is_in_word(job, base + block - 1))
-
-  prove has_bit(words, 63) == is_in_word(job, base + 63)
-  prove starts & (starts <<% 1) == 0 by bits
-  prove every k in 0..64 { has_bit(starts, k) == starts_word(job, base + k) } by {
-    prove has_bit(starts, k)
-      == (has_bit(words, k)
-        and not if k == 0 { in_word == 1 } else { has_bit(words, k - 1) }) by bits
-    if k > 0 {
-      prove has_bit(words, k - 1) == is_in_word(job, base + (k - 1))
-    }
-  }
 }
 
 // ## Moves
@@ -343,10 +242,6 @@ proof fn pending_follows_move(
   if k > 0 {
     pending_follows_move(sieve, job, base, starts, move_like, after_move, waiting, k - 1)
   }
-
-  prove has_bit(waiting, k) == if k == 0 { after_move == 1 } else { has_bit(next, k - 1) } by bits
-  prove has_bit(next, k)
-    == if has_bit(starts, k) { has_bit(move_like, k) } else { has_bit(waiting, k) } by bits
 }
 
 spec fn Sieve.marks_picks(self, mask: u64, job: [u8], base: Int) -> Bool {
@@ -378,14 +273,7 @@ proof fn carries_moves(
   pending_follows_move(sieve, job, base, starts, move_like, after_move, waiting, 63)
   prove every k in 0..block { has_bit(picked, k) == sieve.must_pick(job, base + k) } by {
     pending_follows_move(sieve, job, base, starts, move_like, after_move, waiting, k)
-    picks_bit(starts, carried, waiting, name_like, k)
   }
-}
-
-proof fn picks_bit(starts: u64, carried: u64, waiting: u64, name_like: u64, k: Int) {
-  require starts & carried == starts & waiting, 0 <= k < 64
-  claim has_bit(starts & (carried | name_like), k)
-    == (has_bit(starts, k) and (has_bit(waiting, k) or has_bit(name_like, k))) by bits
 }
 
 // ## Picks
@@ -485,14 +373,6 @@ proof fn block_is_picked(
       any i in 0..count + more { now[i] == at }
     }
   } by {
-    prove has_bit(picked, at - size)
     bit_is_left_or_taken(picked, more, at - size)
-    prove every n in 0..more {
-      if nth_bit(picked, n) == at - size {
-        any i in 0..count + more { now[i] == at }
-      }
-    } by {
-      prove now[count + n] == at
-    }
   }
 }

@@ -41,7 +41,6 @@ proof fn passed_row_is_sound(skimmer: Skimmer, text: [u8], start: Int) {
       and arm.is_sound(angle, joint, skimmer.limits, skimmer.tolerance)
   } by {
     index = skimmer.joint_columns[joint]
-    prove row.angles[joint] == cells.in_column(text, start, index)
     if skimmer.columns[index] is :joint(safe) and row.angle(joint) is some(exact) {
       rough.safe_is_sound(
         safe,
@@ -52,17 +51,6 @@ proof fn passed_row_is_sound(skimmer: Skimmer, text: [u8], start: Int) {
         skimmer.tolerance,
       )
     }
-  }
-}
-
-proof fn named_row_is_not_blank(skimmer: Skimmer, text: [u8], start: Int) {
-  spec name = skimmer.row_at(text, start).name
-  claim if names.is_word(name) { not cells.are_blank(text, start, skimmer.columns.size) }
-
-  if names.is_word(name) {
-    prove is_utf8(name)
-    prove utf8_chars(name)[0] == name[0]
-    prove not cells.is_blank(name)
   }
 }
 
@@ -77,9 +65,6 @@ proof fn row_is_next(skimmer: Skimmer, text: [u8], start: Int, end: Int) {
   claim skimmer.rows_from(text, start)
     == if is_blank { rest } else { [skimmer.row_at(text, start)] + rest }
   claim if names.is_word(skimmer.row_at(text, start).name) { not is_blank }
-
-  named_row_is_not_blank(skimmer, text, start)
-  prove skimmer.rows_from(text, after) == rest
 }
 
 proof fn padding_has_no_rows(skimmer: Skimmer, text: [u8], at: Int) {
