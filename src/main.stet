@@ -69,9 +69,10 @@ fn run(options: Options) -> Bool {
     }
   }
 
-  // It begins with the table, the tolerance and the limits that were read.
-  claim before add_jobs(audit, _, _, _) {
-    (any read_positions(_, _, _) returned table { identical(audit.table, table.2) })
+  // It's of the jobs that were given, and the table, the tolerance and the limits that were read.
+  claim before add_jobs(audit, jobs, _, _) {
+    jobs == options.jobs
+      and (any read_positions(_, _, _) returned table { identical(audit.table, table.2) })
       and (any read_tolerance(_) returned tolerance { tolerance == audit.tolerance })
       and any tables.read_limits(_) returned limits { limits == audit.limits }
   }
@@ -108,6 +109,9 @@ fn add_jobs(take audit: Audit, jobs: Jobs, finder: Finder, table: TableFile) -> 
 
   // Each job is added once, under its own index.
   claim if succeeds { indexes_of(result.jobs) == range_list(0, jobs.size) }
+  claim before scan_batch(batch, first, _, _) {
+    every i, job in batch { jobs.get(first + i) == job }
+  }
 
   batch_size = jobs.size.ceil_div(batch_count)
   firsts = List.filled_by(jobs.size.ceil_div(batch_size), batch => batch * batch_size)

@@ -17,12 +17,6 @@ pub proof fn rescales(number: Number, few: Int, many: Int) {
   pow10_of_sum(few - number.places, many - few)
 }
 
-pub proof fn scaling_keeps_sign(number: Number, places: Int) {
-  claim (number.scaled(places) < 0) == (number.units < 0)
-  claim (number.scaled(places) == 0) == (number.units == 0)
-  claim number.abs().scaled(places) == max(number.scaled(places), -number.scaled(places))
-}
-
 pub proof fn digits_join(high: [u8], low: [u8]) {
   decreases low.size
   claim value_of_digits(high + low, 10)
@@ -36,12 +30,6 @@ pub proof fn zeros_are_zero(digits: [u8]) {
   claim value_of_digits(digits, 10) == 0
 }
 
-pub proof fn size_is_within(number: Number, bound: Number) {
-  spec is_within = number.abs().is_at_most(bound)
-  claim is_within == (bound.negated().is_at_most(number) and number.is_at_most(bound))
-  claim if number.units == 0 and bound.units >= 0 { is_within }
-}
-
 pub proof fn moving_point_keeps_value(long: Number, short: Number) {
   require (long.units == 0 and short.units == 0)
     or (long.places >= short.places and long.units == short.scaled(long.places))
@@ -52,11 +40,6 @@ pub proof fn moving_point_keeps_value(long: Number, short: Number) {
 // scale.
 pub spec fn is_whole_part(whole: Int, size: Int, unit: Int) -> Bool {
   whole * unit <= size < whole * unit + unit
-}
-
-pub proof fn whole_parts_keep_order(a: Int, a_size: Int, b: Int, b_size: Int, unit: Int) {
-  require unit > 0, is_whole_part(a, a_size, unit), is_whole_part(b, b_size, unit)
-  claim if a_size <= b_size { a <= b }
 }
 
 pub proof fn truncates_at(number: Number, places: Int, fine: Int) {
