@@ -41,13 +41,22 @@ Any other word is reported as missing if either of these holds:
 So `CALL TRAY` isn't reported when the table has no TRAY, unless you pass `--move CALL`. A job's own variable is reported if it meets either rule.
 
 ## What's proved and what's tested
-Two rules are proved for each pose that's checked exactly, both in terms of the code that compares two angles. That comparison, and reading an angle, are only tested, against integers and on very long numbers.
-- The pose is marked out of limits if and only if some joint is outside its inclusive range, and exactly those joints are listed.
-- The pose is marked near a singularity exactly when joint 5 is between minus and plus the tolerance, inclusive. A joint 5 of zero always is.
+These are proved, for any rows of the table and any bytes in the jobs:
+- **Angles.** Each is read as exactly the number that it spells, and compared as that number.
+- **Limits and singularity.** A pose is marked out of limits if and only if some joint is outside its inclusive range, and near a singularity exactly when the absolute value of joint 5 is at most the tolerance. This covers every row, including those that the quick reading to eight decimal places passes. A marked pose keeps its own name, and just the offending joints, with their angles as they were written.
+- **Whole names.** A position counts as used if and only if a job has its name as a whole word. A marked pose lists each job and line that has it, and no others.
+- **Missing names.** A name is missing only if no row has it. Each word that meets one of the two rules above is listed with its job and line, and no other word is.
+- **The exit code.** Once the command line is accepted, 0 means that no job has a missing name or uses a marked pose, and 1 means that one does. Either way every job was scanned, and nothing that was read was refused.
 
-Every pose that's reported has been checked exactly. But most rows never are, because a quick reading to eight decimal places shows that they break neither rule. That this passes no row that it shouldn't is only tested, against the exact reading of generated and damaged tables.
+The proofs stop at these, which are only tested:
+- **Getting from the files to the rows and the limits.** The quick reader is proved to leave out no row of a piece of the table, and to take each name and angle from the column with its heading. Reading the headings, cutting the file into pieces and handing each one on, and refusing bad CSV aren't proved. Nor is the slower reader, which takes the limits, and any table that the quick one gives up on. The two are compared on generated and damaged tables.
+- **The report.** Its wording, its order and its counts aren't proved, and nor is writing out the marked poses, the missing names and the unused positions. Whole runs are compared with a plain model.
+- **What's refused.** It's only tested that bad input is noticed, and that good input gets a verdict at all.
+- **The lists that the claims share with the code:** the bytes that make a word, the move instructions including those from `--move`, and the characters that may stand around a move.
 
-The rest is only tested too: reading the tables, finding references and missing names, the report and the exit codes. The search is compared with a plain reading of every word, and whole runs with a plain model. One test audits 20,000 positions and 2 million lines of jobs (75 MB). Indexes and arithmetic that aren't proved safe are checked at run time.
+One test audits 20,000 positions and 2 million lines of jobs (75 MB). Indexes and arithmetic that aren't proved safe are checked at run time, and so is the order in which jobs are added. If such a check fails, the run ends with 101.
+
+To read the claims, start with src/audit.stet and src/main.stet. Their terms are defined in src/number.stet, src/arm.stet, src/names.stet and src/mentions.stet. src/proofs/ has only the steps on the way.
 
 ## Speed
 `bench/plant.py` writes a plant to time it on. On four cores, with the files in the system's cache:
