@@ -85,6 +85,23 @@ test "a missing name fails the audit" with scenarios {
   })
 }
 
+test "a misspelled name fails the audit, however its move is written" with scenarios {
+  with_cell(() => {
+    move = each(
+      "JMOVE #HOEM",
+      `movej("HOEM")`,
+      "MOVJ\u{a0}HOEM",
+      "N10 MOVJ HOEM",
+      "10. MOVJ HOEM",
+      "\u{feff}MOVJ HOEM",  // As where two files were joined.
+    )
+
+    write_file("typo", "MOVJ HOME\n{move}\n")
+    run = audit_jobs("typo")
+    expect run.exit_code == 1 and run.stdout.contains("table: 1\n  HOEM\n    typo:2\n")
+  })
+}
+
 test "--move adds an instruction" with scenarios {
   with_cell(() => {
     write_file("job", "approach TRAY")
