@@ -11,6 +11,14 @@ pub const built_in: List<Name> = [
 const margin = ascii_set(" \t0123456789:")
 const before_target = ascii_set(" \t(")
 
+// A move goes to the next word, unless its line ends first, or a comment, a label or an expression
+// comes between them, as in "PTP $POS_ACT" and "LIN {X 10}". No other byte can hide a name.
+const ends_gap = ascii_set_where(byte => name_bytes.has(byte) or `;!/):$*\[{=.`.has(byte) or byte is '\n' | '\r')
+
+// A line's margin is its indentation and a line number, such as "10:", "10." or "10)". Whatever isn't
+// visible ASCII counts as indentation, such as a no-break space or a byte-order mark.
+const ends_margin = ascii_set_where(byte => byte is '\n' | '\r' | '!'..='~').without("0123456789:.)")
+
 // These make a word a call, an array, a setting or a record, as in Offs(…), P[1] and VJ=50.
 const begins_expression = ascii_set("([=.")
 
@@ -19,20 +27,39 @@ pub spec fn goes_to(job: [u8], start: Int, end: Int, instructions: [Name]) -> Bo
   opaque
 
   if not 0 <= start < end <= job.size { return false }
-  move_end = job[..start].skip_back(before_target)
-  move_start = job[..move_end].skip_back(name_bytes)
-  before = job[..job[..move_start].skip_back(margin)]
+  move_start = instruction_start(job, start)
+  instruction = job[move_start..after_last(job[..start], ends_gap)]
   job[start] is not '0'..='9'
     and (end == job.size or not begins_expression.has(job[end]))
-    and (before.size == 0 or before[before.size - 1] is '\n' | '\r' or before == "\u{feff}".bytes)
-    and any name in instructions { job[move_start..move_end].equals_no_case_ascii(name) }
+    and has_only_margin_before(job, move_start)
+    and any name in instructions { instruction.equals_no_case_ascii(name) }
 }
 
-// Where the word before this one starts, if only spaces and brackets come between them.
+// Where the word before this one starts, if nothing that ends a gap comes between them.
 pub spec fn instruction_start(job: [u8], start: Int) -> Int {
   require 0 <= start <= job.size
 
-  job[..job[..start].skip_back(before_target)].skip_back(name_bytes)
+  job[..after_last(job[..start], ends_gap)].skip_back(name_bytes)
+}
+
+// A line number may begin with N, as in "N10".
+spec fn has_only_margin_before(job: [u8], start: Int) -> Bool {
+  require 0 <= start < job.size
+
+  at = after_last(job[..start], ends_margin)
+  has_n = at > 0 and job[at - 1] is 'N' | 'n' and job[at] is '0'..='9'
+  line_start = if has_n { after_last(job[..at - 1], ends_margin) } else { at }
+  line_start == 0 or job[line_start - 1] is '\n' | '\r'
+}
+
+// The index after the last byte that's in the set, or 0 if none is.
+spec fn after_last(text: [u8], set: AsciiSet) -> Int {
+  decreases text.size
+  claim 0 <= result <= text.size and (result == 0 or set.has(text[result - 1]))
+  claim every at in result..text.size { not set.has(text[at]) }
+
+  if text.size == 0 or set.has(text[text.size - 1]) { return text.size }
+  after_last(text[..text.size - 1], set)
 }
 
 pub proof fn target_follows_instruction(job: [u8], start: Int, end: Int, instructions: [Name]) {

@@ -117,6 +117,38 @@ test "prose and expressions after a move aren't missing names" {
   expect uses_in("MoveL Offs(P12, 0, 0, 5)\nMOVL P1.x") == "P12:1 P1:2"
 }
 
+test "only the bytes that README.md lists can hide what a move goes to" {
+  finders = Finders.new([])
+  for number in 0..256 {
+    byte = u8(number)
+    if name_bytes.has(byte) { continue }
+    is_hidden = byte is '\n' | '\r' or `;!/):$*\[{=.`.has(byte)
+    for (before, after) in [("", ""), (" ", ""), ("", " "), (" (", "\t")] {
+      found = finders.scan(concat(["MOVJ{before}", [byte], "{after}TRAY"]))
+      expect (byte, found.missing.any(missing => missing.name == "TRAY")) == (byte, not is_hidden)
+    }
+  }
+}
+
+test "only visible text that's no line number keeps a move from beginning its line" {
+  finders = Finders.new([])
+  line_number = each("", "10", "10:", "10.", "10)", "N10", "n0010:")
+  for number in 0..256 {
+    byte = u8(number)
+    is_text = byte is '!'..='~' and not "0123456789:.)".has(byte)
+    for (before, after) in [
+      ("", " {line_number}"),
+      ("x\n", " {line_number}"),
+      ("{line_number} ", ""),
+    ] {
+      found = finders.scan(concat([before, [byte], "{after} MOVJ TRAY"]))
+      expect (byte, found.missing.size) == (byte, Int(not is_text))
+    }
+  }
+
+  expect missing_in("{each("WHEN10", "; N10", "N10 N20", "N10x")} MOVJ TRAY") == ""
+}
+
 // Pieces of jobs and names. They're joined with nothing between, so names often nest and touch.
 table Piece | text: Str {
   p         | "P"
@@ -168,8 +200,7 @@ fn follows_move(before: Str) -> Bool {
   words = before.upper_ascii().split(' ').list()
   line_number_size =
     words.find_where(word => not word.bytes.all(byte => byte.is_digit())) else return false
-  words[line_number_size..].join(" ").trim_chars(ascii_set(" (")) is "MOVJ" | "LIN"
-    and not words[line_number_size].starts_with("(")
+  words[line_number_size..].join(" ").trim_end_chars(ascii_set(" (,")) is "MOVJ" | "LIN"
 }
 
 fn is_numbered_alike(a: Str, b: Str) -> Bool {
@@ -253,13 +284,22 @@ fn plain_series(name: [u8]) -> List<u8> {
 }
 
 fn target_of_move(job: [u8], start: Size, end: Size) -> Size? {
-  if job[..start].find_last_where(byte => not " \t0123456789:".has(byte)) is some(before) {
-    if job[before] is not '\n' | '\r' and job[..=before] != "\u{feff}".bytes { return none }
+  line_start = (job[..start].find_last_where(byte => byte is '\n' | '\r') else -1) + 1
+  var margin = copy job[line_start..start]
+  if margin.find_where(byte => byte is 'N' | 'n') is some(at)
+      and margin.get(at + 1) is some('0'..='9') {
+    margin[at] = ' '
   }
 
-  target_start = job.skip(end, ascii_set(" \t("))
+  if margin.any(byte => byte is '!'..='~' and not "0123456789:.)".has(byte)) { return none }
+
+  target_start = end + try job[end..].find_where(byte => name_bytes.has(byte))
+  if job[end..target_start].any(byte => byte is '\n' | '\r' or `;!/):$*\[{=.`.has(byte)) {
+    return none
+  }
+
   target_end = job.skip(target_start, name_bytes)
-  if target_start == target_end or job[target_start].is_digit() { return none }
+  if job[target_start].is_digit() { return none }
   if job.get(target_end) is some('(' | '[' | '=' | '.') { return none }
   target_start
 }
@@ -286,9 +326,20 @@ fn any_job(words: [Text], line_count: Size) -> Text {
   line_end = sim.one_of(["\n", "\r\n", "\r"])
   for _ in 0..line_count {
     job.add(sim.one_of(["", "  ", "\t10: ", "7", "; ", " ".repeat(sieve.stretch - Sim.below(99))]))
+    job.add(sim.one_of(["", "", "", "N10 ", "N ", "1. ", "\u{a0}"]))
     job.add(sim.one_of(["MOVJ", "MoveL", "lin", "MoveAbsJ", "G", "CALL", "MOVJX"]))
     for _ in 0..Sim.below(4) {
-      job.add(sim.one_of([" ", " ", "\t(", ", ", "é", " 1", " ".repeat(Sim.below(200))]))
+      job.add(sim.one_of([
+        " ",
+        " ",
+        "\t(",
+        ", ",
+        "é",
+        " 1",
+        " #",
+        " $",
+        " ".repeat(Sim.below(200)),
+      ]))
       job.add(sim.one_of(words) + sim.one_of(["", "", "", "1", "(", "[", "=", "."]))
     }
 
