@@ -36,7 +36,10 @@ A word that's exactly a name in the table is a reference, wherever it stands, ev
 
 Any other word is reported as missing if either of these holds:
 - **It's numbered like a name in the table,** differing only in its numbers or its case. If the table has P0123 and ST1_PICK, that covers P99, p0123 and ST2_PICK.
-- **A move goes to it.** It's the next word after an instruction that begins a line, apart from a line number. The instructions are MOVE, MOVJ, MOVL, MOVC, MOVS, MOVEJ, MOVEL, MOVEC, MOVEABSJ, JMOVE, LMOVE, PTP, LIN and CIRC, in any case, and `--move WORD` adds another. A number doesn't count, and nor does a word that runs straight into `(`, `[`, `=` or `.`, as in `Offs(…)` or `VJ=50`.
+- **A move goes to it.** It's the next word on the line after an instruction that begins that line, apart from a line number such as `10:`, `10.` or `N10`. So `JMOVE #TRAY` and `movej("TRAY")` both go to TRAY. The instructions are MOVE, MOVJ, MOVL, MOVC, MOVS, MOVEJ, MOVEL, MOVEC, MOVEABSJ, JMOVE, LMOVE, PTP, LIN and CIRC, in any case, and `--move WORD` adds another. The word doesn't count if:
+  - it begins with a digit
+  - it runs straight into `(`, `[`, `=` or `.`, as in `Offs(…)` or `VJ=50`
+  - one of `; ! / ) : $ * \ [ { = .` comes between the instruction and the word, as in `PTP $POS_ACT`.
 
 So `CALL TRAY` isn't reported when the table has no TRAY, unless you pass `--move CALL`. A job's own variable is reported if it meets either rule.
 

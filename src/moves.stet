@@ -7,17 +7,15 @@ pub const built_in: List<Name> = [
   "PTP", "LIN", "CIRC",
 ]
 
-// What may come before an instruction on its line: indentation, and a line number such as "10:".
-const margin = ascii_set(" \t0123456789:")
-const before_target = ascii_set(" \t(")
-
 // A move goes to the next word, unless its line ends first, or a comment, a label or an expression
 // comes between them, as in "PTP $POS_ACT" and "LIN {X 10}". No other byte can hide a name.
-const ends_gap = ascii_set_where(byte => name_bytes.has(byte) or `;!/):$*\[{=.`.has(byte) or byte is '\n' | '\r')
+const ends_gap =
+  ascii_set_where(byte => name_bytes.has(byte) or `;!/):$*\[{=.`.has(byte) or byte is '\n' | '\r')
 
-// A line's margin is its indentation and a line number, such as "10:", "10." or "10)". Whatever isn't
-// visible ASCII counts as indentation, such as a no-break space or a byte-order mark.
-const ends_margin = ascii_set_where(byte => byte is '\n' | '\r' | '!'..='~').without("0123456789:.)")
+// A line's margin is its indentation and a line number, such as "10:", "10." or "10)". Whatever
+// isn't visible ASCII counts as indentation, such as a no-break space or a byte-order mark.
+const ends_margin =
+  ascii_set_where(byte => byte is '\n' | '\r' | '!'..='~').without("0123456789:.)")
 
 // These make a word a call, an array, a setting or a record, as in Offs(…), P[1] and VJ=50.
 const begins_expression = ascii_set("([=.")
@@ -96,15 +94,28 @@ pub fn is_target(job: [u8], start: Size, end: Size, instructions: [Name]) -> Boo
   if job[start].is_digit() { return false }
   if job.get(end) is some(next) and begins_expression.has(next) { return false }
 
-  move_end = run_start(job, start, before_target)
+  move_end = search_back(job, start, ends_gap)
   move_start = run_start(job, move_end, name_bytes)
   begins_line(job, move_start)
     and instructions.any(name => job[move_start..move_end].equals_no_case_ascii(name))
 }
 
 fn begins_line(job: [u8], start: Size) -> Bool {
-  before = job[..run_start(job, start, margin)]
-  before.last() is none | some('\n' | '\r') or before == "\u{feff}".bytes
+  require start < job.size
+
+  var at = search_back(job, start, ends_margin)
+  if job[..at].last() is some('N' | 'n') and job[at].is_digit() {
+    at = search_back(job, at - 1, ends_margin)
+  }
+
+  job[..at].last() is none | some('\n' | '\r')
+}
+
+// Returns the index after the last of the set's bytes before `end`, or 0 if there's none.
+inline fn search_back(job: [u8], end: Size, set: AsciiSet) -> Size {
+  claim end <= job.size and result == after_last(job[..end], set)
+
+  if job[..end].find_last_where(byte => set.has(byte)) is some(before) { before + 1 } else { 0 }
 }
 
 // Returns where the run of the set's bytes that ends at `end` starts.
