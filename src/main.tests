@@ -178,6 +178,26 @@ test "a table that can't be skimmed gives the same report" with scenarios {
   })
 }
 
+test "columns that are ignored may have the same heading" with scenarios {
+  with_cell(() => {
+    expected = audit_jobs("good")
+
+    // The second pair differ, but aren't UTF-8. They're two Russian words in Windows-1251.
+    headings: List<u8> =
+      each(copy "unit,unit".bytes, [0xc4, 0xe0, 0xf2, 0xe0, ',', 0xc7, 0xee, 0xed, 0xe0])
+    (header, rows) = positions_csv.cut('\n')
+    write_file("table", concat([
+      header,
+      ",",
+      headings,
+      "\n",
+      (rows else "").replace("\n", ",,\n"),
+      ",,",
+    ]))
+    expect audit_jobs("good") == expected
+  })
+}
+
 test "the command line needs a job and a tolerance" with scenarios {
   with_cell(() => {
     expect audit_jobs("good -t {each("-1", "nan", "''")}")
