@@ -1,4 +1,5 @@
 // These tests run the real main on a simulated machine.
+import sim
 import server/scenarios { CommandResult, run_command, write_file }
 
 const limits_csv = """
@@ -194,6 +195,29 @@ test "columns that are ignored may have the same heading" with scenarios {
       (rows else "").replace("\n", ",,\n"),
       ",,",
     ]))
+    expect audit_jobs("good") == expected
+  })
+}
+
+// Puts a column of anything at all into each row, at one place.
+fn add_other_column(edit rows: [List<List<u8>>]) {
+  texts: List<List<u8>> = [[], [0xc4], [0xc7]]
+    + ["unit", " Unit", "j", "0", "HOME", `"a,""b"`].map(text => copy text.bytes)
+  column = Sim.below(rows[0].size + 1)
+  for edit row in rows { row.insert(column, sim.one_of(texts)) }
+}
+
+test "other columns make no difference to the audit" (count: Number) with scenarios {
+  with_cell(() => {
+    expected = audit_jobs("good")
+    for (file, text) in [("table", positions_csv), ("limits", limits_csv)] {
+      var rows = text.lines().map(line => line.split(',').map(cell => copy cell.bytes))
+      for _ in 0..count { add_other_column(edit rows) }
+
+      // A table whose headings aren't on its first line isn't skimmed.
+      write_file(file, concat([sim.one_of(["", "\n"]), rows.map(row => row.join(",")).join("\n")]))
+    }
+
     expect audit_jobs("good") == expected
   })
 }

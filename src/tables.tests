@@ -48,6 +48,12 @@ test "a heading that's repeated in another case is refused" {
   expect positions_in("name,j1,j2,j3,j4,j5,{each("J5", " Name")}\n").starts_with("1: ")
 }
 
+test "no column that's read may be repeated" {
+  repeated = "1: two columns have the same name"
+  expect positions_in("{each(header.trim().split(',').list())},{header}") == repeated
+  expect limits_in("{each("joint", "min", "max")},joint,min,max\n") == repeated
+}
+
 test "a bad row is refused with its line" {
   expect positions_in("{header}P1,0,0,0,0,0\n\nP1,1,1,1,1,1") == "4: P1 is already on line 2"
   expect positions_in("{header}P1,0,0,nan,0,0") == `2: j3 is "nan", which isn't a number`
