@@ -22,14 +22,14 @@ pub data Invalid { line: Size?, message: Text }
 // The columns are joint, min and max, and the joints may come in any order.
 pub fn read_limits(text: Str) -> Limits {
   var ranges = Map<Int, Range>()
-  var reader = open(text, ["joint", "min", "max"])
-  while next_row(edit reader) {
-    label = cell(reader, "joint")
-    joint = joint_number(label) else fail invalid(reader, "\"{label}\" isn't a joint, such as j1")
-    if ranges.has(joint) { fail invalid(reader, "j{joint} is listed twice") }
+  var sheet = Sheet.open(text, ["joint", "min", "max"])
+  while sheet.next_row() {
+    label = sheet.cell("joint")
+    joint = joint_number(label) else fail sheet.invalid("\"{label}\" isn't a joint, such as j1")
+    if ranges.has(joint) { fail sheet.invalid("j{joint} is listed twice") }
 
-    range = Range { min: angle_in(reader, "min"), max: angle_in(reader, "max") }
-    if not range.min.is_at_most(range.max) { fail invalid(reader, "min is above max") }
+    range = Range { min: sheet.angle("min"), max: sheet.angle("max") }
+    if not range.min.is_at_most(range.max) { fail sheet.invalid("min is above max") }
     ranges[joint] = range
   }
 
@@ -45,14 +45,14 @@ pub fn read_limits(text: Str) -> Limits {
 // The columns are name, and j1, j2 and so on for each of the arm's joints.
 pub fn read_positions(text: Str, limits: Limits) -> List<Position> {
   joints = joint_columns(limits)
-  var reader = open_positions(text, joints)
+  var sheet = open_positions(text, joints)
   var positions = List<Position>(), line_of = Map<Text, Size>()
-  while next_row(edit reader) {
-    name = cell(reader, "name")
-    if not names.is_name(name) { fail invalid(reader, "the name \"{name}\" {names.rule}") }
-    if line_of.get(name) is some(line) { fail invalid(reader, "{name} is already on line {line}") }
-    line_of[name] = reader.line
-    positions.push(Position { name, pose: joints.map(column => angle_in(reader, column)) })
+  while sheet.next_row() {
+    name = sheet.cell("name")
+    if not names.is_name(name) { fail sheet.invalid("the name \"{name}\" {names.rule}") }
+    if line_of.get(name) is some(line) { fail sheet.invalid("{name} is already on line {line}") }
+    line_of[name] = sheet.reader.line
+    positions.push(Position { name, pose: joints.map(column => sheet.angle(column)) })
   }
 
   positions
@@ -60,7 +60,7 @@ pub fn read_positions(text: Str, limits: Limits) -> List<Position> {
 
 // The heading of each column of a position table, trimmed and in lower case.
 pub fn position_headings(text: Str, limits: Limits) -> List<Text> {
-  open_positions(text, joint_columns(limits)).names
+  open_positions(text, joint_columns(limits)).headings
 }
 
 pub fn joint_columns(limits: Limits) -> List<Text> {
@@ -69,56 +69,75 @@ pub fn joint_columns(limits: Limits) -> List<Text> {
   List.filled_by(limits.size, index => "j{index + 1}")
 }
 
-fn open_positions(text: Str, joints: [Text]) -> csv.Reader {
+fn open_positions(text: Str, joints: [Text]) -> Sheet {
   from text
 
   columns = ["name"] + joints.list()
-  reader = open(text, columns)
+  sheet = Sheet.open(text, columns)
 
   // Other columns are ignored, but ignoring a joint would leave it unchecked.
-  for column in reader.names {
+  for column in sheet.headings {
     if column.starts_with("j") and joint_number(column) is not none and not joints.has(column) {
-      fail invalid(reader, "{column} has no limits")
+      fail sheet.invalid("{column} has no limits")
     }
   }
 
-  reader
+  sheet
 }
 
 // Reads 3, j3 or J3.
 fn joint_number(label: Str) -> Int? { label.lower_ascii().trim_prefix("j").parse_digits(10) }
 
-fn open(text: Str, columns: [Text]) -> csv.Reader {
+// A CSV file and its headings, which are trimmed and in lower case. csv.named_reader won't do,
+// since it refuses a repeated heading even if that column is never read.
+type Sheet { reader: csv.Reader, headings: List<Text> }
+
+// Each of these columns has to be there just once.
+fn Sheet.open(text: Str, columns: [Text]) -> Sheet {
   from text
 
-  var reader = csv.named_reader(text, ',') catch e { fail malformed(e) }
-  reader.rename_columns(name => name.trim().lower_ascii()) catch e { fail malformed(e) }
-  for column in columns {
-    if not reader.names.has(column) { fail invalid(reader, "there's no column called {column}") }
+  var reader = csv.reader(text, ',')
+  has_headings = reader.next() catch e { fail malformed(e) }
+  headings: List<Text> = if has_headings {
+    reader.row.map(cell => cell.trim().lower_ascii())
+  } else {
+    []
   }
 
-  reader
+  sheet = Sheet { reader, headings }
+  for column in columns {
+    count = sheet.headings.count(heading => heading == column)
+    if count == 0 { fail sheet.invalid("there's no column called {column}") }
+    if count > 1 { fail sheet.invalid("two columns have the same name") }
+  }
+
+  sheet
 }
 
 // Skips the rows of empty cells that a spreadsheet leaves behind.
-fn next_row(edit reader: csv.Reader) -> Bool {
-  while reader.next() catch e { fail malformed(e) } {
-    if not reader.row.all(text => text.is_blank()) { return true }
+fn Sheet.next_row(edit self) -> Bool {
+  while @reader.next() catch e { fail malformed(e) } {
+    if @reader.row.size != @headings.size {
+      fail @invalid("a row has a different number of cells than the header")
+    }
+
+    if not @reader.row.all(text => text.is_blank()) { return true }
   }
 
   false
 }
 
-fn cell(reader: csv.Reader, column: Str) -> Str {
-  (reader.get(column) else panic("open has checked the columns")).trim()
+fn Sheet.cell(self, column: Str) -> Str {
+  index = @headings.find_where(heading => heading == column)
+  @reader.row[index else panic("open has checked the columns")].trim()
 }
 
-fn angle_in(reader: csv.Reader, column: Str) -> Angle {
-  text = cell(reader, column)
-  Angle.read(text) else fail invalid(reader, "{column} is \"{text}\", which isn't a number")
+fn Sheet.angle(self, column: Str) -> Angle {
+  text = @cell(column)
+  Angle.read(text) else fail @invalid("{column} is \"{text}\", which isn't a number")
 }
 
-fn invalid(reader: csv.Reader, message: Str) -> Invalid { Invalid { line: reader.line, message } }
+fn Sheet.invalid(self, message: Str) -> Invalid { Invalid { line: @reader.line, message } }
 
 fn malformed(error: csv.ParseError) -> Invalid {
   Invalid { line: error.line, message: "{error.kind.message()}" }
