@@ -39,6 +39,12 @@ test "a table may come from a spreadsheet" {
   expect positions_in(header) == ""
 }
 
+test "an empty row needn't be as wide as the headings, or come after them" {
+  row = "P1,1,2,3,4,5\n"
+  text = each("{header}{row} \n", "{header},,\n{row}", ",,,,,\n{header}{row}")
+  expect positions_in(text) == "P1 [1, 2, 3, 4, 5]"
+}
+
 test "a table has to have the same joints as the limits" {
   expect positions_in("name,j1,j2,j3,j5\n") == "1: there's no column called j4"
   expect positions_in("name,j1,j2,j3,j4,j5,J6\n") == "1: j6 has no limits"
