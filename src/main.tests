@@ -222,6 +222,32 @@ test "other columns make no difference to the audit" (count: Number) with scenar
   })
 }
 
+fn with_empty_rows(text: Str, count: Int) -> Text {
+  var rows = text.lines().map(line => "{line}")
+  for _ in 0..count {
+    cells = List.filled_by(Sim.below(9) + 1, _ => sim.one_of(["", " ", "\t", "\u{a0}", `""`]))
+    rows.insert(Sim.below(rows.size + 1), cells.join(","))
+  }
+
+  rows.join(sim.one_of(["\n", "\r\n"]))
+}
+
+test "empty rows make no difference, except to a mistake's line" (count: Number) with scenarios {
+  with_cell(() => {
+    expected = audit_jobs("good")
+    table = with_empty_rows(positions_csv, count)
+    write_file("table", table)
+    write_file("limits", with_empty_rows(limits_csv, count))
+    expect audit_jobs("good") == expected
+
+    // A row with anything in it is never taken for an empty one.
+    write_file("table", "{table}\n{sim.one_of(["P9", ",,0", ",,,,,,,0"])}")
+    line = positions_csv.lines().size + count + 1
+    expect audit_jobs("good")
+      == refusal("table:{line}: a row has a different number of cells than the header")
+  })
+}
+
 test "the command line needs a job and a tolerance" with scenarios {
   with_cell(() => {
     expect audit_jobs("good -t {each("-1", "nan", "''")}")
