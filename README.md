@@ -70,4 +70,4 @@ To read the claims, start with src/audit.stet and src/main.stet. Their terms are
 | 200,000 | 20,000 (660 MB) | 0.25 s | 30 MB |
 | 600,000 | 60,000 (2 GB) | 0.8 s | 75 MB |
 
-The table is read more slowly, and takes far more memory, if it comes through a pipe or its headings aren't all on its first line.
+The table is read more slowly, and takes far more memory, if it comes through a pipe, its headings aren't all on its first line, or it has an empty row with the wrong number of cells, such as a line with just a space.

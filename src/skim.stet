@@ -2,7 +2,7 @@
 //
 // Most rows are plainly within the limits and far from a singularity, so only their names are kept.
 // Every other row has its angles read exactly, and goes to the exact rules. If anything is wrong
-// with the table, this gives up, and leaves it to tables.read_positions to say what.
+// or unusual, this gives up, and leaves the table to tables.read_positions.
 part proofs/skim
 
 import cores

@@ -70,13 +70,19 @@ test "a table that's wrong is left to the plain reader" {
     "\u{feff}P1,1,1,1,1,1,",
     "\rP1,1,1,1,1,1,",
     "x",
-    " ",
   )
 
   text = "{header}P0,1,1,1,1,1,\n{row}"
   expect plainly_read(text, wide_limits) is none
 
   // With pieces of 14 bytes, the wrong row is left to the last one.
+  expect skimmed(text, wide_limits, each(1, 14, 1000)) is none
+}
+
+test "an empty row of another width is left to the plain reader, which ignores it" {
+  rows = "{header}P0,1,1,1,1,1,\n"
+  text = rows + each(" ", ",", ",,,,,,,")
+  expect plainly_read(text, wide_limits) == "1 names: P0 false"
   expect skimmed(text, wide_limits, each(1, 14, 1000)) is none
 }
 

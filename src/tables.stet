@@ -97,13 +97,8 @@ fn Sheet.open(text: Str, columns: [Text]) -> Sheet {
   from text
 
   var reader = csv.reader(text, ',')
-  has_headings = reader.next() catch e { fail malformed(e) }
-  headings: List<Text> = if has_headings {
-    reader.row.map(cell => cell.trim().lower_ascii())
-  } else {
-    []
-  }
-
+  var headings = List<Text>()
+  if next_filled_row(edit reader) { headings = reader.row.map(cell => cell.trim().lower_ascii()) }
   sheet = Sheet { reader, headings }
   for column in columns {
     count = sheet.headings.count(heading => heading == column)
@@ -114,17 +109,13 @@ fn Sheet.open(text: Str, columns: [Text]) -> Sheet {
   sheet
 }
 
-// Skips the rows of empty cells that a spreadsheet leaves behind.
 fn Sheet.next_row(edit self) -> Bool {
-  while @reader.next() catch e { fail malformed(e) } {
-    if @reader.row.size != @headings.size {
-      fail @invalid("a row has a different number of cells than the header")
-    }
-
-    if not @reader.row.all(text => text.is_blank()) { return true }
+  if not next_filled_row(edit @reader) { return false }
+  if @reader.row.size != @headings.size {
+    fail @invalid("a row has a different number of cells than the header")
   }
 
-  false
+  true
 }
 
 fn Sheet.cell(self, column: Str) -> Str {
@@ -138,6 +129,15 @@ fn Sheet.angle(self, column: Str) -> Angle {
 }
 
 fn Sheet.invalid(self, message: Str) -> Invalid { Invalid { line: @reader.line, message } }
+
+// Skips the rows of empty cells that a spreadsheet or an editor leaves behind.
+fn next_filled_row(edit reader: csv.Reader) -> Bool {
+  while reader.next() catch e { fail malformed(e) } {
+    if not reader.row.all(text => text.is_blank()) { return true }
+  }
+
+  false
+}
 
 fn malformed(error: csv.ParseError) -> Invalid {
   Invalid { line: error.line, message: "{error.kind.message()}" }
