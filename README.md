@@ -39,7 +39,8 @@ Any other word is reported as missing if either of these holds:
 - **A move goes to it.** It's the next word on the line after an instruction that begins that line, apart from a line number such as `10:`, `10.` or `N10`. So `JMOVE #TRAY` and `movej("TRAY")` both go to TRAY. The instructions are MOVE, MOVJ, MOVL, MOVC, MOVS, MOVEJ, MOVEL, MOVEC, MOVEABSJ, JMOVE, LMOVE, PTP, LIN and CIRC, in any case, and `--move WORD` adds another. The word doesn't count if:
   - it begins with a digit
   - it runs straight into `(`, `[`, `=` or `.`, as in `Offs(…)` or `VJ=50`
-  - one of `; ! / ) : $ * \ [ { = .` comes between the instruction and the word, as in `PTP $POS_ACT`.
+  - one of `; ! / ) : $ * \ [ { = .` comes between the instruction and the word, as in `PTP $POS_ACT`
+  - a `#` comes between them and doesn't touch the word, as in `movej(  # comment`.
 
 So `CALL TRAY` isn't reported when the table has no TRAY, unless you pass `--move CALL`. A job's own variable is reported if it meets either rule.
 

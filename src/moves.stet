@@ -26,11 +26,12 @@ pub spec fn goes_to(job: [u8], start: Int, end: Int, instructions: [Name]) -> Bo
 
   if not 0 <= start < end <= job.size { return false }
   move_start = instruction_start(job, start)
-  instruction = job[move_start..after_last(job[..start], ends_gap)]
+  move_end = after_last(job[..start], ends_gap)
   job[start] is not '0'..='9'
     and (end == job.size or not begins_expression.has(job[end]))
     and has_only_margin_before(job, move_start)
-    and any name in instructions { instruction.equals_no_case_ascii(name) }
+    and (every at in move_end..start - 1 { job[at] != '#' })
+    and any name in instructions { job[move_start..move_end].equals_no_case_ascii(name) }
 }
 
 // Where the word before this one starts, if nothing that ends a gap comes between them.
@@ -95,6 +96,10 @@ pub fn is_target(job: [u8], start: Size, end: Size, instructions: [Name]) -> Boo
   if job.get(end) is some(next) and begins_expression.has(next) { return false }
 
   move_end = search_back(job, start, ends_gap)
+
+  // A # begins a comment, unless it runs straight into the word, as in "JMOVE #HOME".
+  if move_end < start and job[move_end..start - 1].has('#') { return false }
+
   move_start = run_start(job, move_end, name_bytes)
   begins_line(job, move_start)
     and instructions.any(name => job[move_start..move_end].equals_no_case_ascii(name))

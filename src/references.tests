@@ -113,6 +113,7 @@ test "prose and expressions after a move aren't missing names" {
   expect missing_in(each("; move to the tray", "MOVJ\nTRAY", "MOVJ 100", "MOVJ", "MOVJX TRAY"))
     == ""
   expect missing_in(each("MOVJ VJ=50", "MOVL P[1]", "MoveL tray.corner", "LIN \{X 10}")) == ""
+  expect missing_in(each("movej(  # approach", "PTP $POS_ACT")) == ""
   expect missing_in("MoveL Offs(P9, 0, 0, 5)") == "P9:1"
   expect uses_in("MoveL Offs(P12, 0, 0, 5)\nMOVL P1.x") == "P12:1 P1:2"
 }
@@ -122,8 +123,8 @@ test "only the bytes that README.md lists can hide what a move goes to" {
   for number in 0..256 {
     byte = u8(number)
     if name_bytes.has(byte) { continue }
-    is_hidden = byte is '\n' | '\r' or `;!/):$*\[{=.`.has(byte)
     for (before, after) in [("", ""), (" ", ""), ("", " "), (" (", "\t")] {
+      is_hidden = byte is '\n' | '\r' or `;!/):$*\[{=.`.has(byte) or (byte == '#' and after != "")
       found = finders.scan(concat(["MOVJ{before}", [byte], "{after}TRAY"]))
       expect (byte, found.missing.any(missing => missing.name == "TRAY")) == (byte, not is_hidden)
     }
@@ -298,6 +299,7 @@ fn target_of_move(job: [u8], start: Size, end: Size) -> Size? {
     return none
   }
 
+  if job[end..target_start].find('#') is some(at) and end + at + 1 < target_start { return none }
   target_end = job.skip(target_start, name_bytes)
   if job[target_start].is_digit() { return none }
   if job.get(target_end) is some('(' | '[' | '=' | '.') { return none }
