@@ -32,31 +32,31 @@ It exits with 1 if a job uses a missing name or a pose that's out of limits or n
 - **Jobs** are plain text, in any robot language that refers to positions by name.
 
 ## What counts as a reference
-A word that's exactly a name in the table is a reference, wherever it stands, even in a comment. P12 isn't found in P123 or P12_OLD.
+A word that's exactly a name in the table is a reference, wherever it stands, even in a comment. P12 isn't found in P123 or P12_OLD. A word is a run of ASCII letters, digits and `_`, so P12 is found in P12-B and P12Ä.
 
 Any other word is reported as missing if either of these holds:
-- **It's numbered like a name in the table,** differing only in its numbers or its case. If the table has P0123 and ST1_PICK, that covers P99, p0123 and ST2_PICK.
+- **It's numbered like a name in the table,** differing only in its numbers or its case. If the table has P0123 and ST1_PICK, that covers P99, p0123 and ST2_PICK. A name with no number covers nothing, so HOME doesn't cover `home`.
 - **A move goes to it.** It's the next word on the line after an instruction that begins that line, apart from a line number such as `10:`, `10.` or `N10`. So `JMOVE #TRAY` and `movej("TRAY")` both go to TRAY. The instructions are MOVE, MOVJ, MOVL, MOVC, MOVS, MOVEJ, MOVEL, MOVEC, MOVEABSJ, JMOVE, LMOVE, PTP, LIN and CIRC, in any case, and `--move WORD` adds another. The word doesn't count if:
   - it begins with a digit
   - it runs straight into `(`, `[`, `=` or `.`, as in `Offs(…)` or `VJ=50`
   - one of `; ! / ) : $ * \ [ { = .` comes between the instruction and the word, as in `PTP $POS_ACT`
   - a `#` comes between them and doesn't touch the word, as in `movej(  # comment`.
 
-So `CALL TRAY` isn't reported when the table has no TRAY, unless you pass `--move CALL`. A job's own variable is reported if it meets either rule.
+So `CALL TRAY` isn't reported when the table has no TRAY, unless you pass `--move CALL`. Nor is it in `MOVC P12, TRAY`, since only a move's first word counts. A job's own variable is reported if it meets either rule.
 
 ## What's proved and what's tested
 These are proved, for any rows of the table and any bytes in the jobs:
 - **Angles.** Each is read as exactly the number that it spells, and compared as that number.
 - **Limits and singularity.** A pose is marked out of limits if and only if some joint is outside its inclusive range, and near a singularity exactly when the absolute value of joint 5 is at most the tolerance. This covers every row, including those that the quick reading to eight decimal places passes. A marked pose keeps its own name, and just the offending joints, with their angles as they were written.
 - **Whole names.** A position counts as used if and only if a job has its name as a whole word. A marked pose lists each job and line that has it, and no others.
-- **Missing names.** A name is missing only if no row has it. Each word that meets one of the two rules above is listed with its job and line, and no other word is.
-- **The exit code.** Once the command line is accepted, 0 means that no job has a missing name or uses a marked pose, and 1 means that one does. Either way every job was scanned, and nothing that was read was refused.
+- **Missing names.** A name is missing only if no row has it. Each word that meets one of the two rules above is listed with its job and line, and no other word is. A misspelled name that meets neither rule passes unnoticed.
+- **The exit code.** Once the command line is accepted, 0 means that no job has a missing name or uses a marked pose, and 1 means that one does. Either way, every job that was given was read and scanned.
 
 The proofs stop at these, which are only tested:
-- **Getting from the files to the rows and the limits.** The quick reader is proved to leave out no row of a piece of the table, and to take each name and angle from the column with its heading. Reading the headings, cutting the file into pieces and handing each one on, and refusing bad CSV aren't proved. Nor is the slower reader, which takes the limits, and any table that the quick one gives up on. The two are compared on generated and damaged tables.
+- **Getting from the files to the rows and the limits.** The quick reader is proved to leave out no row of a piece of the table, and to take each name and angle from the column with its heading. Reading the headings, cutting the file into pieces and handing each one on, and refusing bad CSV aren't proved. Nor is the slower reader, which takes the limits, and any table that the quick one gives up on. The two are compared on generated and damaged tables. Getting the tolerance from the command line is only tested too.
 - **The report.** Its wording, its order and its counts aren't proved, and nor is writing out the marked poses, the missing names and the unused positions. Whole runs are compared with a plain model.
 - **What's refused.** It's only tested that bad input is noticed, and that good input gets a verdict at all.
-- **The lists that the claims share with the code:** the bytes that make a word, the move instructions including those from `--move`, and the characters that may stand around a move.
+- **The lists that the claims share with the code:** the bytes that make a word, the move instructions including those from `--move`, and the characters around a move that keep a word from counting.
 
 One test audits 20,000 positions and 2 million lines of jobs (75 MB). Indexes and arithmetic that aren't proved safe are checked at run time, and so is the order in which jobs are added. If such a check fails, the run ends with 101.
 
