@@ -171,6 +171,65 @@ test "a mistake in a table is reported with its file and line" with scenarios {
   })
 }
 
+test "ditto marks can't hide a row of the table or the limits" with scenarios {
+  with_cell(() => {
+    table = """
+      name,note,j1,j2,j3,j4,j5,j6
+      HOME,taught in May,0,0,0,0,30,0
+      PICK,",0,150,0,0,30,0
+      DROP,",0,0,0,0,30,0
+      """
+
+    write_file("table", "{table}\n")
+    write_file("job", "MOVJ HOME\nMOVL PICK\n")
+    expect audit_jobs("job") == refusal("table:3: a cell runs over more than one line")
+
+    limits = """
+      joint,note,min,max
+      1,,-170,170
+      2,,-90,110
+      3,,-70,200
+      4,,-190,190
+      5,data sheet,-120,120
+      6,",-360,360
+      7,",0,4000
+      """
+
+    write_file("limits", "{limits}\n".replace("\n", "\r\n"))
+    write_file("table", "name,j1,j2,j3,j4,j5,j6\nHOME,0,0,0,0,30,400\n")
+    write_file("job", "MOVJ HOME\n")
+    expect audit_jobs("job") == refusal("limits:7: a cell runs over more than one line")
+  })
+}
+
+test "a quoted cell on one line may have commas and doubled quotes" with scenarios {
+  with_cell(() => {
+    write_file(
+      "table",
+      [
+        "name,note,j1,j2,j3,j4,j5,j6",
+        `HOME,"May, 6"" gun",0,0,0,0,30,0`,
+        `PICK,"""",0,150,0,0,30,0`,
+        `DROP,"""",0,0,0,0,30,0`,
+      ].join("\n") + "\n",
+    )
+
+    write_file("job", "MOVJ HOME\nMOVL PICK\n")
+    stdout = """
+      Missing from the table: 0
+      Out of limits: 1
+        PICK: j2 is 150, outside -90 to 110
+          job:2
+      Near a wrist singularity (|j5| <= 2): 0
+      Unused positions: 1
+        DROP
+      FAILED: checked 3 positions, and 2 references in 1 job
+      """
+
+    expect audit_jobs("job") == CommandResult { exit_code: 1, stdout: "{stdout}\n" }
+  })
+}
+
 test "a table that can't be skimmed gives the same report" with scenarios {
   with_cell(() => {
     expected = audit_jobs("good")
