@@ -3,6 +3,7 @@
 // The text is more than the skim can be sure of.
 pub data GaveUp {}
 
+pub const line_ends = ascii_set("\r\n")
 pub const cell_ends = ascii_set(",\r\n")
 const cell_ends_or_quote = ascii_set(",\r\n\"")
 

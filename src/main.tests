@@ -281,6 +281,57 @@ test "other columns make no difference to the audit" (count: Number) with scenar
   })
 }
 
+// Each file as rows of cells, with a column of notes at any place.
+fn files_with_notes() -> List<(Text, List<List<Text>>)> {
+  [("table", positions_csv), ("limits", limits_csv)].map(((file, text)) => {
+    var rows = text.lines().map(line => line.split(',').map(cell => "{cell}"))
+    column = Sim.below(rows[0].size + 1)
+    for edit row in rows { row.insert(column, "note") }
+    ("{file}", rows)
+  })
+}
+
+fn write_rows(file: Str, rows: [List<Text>]) {
+  write_file(file, rows.map(row => row.join(",")).join(sim.one_of(["\n", "\r\n"])))
+}
+
+test "whatever is typed in the notes, a report is of each line as it stands" (count: Number)
+    with scenarios {
+  with_cell(() => {
+    expected = audit_jobs("good")
+    (file, plain_rows) = sim.one_of(files_with_notes())
+    var rows = plain_rows
+    column = rows[0].find("note") else panic("there's a column of notes")
+    for _ in 0..count {
+      rows[1 + Sim.below(rows.size - 1)][column] =
+        sim.one_of([`"`, `"`, `""`, `"""`, `"a`, `6"`, `",`, `,"`, `"a,b"`, "\r", "\n"])
+    }
+
+    write_rows(file, rows)
+    run = audit_jobs("good")
+    expect run == expected or (run.exit_code == 2 and run.stdout == "")
+  })
+}
+
+test "a line's end in any cell is refused, at the line where its row begins" (is_blank_row: Bool)
+    with scenarios {
+  with_cell(() => {
+    (file, plain_rows) = sim.one_of(files_with_notes())
+    var rows = plain_rows
+    row = Sim.below(rows.size)
+    if is_blank_row {
+      rows.insert(row, List.filled(sim.one_of([1, rows[0].size]), ""))
+    }
+
+    column = Sim.below(rows[row].size)
+    var cell = copy rows[row][column]
+    cell.insert(Sim.below(cell.size + 1), sim.one_of(["\n", "\r", "\r\n", "\n\n"]))
+    rows[row][column] = "\"{cell}\""
+    write_rows(file, rows)
+    expect audit_jobs("good") == refusal("{file}:{row + 1}: a cell runs over more than one line")
+  })
+}
+
 fn with_empty_rows(text: Str, count: Int) -> Text {
   var rows = text.lines().map(line => "{line}")
   for _ in 0..count {

@@ -10,7 +10,7 @@ import io
 import ./angle { Angle }
 import ./arm { Limits, Pose, Tolerance }
 import ./audit { CheckedTable }
-import ./cells { GaveUp, cell_at, cell_ends, cell_start }
+import ./cells { GaveUp, cell_at, cell_ends, cell_start, line_ends }
 import ./names
 import ./number { number_in }
 import ./rough { Safe }
@@ -98,13 +98,13 @@ spec fn Skimmer.row_at(self, text: [u8], start: Int) -> WrittenRow {
   }
 }
 
-// Every row from here on that isn't blank.
+// A row for each line from here on that isn't blank.
 spec fn Skimmer.rows_from(self, text: [u8], at: Int) -> [WrittenRow] {
   decreases max(text.size - at, 0)
 
   if at < 0 or at >= text.size { return [] }
   if text[at] is '\r' | '\n' { return @rows_from(text, at + 1) }
-  rest = @rows_from(text, cell_start(text, at, @columns.size))
+  rest = @rows_from(text, text.skip_out(at, line_ends) + 1)
   if cells.are_blank(text, at, @columns.size) { rest } else { [@row_at(text, at)] + rest }
 }
 
@@ -145,7 +145,7 @@ fn index_of(heading: Text, headings: [Text]) -> Size {
 }
 
 simd fn Skimmer.check(self, take rows: List<u8>) -> CheckedTable {
-  // No row is left out, and each keeps its own name. CheckedTable's claims say the rest.
+  // No line is left out, and each keeps its own name. CheckedTable's claims say the rest.
   claim if succeeds {
     result.rows == @rows_from(rows + repeated_byte('\n', rough.overrun), 0)
       and result.has_rules(@limits, @tolerance)
@@ -223,6 +223,11 @@ inline fn Skimmer.skim_row(self, text: [u8], start: Size) -> Row {
   claim if succeeds { result.name == @row_at(text, start).name }
   claim if succeeds {
     ends_row(text, cell_start(text, start, @columns.size), result.end)
+  }
+
+  // The row's cells are all on the line where it starts, and they fill it.
+  claim if succeeds {
+    cell_start(text, start, @columns.size) == text.skip_out(start, line_ends) + 1
   }
 
   // A row is only passed if no joint is out of limits, and it's not near a singularity.

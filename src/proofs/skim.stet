@@ -58,7 +58,7 @@ proof fn row_is_next(skimmer: Skimmer, text: [u8], start: Int, end: Int) {
   spec after = cell_start(text, start, skimmer.columns.size)
 
   require 0 <= start < text.size, ends_row(text, after, end)
-  require text[start] is not '\r' | '\n'
+  require text[start] is not '\r' | '\n', after == text.skip_out(start, line_ends) + 1
 
   spec is_blank = cells.are_blank(text, start, skimmer.columns.size)
   spec rest = skimmer.rows_from(text, end)
