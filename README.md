@@ -28,6 +28,7 @@ It exits with 1 if a job uses a missing name or a pose that's out of limits or n
 ## The input
 - **The position table** is CSV with the columns `name`, `j1`, `j2` and so on. Other columns are ignored. A name has ASCII letters, digits and `_`, and doesn't begin with a digit.
 - **The limits** are CSV with the columns `joint`, `min` and `max`, and a row for each of the table's joints. There have to be at least five.
+- **A row is one line,** in both files. A cell with an LF or a CR in it is refused, even a note, since two ditto marks (`"`) would make one cell of the rows between them. A quoted cell may have commas and doubled quotes.
 - **Angles** may have any number of digits, or an exponent, and are compared without rounding. Use one unit for the table, the limits and the tolerance.
 - **Jobs** are plain text, in any robot language that refers to positions by name.
 
@@ -53,7 +54,7 @@ These are proved, for any rows of the table and any bytes in the jobs:
 - **The exit code.** Once the command line is accepted, 0 means that no job has a missing name or uses a marked pose, and 1 means that one does. Either way, every job that was given was read and scanned.
 
 The proofs stop at these, which are only tested:
-- **Getting from the files to the rows and the limits.** The quick reader is proved to leave out no row of a piece of the table, and to take each name and angle from the column with its heading. Reading the headings, cutting the file into pieces and handing each one on, and refusing bad CSV aren't proved. Nor is the slower reader, which takes the limits, and any table that the quick one gives up on. The two are compared on generated and damaged tables. Getting the tolerance from the command line is only tested too.
+- **Getting from the files to the rows and the limits.** The quick reader is proved to take each line of a piece of the table as one row, unless it's an empty row, and to take each name and angle from that line, in the column with its heading. Reading the headings, cutting the file into pieces and handing each one on, and refusing bad CSV aren't proved. Nor is the slower reader, which takes the limits, and any table that the quick one gives up on. The two are compared on generated and damaged tables. Getting the tolerance from the command line is only tested too.
 - **The report.** Its wording, its order and its counts aren't proved, and nor is writing out the marked poses, the missing names and the unused positions. Whole runs are compared with a plain model.
 - **What's refused.** It's only tested that bad input is noticed, and that good input gets a verdict at all.
 - **The lists that the claims share with the code:** the bytes that make a word, the move instructions including those from `--move`, and the characters around a move that keep a word from counting.

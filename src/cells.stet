@@ -5,6 +5,7 @@ pub data GaveUp {}
 
 pub const line_ends = ascii_set("\r\n")
 pub const cell_ends = ascii_set(",\r\n")
+const line_ends_or_quote = ascii_set("\r\n\"")
 const cell_ends_or_quote = ascii_set(",\r\n\"")
 
 // The text in a column of the row that starts at `row`.
@@ -66,6 +67,10 @@ spec fn closing_quote(text: [u8], at: Int) -> Int {
   if text.get(at + 1) == '"' { closing_quote(text, at + 2) } else { at }
 }
 
+pub spec fn is_on_one_line(text: [u8], start: Int, end: Int) -> Bool {
+  0 <= start <= end <= text.size and every at in start..end { not line_ends.has(text[at]) }
+}
+
 // A cell's text is at start..end, without its quotes or the spaces around it.
 pub data Cell { start: Size, end: Size, next: Size }
 
@@ -74,6 +79,7 @@ pub inline fn cell_at(text: [u8], at: Size) -> Cell {
     result.start <= result.end <= text.size
       and text[result.start..result.end] == cell_text(text, at)
       and result.next == cell_end(text, at)
+      and is_on_one_line(text, at, result.next)
   }
 
   proof { unfold cell_end(text, at) }
@@ -87,9 +93,11 @@ pub inline fn cell_at(text: [u8], at: Size) -> Cell {
   var end = at + 1
   loop {
     invariant at < end <= text.size and closing_quote(text, end) == closing_quote(text, at + 1)
+    invariant is_on_one_line(text, at, end)
 
     spec from = end
-    end += text[end..].find('"') else fail GaveUp {}
+    end += text[end..].find_in_or_end(line_ends_or_quote)
+    if text.get(end) != '"' { fail GaveUp {} }
     prove every i in from..end + 1 { closing_quote(text, i) == closing_quote(text, from) }
     if text[end + 1] != '"' { return trimmed(text, at + 1, end, next: end + 1) }
     end += 2

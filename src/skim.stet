@@ -48,26 +48,18 @@ pub fn read(
   }
 }
 
-// Returns one or more whole rows, or none at the end.
+// Returns one or more whole lines, or none at the end.
 fn next_rows(edit input: io.Reader, piece_size: Size) -> List<u8>? {
   var wanted = piece_size
   while input.fill(wanted) >= wanted {
-    if last_row_end(input.buffered()[..wanted]) is some(end) { return take_rows(edit input, end) }
+    if input.buffered()[..wanted].find_last('\n') is some(at) {
+      return take_rows(edit input, at + 1)
+    }
+
     wanted *= 2
   }
 
   if input.buffered().is_empty() { none } else { take_rows(edit input, input.buffered().size) }
-}
-
-// A line's end is a row's end if an even number of quotes come before it.
-simd fn last_row_end(text: [u8]) -> Size? {
-  var is_quoted = text.count(byte => byte == '"') % 2 == 1
-  for at, byte in reverse text {
-    if byte == '"' { is_quoted = not is_quoted }
-    if byte == '\n' and not is_quoted { return at + 1 }
-  }
-
-  none
 }
 
 fn take_rows(edit input: io.Reader, size: Size) -> List<u8> {
@@ -220,6 +212,8 @@ fn angle_in(cell: [u8]) -> Angle {
 data Row { name: [u8], is_safe: Bool, end: Size }
 
 inline fn Skimmer.skim_row(self, text: [u8], start: Size) -> Row {
+  proved require start < text.size
+
   claim if succeeds { result.name == @row_at(text, start).name }
   claim if succeeds {
     ends_row(text, cell_start(text, start, @columns.size), result.end)
@@ -236,6 +230,7 @@ inline fn Skimmer.skim_row(self, text: [u8], start: Size) -> Row {
   var name = text[..0], is_safe = true, at = start
   for index, column in @columns {
     invariant at + Int(index > 0) == cell_start(text, start, index)
+    invariant cells.is_on_one_line(text, start, at)
     invariant index <= @name_column or name == cells.in_column(text, start, @name_column)
     invariant if is_safe {
       every done in 0..index {

@@ -39,14 +39,14 @@ fn plainly_read(text: [u8], limits: Str) -> Text? {
 const wide_limits = "joint,min,max\n1,-9,9\n2,-9,9\n3,-9,9\n4,-9,9\n5,-9,9\n"
 
 test "a table from a spreadsheet is skimmed, however it's cut into pieces" {
-  text = "\u{feff}Note,J5,J4,J3,J2,J1,Name\r\n\"a, \"\"b\"\"\n\",5,4,3,\"2\", 1.0 ,\" P1\"\r\n"
+  text = "\u{feff}Note,J5,J4,J3,J2,J1,Name\r\n\"a, \"\"b\"\"\",5,4,3,\"2\", 1.0 ,\" P1\"\r\n"
     + ",,,,,,\r\n\r\n\n,0,0,0,0,0,p1\n,1,1e1,1,1,9,P2\né,1,1,1,1,-9.000000001,P3"
   expected = plainly_read(text, wide_limits) else panic("the table should be valid")
   expect skimmed(text, wide_limits, each(1..150)) == expected
 }
 
 test "a row of blank cells doesn't shift the names of the rows after it" {
-  blank = each(",,,,,,", "\"\",\" \",,,,,\"\n\"", "\u{a0},,,,,,\u{feff}", "", "\r")
+  blank = each(",,,,,,", "\"\",\" \",,,,,\"\t\"", "\u{a0},,,,,,\u{feff}", "", "\r")
   text = "{header}{blank}\nP1,1,1,1,1,1,\n{blank}\nP2,10,1,1,1,1,\n{blank}\nP3,1,1,1,1,0,\n"
   expected = plainly_read(text, wide_limits) else panic("the table should be valid")
   expect expected.starts_with("3 names: P1 false P2 true P3 true")
@@ -64,6 +64,10 @@ test "a table that's wrong is left to the plain reader" {
     "P1,1,1,1,1,1,a\"b",
     "P1,1,1,1,1,1,\"a\"b",
     "P1,1,1,1,1,1,\"a",
+    "P1,1,1,1,1,1,\"a, \"\"b\"\"\n\"",
+    "P1,1,1,1,1,1,\"\nP2,10,1,1,1,1,\"",
+    "P1,1,1,1,1,\"1\r\",",
+    "\"\",\" \",,,,,\"\n\"",
     "P1,1,1,1,1,1,a\r",
     "P1,1,1,1,1,1,a\rb",
     "P1,1,1,1,1,1,\u{0}",
@@ -116,7 +120,7 @@ fn any_table(row_count: Size) -> List<u8> {
   for row in 0..row_count {
     cells = angles.map(choices => if Sim.below(4) == 0 { sim.one_of(choices) } else { choices[0] })
     text.add((["P{row}"] + cells).map(cell => any_cell(cell)).join(","))
-    text.add(sim.one_of([",", ",é", ",\"a,\"\"\n\""]))
+    text.add(sim.one_of([",", ",é", ",\"a,\"\"\""]))
     text.add(sim.one_of(["\n", "\n", "\r\n", "\n\n", "\n,,, ,,,\n"]))
   }
 
@@ -143,7 +147,7 @@ test "a damaged table is skimmed only if the plain reader takes it" (size: u8) {
 }
 
 test "one wrong byte anywhere is skimmed only as the plain reader takes it" {
-  whole = "{header}P1,1,\"2\", 3,4.5,0,\"a\"\"\n\"\r\n,,,,,,\nP2,10,-1,1,1,1,b\n"
+  whole = "{header}P1,1,\"2\", 3,4.5,0,\"a\"\"\"\r\n,,,,,,\nP2,10,-1,1,1,1,b\n"
   damage = each("", ",", "\"", "\r", "\n", " ", "x")
   for at in 0..whole.size {
     for removed in 0..=1 {

@@ -2,6 +2,7 @@
 import csv
 import ./angle { Angle }
 import ./arm { Limits, Pose, Range }
+import ./cells { line_ends }
 import ./names { Name }
 import ./number { Number, number_in }
 
@@ -133,6 +134,11 @@ fn Sheet.invalid(self, message: Str) -> Invalid { Invalid { line: @reader.line, 
 // Skips the rows of empty cells that a spreadsheet or an editor leaves behind.
 fn next_filled_row(edit reader: csv.Reader) -> Bool {
   while reader.next() catch e { fail malformed(e) } {
+    // CSV allows this, but then two ditto marks would make one cell of the rows between them.
+    if reader.row.any(text => text.find_in(line_ends) is not none) {
+      fail Invalid { line: reader.line, message: "a cell runs over more than one line" }
+    }
+
     if not reader.row.all(text => text.is_blank()) { return true }
   }
 
