@@ -139,10 +139,41 @@ test "a job's name can't add a line to the report" with scenarios {
   })
 }
 
-test "a copy of the table is a job like any other" with scenarios {
+const home_and_old = "name,j1,j2,j3,j4,j5,j6\nHOME,0,0,0,0,30,0\nOLD,10,0,0,0,30,0\n"
+
+const old_is_unused = """
+  Missing from the table: 0
+  Out of limits: 0
+  Near a wrist singularity (|j5| <= 2): 0
+  Unused positions: 1
+    OLD
+  """
+
+test "a backup of the table or an old report is refused as a job" with scenarios {
   with_cell(() => {
-    write_file("copy", positions_csv)
-    expect audit_jobs("copy").stdout.contains("Unused positions: 0\n")
+    write_file("table", home_and_old)
+    write_file("a.job", "MOVJ HOME\n")
+    write_file(
+      "p.bak",
+      "\u{feff},,,,,,\r\nJ1,J2,J3,J4,J5,J6,\" Name\"\r\n0,0,0,0,30,0,HOME\r\n10,0,0,0,30,0,OLD\r\n",
+    )
+
+    expect audit_jobs("a.job p.bak") == refusal("p.bak: it's a position table, not a job")
+
+    write_file("report", "{old_is_unused}\nPASSED: checked 2 positions, and 1 reference in 1 job\n")
+    write_file("z.job", "")
+    expect audit_jobs("a.job report z.job") == refusal("report: it's an audit report, not a job")
+  })
+}
+
+test "any other text is a job, even just a blank line" with scenarios {
+  with_cell(() => {
+    write_file("table", home_and_old)
+    write_file("a", "; name,j1,j2,j3,j4,j5,j6\nMOVJ HOME\n")
+    write_file("b", "\n")
+    write_file("c", "PRINT \"ready\", 1\nname,j1,j2,j3,j4,j5,j6\nMissing from the table: 0\n")
+    stdout = "{old_is_unused}\nPASSED: checked 2 positions, and 1 reference in 3 jobs\n"
+    expect audit_jobs("a b c") == CommandResult { exit_code: 0, stdout }
   })
 }
 
