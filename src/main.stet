@@ -41,6 +41,12 @@ const batch_count = 256
 // Why the audit couldn't be done.
 type Refusal { message: Text }
 
+// An old report is never taken for a job.
+claim before references.Scanner.scan(_, text, _) {
+  not text.starts_with("Missing from the table: ")
+    and not text.starts_with("\u{feff}Missing from the table: ")
+}
+
 fn main() -> u8 {
   // Once the command line is read, 0 is only for jobs that pass, and 1 for jobs that fail.
   claim if run called {

@@ -1,4 +1,5 @@
 // These tests run the real main on a simulated machine.
+import csv
 import sim
 import server/scenarios { CommandResult, run_command, write_file }
 
@@ -163,6 +164,77 @@ test "a backup of the table or an old report is refused as a job" with scenarios
     write_file("report", "{old_is_unused}\nPASSED: checked 2 positions, and 1 reference in 1 job\n")
     write_file("z.job", "")
     expect audit_jobs("a.job report z.job") == refusal("report: it's an audit report, not a job")
+  })
+}
+
+// README.md's rule, on the whole of a file.
+fn plainly_begins_as_table(file: [u8]) -> Bool {
+  var reader = csv.reader(file.utf8_lossy(), ',')
+  while reader.next() catch _ { return false } {
+    if reader.row.all(cell => cell.is_blank()) { continue }
+    return "name j1 j2 j3 j4 j5".words().all(column => {
+      reader.row.any(cell => cell.trim().equals_no_case_ascii(column))
+    })
+  }
+
+  false
+}
+
+// A table's headings, however they're written, under any empty rows.
+fn any_headings() -> List<u8> {
+  var cells = List<Text>()
+  for column in "name j1 j2 j3 j4 j5".words() {
+    heading = sim.one_of([column.lower_ascii(), column.upper_ascii()])
+    cells.insert(Sim.below(cells.size + 1), sim.one_of([heading, " {heading}\t", "\"{heading} \""]))
+  }
+
+  for _ in 0..Sim.below(3) {
+    cells.insert(Sim.below(cells.size + 1), sim.one_of(["", "j5", "é", `"a,""b"`, "\"a\nb\""]))
+  }
+
+  rows = with_empty_rows("{cells.join(",")}\nHOME", Sim.below(4))
+  concat([sim.one_of(["", "\u{feff}"]), rows])
+}
+
+test "a job is refused if and only if it begins as a table does" (is_damaged: Bool) with scenarios {
+  with_cell(() => {
+    var text = any_headings()
+    if is_damaged {
+      at = Sim.below(text.size)
+      text.replace_range(at, at + Sim.below(2), [sim.one_of("\",\r\n x\u{ff}".bytes)])
+    }
+
+    write_file("stray", text)
+    run = audit_jobs("good stray")
+    if plainly_begins_as_table(text) {
+      expect run == refusal("stray: it's a position table, not a job")
+    } else {
+      expect run.stdout.ends_with(" in 2 jobs\n")
+    }
+  })
+}
+
+test "any report that the audit prints is refused as a job" with scenarios {
+  with_cell(() => {
+    write_file("job", each("MOVJ HOME", "MOVJ HOEM", "MOVJ P124"))
+    write_file("report", each("", "\u{feff}") + audit_jobs("job").stdout)
+    expect audit_jobs("good report") == refusal("report: it's an audit report, not a job")
+  })
+}
+
+test "a job that only looks like a report is audited" with scenarios {
+  with_cell(() => {
+    write_file(
+      "job",
+      each(
+        "Missing from the table:",
+        "missing from the table: 0",
+        " Missing from the table: 0",
+        "\nMissing from the table: 0",
+      ),
+    )
+
+    expect audit_jobs("job").exit_code == 0
   })
 }
 
