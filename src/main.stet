@@ -41,9 +41,10 @@ const batch_count = 256
 // Why the audit couldn't be done.
 type Refusal { message: Text }
 
-// An old report is never taken for a job.
+// A position table or an old report is never taken for a job.
 claim before references.Scanner.scan(_, text, _) {
-  not text.starts_with("Missing from the table: ")
+  not tables.begins_as_table(text)
+    and not text.starts_with("Missing from the table: ")
     and not text.starts_with("\u{feff}Missing from the table: ")
 }
 
@@ -226,24 +227,29 @@ fn read_table<T: Owned>(file: cli.File, parse: fn(Str) -> T fails tables.Invalid
   }
 }
 
-// The position table, and its first bytes if it can be read again, as a pipe can't.
-type TableFile { file: cli.File, start: List<u8>? }
+type TableFile { file: cli.File, can_be_read_again: Bool }
 
 fn TableFile.of(file: cli.File) -> TableFile {
-  if io.stat(file.path())?.kind is not some(:file) { return TableFile { file, start: none } }
-  TableFile { file, start: io.open(file.path()).read_exact(0, "name,j1,j2,j3,j4,j5".size) }
+  TableFile { file, can_be_read_again: io.stat(file.path())?.kind is some(:file) }
 }
 
+// A pattern such as cell/* can take in the table, a backup of it or an old report. Each would make
+// unused positions look used.
 fn read_job(job: cli.File, table: TableFile) -> List<u8> {
-  if table.start is none { refuse_if_table(job, table) }
+  if not table.can_be_read_again { refuse_if_table(job, table) }
   contents = read_plain_text(job)
+  if tables.begins_as_table(contents) {
+    refuse_if_table(job, table)  // Asking the system takes as long as reading a job.
+    fail Refusal { message: "{job.text()}: it's a position table, not a job" }
+  }
 
-  // Asking the system takes as long as reading the job, so ask only if it begins as the table does.
-  if table.start is some(start) and contents.starts_with(start) { refuse_if_table(job, table) }
+  if report.begins_as_report(contents) {
+    fail Refusal { message: "{job.text()}: it's an audit report, not a job" }
+  }
+
   contents
 }
 
-// A pattern such as cell/* can take in the table, which would make every position look used.
 fn refuse_if_table(job: cli.File, table: TableFile) {
   if io.is_same_file(job.path(), table.file.path()) {
     fail Refusal { message: "{job.text()}: it's the position table, not a job" }

@@ -214,6 +214,32 @@ test "a job is refused if and only if it begins as a table does" (is_damaged: Bo
   })
 }
 
+test "one wrong byte anywhere makes a job of a table only as the plain reading does" {
+  whole = each(
+    "\u{feff}\"\", \u{a0}\r\n\n\" Name\",j1,j2,j3,j4,J5\r\nHOME",
+    "\"\n\"\n\"a\"\"\r\nb\",name,j1,j2,j3,j4,j5",
+    "j5,j4,j3,j2,j1,name,\"a\n\"\nHOME",
+  )
+
+  expect tables.begins_as_table(whole)
+  for at in 0..whole.size {
+    for removed in 0..=1 {
+      for damage in ["", ",", "\"", "\r", "\n", " ", "x", "é"] {
+        text = concat([whole.bytes[..at], damage, whole.bytes[at + removed..]])
+        expect (text, tables.begins_as_table(text)) == (text, plainly_begins_as_table(text))
+      }
+    }
+  }
+}
+
+test "the table itself keeps its own message, however it begins" with scenarios {
+  with_cell(() => {
+    start = each("", "\u{feff},,\n", "Missing from the table: 0,")
+    write_file("table", "{start}name,j1,j2,j3,j4,j5,j6\n")
+    expect audit_jobs("good table") == refusal("table: it's the position table, not a job")
+  })
+}
+
 test "any report that the audit prints is refused as a job" with scenarios {
   with_cell(() => {
     write_file("job", each("MOVJ HOME", "MOVJ HOEM", "MOVJ P124"))

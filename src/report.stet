@@ -8,6 +8,13 @@ import ./places { Places }
 // A pipe can take this much at once, so `| head` doesn't cut short a report that's any smaller.
 const piece_size = 1 << 20
 
+const first_words = "Missing from the table: "
+
+// An editor may have added a byte-order mark.
+pub fn begins_as_report(file: [u8]) -> Bool {
+  (file.strip_prefix("\u{feff}") else file).starts_with(first_words)
+}
+
 // The text that comes before each job's line numbers, in the order that the jobs were given.
 pub type JobLabels { text: List<u8> = [], bounds: List<Size> = [0] }
 
@@ -22,7 +29,7 @@ pub fn write<E>(audit: Audit, names: NameList, jobs: JobLabels, send: fn([u8]) f
   proved require audit.has_own_batches
 
   var out = List<u8>()
-  out.extend("Missing from the table: {audit.missing.size}\n")
+  out.extend("{first_words}{audit.missing.size}\n")
   for name, places in audit.missing {
     out.extend("  {name}\n")
     add_places(edit out, places, jobs, send)

@@ -70,6 +70,35 @@ pub fn joint_columns(limits: Limits) -> List<Text> {
   List.filled_by(limits.size, index => "j{index + 1}")
 }
 
+// Whether a file's first row that isn't empty has the headings that every position table has.
+pub fn begins_as_table(file: [u8]) -> Bool {
+  start = through_first_row(file)
+
+  // Every job is asked about, and this spares nearly all of them from being read as CSV.
+  if not start.contains("j5") and not start.contains("J5") { return false }
+
+  text = start.utf8_lossy()
+  var reader = csv.reader(text, ',')
+  while reader.next() catch _ { return false } {
+    if is_empty_row(reader.row) { continue }
+    headings = headings_in(reader.row)
+    return ["name", "j1", "j2", "j3", "j4", "j5"].all(column => headings.has(column))
+  }
+
+  false
+}
+
+// No empty row has one of these.
+const fills_row = ascii_set_where(byte => byte is '!'..='~').without(",\"")
+
+// Enough of a file to hold its first row that isn't empty, and that row's LF or CR LF.
+fn through_first_row(file: [u8]) -> [u8] {
+  at = file.find_in_or_end(fills_row)
+  end = at + file[at..].find_in_or_end(line_ends)
+  is_quoted = file[..end].count(byte => byte == '"') % 2 == 1
+  if is_quoted { file } else { file.first_items(end + 2) }
+}
+
 fn open_positions(text: Str, joints: [Text]) -> Sheet {
   from text
 
@@ -99,7 +128,7 @@ fn Sheet.open(text: Str, columns: [Text]) -> Sheet {
 
   var reader = csv.reader(text, ',')
   var headings = List<Text>()
-  if next_filled_row(edit reader) { headings = reader.row.map(cell => cell.trim().lower_ascii()) }
+  if next_filled_row(edit reader) { headings = headings_in(reader.row) }
   sheet = Sheet { reader, headings }
   for column in columns {
     count = sheet.headings.count(heading => heading == column)
@@ -139,11 +168,15 @@ fn next_filled_row(edit reader: csv.Reader) -> Bool {
       fail Invalid { line: reader.line, message: "a cell runs over more than one line" }
     }
 
-    if not reader.row.all(text => text.is_blank()) { return true }
+    if not is_empty_row(reader.row) { return true }
   }
 
   false
 }
+
+fn is_empty_row(row: [Text]) -> Bool { row.all(cell => cell.is_blank()) }
+
+fn headings_in(row: [Text]) -> List<Text> { row.map(cell => cell.trim().lower_ascii()) }
 
 fn malformed(error: csv.ParseError) -> Invalid {
   Invalid { line: error.line, message: "{error.kind.message()}" }

@@ -41,13 +41,17 @@ expect_text err 'folder'
 # The table is refused as a job by any name, and may come through a pipe.
 ln positions.csv linked.job
 expect_exit 2 audit linked.job
-expect_text err 'position table'
+expect_text err 'the position table'
 
 audit_piped_table() { cat positions.csv | audit --positions /dev/stdin "$@"; }
 expect_exit 1 audit_piped_table bad.job
 expect_text out 'bad.job:2'
 expect_exit 2 audit_piped_table /dev/stdin
-expect_text err 'position table'
+expect_text err 'the position table'
+
+cp positions.csv positions.bak
+expect_exit 2 audit_piped_table positions.bak
+expect_text err "positions.bak: it's a position table, not a job"
 
 # A report that couldn't be written doesn't pass.
 audit_to_full_disk() { audit "$@" > /dev/full; }
