@@ -264,6 +264,15 @@ test "a job that only looks like a report is audited" with scenarios {
   })
 }
 
+test "an empty job is refused" with scenarios {
+  with_cell(() => {
+    write_file("table", home_and_old)
+    write_file("a.job", "MOVJ HOME\n")
+    write_file("b.job", "")
+    expect audit_jobs("a.job b.job") == refusal("b.job: it's empty")
+  })
+}
+
 test "any other text is a job, even just a blank line" with scenarios {
   with_cell(() => {
     write_file("table", home_and_old)

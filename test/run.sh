@@ -53,6 +53,13 @@ cp positions.csv positions.bak
 expect_exit 2 audit_piped_table positions.bak
 expect_text err "positions.bak: it's a position table, not a job"
 
+# A transfer that failed leaves nothing in its pipe.
+audit_piped_job() { printf "$1" | audit good.job /dev/stdin; }
+expect_exit 2 audit_piped_job ''
+expect_text err "/dev/stdin: it's empty"
+test ! -s out
+expect_exit 0 audit_piped_job '\n'
+
 # A report that couldn't be written doesn't pass.
 audit_to_full_disk() { audit "$@" > /dev/full; }
 if [ -w /dev/full ]; then expect_exit 2 audit_to_full_disk good.job; fi
