@@ -41,9 +41,10 @@ const batch_count = 256
 // Why the audit couldn't be done.
 type Refusal { message: Text }
 
-// A position table or an old report is never taken for a job.
+// An empty file, a position table or an old report is never taken for a job.
 claim before references.Scanner.scan(_, text, _) {
-  not tables.begins_as_table(text)
+  not text.is_empty()
+    and not tables.begins_as_table(text)
     and not text.starts_with("Missing from the table: ")
     and not text.starts_with("\u{feff}Missing from the table: ")
 }

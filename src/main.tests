@@ -300,6 +300,25 @@ test "of several jobs that can't be audited, the first is reported" with scenari
   })
 }
 
+table Stray | text: Str                     | reason: Str {
+  empty     | ""                            | "it's empty"
+  backup    | "name,j1,j2,j3,j4,j5\n"       | "it's a position table, not a job"
+  report    | "Missing from the table: 0\n" | "it's an audit report, not a job"
+  binary    | "\u{0}"                       | "it has a NUL byte, so it's binary or UTF-16, not plain text"
+}
+
+test "the first job that's refused is reported, whatever the reasons" (
+  first: Stray,
+  others: List<Stray?>,
+) with scenarios {
+  with_cell(() => {
+    for stray in Stray.all { write_file(stray.name, stray.text) }
+    jobs =
+      List.filled(Sim.below(4), "good") + [first.name] + others.map(job => job?.name else "good")
+    expect audit_jobs(jobs.join(" ")) == refusal("{first.name}: {first.reason}")
+  })
+}
+
 test "a mistake in a table is reported with its file and line" with scenarios {
   with_cell(() => {
     write_file("table", "{positions_csv}\nHOME,0,0,0,0,0,0")
@@ -560,6 +579,7 @@ test "a whole run matches a plain model" (
   poses: [[Degrees; 5]; 3],
   jobs: [List<Number>; 2],
   tolerance: Degrees,
+  ends_with_blank_line: Bool,
 ) with scenarios {
   with_cell(() => {
     write_file("limits", "joint,min,max\n1,-2,3\n2,-2,3\n3,-2,3\n4,-2,3\n5,-2,3\n")
@@ -570,9 +590,15 @@ test "a whole run matches a plain model" (
 
     write_file("table", rows)
     for job, lines in jobs {
-      write_file("job{job}", lines.map(number => "GO {name_of(number)}\n").join(""))
+      text = lines.map(number => "GO {name_of(number)}\n").join("")
+      write_file("job{job}", if ends_with_blank_line { "{text}\n" } else { text })
     }
 
-    expect audit_jobs("job0 job1 -t {tolerance.abs()}") == plain_audit(poses, jobs, tolerance.abs())
+    run = audit_jobs("job0 job1 -t {tolerance.abs()}")
+    if not ends_with_blank_line and jobs.find_where(lines => lines.is_empty()) is some(job) {
+      expect run == refusal("job{job}: it's empty")
+    } else {
+      expect run == plain_audit(poses, jobs, tolerance.abs())
+    }
   })
 }
