@@ -5,7 +5,6 @@
 - **How is a name that doesn't exist told from any other word?** By two rules, which README.md gives: it's numbered like a name in the table, or a move goes to it. A misspelled name that meets neither isn't found, and the audit passes.
 - **Should a move's later words be checked?** Only the first is. So HOEM is missed in `MOVC P1, HOEM`, `MoveL Offs(HOEM, …)` and `MoveL \Conc, HOEM`, while `MOVE TO HOME` and `MOVE P, HOME` fail for TO and P. Doing better takes each language's grammar.
 - **Can a name have letters that aren't ASCII?** Not in the table. In a job they end a word, so that a name is found inside Japanese text. But then `MOVJ HOMEÄ` passes as a use of HOME.
-- **Should an empty job be refused?** It isn't, and it passes.
 - **Are unused poses checked?** The spec checks "each referenced pose", but its "if and only if" and "exactly when" speak of any pose. So every pose is checked and listed, and only those that a job uses change the exit code.
 - **Does case matter in a name?** Some controllers ignore it. Here it matters, so `p12` is reported as missing and isn't taken for `P12`.
 - **Does joint 5 wrap?** No. The spec's rule is on its absolute value, so 180 and 360 aren't flagged, though many wrists are singular there too.
@@ -18,12 +17,13 @@
 5. A pose is near a singularity exactly when the absolute value of joint 5 is at most the tolerance.
 6. Input that can't be read or understood never passes for a clean audit.
 7. If there's a report, each line of the table after its headings, unless it's an empty row, was checked as one position, with that line's own name and angles.
-8. There's never a report if a job begins as a position table or a report does.
+8. There's never a report if a job is empty, or begins as a position table or a report does.
 
 ## Other rules
 - A file with a NUL byte is refused, since no name would be found in UTF-16 or in a compiled job.
 - A folder is refused as a job, and isn't searched.
 - A file with a table's headings is refused as a job even if it would be refused as a table too, as for a heading that's repeated or runs over two lines.
+- A job is empty only if it has no bytes, so one with just a byte-order mark is audited.
 - Of several jobs that are refused, for whatever reasons, the first given is reported.
 - A name or a joint that's listed twice, a `min` above its `max`, and a negative tolerance are refused.
 - An exponent has to fit in 32 bits.

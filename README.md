@@ -36,7 +36,7 @@ A stray file among the jobs, as from `cell/*`, would make unused positions look 
 - **A position table,** such as a backup. Its first row that isn't empty, read as the table's headings are, has `name` and all of `j1` to `j5`. If that row isn't good CSV, the file is a job.
 - **An audit report.** It begins `Missing from the table: `, after any byte-order mark.
 
-Any other text is taken for a job, and the names in it count as uses.
+An empty job is refused too, from a file or a pipe, since its positions would look unused. Any other text is taken for a job, even just a blank line, and the names in it count as uses.
 
 ## What counts as a reference
 A word that's exactly a name in the table is a reference, wherever it stands, even in a comment. P12 isn't found in P123 or P12_OLD. A word is a run of ASCII letters, digits and `_`, so P12 is found in P12-B and P12Ä.
@@ -58,7 +58,7 @@ These are proved, for any rows of the table and any bytes in the jobs:
 - **Whole names.** A position counts as used if and only if a job has its name as a whole word. A marked pose lists each job and line that has it, and no others.
 - **Missing names.** A name is missing only if no row has it. Each word that meets one of the two rules above is listed with its job and line, and no other word is. A misspelled name that meets neither rule passes unnoticed.
 - **The exit code.** Once the command line is accepted, 0 means that no job has a missing name or uses a marked pose, and 1 means that one does. Either way, every job that was given was read and scanned.
-- **Stray files.** No file that begins as a report does is scanned as a job, and nor is one that was found to be a position table. Telling a table by its headings is only tested.
+- **Stray files.** No file that's empty or begins as a report does is scanned as a job, and nor is one that was found to be a position table. Telling a table by its headings is only tested.
 
 The proofs stop at these, which are only tested:
 - **Getting from the files to the rows and the limits.** The quick reader is proved to take each line of a piece of the table as one row, unless it's an empty row, and to take each name and angle from that line, in the column with its heading. Reading the headings, cutting the file into pieces and handing each one on, and refusing bad CSV aren't proved. Nor is the slower reader, which takes the limits, and any table that the quick one gives up on. The two are compared on generated and damaged tables. Getting the tolerance from the command line is only tested too.

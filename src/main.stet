@@ -234,11 +234,12 @@ fn TableFile.of(file: cli.File) -> TableFile {
   TableFile { file, can_be_read_again: io.stat(file.path())?.kind is some(:file) }
 }
 
-// A pattern such as cell/* can take in the table, a backup of it or an old report. Each would make
-// unused positions look used.
+// A pattern such as cell/* can take in the table, a backup of it or an old report, which would make
+// unused positions look used. A job that a failed transfer left empty would do the opposite.
 fn read_job(job: cli.File, table: TableFile) -> List<u8> {
   if not table.can_be_read_again { refuse_if_table(job, table) }
   contents = read_plain_text(job)
+  if contents.is_empty() { fail Refusal { message: "{job.text()}: it's empty" } }
   if tables.begins_as_table(contents) {
     refuse_if_table(job, table)  // Asking the system takes as long as reading a job.
     fail Refusal { message: "{job.text()}: it's a position table, not a job" }
