@@ -64,7 +64,7 @@ The proofs stop at these, which are only tested:
 - **Getting from the files to the rows and the limits.** The quick reader is proved to take each line of a piece of the table as one row, unless it's an empty row, and to take each name and angle from that line, in the column with its heading. Reading the headings, cutting the file into pieces and handing each one on, and refusing bad CSV aren't proved. Nor is the slower reader, which takes the limits, and any table that the quick one gives up on. The two are compared on generated and damaged tables. Getting the tolerance from the command line is only tested too.
 - **The report.** Its wording, its order and its counts aren't proved, and nor is writing out the marked poses, the missing names and the unused positions. Whole runs are compared with a plain model.
 - **What's refused.** It's only tested that other bad input is noticed, and that good input gets a verdict at all.
-- **The lists that the claims share with the code:** the bytes that make a word, the move instructions including those from `--move`, and the characters around a move that keep a word from counting.
+- **The lists that the claims share with the code:** the bytes that make a word, the move instructions including those from `--move`, and the characters that may come before a move, or between it and its word.
 
 One test audits 20,000 positions and 2 million lines of jobs (75 MB). Indexes and arithmetic that aren't proved safe are checked at run time, and so is the order in which jobs are added. If such a check fails, the run ends with 101.
 

@@ -22,6 +22,8 @@ const positions_csv = """
   SPARE,0,111,0,0,1,0
   """
 
+const home_and_old = "name,j1,j2,j3,j4,j5,j6\nHOME,0,0,0,0,30,0\nOLD,10,0,0,0,30,0\n"
+
 fn with_cell(scene: fn()) {
   files = [("limits", limits_csv), ("table", positions_csv), ("good", "MOVJ HOME\nMOVL P12\n")]
   scenarios.run(main, autostart: false, files: files.map(x => (x.0, x.1.bytes)), scene)
@@ -104,6 +106,42 @@ test "a misspelled name fails the audit, however its move is written" with scena
   })
 }
 
+test "a misspelled name is reported whatever follows it, unless it's an expression" with scenarios {
+  with_cell(() => {
+    write_file("table", home_and_old)
+    write_file(
+      "job",
+      """
+        movej(HOME)
+        movej(HOEM)
+        MOVJ TRAY! slowly
+        MOVL RACK+HOME
+        MOVL BIN: WAIT
+        MOVL Offs(HOME)
+        """,
+    )
+
+    stdout = """
+      Missing from the table: 4
+        HOEM
+          job:2
+        TRAY
+          job:3
+        RACK
+          job:4
+        BIN
+          job:5
+      Out of limits: 0
+      Near a wrist singularity (|j5| <= 2): 0
+      Unused positions: 1
+        OLD
+      FAILED: checked 2 positions, and 7 references in 1 job
+      """
+
+    expect audit_jobs("job") == CommandResult { exit_code: 1, stdout: "{stdout}\n" }
+  })
+}
+
 test "--move adds an instruction" with scenarios {
   with_cell(() => {
     write_file("job", "approach TRAY")
@@ -139,8 +177,6 @@ test "a job's name can't add a line to the report" with scenarios {
     expect run.exit_code == 1 and not run.stdout.contains("\nPASSED")
   })
 }
-
-const home_and_old = "name,j1,j2,j3,j4,j5,j6\nHOME,0,0,0,0,30,0\nOLD,10,0,0,0,30,0\n"
 
 const old_is_unused = """
   Missing from the table: 0

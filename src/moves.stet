@@ -20,7 +20,8 @@ const ends_margin =
 // These make a word a call, an array, a setting or a record, as in Offs(…), P[1] and VJ=50.
 const begins_expression = ascii_set("([=.")
 
-// README.md's rule for what a move goes to.
+// README.md's rule for what a move goes to. It doesn't use begins_expression, so that a slip there
+// can't change the rule too.
 pub spec fn goes_to(job: [u8], start: Int, end: Int, instructions: [Name]) -> Bool {
   opaque
 
@@ -28,7 +29,7 @@ pub spec fn goes_to(job: [u8], start: Int, end: Int, instructions: [Name]) -> Bo
   move_start = instruction_start(job, start)
   move_end = after_last(job[..start], ends_gap)
   job[start] is not '0'..='9'
-    and (end == job.size or not begins_expression.has(job[end]))
+    and (end == job.size or job[end] is not '(' | '[' | '=' | '.')
     and has_only_margin_before(job, move_start)
     and (every at in move_end..start - 1 { job[at] != '#' })
     and any name in instructions { job[move_start..move_end].equals_no_case_ascii(name) }

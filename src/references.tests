@@ -131,6 +131,20 @@ test "only the bytes that README.md lists can hide what a move goes to" {
   }
 }
 
+test "only ( [ = or . straight after what a move goes to keeps it from counting" {
+  finders = Finders.new([])
+  (before, after) = each(("MOVJ ", ""), ("movej(", "\n"), ("MOVJ ", " x"), ("MOVJ ", "1"))
+  for number in 0..256 {
+    byte = u8(number)
+    found = finders.scan(concat(["{before}TRAY", [byte], after]))
+    expect (byte, found.missing.size) == (byte, Int(not "([=.".has(byte)))
+
+    // After a space, no byte does.
+    spaced = finders.scan(concat(["{before}TRAY ", [byte], after]))
+    expect (byte, spaced.missing) == (byte, [MissingName { name: "TRAY", line: 1 }])
+  }
+}
+
 test "only visible text that's no line number keeps a move from beginning its line" {
   finders = Finders.new([])
   line_number = each("", "10", "10:", "10.", "10)", "N10", "n0010:")
