@@ -1,14 +1,5 @@
 # Notes
 
-## Open questions about the spec
-- **What does a job look like?** The spec names no robot language, so a job is read as plain text. A name counts wherever it stands, even in a comment or a string.
-- **How is a name that doesn't exist told from any other word?** By two rules, which README.md gives: it's numbered like a name in the table, or a move goes to it. A misspelled name that meets neither isn't found, and the audit passes.
-- **Should a move's later words be checked?** Only the first is. So HOEM is missed in `MOVC P1, HOEM`, `MoveL Offs(HOEM, …)` and `MoveL \Conc, HOEM`, while `MOVE TO HOME` and `MOVE P, HOME` fail for TO and P. Doing better takes each language's grammar.
-- **Can a name have letters that aren't ASCII?** Not in the table. In a job they end a word, so that a name is found inside Japanese text. But then `MOVJ HOMEÄ` passes as a use of HOME.
-- **Are unused poses checked?** The spec checks "each referenced pose", but its "if and only if" and "exactly when" speak of any pose. So every pose is checked and listed, and only those that a job uses change the exit code.
-- **Does case matter in a name?** Some controllers ignore it. Here it matters, so `p12` is reported as missing and isn't taken for `P12`.
-- **Does joint 5 wrap?** No. The spec's rule is on its absolute value, so 180 and 360 aren't flagged, though many wrists are singular there too.
-
 ## Rules that must always hold
 1. A reference counts only as a whole name: P12 is never found inside P123.
 2. No reference is overlooked: a position that a job names is never called unused, and each job and line that uses a flagged pose is listed.
@@ -20,6 +11,9 @@
 8. There's never a report if a job is empty, or begins as a position table or a report does.
 
 ## Other rules
+- Case matters in a name, so `p12` is never taken for `P12`.
+- Every pose is checked and listed, and only those that a job uses fail the audit.
+- Joint 5 doesn't wrap, so 180 and 360 aren't taken for 0.
 - A file with a NUL byte is refused, since no name would be found in UTF-16 or in a compiled job.
 - A folder is refused as a job, and isn't searched.
 - A file with a table's headings is refused as a job even if it would be refused as a table too, as for a heading that's repeated or runs over two lines.
