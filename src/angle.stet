@@ -70,6 +70,8 @@ pub fn Angle.is_at_most(self, other: Angle) -> Bool {
 
   proof {
     places = max(enough_places(self), enough_places(other))
+
+    // With that many places, both angles are whole numbers.
     scales_to_digits(self, places)
     scales_to_digits(other, places)
   }

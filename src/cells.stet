@@ -82,11 +82,8 @@ pub inline fn cell_at(text: [u8], at: Size) -> Cell {
       and is_on_one_line(text, at, result.next)
   }
 
-  proof { unfold cell_end(text, at) }
-
   if text[at] != '"' {
     end = at + text[at..].find_in_or_end(cell_ends_or_quote)
-    prove end == text.skip_out(at, cell_ends_or_quote)
     return trimmed(text, at, end, next: end)
   }
 

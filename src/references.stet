@@ -231,8 +231,10 @@ fn Search.scan(
   @picks.begin_job(text)
   var from: Size = 0
   while from < size {
-    // Each word before `from` has been dealt with, and the sieve can go on from there.
+    // Each word before `from` has been dealt with.
     invariant scope.has_grown(old found, found) and scope.is_covered(found, from)
+
+    // The sieve can go on from there.
     invariant from == size or (from < size and @picks.is_ready(@finder.sieve, text, from))
 
     length = min(size - from, sieve.stretch)

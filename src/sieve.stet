@@ -250,8 +250,10 @@ pub simd fn Sieve.sift(self, job: [u8], from: Size, size: Size, edit picks: Pick
     invariant line == line_of(job, from + at)
     invariant has_lines(picks.first_lines, picks.line_ends, job, from, at / block)
 
-    // The blocks so far have their words marked, and the right ones picked.
+    // The blocks so far have their words marked.
     invariant has_word_bits(picks.name_mask, job, from, at)
+
+    // The right ones have been picked.
     invariant @has_picked(picks.starts, count, job, from, at)
 
     spec base = from + at

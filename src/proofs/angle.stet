@@ -160,7 +160,6 @@ proof fn zeros_around(all: [u8], start: Int, end: Int) {
   require every digit in all[end..] { digit == '0' }
   claim value_of_digits(all, 10) == value_of_digits(all[start..end], 10) * pow10(all.size - end)
 
-  number.zeros_are_zero(all[end..])
   number.digits_join(all[..start], all[start..end])
   number.digits_join(all[..end], all[end..])
 }

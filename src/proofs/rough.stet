@@ -122,7 +122,6 @@ proof fn cuts_fraction(whole: [u8], fraction: [u8], is_negative: Bool) {
 
   (kept, rest) = (fraction[..count], fraction[count..])
   number.digits_join(whole + kept, rest)
-  number.digits_are_bounded(whole)
   number.digits_are_bounded(rest)
   pow10_grows(whole.size, 8)
   pow10_of_sum(count, 8 - count)

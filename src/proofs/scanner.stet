@@ -119,7 +119,6 @@ proof fn adds_use(
   claim scope.has_grown(was, now) and scope.covers(now, at)
 
   padding_changes_nothing(scope, finder, text, at)
-  prove scope.vocabulary.is_use(scope.job.text, at, id)
 }
 
 proof fn adds_missing(
