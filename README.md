@@ -30,7 +30,7 @@ It exits with 1 if a job uses a missing name or a pose that's out of limits or n
 - **The limits** are CSV with the columns `joint`, `min` and `max`, and a row for each of the table's joints. There have to be at least five.
 - **A row is one line,** in both files. A cell with an LF or a CR in it is refused, even a note, since two ditto marks (`"`) would make one cell of the rows between them. A quoted cell may have commas and doubled quotes.
 - **Angles** may have any number of digits, or an exponent, and are compared without rounding. Use one unit for the table, the limits and the tolerance.
-- **Jobs** are read as plain text, since the audit isn't told their language. Any that refers to positions by name will do.
+- **Jobs** are read as plain text, since the audit isn't told their language. They may be in any robot language that refers to positions by name.
 
 A stray file among the jobs, as from `cell/*`, would make unused positions look used. So these are refused:
 - **A position table,** such as a backup. Its first row that isn't empty, read as the table's headings are, has `name` and all of `j1` to `j5`. If that row isn't good CSV, the file is a job.
