@@ -1,17 +1,22 @@
 # Notes
 
+## Open questions
+- Should B be declared in KRL's `DECL E6POS A[3], B`? Today it isn't, since the comma follows `]` and not a word. So B counts as a use there, and a move to it is reported if the table lacks it.
+- Should a CR alone end a comment in a job that also has an LF? Today it doesn't, since it doesn't end a line there. So in a job with mixed line ends, a comment hides everything up to the next LF.
+
 ## Rules that must always hold
 1. A reference counts only as a whole name: P12 is never found inside P123.
-2. No reference is overlooked: a position that a job names is never called unused, and each job and line that uses a flagged pose is listed.
-3. A name is reported as missing only if the table doesn't have it.
+2. No reference is overlooked: a position that a job names is never called unused, and each job and line that uses a flagged pose is listed. With a language, a position is used exactly when some job has its whole name, in any case, outside comments and other than where it's declared.
+3. A name is reported as missing only if the table doesn't have it. With a language, that's in any case.
 4. A pose is out of limits if and only if some joint lies outside its inclusive range.
 5. A pose is near a singularity exactly when the absolute value of joint 5 is at most the tolerance.
 6. Input that can't be read or understood never passes for a clean audit.
 7. If there's a report, each line of the table after its headings, unless it's an empty row, was checked as one position, with that line's own name and angles.
 8. There's never a report if a job is empty, or begins as a position table or a report does.
+9. With a language, what a comment says never changes the report. A file that's refused still gets none, even if its NUL byte or its table's headings are in a comment.
 
 ## Other rules
-- Case matters in a name, so `p12` is never taken for `P12`.
+- Without a language, case matters in a name, so `p12` is never taken for `P12`.
 - Every pose is checked and listed, and only those that a job uses fail the audit.
 - Joint 5 doesn't wrap, so 180 and 360 aren't taken for 0.
 - A file with a NUL byte is refused, since no name would be found in UTF-16 or in a compiled job.
@@ -28,3 +33,12 @@
 - A job's lines end in LF or CR LF, or in CR if it has no LF at all.
 - Positions are reported in the table's order, missing names as first seen, and jobs in the order given.
 - A line that has a name twice is listed once, and counts as two references. A job that's given twice is audited twice.
+
+With a language:
+- `--language` takes just `rapid` or `krl`, in lower case.
+- Whatever isn't visible ASCII counts as white space, such as a no-break space. Only spaces and tabs can part the words of a declaration.
+- The `:=` or `=` that gives a declared word its value may be on a later line.
+- A KRL line's first word is its first outside strings, whatever marks come before it.
+- Each move is read by itself, so one that lacks its `;` doesn't hide the next. The last may end with the job.
+- In a move, any closing bracket closes the last one that was opened, and is ignored if there's none. An empty argument is a point that names nothing.
+- `--move` doesn't take the second point from a two-point move.
