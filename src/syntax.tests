@@ -1,0 +1,28 @@
+fn code_of(job: Str, language: Language) -> Text { without_comments(job, language).utf8_lossy() }
+
+// Shows each byte that's in a string as a dot.
+fn dotted(text: Str) -> Text {
+  strings = strings_in(text)
+  List.filled_by(text.size, at => if strings.has(at) { u8('.') } else { text[at] }).utf8_lossy()
+}
+
+test "a comment runs from its language's mark to the line's end" {
+  expect code_of("a; b ! c ! d\n!\ne!", :rapid) == "a; b \n\ne"
+  expect code_of("a! b ; c ; d\n;\ne;", :krl) == "a! b \n\ne"
+}
+
+test "a CR ends a comment only in a job that has no LF" {
+  expect code_of("a!b\rc!d\r", :rapid) == "a\rc\r"
+  expect code_of("a!b\rc\r\nd", :rapid) == "a\nd"
+}
+
+test "a mark in a string begins no comment, and a quote in a comment begins no string" {
+  expect code_of(`"a!" b "c""!" ! 6" d`, :rapid) == `"a!" b "c""!" `
+  expect code_of("\"a ; b\nc ; 6\"\nd ; e", :krl) == "\"a ; b\nc \nd "
+}
+
+test "a string runs to the next quote or the line's end" {
+  expect dotted(`a "b\" c "" "d`) == `a "... c ". ".`
+  expect dotted("\"a\nb".replace("\n", each("\n", "\r"))) == "\"..b"
+  expect dotted("\"a\rb\nc") == "\"....c"
+}
