@@ -49,3 +49,6 @@ fn string_end(text: [u8], quote: Size, line_end: u8) -> Size {
   size = text[quote + 1..].find_where(byte => byte == '"' or byte == line_end) else return text.size
   quote + size + 2
 }
+
+// Whatever isn't visible ASCII counts as white space, such as a no-break space.
+pub const visible = ascii_set_where(byte => byte is '!'..='~')
