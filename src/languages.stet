@@ -12,3 +12,19 @@ pub inline fn Language.is_position_type(self, word: [u8]) -> Bool {
     :krl => word is "pos" | "e6pos" | "axis" | "e6axis" | "frame"
   }
 }
+
+// How many points a move has, or 0 if the word isn't one of the language's moves.
+pub inline fn Language.point_count(self, word: [u8]) -> u8 {
+  match self {
+    :rapid => match word {
+      "movej" | "movel" | "moveabsj" | "arcl" | "arclstart" | "arclend" | "spotl" => 1
+      "movec" | "arcc" | "arccend" => 2
+      else => 0
+    }
+    :krl => match word {
+      "ptp" | "lin" | "sptp" | "slin" | "spl" => 1
+      "circ" | "scirc" => 2
+      else => 0
+    }
+  }
+}

@@ -45,7 +45,7 @@ pub fn strings_in(text: [u8]) -> BitSet {
 }
 
 // Returns the place after the next quote or line end, or the text's size if there's neither.
-fn string_end(text: [u8], quote: Size, line_end: u8) -> Size {
+pub fn string_end(text: [u8], quote: Size, line_end: u8) -> Size {
   size = text[quote + 1..].find_where(byte => byte == '"' or byte == line_end) else return text.size
   quote + size + 2
 }

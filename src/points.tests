@@ -1,0 +1,72 @@
+fn named(job: Str, language: Language, extra_moves: [Name] = []) -> Text {
+  starts = named_in(job.lower_ascii(), language, extra_moves).list()
+  starts.map(start => job[start..job.bytes.skip(start, name_bytes)]).join(" ")
+}
+
+test "each language has its own moves, of one point or two" {
+  (language, one_point, two_points) = each(
+    (Language.rapid, "MoveJ MoveL MoveAbsJ ArcL ArcLStart ArcLEnd SpotL", "MoveC ArcC ArcCEnd"),
+    (Language.krl, "PTP LIN SPTP SLIN SPL", "CIRC SCIRC"),
+  )
+
+  other: Language = if language is :rapid { :krl } else { :rapid }
+  for (moves, expected) in [(one_point, "a"), (two_points, "a b"), ("MOVJ MoveLDO PTP_REL", "")] {
+    for move in moves.words() {
+      expect named("{move} a, b, c", language) == expected
+      expect named("{move} a, b, c", other) == ""
+    }
+  }
+}
+
+test "an extra move has one point, unless it already has two" {
+  extra_moves = [Name("GlueL"), Name("MoveC")]
+  expect named("gluel a, b; MoveC c, d;", :rapid, extra_moves) == "a c d"
+  expect named("gluel a, b\nx gluel c", :krl, extra_moves) == "a"
+}
+
+test "a RAPID move may stand anywhere, and ends at a semicolon" {
+  expect named("IF x MoveC\na\n,\r\nb; MoveC c; f d, e; MoveL; g", :rapid) == "a b c"
+}
+
+test "a KRL move is its line's first word, and ends with the line" {
+  job = "\u{feff}\tCIRC a,\nb\nIF k==#PTP THEN\nLIN\nc\nLIN d\n(\nCIRC e \"\n, f\nLIN g"
+  expect named(job.replace("\n", each("\n", "\r\n", "\r")), :krl) == "a d e g"
+}
+
+test "only commas outside brackets and strings part the arguments" {
+  first = each("[[1,x],y]", "g\{x,y}", "f(x,(y),z)", `"x,y;("`, "")
+  expect named("MoveC {first}, b, c;", :rapid) == "b"
+  expect named("MoveC a), b;", :rapid) == "a b"
+  expect named(`Write "MoveL a";`, :rapid) == ""
+}
+
+test "an argument that begins with a backslash is skipped" {
+  expect named(`MoveC\Conc, a\NoEOffs, \ID:=f(x,y), b, c;`, :rapid) == "a b"
+}
+
+test "a point names the word inside any Offs and RelTool" {
+  expect named("MoveL RelTool (\nOFFS(offs(\u{a0}a, x), y), z);", :rapid) == "a"
+  expect named("MoveL Offs; MoveL Offs(f(a)); MoveL Offs((b)); MoveL f(c);", :rapid) == "Offs"
+}
+
+test "only ( [ \{ . or := after its word keeps a point from naming it" {
+  space = each("", " \n")
+  for byte in 1..128 {
+    job = "MoveL a{space}{Char(u8(byte))} x"
+    expect (job, named(job, :rapid) == "") == (job, `([{.`.has(u8(byte)))
+  }
+
+  expect named("MoveL a{space}:=x", :rapid) == ""
+  expect named("PTP {each("1a", "$a", "#a", "(a)", "-a")}", :krl) == ""
+}
+
+test "a move that hasn't ended doesn't hide the next" {
+  expect named("MoveL a, v\nMoveJ b, v;", :rapid) == "a b"
+  expect named("PROC MoveL(robtarget a, num b)\nMoveC c, d;", :rapid) == "c d"
+  expect named("MoveC a + (MoveC b, c), d, e;", :rapid) == "a b c d"
+}
+
+test "a job of moves that never end is read in one pass" {
+  (piece, count) = each(("movec a\n", 1), ("movec a+(", 1), ("movel \\", 0), ("movel offs(a.", 0))
+  expect named_in(piece.repeat(100_000), :rapid, []).count() == count * 100_000
+}
