@@ -107,6 +107,11 @@ pub fn NameList.flag(edit self, id: Id) {
   proof marking_keeps_names(before, @id_limit, id, @bytes)
 }
 
+// The same names in lower case, with the same Ids and marks.
+pub fn NameList.in_lower_case(self) -> NameList {
+  NameList { bytes: @bytes.lower_ascii(), size: @size, id_limit: @id_limit }
+}
+
 // Visits the names whose ids aren't in the set, in order.
 pub fn NameList.each_not_in<E>(self, ids: IdSet, visit: fn([u8]) fails E) {
   for id in 0..@id_limit {

@@ -43,6 +43,11 @@ test "a name can be added to a set's list" {
   expect NameSet.of(list)?.id_of("P2") == id
 }
 
+test "a list in lower case keeps its Ids and marks" {
+  expect list_of(["pHome", "ST1_PICK", "P2"]).in_lower_case()
+    == list_of(["phome", "st1_pick", "p2"])
+}
+
 test "names of every length are found whole" {
   expect_set_of(List.filled_by(70, i => "p".repeat(i + 1)))
   expect_set_of(["p".repeat(each(1..70))])

@@ -44,15 +44,16 @@ pub fn read_limits(text: Str) -> Limits {
 }
 
 // The columns are name, and j1, j2 and so on for each of the arm's joints.
-pub fn read_positions(text: Str, limits: Limits) -> List<Position> {
+pub fn read_positions(text: Str, limits: Limits, ignores_case: Bool = false) -> List<Position> {
   joints = joint_columns(limits)
   var sheet = open_positions(text, joints)
   var positions = List<Position>(), line_of = Map<Text, Size>()
   while sheet.next_row() {
     name = sheet.cell("name")
     if not names.is_name(name) { fail sheet.invalid("the name \"{name}\" {names.rule}") }
-    if line_of.get(name) is some(line) { fail sheet.invalid("{name} is already on line {line}") }
-    line_of[name] = sheet.reader.line
+    key: Text = if ignores_case { name.lower_ascii() } else { name }
+    if line_of.get(key) is some(line) { fail sheet.invalid("{name} is already on line {line}") }
+    line_of[key] = sheet.reader.line
     positions.push(Position { name, pose: joints.map(column => sheet.angle(column)) })
   }
 

@@ -7,8 +7,11 @@ fn limits_in(text: Str) -> Text {
   limits.map(range => "{range.min}..{range.max}").join(" ")
 }
 
-fn positions_in(text: Str) -> Text {
-  positions = read_positions(text, read_limits(five_joints)) catch e { return describe(e) }
+fn positions_in(text: Str, ignores_case: Bool = false) -> Text {
+  positions = read_positions(text, read_limits(five_joints), ignores_case) catch e {
+    return describe(e)
+  }
+
   positions.map(position => "{position.name} {position.pose}").join("; ")
 }
 
@@ -72,4 +75,10 @@ test "no text makes a reader panic" (text: Text) {
   _ = limits_in(text)
   _ = limits_in(five_joints + text)
   _ = positions_in(header + text)
+}
+
+test "names that differ only in case are repeats if case is ignored" {
+  text = "{header}Home,0,0,0,0,0\nP1,0,0,0,0,0\nHOME,0,0,0,0,0\nP1,0,0,0,0,0"
+  expect positions_in(text, ignores_case: true) == "4: HOME is already on line 2"
+  expect positions_in(text) == "5: P1 is already on line 3"
 }
