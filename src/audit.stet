@@ -187,6 +187,7 @@ pub type Audit {
   pub readonly used: IdSet,
   pub readonly missing: Map<Text, Places> = Map(),  // In the order first seen.
   pub readonly reference_count: Size = 0,
+  spellings: Map<Text, Text> = Map(),
 
   // What was audited. The lemmas below say what an Audit holds, in terms of these.
   pub readonly table: ProofOnly<CheckedTable>,
@@ -321,6 +322,10 @@ pub fn Audit.add(edit self, batch: Batch) {
     adding_keeps_claims(before, batch, @used, @flagged, @missing)
   }
 
+  for name, spelling in batch.found.spellings {
+    if not @spellings.has(name) { @spellings[name] = spelling }
+  }
+
   @reference_count += batch.found.count
   @jobs = proof_only(@jobs + batch.jobs)
 }
@@ -345,6 +350,9 @@ fn add_missing(edit missing: Map<Text, Places>, found: [Missing]) {
     missing.get_or_insert(each.name, Places.new()).add(each.place)
   }
 }
+
+// With a language, a missing name is kept in lower case, and is shown as it was first reported.
+pub fn Audit.spelling_of(self, missing: Str) -> Text { @spellings.get(missing) else missing }
 
 // A position that no job uses can't stop a changeover, whatever its pose.
 pub fn Audit.passes(self) -> Bool {

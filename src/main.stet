@@ -7,6 +7,7 @@ import system
 import ./angle { Angle }
 import ./arm { Limits, Tolerance }
 import ./audit { Audit, CheckedTable, Entry }
+import ./languages { Language }
 import ./mentions { Job }
 import ./name_set { Id, NameSet }
 import ./names { Name }
@@ -23,6 +24,7 @@ data Options {
   limits: cli.File,     // the arm's limits, as CSV with the columns joint, min and max
   tolerance: Text,      // flag a pose if joint 5 is at most this far from zero
   moves: List<Name>,    // another instruction that's followed by a position's name
+  language: Language?,  // read every job by the rules of this language
 }
 
 type Jobs = List<cli.File> where it.size > 0
@@ -32,7 +34,8 @@ Options is cli.Cli {
   positions as "-p --positions FILE",
   limits as "-l --limits FILE",
   tolerance as "-t --tolerance ANGLE",
-  moves as "-m --move WORD"
+  moves as "-m --move WORD",
+  language as "--language"
 }
 
 // Each batch of jobs has a bit for every position, so there are just enough to keep the cores busy.
@@ -80,7 +83,7 @@ fn run(options: Options) -> Bool {
   // It's of the jobs that were given, and the table, the tolerance and the limits that were read.
   claim before add_jobs(audit, jobs, _, _) {
     jobs == options.jobs
-      and (any read_positions(_, _, _) returned table { identical(audit.table, table.2) })
+      and (any read_positions(_, _, _, _) returned table { identical(audit.table, table.2) })
       and (any read_tolerance(_) returned tolerance { tolerance == audit.tolerance })
       and any tables.read_limits(_) returned limits { limits == audit.limits }
   }
@@ -92,8 +95,9 @@ fn run(options: Options) -> Bool {
 
   tolerance = read_tolerance(options.tolerance)
   limits = read_table(options.limits, text => tables.read_limits(text))
-  (names, flagged, checked) = read_positions(options.positions, limits, tolerance)
-  finder = Finder.new(names, options.moves)
+  ignores_case = options.language is not none
+  (names, flagged, checked) = read_positions(options.positions, limits, tolerance, ignores_case)
+  finder = Finder.new(names, options.moves, options.language)
   table = TableFile.of(options.positions)
 
   var audit = Audit.new(finder, flagged, limits, tolerance, checked)
@@ -185,6 +189,7 @@ fn read_positions(
   file: cli.File,
   limits: Limits,
   tolerance: Tolerance,
+  ignores_case: Bool,
 ) -> (NameSet, Map<Id, Entry>, ProofOnly<CheckedTable>) {
   claim if succeeds {
     (names, flagged, table) = result
@@ -193,12 +198,13 @@ fn read_positions(
       and table.has_rules(limits, tolerance)
   }
 
-  if skim_positions(file, limits, tolerance) is some(table) {
+  if skim_positions(file, limits, tolerance) is some(table)
+      and not (ignores_case and NameSet.of(table.names.in_lower_case()) is none) {
     checked: ProofOnly<CheckedTable> = proof_only(table)
     if NameSet.of(table.names) is some(names) { return (names, table.flagged, checked) }
   }
 
-  positions = read_table(file, text => tables.read_positions(text, limits))
+  positions = read_table(file, text => tables.read_positions(text, limits, ignores_case))
   table = CheckedTable.of(positions, limits, tolerance)
   checked: ProofOnly<CheckedTable> = proof_only(table)
   (NameSet.of(table.names) else panic("a repeated name has been refused"), table.flagged, checked)

@@ -2,20 +2,24 @@
 //
 // A sieve picks out the words that might be references, and only those are looked up. The lookups
 // are made in stages, many words at a time, so that their waits for memory overlap.
-part proofs/finder, proofs/scanner
+part by_language, proofs/finder, proofs/scanner
 
 import masks
 import parallel
+import ./declarations { Declarations }
+import ./languages { Language }
 import ./mentions { Job, Vocabulary, has_number, series_of }
 import ./moves
 import ./name_set { Id, IdSet, NameList, NameSet }
 import ./names { Name, name_bytes, starts_word, word_at }
 import ./places { Place }
+import ./points
 import ./sieve { Picks, Prefix, Sieve }
+import ./syntax
 
 pub data Use { id: Id, place: Place }
 
-// A reference to a name that the table doesn't have.
+// A reference to a name that the table doesn't have. With a language, it's in lower case.
 pub data Missing { name: Text, place: Place }
 
 // What some jobs refer to. Each list is in the order of the jobs' text.
@@ -23,6 +27,7 @@ pub data References {
   used: IdSet,
   flagged: List<Use> = [],  // Only these uses are kept, since no others are reported.
   missing: List<Missing> = [],
+  spellings: Map<Text, Text> = Map(),  // With a language, how each missing name was first spelled.
   count: Size = 0,
 }
 
@@ -69,7 +74,9 @@ pub type Finder {
   pub readonly names: NameSet,
   sieve: Sieve,
   series: Set<List<u8>>,  // The series of each name that has a number in it.
+  // A language knows its own moves, so then these are just the extra ones.
   instructions: List<Name>,
+  in_language: LanguageFinder?,
 }
   claim are_all_series(@series, @names.list)
     and sifts_for(@sieve, @names.list, @series, @instructions)
@@ -78,7 +85,7 @@ pub spec fn Finder.vocabulary(self) -> Vocabulary {
   Vocabulary { names: @names.list, instructions: @instructions }
 }
 
-pub fn Finder.new(take names: NameSet, extra_moves: [Name]) -> Finder {
+pub fn Finder.new(take names: NameSet, extra_moves: [Name], language: Language? = none) -> Finder {
   claim result.vocabulary()
     == Vocabulary { names: names.list, instructions: moves.built_in + extra_moves }
 
@@ -88,11 +95,12 @@ pub fn Finder.new(take names: NameSet, extra_moves: [Name]) -> Finder {
   // A number may have any length, so what follows it has no fixed place.
   numbered =
     shapes.series.map(series => caseless_prefix(series.first_items(series.find_or_end('#') + 1)))
-  instructions = moves.built_in + extra_moves
+  instructions = if language is none { moves.built_in + extra_moves } else { extra_moves.list() }
   sieve = Sieve.new(plain + numbered, instructions.map(name => caseless_prefix(name)))
   prove every start in shapes.plain_starts { sieve.has_name(start, false) }
   prove every series in shapes.series { sieve.has_name(series_prefix(series), true) }
-  Finder { names, sieve, series: take shapes.series, instructions }
+  in_language = language.map(chosen => LanguageFinder.new(chosen, names.list))
+  Finder { names, sieve, series: take shapes.series, instructions, in_language }
 }
 
 fn caseless_prefix(word: [u8]) -> Prefix {
@@ -197,16 +205,17 @@ pub fn Scanner.scan(edit self, take text: List<u8>, index: Size) {
   spec jobs = @batch.jobs + [job]
   spec before = @batch.found
   proof mentions.more_jobs_keep_mentions(@batch.vocabulary, @batch.jobs, jobs)
-  size = text.size
-  text.reserve_exact(sieve.overrun)
-  text.grow_by(sieve.overrun, ' ')
-  @search.scan(
-    text,
-    size,
-    index,
-    edit @batch.found,
-    proof_only(Scope { vocabulary: @batch.vocabulary, jobs, job }),
-  )
+  scope: ProofOnly<Scope> = proof_only(Scope { vocabulary: @batch.vocabulary, jobs, job })
+  if @search.finder.in_language is some(lower) {
+    as_written = syntax.without_comments(text, lower.language)
+    @search.finder.scan_in_language(lower, as_written, index, edit @batch.found)
+  } else {
+    size = text.size
+    text.reserve_exact(sieve.overrun)
+    text.grow_by(sieve.overrun, ' ')
+    @search.scan(text, size, index, edit @batch.found, scope)
+  }
+
   proof growing_keeps_jobs(before, @batch.found, @batch.vocabulary, @batch.jobs)
   @batch.jobs = proof_only(jobs)
 }

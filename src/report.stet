@@ -31,7 +31,7 @@ pub fn write<E>(audit: Audit, names: NameList, jobs: JobLabels, send: fn([u8]) f
   var out = List<u8>()
   out.extend("{first_words}{audit.missing.size}\n")
   for name, places in audit.missing {
-    out.extend("  {name}\n")
+    out.extend("  {audit.spelling_of(name)}\n")
     add_places(edit out, places, jobs, send)
   }
 
