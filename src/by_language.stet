@@ -1,39 +1,31 @@
 part of references
 
-// What a Finder needs to read jobs in a language. Case is ignored, so the names are in lower case.
-type LanguageFinder { language: Language, names: NameSet }
-
-fn LanguageFinder.new(language: Language, list: NameList) -> LanguageFinder {
-  names = NameSet.of(list.in_lower_case()) else panic("names that differ only in case are refused")
-  LanguageFinder { language, names }
-}
-
 // Adds the references of a job whose comments have been taken out.
 simd fn Finder.scan_in_language(
   self,
-  lower: LanguageFinder,
+  language: Language,
   as_written: [u8],
   index: Size,
   edit found: References,
 ) {
   var text = as_written.lower_ascii()
   strings = syntax.strings_in(text)
-  declarations = Declarations.of(text, strings, lower.language)
-  named = points.named_in(text, lower.language, @instructions)
-  var lines = LineCounter.new(text), series = List<u8>(), end: Size = 0
+  declarations = Declarations.of(text, strings, language)
+  named = points.named_in(text, strings, language, @instructions)
+  var candidates = @sieve.starts_in(text)
+  candidates.add_all(named)
+  var lines = LineCounter.new(text), series = List<u8>()
   text.reserve_exact(name_set.window)
   text.grow_by(name_set.window, ' ')
-  loop {
-    start = names.next_word(text, end)
-    if start == text.size { return }
-    end = text.skip(start, name_bytes)
+  for start in candidates.iter() {
+    end = sieve.word_end(text, start)
     if declarations.starts.has(start) { continue }
 
     word = text[start..end]
-    if lower.names.find(text, start, word.size) is some(id) {
+    if @names.find(text, start, word.size) is some(id) {
       found.used.add_if(id, true)
       found.count += 1
-      if lower.names.is_flagged(id, word.size) {
+      if @names.is_flagged(id, word.size) {
         found.flagged.push(Use {
           id,
           place: Place { job: index, line: lines.line_at(text, start) },

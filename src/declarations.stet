@@ -1,7 +1,8 @@
 // Finds the words that a job declares as positions.
 import bitset { BitSet }
 import ./languages { Language }
-import ./names { name_bytes, next_word }
+import ./names { name_bytes }
+import ./sieve { Sieve }
 import ./syntax
 
 pub data Declarations {
@@ -14,27 +15,29 @@ const blanks = ascii_set(" \t")
 // The text has to be in lower case and without comments.
 pub fn Declarations.of(text: [u8], strings: BitSet, language: Language) -> Declarations {
   var found = Declarations { starts: BitSet.new(), own: Set() }
-  var follows_type = false, follows_declared = false, last_end: Size = 0
-  loop {
-    start = next_word(text, last_end)
-    if start == text.size { return found }
+  for start in Sieve.of_words(language.position_types).starts_in(text).iter() {
     end = text.skip(start, name_bytes)
-    is_declared = (follows_type and text.skip(last_end, blanks) == start)
-      or (follows_declared and language is :krl and is_comma(text, last_end, start))
-    if is_declared {
-      found.starts.add(start)
-      if not is_given_value(text, end) { found.own.add(text[start..end]) }
+    if language.position_types.any(name => name == text[start..end]) and not strings.has(start) {
+      found.add_list(text, text.skip(end, blanks), language)
     }
-
-    follows_type = language.is_position_type(text[start..end]) and not strings.has(start)
-    (follows_declared, last_end) = (is_declared, end)
   }
+
+  found
 }
 
-// Whether the gap between two words is one comma, and any spaces or tabs.
-fn is_comma(text: [u8], from: Size, to: Size) -> Bool {
-  comma = text.skip(from, blanks)
-  text[comma] == ',' and text.skip(comma + 1, blanks) == to
+// Adds the word that starts here, if one does, and in KRL those that are joined on by commas.
+fn Declarations.add_list(edit self, text: [u8], first: Size, language: Language) {
+  var start = first
+  loop {
+    end = text.skip(start, name_bytes)
+    if end == start { return }
+    @starts.add(start)
+    if not is_given_value(text, end) { @own.add(text[start..end]) }
+
+    comma = text.skip(end, blanks)
+    if language is not :krl or text.get(comma) != ',' { return }
+    start = text.skip(comma + 1, blanks)
+  }
 }
 
 fn is_given_value(text: [u8], end: Size) -> Bool {

@@ -1,30 +1,17 @@
-// The robot languages that a job can be read as.
+// The robot languages that a job can be read as. Their words are given in lower case.
+import ./names { Name }
 
-pub table Language | comment_mark: u8 {
-  rapid            | '!'
-  krl              | ';'
+pub table Language | comment_mark: u8 | position_types: [Name] {
+  rapid            | '!'              | ["robtarget", "jointtarget"]
+  krl              | ';'              | ["pos", "e6pos", "axis", "e6axis", "frame"]
 }
 
-// Words are given in lower case.
-pub inline fn Language.is_position_type(self, word: [u8]) -> Bool {
-  match self {
-    :rapid => word is "robtarget" | "jointtarget"
-    :krl => word is "pos" | "e6pos" | "axis" | "e6axis" | "frame"
-  }
+pub table Language.one_point_moves(self) -> [Name] {
+  :rapid => ["movej", "movel", "moveabsj", "arcl", "arclstart", "arclend", "spotl"]
+  :krl   => ["ptp", "lin", "sptp", "slin", "spl"]
 }
 
-// How many points a move has, or 0 if the word isn't one of the language's moves.
-pub inline fn Language.point_count(self, word: [u8]) -> u8 {
-  match self {
-    :rapid => match word {
-      "movej" | "movel" | "moveabsj" | "arcl" | "arclstart" | "arclend" | "spotl" => 1
-      "movec" | "arcc" | "arccend" => 2
-      else => 0
-    }
-    :krl => match word {
-      "ptp" | "lin" | "sptp" | "slin" | "spl" => 1
-      "circ" | "scirc" => 2
-      else => 0
-    }
-  }
+pub table Language.two_point_moves(self) -> [Name] {
+  :rapid => ["movec", "arcc", "arccend"]
+  :krl   => ["circ", "scirc"]
 }

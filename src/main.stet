@@ -105,7 +105,7 @@ fn run(options: Options) -> Bool {
 
   var labels = JobLabels.new()
   for job in options.jobs { labels.add(printf.replace_control_chars(job.text())) }
-  report.write(audit, finder.names.list, labels, piece => io.write_stdout(piece))
+  report.write(audit, finder.table_names(), labels, piece => io.write_stdout(piece))
   audit.passes()
 }
 

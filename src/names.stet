@@ -12,11 +12,6 @@ pub fn is_name(text: [u8]) -> Bool {
   text.size > 0 and not text[0].is_digit() and text.skip(0, name_bytes) == text.size
 }
 
-// Returns where the first word from here on starts, or the job's size if there's none.
-pub inline fn next_word(job: [u8], from: Size) -> Size {
-  from + job[from..].find_in_or_end(name_bytes)
-}
-
 pub spec fn is_word(text: [u8]) -> Bool {
   text.size > 0 and every byte in text { name_bytes.has(byte) }
 }

@@ -2,6 +2,7 @@
 import bitset { BitSet }
 import ./languages { Language }
 import ./names { Name, name_bytes }
+import ./sieve { Sieve }
 import ./syntax
 
 // Returns where each such word starts. The text has to be in lower case and without comments.
@@ -9,7 +10,12 @@ import ./syntax
 // A move may begin before the last has ended, as when a `;` is left out. They're all followed at
 // once, so that the text is read only once. Moves that are inside the same brackets have the same
 // commas from then on, so it's enough to know the most points that any of them still lacks.
-pub fn named_in(text: [u8], language: Language, extra_moves: [Name]) -> BitSet {
+pub simd fn named_in(
+  text: [u8],
+  strings: BitSet,
+  language: Language,
+  extra_moves: [Name],
+) -> BitSet {
   line_end = syntax.line_end_in(text)
   move_end: u8 = match language {
     :rapid => ';'
@@ -18,50 +24,55 @@ pub fn named_in(text: [u8], language: Language, extra_moves: [Name]) -> BitSet {
 
   var reader = Reader { text, move_end }
   var lacking: u8 = 0, lacking_outside = List<u8>()  // The list has an item for each open bracket.
-  var is_first_word = true, at: Size = 0
+  moves = language.one_point_moves() + language.two_point_moves() + extra_moves
+  candidates = Sieve.of_words(moves).starts_in(text)
+  var at: Size = 0
   while at < text.size {
-    byte = text[at]
-    if name_bytes.has(byte) {
-      word = reader.word_at(at)
-      at += word.size
-      if language is :rapid or is_first_word {
-        count = point_count(word, language, extra_moves)
-        lacking = max(lacking, reader.read_argument(at, count))
+    if lacking == 0 and lacking_outside.is_empty() { at = candidates.first_from(at) else break }
+    if not strings.has(at) {
+      match text[at] {
+        ',' => lacking = reader.read_argument(at + 1, lacking)
+        '(' | '[' | '{' => lacking_outside.push(replace(edit lacking, 0))
+        ')' | ']' | '}' => if lacking_outside.pop() is some(outside) {
+          lacking = max(lacking, outside)
+        }
+        byte if byte == move_end => {
+          lacking = 0
+          lacking_outside.clear()
+        }
+        else => if candidates.has(at) and (language is :rapid or reader.begins_line(at, strings)) {
+          word = reader.word_at(at)
+          count = point_count(word, language, extra_moves)
+          lacking = max(lacking, reader.read_argument(at + word.size, count))
+        }
       }
-
-      is_first_word = false
-      continue
-    }
-
-    if byte == '"' {
-      at = syntax.string_end(text, at, line_end)
-      if text[at - 1] == line_end { at -= 1 }  // It may end a move too.
-      continue
     }
 
     at += 1
-    match byte {
-      ',' => lacking = reader.read_argument(at, lacking)
-      '(' | '[' | '{' => lacking_outside.push(replace(edit lacking, 0))
-      ')' | ']' | '}' => if lacking_outside.pop() is some(outside) {
-        lacking = max(lacking, outside)
-      }
-      else => if byte == move_end {
-        (lacking, is_first_word) = (0, true)
-        lacking_outside.clear()
-      }
-    }
   }
 
   reader.named
 }
 
+// Returns 0 if the word isn't a move.
 inline fn point_count(word: [u8], language: Language, extra_moves: [Name]) -> u8 {
-  count = language.point_count(word)
-  if count == 0 and extra_moves.any(move => word.equals_no_case_ascii(move)) { 1 } else { count }
+  if language.two_point_moves().any(move => move == word) { return 2 }
+  is_move = language.one_point_moves().any(move => move == word)
+    or extra_moves.any(move => word.equals_no_case_ascii(move))
+  if is_move { 1 } else { 0 }
 }
 
 type Reader { text: [u8], move_end: u8, named: BitSet = BitSet.new() }
+
+// Whether no word of code comes before this one on its line, which is where a KRL move ends.
+fn Reader.begins_line(self, start: Size, strings: BitSet) -> Bool {
+  for at in reverse 0..start {
+    if @text[at] == @move_end { break }
+    if name_bytes.has(@text[at]) and not strings.has(at) { return false }
+  }
+
+  true
+}
 
 // Reads the argument that starts here, and returns how many points are still lacking after it.
 inline fn Reader.read_argument(edit self, from: Size, lacking: u8) -> u8 {
@@ -72,7 +83,7 @@ inline fn Reader.read_argument(edit self, from: Size, lacking: u8) -> u8 {
   lacking - 1
 }
 
-fn Reader.word_named_at(self, point: Size) -> Size? {
+inline fn Reader.word_named_at(self, point: Size) -> Size? {
   var start = point
   loop {
     word = @word_at(start)
@@ -87,7 +98,7 @@ fn Reader.word_named_at(self, point: Size) -> Size? {
   }
 }
 
-inline fn Reader.word_at(self, start: Size) -> [u8] { @text[start..@text.skip(start, name_bytes)] }
+inline fn Reader.word_at(self, start: Size) -> [u8] { @text[start..sieve.word_end(@text, start)] }
 
 // It never passes the move's end.
 inline fn Reader.skip_space(self, from: Size) -> Size {

@@ -1,5 +1,5 @@
 fn named(job: Str, language: Language, extra_moves: [Name] = []) -> Text {
-  starts = named_in(job.lower_ascii(), language, extra_moves).list()
+  starts = named_in(job.lower_ascii(), syntax.strings_in(job), language, extra_moves).list()
   starts.map(start => job[start..job.bytes.skip(start, name_bytes)]).join(" ")
 }
 
@@ -68,5 +68,5 @@ test "a move that hasn't ended doesn't hide the next" {
 
 test "a job of moves that never end is read in one pass" {
   (piece, count) = each(("movec a\n", 1), ("movec a+(", 1), ("movel \\", 0), ("movel offs(a.", 0))
-  expect named_in(piece.repeat(100_000), :rapid, []).count() == count * 100_000
+  expect named_in(piece.repeat(100_000), BitSet.new(), :rapid, []).count() == count * 100_000
 }

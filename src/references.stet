@@ -14,7 +14,7 @@ import ./name_set { Id, IdSet, NameList, NameSet }
 import ./names { Name, name_bytes, starts_word, word_at }
 import ./places { Place }
 import ./points
-import ./sieve { Picks, Prefix, Sieve }
+import ./sieve { Picks, Prefix, Sieve, caseless_prefix }
 import ./syntax
 
 pub data Use { id: Id, place: Place }
@@ -71,12 +71,13 @@ pub spec fn References.cover(self, vocabulary: Vocabulary, job: Job, at: Int) ->
 }
 
 pub type Finder {
-  pub readonly names: NameSet,
+  names: NameSet,  // With a language, they're in lower case.
   sieve: Sieve,
   series: Set<List<u8>>,  // The series of each name that has a number in it.
   // A language knows its own moves, so then these are just the extra ones.
   instructions: List<Name>,
-  in_language: LanguageFinder?,
+  language: Language?,
+  spelled_names: NameList?,  // With a language, the names as the table spells them.
 }
   claim are_all_series(@series, @names.list)
     and sifts_for(@sieve, @names.list, @series, @instructions)
@@ -85,10 +86,16 @@ pub spec fn Finder.vocabulary(self) -> Vocabulary {
   Vocabulary { names: @names.list, instructions: @instructions }
 }
 
-pub fn Finder.new(take names: NameSet, extra_moves: [Name], language: Language? = none) -> Finder {
-  claim result.vocabulary()
-    == Vocabulary { names: names.list, instructions: moves.built_in + extra_moves }
+pub fn Finder.table_names(self) -> read NameList {
+  if @spelled_names is some(list) { list } else { @names.list }
+}
 
+pub fn Finder.new(take table: NameSet, extra_moves: [Name], language: Language? = none) -> Finder {
+  claim result.vocabulary()
+    == Vocabulary { names: table.list, instructions: moves.built_in + extra_moves }
+
+  spelled_names = language.map(_ => table.list)
+  names = if language is none { take table } else { in_lower_case(table.list) }
   shapes = Shapes.of(names.list)
   plain = shapes.plain_starts.map(start => Prefix { bytes: start, ignores_case: false })
 
@@ -99,12 +106,11 @@ pub fn Finder.new(take names: NameSet, extra_moves: [Name], language: Language? 
   sieve = Sieve.new(plain + numbered, instructions.map(name => caseless_prefix(name)))
   prove every start in shapes.plain_starts { sieve.has_name(start, false) }
   prove every series in shapes.series { sieve.has_name(series_prefix(series), true) }
-  in_language = language.map(chosen => LanguageFinder.new(chosen, names.list))
-  Finder { names, sieve, series: take shapes.series, instructions, in_language }
+  Finder { names, sieve, series: take shapes.series, instructions, language, spelled_names }
 }
 
-fn caseless_prefix(word: [u8]) -> Prefix {
-  Prefix { bytes: word.first_items(sieve.depth), ignores_case: true }
+fn in_lower_case(list: NameList) -> NameSet {
+  NameSet.of(list.in_lower_case()) else panic("names that differ only in case have been refused")
 }
 
 // The series of the names that have a number, and the first bytes of those that have none.
@@ -206,9 +212,9 @@ pub fn Scanner.scan(edit self, take text: List<u8>, index: Size) {
   spec before = @batch.found
   proof mentions.more_jobs_keep_mentions(@batch.vocabulary, @batch.jobs, jobs)
   scope: ProofOnly<Scope> = proof_only(Scope { vocabulary: @batch.vocabulary, jobs, job })
-  if @search.finder.in_language is some(lower) {
-    as_written = syntax.without_comments(text, lower.language)
-    @search.finder.scan_in_language(lower, as_written, index, edit @batch.found)
+  if @search.finder.language is some(language) {
+    as_written = syntax.without_comments(text, language)
+    @search.finder.scan_in_language(language, as_written, index, edit @batch.found)
   } else {
     size = text.size
     text.reserve_exact(sieve.overrun)

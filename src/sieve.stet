@@ -4,8 +4,9 @@
 // instruction does. Others may be picked too, so each still has to be looked up.
 part proofs/sieve
 
+import bitset { BitSet }
 import masks
-import ./names { is_in_word, name_bytes, starts_word }
+import ./names { Name, is_in_word, name_bytes, starts_word }
 
 // How many of a word's first bytes are tested.
 pub const depth = 3
@@ -63,6 +64,15 @@ pub fn Sieve.new(names: [Prefix], moves: [Prefix]) -> Sieve {
   sieve.add(moves, name_groups, move_groups)
   proof growing_keeps_prefixes(before, sieve, names, 0, name_groups)
   sieve
+}
+
+pub fn caseless_prefix(word: [u8]) -> Prefix {
+  Prefix { bytes: word.first_items(depth), ignores_case: true }
+}
+
+// Passes each of these words as a name, in any case.
+pub fn Sieve.of_words(words: [Name]) -> Sieve {
+  Sieve.new(words.map(word => caseless_prefix(word)), [])
 }
 
 // A group passes any mix of its prefixes' bytes, so it's best that they're alike.
@@ -297,6 +307,44 @@ pub simd fn Sieve.sift(self, job: [u8], from: Size, size: Size, edit picks: Pick
   (picks.count, picks.next_line) = (count, line)
   (picks.ends_in_word, picks.ends_after_move) = (in_word, after_move)
   proof lines_are_right(picks, job, from, at / block)
+}
+
+// Returns the start of each word that passes as a name, and of a few others. It needs no padding.
+pub simd fn Sieve.starts_in(self, text: [u8]) -> BitSet {
+  tests = copy @tests
+  var starts = List<u64>()
+  for index in 0..text.size.ceil_div(block) {
+    at = index * block
+    if at == 0 or at + block + depth > text.size {
+      starts.push(masks.bitmask_x64(k => is_word_start(text, at + k)))
+      continue
+    }
+
+    bytes = text[at..at + block + depth]
+    before = text[at - 1..at + block]
+    groups = groups_of(tests, bytes)
+    starts.push(masks.bitmask_x64(k => {
+      is_name_byte(bytes[k]) & (not is_name_byte(before[k])) & (groups[k] & name_bits != 0)
+    }))
+  }
+
+  BitSet.of_words(starts)
+}
+
+// Returns where the run of a name's bytes from here ends. For a short word it's quicker than
+// `skip`.
+pub inline fn word_end(text: [u8], start: Size) -> Size {
+  if start + 32 <= text.size {
+    bytes = text[start..start + 32]
+    size = masks.bitmask_x32(k => not is_name_byte(bytes[k])).trailing_zeros()
+    if size < 32 { return start + size }
+  }
+
+  text.skip(start, name_bytes)
+}
+
+inline fn is_word_start(text: [u8], at: Size) -> Bool {
+  at < text.size and is_name_byte(text[at]) and not (at > 0 and is_name_byte(text[at - 1]))
 }
 
 // Returns the groups that pass the word at each place in a block.

@@ -37,3 +37,14 @@ test "a stretch may be all words" {
 test "vectors agree on which bytes make a name" {
   for byte in u8(0)..=255 { expect is_name_byte(byte) == name_bytes.has(byte) }
 }
+
+test "a word's start and end are found wherever it lies in a text" {
+  filter = Sieve.of_words(["movel"])
+  word = "MoveL" + "x".repeat(each(0, 26, 27, 28, 70))
+  after = each("", " ".repeat(2 * block))
+  for start in 0..3 * block {
+    text = "{" ".repeat(start)}{word}{after}"
+    expect filter.starts_in(text).list() == [start]
+    expect word_end(text, start) == start + word.size
+  }
+}

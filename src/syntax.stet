@@ -16,7 +16,7 @@ pub fn without_comments(job: [u8], language: Language) -> List<u8> {
   kept.reserve_exact(job.size)
   while at < job.size {
     if job[at] == '"' {
-      at = string_end(job, at, line_end)
+      at = string_end(job, at, line_end) + 1
     } else if job[at] == language.comment_mark {
       kept.extend(job[copied..at])
       at += job[at..].find_or_end(line_end)
@@ -30,24 +30,24 @@ pub fn without_comments(job: [u8], language: Language) -> List<u8> {
   kept
 }
 
-// The place of each byte that follows a string's opening quote, as far as the string's end. The
-// text has to be without comments.
+// The place of each byte that's inside a string. The text has to be without comments.
 pub fn strings_in(text: [u8]) -> BitSet {
   line_end = line_end_in(text)
   var strings = BitSet.new(), at: Size = 0
-  while text[at..].find('"') is some(gap) {
+  while at < text.size and text[at..].find('"') is some(gap) {
     quote = at + gap
-    at = string_end(text, quote, line_end)
-    for inside in quote + 1..at { strings.add(inside) }
+    end = string_end(text, quote, line_end)
+    for inside in quote + 1..end { strings.add(inside) }
+    at = end + 1
   }
 
   strings
 }
 
-// Returns the place after the next quote or line end, or the text's size if there's neither.
-pub fn string_end(text: [u8], quote: Size, line_end: u8) -> Size {
+// Returns the place of the next quote or line end, or the text's size if there's neither.
+fn string_end(text: [u8], quote: Size, line_end: u8) -> Size {
   size = text[quote + 1..].find_where(byte => byte == '"' or byte == line_end) else return text.size
-  quote + size + 2
+  quote + 1 + size
 }
 
 // Whatever isn't visible ASCII counts as white space, such as a no-break space.

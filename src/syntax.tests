@@ -22,7 +22,8 @@ test "a mark in a string begins no comment, and a quote in a comment begins no s
 }
 
 test "a string runs to the next quote or the line's end" {
-  expect dotted(`a "b\" c "" "d`) == `a "... c ". ".`
-  expect dotted("\"a\nb".replace("\n", each("\n", "\r"))) == "\"..b"
-  expect dotted("\"a\rb\nc") == "\"....c"
+  expect dotted(`a "b\" c "" "d`) == `a ".." c "" ".`
+  line_end = each("\n", "\r")
+  expect dotted("\"a{line_end}b") == "\".{line_end}b"
+  expect dotted("\"a\rb\nc") == "\"...\nc"
 }
