@@ -2,6 +2,7 @@
 import csv
 import sim
 import server/scenarios { CommandResult, run_command, write_file }
+import ./model
 
 const limits_csv = """
   joint,min,max
@@ -937,5 +938,69 @@ test "jobs that are scanned together keep their own variables, and the first spe
     count = each(1, 3 * batch_count)
     run = audit_jobs("--language rapid own first{" later".repeat(count)}")
     expect run.stdout.contains("table: 1\n  Tray\n    first:1\n{"    later:1\n".repeat(count)}Out")
+  })
+}
+
+// Works out a run in a language from the plain reading, for a table whose poses are all singular.
+fn plain_audit_as(language: Language, names: [Str], jobs: [Text]) -> CommandResult {
+  var places = Map<Text, List<Text>>(), missing = Map<Text, Text>(), count = 0
+  for job, text in jobs {
+    for mention in model.mentions_in(text, names, language is :krl) {
+      key = mention.word.upper_ascii()
+      places.get_or_insert(key, []).push_unique("    job{job}:{mention.line}\n")
+      if mention.is_missing and not missing.has(key) { missing[key] = mention.word }
+      count += 1
+    }
+  }
+
+  absent = missing.map((key, word) => "  {word}\n{places[key].join("")}")
+  near = names.map(name => {
+    users = places.get(name.upper_ascii())?.join("") else "    (no job uses it)\n"
+    "  {name}: j5 is -1.5\n{users}"
+  })
+
+  unused = names.filter(name => not places.has(name.upper_ascii())).map(name => "  {name}\n")
+  stdout = "Missing from the table: {absent.size}\n{absent.join("")}Out of limits: 0\n"
+    + "Near a wrist singularity (|j5| <= 2): {near.size}\n{near.join("")}"
+    + "Unused positions: {unused.size}\n{unused.join("")}"
+    + "{if count > 0 { "FAILED" } else { "PASSED" }}: checked {names.size} positions, "
+    + "and {count.with_noun("reference", "references")} in {jobs.size} jobs\n"
+  CommandResult { exit_code: if count > 0 { 1 } else { 0 }, stdout }
+}
+
+test "a whole run in a language matches a plain model" (language: Language, size: u8)
+    with scenarios {
+  with_cell(() => {
+    write_positions("pHome~ P1~ p12~")
+    jobs = List.filled_by(2, _ => {
+      lines = List.filled_by(size / 8, _ => model.any_line())
+      lines.join(sim.one_of(["\n", "\r\n", "\r"])) + sim.one_of(["\n", " ", "p1"])
+    })
+
+    for job, text in jobs { write_file("job{job}", text) }
+    trace(jobs)
+    expect audit_jobs("--language {language} --move GlueL job0 job1")
+      == plain_audit_as(language, ["pHome", "P1", "p12"], jobs)
+  })
+}
+
+test "what a comment says never changes the report" (language: Language, size: u8) with scenarios {
+  with_cell(() => {
+    write_positions("pHome~ P1^ p12")
+    mark = if language is :krl { ";" } else { "!" }
+    line_end = sim.one_of(["\n", "\r\n", "\r"])
+    var silent = "", wordy = ""
+    for _ in 0..=size / 8 {
+      line = model.any_line().replace("\r", "")
+      closing_quote = "\"".repeat(line.count("\"") % 2)
+      said = model.any_line().replace(line_end, "")
+      silent.add("{line}{closing_quote}{mark}{line_end}")
+      wordy.add("{line}{closing_quote}{mark}{said}{line_end}")
+    }
+
+    write_file("job", silent)
+    expected = audit_jobs("--language {language} job")
+    write_file("job", wordy)
+    expect expected.exit_code < 2 and audit_jobs("--language {language} job") == expected
   })
 }
