@@ -1,3 +1,6 @@
+import sim
+import ./model
+
 fn named(job: Str, language: Language, extra_moves: [Name] = []) -> Text {
   starts = named_in(job.lower_ascii(), syntax.strings_in(job), language, extra_moves).list()
   starts.map(start => job[start..job.bytes.skip(start, name_bytes)]).join(" ")
@@ -69,4 +72,26 @@ test "a move that hasn't ended doesn't hide the next" {
 test "a job of moves that never end is read in one pass" {
   (piece, count) = each(("movec a\n", 1), ("movec a+(", 1), ("movel \\", 0), ("movel offs(a.", 0))
   expect named_in(piece.repeat(100_000), BitSet.new(), :rapid, []).count() == count * 100_000
+}
+
+table Piece  | text: Str {
+  two_points | " MoveC "
+  one_point  | " MoveL "
+  open       | "("
+  close      | ")"
+  argument   | ", a "
+  backslash  | `\`
+  end        | ";"
+}
+
+test "moves that overlap name what each would name alone" (size: u8) {
+  job = List
+    .filled_by(size, _ => {
+      sim.one_of(Piece.all[..] + [Piece.two_points, :open, :close, :argument, :argument]).text
+    })
+    .join("\n")
+
+  plain = model.mentions_in(job, [], is_krl: false).map(mention => mention.line)
+  starts = named_in(job.lower_ascii(), BitSet.new(), :rapid, []).list()
+  expect starts.map(start => job[..start].count("\n") + 1) == plain
 }
