@@ -4,7 +4,7 @@ part proofs/audit
 import ./arm { Limits, Tolerance }
 import ./mentions { Job, Vocabulary }
 import ./name_set { Id, IdSet, Listed, NameList }
-import ./names { Name, starts_word, word_at }
+import ./names { Name, word_at }
 import ./places { Place, Places }
 import ./references { Batch, Finder, Missing, Use }
 import ./tables { Position, WrittenRow }
@@ -198,7 +198,7 @@ pub type Audit {
   // meet a `proved require` in `add`, so `passes` asks for this instead.
   pub readonly has_own_batches: ProofOnly<Bool> = proof_only(true),
 }
-  claim @vocabulary.names == @table.names and @table.has_rules(@limits, @tolerance)
+  claim @vocabulary.has_names_of(@table.names) and @table.has_rules(@limits, @tolerance)
   claim have_same_findings(@flagged, @table.flagged)
   claim if @has_own_batches { are_real(@used, @flagged, @missing, @vocabulary, @jobs) }
   claim if @has_own_batches {
@@ -207,11 +207,12 @@ pub type Audit {
     }
   }
 
-// The whole word at `at` is the name of the row that has this index.
+// The whole word at `at` is the name of the row that has this index. With a language, that's in any
+// case, outside comments, and other than where it's declared.
 pub spec fn Audit.is_use_of(self, job: Job, at: Int, row: Int) -> Bool {
   0 <= row < @table.rows.size
-    and starts_word(job.text, at)
-    and word_at(job.text, at) == @table.rows[row].name
+    and @vocabulary.is_mention(job.text, at)
+    and word_at(job.text, at) == @vocabulary.word_for(@table.rows[row].name)
 }
 
 pub spec fn Audit.breaks_a_rule(self, row: Int) -> Bool {
@@ -259,10 +260,10 @@ pub proof fn entries_list_their_uses(audit: Audit, row: Int, entry: Entry) {
 pub proof fn missing_names_are_absent(audit: Audit) {
   require audit.has_own_batches
   claim every name, _ in audit.missing {
-    every row in audit.table.rows { row.name != name }
+    every row in audit.table.rows { audit.vocabulary.word_for(row.name) != name }
   } by {
     missing_name_is_in_a_job(audit, name)
-    names_are_the_rows(audit.table, name)
+    names_are_the_rows(audit.table, audit.vocabulary, name)
   }
 
   claim every name, places in audit.missing {

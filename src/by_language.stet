@@ -1,5 +1,21 @@
 part of references
 
+// What a language's rules make of a job's text.
+type Layout {
+  strings: BitSet,
+  declarations: Declarations,
+  named: BitSet,  // The start of each word that a move's point names.
+}
+
+fn Layout.of(text: [u8], language: Language, extra_moves: [Name]) -> Layout {
+  claim result.is_of(text, language, extra_moves)
+
+  strings = syntax.strings_in(text)
+  declarations = Declarations.of(text, strings, language)
+  named = points.named_in(text, strings, language, extra_moves)
+  Layout { strings, declarations, named }
+}
+
 // Adds the references of a job whose comments have been taken out.
 simd fn Finder.scan_in_language(
   self,
@@ -7,22 +23,39 @@ simd fn Finder.scan_in_language(
   as_written: [u8],
   index: Size,
   edit found: References,
+  scope: ProofOnly<Scope>,
 ) {
-  var text = as_written.lower_ascii()
-  strings = syntax.strings_in(text)
-  declarations = Declarations.of(text, strings, language)
-  named = points.named_in(text, strings, language, @instructions)
-  var candidates = @sieve.starts_in(text)
-  candidates.add_all(named)
-  var lines = LineCounter.new(text), series = List<u8>()
-  text.reserve_exact(name_set.window)
-  text.grow_by(name_set.window, ' ')
-  for start in candidates.iter() {
-    end = sieve.word_end(text, start)
-    if declarations.starts.has(start) { continue }
+  proved require scope.is_in(self, language) and found.are_real(scope.vocabulary, scope.jobs)
+  proved require scope.job.index == index and scope.job.text == as_written.lower_ascii()
 
+  claim scope.has_grown(old found, found) and scope.is_covered(found, as_written.size)
+
+  var padded = as_written.lower_ascii()
+  padded.reserve_exact(name_set.window)
+  padded.grow_by(name_set.window, ' ')
+  text = padded[..as_written.size]
+  prove text == scope.job.text
+  layout = Layout.of(text, language, @instructions)
+  var candidates = @sieve.starts_in(text)
+  candidates.add_all(layout.named)
+  proof others_are_covered(scope, self, language, layout, candidates, found)
+
+  var lines = LineCounter.new(text), series = List<u8>(), from: Size = 0
+  while candidates.first_from(from) is some(start) {
+    invariant scope.has_grown(old found, found) and lines.is_right(text) and lines.counted <= from
+    invariant every at: Int {
+      scope.covers(found, at) or (at >= from and candidates.has(at))
+    }
+
+    from = start + 1
+    end = sieve.word_end(text, start)
     word = text[start..end]
-    if @names.find(text, start, word.size) is some(id) {
+    prove starts_word(text, start) and word == word_at(text, start) and padded[start..end] == word
+    proof names.word_is_whole(text, start)
+    spec before = found
+    if layout.declarations.starts.has(start) {
+      // It isn't a reference.
+    } else if @names.find(padded, start, word.size) is some(id) {
       found.used.add_if(id, true)
       found.count += 1
       if @names.is_flagged(id, word.size) {
@@ -31,9 +64,11 @@ simd fn Finder.scan_in_language(
           place: Place { job: index, line: lines.line_at(text, start) },
         })
       }
-    } else if (named.has(start) or @is_in_series(text, start, end, edit series))
-        and not strings.has(start)
-        and not declarations.own.has(word) {
+
+      proof scope.adds_use(start, id, before, found)
+    } else if (layout.named.has(start) or @is_in_series(padded, start, end, edit series))
+        and not layout.strings.has(start)
+        and not layout.declarations.own.has(word) {
       name = word.utf8_lossy()
       if not found.spellings.has(name) {
         found.spellings[name] = as_written[start..end].utf8_lossy()
@@ -45,17 +80,30 @@ simd fn Finder.scan_in_language(
       })
 
       found.count += 1
+      proof scope.adds_missing(start, before, found)
     }
+
+    prove scope.covers(found, start)
+    proof scope.growing_keeps_words(before, found)
   }
 }
 
 // Few words need their line, so lines are counted only when one does.
 type LineCounter { line_end: u8, counted: Size = 0, line: Size = 1 }
 
-fn LineCounter.new(text: [u8]) -> LineCounter { LineCounter { line_end: syntax.line_end_in(text) } }
+fn LineCounter.new(text: [u8]) -> LineCounter {
+  claim result.is_right(text) and result.counted == 0
+
+  LineCounter { line_end: syntax.line_end_in(text) }
+}
 
 fn LineCounter.line_at(edit self, text: [u8], at: Size) -> Size {
+  proved require @is_right(text)
+
+  claim result == sieve.line_of(text, at) and @is_right(text) and @counted == at
+
   @line += text[@counted..at].count(byte => byte == @line_end)
+  proof counts_more_lines(text, @counted, at)
   @counted = at
   @line
 }

@@ -88,6 +88,9 @@ fn run(options: Options) -> Bool {
       and any tables.read_limits(_) returned limits { limits == audit.limits }
   }
 
+  // The jobs are read in the language that was given.
+  claim before add_jobs(audit, _, _, _) { audit.vocabulary.language == options.language }
+
   // There's no verdict if the tolerance, a table or a job was refused.
   claim if succeeds {
     read_tolerance never failed and read_table never failed and read_job never failed

@@ -1,33 +1,62 @@
 // What counts as a reference, a word at a time. Only claims use this, so none of it is built.
+import ./declarations
+import ./languages { Language }
 import ./moves
 import ./name_set { Id, NameList }
 import ./names { Name, starts_word, word_at }
 import ./places { Place }
+import ./points
 import ./sieve { line_of }
+import ./syntax
 
-// A job's text, and its index in the order that the jobs were given.
+// A job's text as it's audited, and its index in the order that the jobs were given.
 pub spec data Job { index: Int, text: List<u8> }
 
 pub spec fn Job.is_place_of(self, place: Place, at: Int) -> Bool {
   place.job == @index and place.line == line_of(@text, at)
 }
 
-// The table's names, and the instructions that are followed by a name.
-pub spec data Vocabulary { names: NameList, instructions: List<Name> }
+// The table's names, the instructions that are followed by a name, and the jobs' language. With a
+// language, the names are in lower case, and the instructions are those that it doesn't have
+// itself.
+pub spec data Vocabulary { names: NameList, instructions: List<Name>, language: Language? }
+
+pub spec fn Vocabulary.has_names_of(self, table: NameList) -> Bool {
+  if @language is none { @names == table } else { @names.is_lower_case_of(table) }
+}
+
+// How a table's name stands in a job's text.
+pub spec fn Vocabulary.word_for(self, name: [u8]) -> [u8] {
+  if @language is none { name } else { name.lower_ascii() }
+}
+
+// With a language, it's in lower case and has no comments.
+pub spec fn Vocabulary.text_of(self, file: [u8]) -> [u8] {
+  if @language is some(language) { syntax.text_to_audit(file, language) } else { file }
+}
+
+// A whole word starts here, and isn't being declared.
+pub spec fn Vocabulary.is_mention(self, text: [u8], at: Int) -> Bool {
+  starts_word(text, at)
+    and if @language is some(language) { not declarations.is_declared(text, at, language) }
+}
 
 // The whole word at `at` is the name that has this Id. So P12 isn't used by P123, or by XP12.
 pub spec fn Vocabulary.is_use(self, text: [u8], at: Int, id: Int) -> Bool {
-  starts_word(text, at) and @names.has_name(id, word_at(text, at))
+  @is_mention(text, at) and @names.has_name(id, word_at(text, at))
 }
 
 // The whole word at `at` isn't in the table, but is numbered like a name there, or a move goes to
-// it.
+// it. With a language, it's also in code, and isn't the job's own variable.
 pub spec fn Vocabulary.is_missing(self, text: [u8], at: Int) -> Bool {
   word = word_at(text, at)
-  starts_word(text, at)
-    and not @names.has_word(word)
-    and ((has_number(word) and is_series_in(series_of(word), @names))
-      or moves.goes_to(text, at, at + word.size, @instructions))
+  is_numbered = has_number(word) and is_series_in(series_of(word), @names)
+  @is_mention(text, at) and not @names.has_word(word) and match @language {
+    none => is_numbered or moves.goes_to(text, at, at + word.size, @instructions)
+    some(language) => (is_numbered or points.is_named(text, at, language, @instructions))
+      and not syntax.is_in_string(text, at)
+      and not declarations.is_own(text, word, language)
+  }
 }
 
 // Some job uses the name that has this Id: anywhere, or else on the line that's given.

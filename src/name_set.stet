@@ -57,6 +57,14 @@ pub spec fn NameList.has_no_repeats(self) -> Bool {
   }
 }
 
+pub spec fn NameList.is_lower_case_of(self, other: NameList) -> Bool {
+  every id: Int { @get(id) == lowered(other.get(id)) }
+}
+
+spec fn lowered(listed: Listed?) -> Listed? {
+  Listed { name: (try listed).name.lower_ascii(), is_flagged: (try listed).is_flagged }
+}
+
 // A guess is always a name's Id, or else 0.
 pub spec fn NameList.is_guess(self, id: Int) -> Bool { id == 0 or @get(id) is not none }
 
@@ -109,7 +117,11 @@ pub fn NameList.flag(edit self, id: Id) {
 
 // The same names in lower case, with the same Ids and marks.
 pub fn NameList.in_lower_case(self) -> NameList {
-  NameList { bytes: @bytes.lower_ascii(), size: @size, id_limit: @id_limit }
+  claim result.is_lower_case_of(self)
+
+  bytes = @bytes.lower_ascii()
+  proof lowering_keeps_names(@bytes, @id_limit, bytes)
+  NameList { bytes, size: @size, id_limit: @id_limit }
 }
 
 // Visits the names whose ids aren't in the set, in order.

@@ -1,9 +1,20 @@
 // Finds the words that the points of a job's moves name, in RAPID or KRL.
 import bitset { BitSet }
 import ./languages { Language }
-import ./names { Name, name_bytes }
+import ./names { Name, is_in_word, name_bytes, starts_word }
 import ./sieve { Sieve }
 import ./syntax
+
+// The claims take `named_in` at its word. That it follows README.md's rules is only tested.
+pub spec fn is_named(text: [u8], at: Int, language: Language, extra_moves: [Name]) -> Bool {
+  opaque
+
+  text.size <= 1 << 48
+    and extra_moves.size <= 1 << 48
+    and if syntax.strings_in(text) returns strings {
+      if named_in(text, strings, language, extra_moves) returns named { named.has(at) }
+    }
+}
 
 // Returns where each such word starts. The text has to be in lower case and without comments.
 //
@@ -16,6 +27,10 @@ pub simd fn named_in(
   language: Language,
   extra_moves: [Name],
 ) -> BitSet {
+  claim every at: Int {
+    if result.has(at) { starts_word(text, at) }
+  }
+
   line_end = syntax.line_end_in(text)
   move_end: u8 = match language {
     :rapid => ';'
@@ -63,6 +78,9 @@ inline fn point_count(word: [u8], language: Language, extra_moves: [Name]) -> u8
 }
 
 type Reader { text: [u8], move_end: u8, named: BitSet = BitSet.new() }
+  claim every at: Int {
+    if @named.has(at) { starts_word(@text, at) }
+  }
 
 // Whether no word of code comes before this one on its line, which is where a KRL move ends.
 fn Reader.begins_line(self, start: Size, strings: BitSet) -> Bool {
@@ -76,6 +94,8 @@ fn Reader.begins_line(self, start: Size, strings: BitSet) -> Bool {
 
 // Reads the argument that starts here, and returns how many points are still lacking after it.
 inline fn Reader.read_argument(edit self, from: Size, lacking: u8) -> u8 {
+  proved require not (is_in_word(@text, from - 1) and is_in_word(@text, from))
+
   if lacking == 0 { return 0 }
   start = @skip_space(from)
   if @text.get(start) == '\\' { return lacking }
@@ -84,8 +104,14 @@ inline fn Reader.read_argument(edit self, from: Size, lacking: u8) -> u8 {
 }
 
 inline fn Reader.word_named_at(self, point: Size) -> Size? {
+  proved require not (is_in_word(@text, point - 1) and is_in_word(@text, point))
+
+  claim if result is some(named) { starts_word(@text, named) }
+
   var start = point
   loop {
+    invariant not (is_in_word(@text, start - 1) and is_in_word(@text, start))
+
     word = @word_at(start)
     if word.is_empty() or word[0].is_digit() { return none }
     next = @skip_space(start + word.size)

@@ -2,8 +2,9 @@
 //
 // A sieve picks out the words that might be references, and only those are looked up. The lookups
 // are made in stages, many words at a time, so that their waits for memory overlap.
-part by_language, proofs/finder, proofs/scanner
+part by_language, proofs/by_language, proofs/finder, proofs/scanner
 
+import bitset { BitSet }
 import masks
 import parallel
 import ./declarations { Declarations }
@@ -81,9 +82,10 @@ pub type Finder {
 }
   claim are_all_series(@series, @names.list)
     and sifts_for(@sieve, @names.list, @series, @instructions)
+  claim @vocabulary().has_names_of(@table_names())
 
 pub spec fn Finder.vocabulary(self) -> Vocabulary {
-  Vocabulary { names: @names.list, instructions: @instructions }
+  Vocabulary { names: @names.list, instructions: @instructions, language: @language }
 }
 
 pub fn Finder.table_names(self) -> read NameList {
@@ -91,8 +93,9 @@ pub fn Finder.table_names(self) -> read NameList {
 }
 
 pub fn Finder.new(take table: NameSet, extra_moves: [Name], language: Language? = none) -> Finder {
-  claim result.vocabulary()
-    == Vocabulary { names: table.list, instructions: moves.built_in + extra_moves }
+  claim result.table_names() == table.list and result.vocabulary().language == language
+  claim result.vocabulary().instructions
+    == if language is none { moves.built_in + extra_moves } else { extra_moves }
 
   spelled_names = language.map(_ => table.list)
   names = if language is none { take table } else { in_lower_case(table.list) }
@@ -110,6 +113,8 @@ pub fn Finder.new(take table: NameSet, extra_moves: [Name], language: Language? 
 }
 
 fn in_lower_case(list: NameList) -> NameSet {
+  claim result.list.is_lower_case_of(list)
+
   NameSet.of(list.in_lower_case()) else panic("names that differ only in case have been refused")
 }
 
@@ -204,17 +209,18 @@ pub fn Finder.scanner(self) -> Scanner {
 
 // Adds the references of the job that has this index.
 pub fn Scanner.scan(edit self, take text: List<u8>, index: Size) {
-  claim @batch.jobs == old @batch.jobs + [Job { index, text }]
+  claim @batch.jobs
+    == old @batch.jobs + [Job { index, text: (old @batch.vocabulary).text_of(text) }]
   claim @batch.vocabulary == old @batch.vocabulary
 
-  spec job = Job { index, text }
+  spec job = Job { index, text: @batch.vocabulary.text_of(text) }
   spec jobs = @batch.jobs + [job]
   spec before = @batch.found
   proof mentions.more_jobs_keep_mentions(@batch.vocabulary, @batch.jobs, jobs)
   scope: ProofOnly<Scope> = proof_only(Scope { vocabulary: @batch.vocabulary, jobs, job })
   if @search.finder.language is some(language) {
     as_written = syntax.without_comments(text, language)
-    @search.finder.scan_in_language(language, as_written, index, edit @batch.found)
+    @search.finder.scan_in_language(language, as_written, index, edit @batch.found, scope)
   } else {
     size = text.size
     text.reserve_exact(sieve.overrun)
@@ -346,7 +352,8 @@ simd fn Search.settle_plain_uses(
     found.used.add_if(id, is_plain_use)
     proof {
       if is_plain_use {
-        adds_use(scope, @finder, job, from + start, id, before, found)
+        padding_changes_nothing(scope, @finder, job, from + start)
+        scope.adds_use(from + start, id, before, found)
       }
 
       scope.growing_keeps_words(before, found)
@@ -395,12 +402,12 @@ simd fn Search.add_word(
     found.used.add_if(id, true)
     found.count += 1
     if @finder.names.is_flagged(id, word.size) { found.flagged.push(Use { id, place }) }
-    proof adds_use(scope, @finder, job, start, id, before, found)
+    proof scope.adds_use(start, id, before, found)
   } else if @finder.is_in_series(job, start, end, edit @series)
       or moves.is_target(job, start, end, @finder.instructions) {
     found.missing.push(Missing { name: word.utf8_lossy(), place })
     found.count += 1
-    proof adds_missing(scope, @finder, job, start, before, found)
+    proof scope.adds_missing(start, before, found)
   }
 }
 

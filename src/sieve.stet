@@ -72,6 +72,8 @@ pub fn caseless_prefix(word: [u8]) -> Prefix {
 
 // Passes each of these words as a name, in any case.
 pub fn Sieve.of_words(words: [Name]) -> Sieve {
+  claim every word in words { result.has_name(word.bytes[..min(word.size, depth)], true) }
+
   Sieve.new(words.map(word => caseless_prefix(word)), [])
 }
 
@@ -311,9 +313,20 @@ pub simd fn Sieve.sift(self, job: [u8], from: Size, size: Size, edit picks: Pick
 
 // Returns the start of each word that passes as a name, and of a few others. It needs no padding.
 pub simd fn Sieve.starts_in(self, text: [u8]) -> BitSet {
+  claim every at: Int {
+    if result.has(at) {
+      starts_word(text, at)
+    } else {
+      not (starts_word(text, at) and @passes_name(text, at))
+    }
+  }
+
   tests = copy @tests
   var starts = List<u64>()
   for index in 0..text.size.ceil_div(block) {
+    invariant starts.size == index
+    invariant every done in 0..index { @marks_starts(starts[done], text, done * block) }
+
     at = index * block
     if at == 0 or at + block + depth > text.size {
       starts.push(masks.bitmask_x64(k => is_word_start(text, at + k)))
@@ -323,6 +336,7 @@ pub simd fn Sieve.starts_in(self, text: [u8]) -> BitSet {
     bytes = text[at..at + block + depth]
     before = text[at - 1..at + block]
     groups = groups_of(tests, bytes)
+    proof groups_are_right(self, text, at, groups)
     starts.push(masks.bitmask_x64(k => {
       is_name_byte(bytes[k]) & (not is_name_byte(before[k])) & (groups[k] & name_bits != 0)
     }))
@@ -334,6 +348,8 @@ pub simd fn Sieve.starts_in(self, text: [u8]) -> BitSet {
 // Returns where the run of a name's bytes from here ends. For a short word it's quicker than
 // `skip`.
 pub inline fn word_end(text: [u8], start: Size) -> Size {
+  claim start <= text.size and result == text.skip(start, name_bytes)
+
   if start + 32 <= text.size {
     bytes = text[start..start + 32]
     size = masks.bitmask_x32(k => not is_name_byte(bytes[k])).trailing_zeros()

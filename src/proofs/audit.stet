@@ -94,15 +94,17 @@ proof fn entries_start_unused(table: CheckedTable) {
   }
 }
 
-proof fn names_are_the_rows(table: CheckedTable, word: [u8]) {
-  claim table.names.has_word(word) == any row in table.rows { row.name == word }
+proof fn names_are_the_rows(table: CheckedTable, vocabulary: Vocabulary, word: [u8]) {
+  require vocabulary.has_names_of(table.names)
+  claim vocabulary.names.has_word(word)
+    == any row in table.rows { vocabulary.word_for(row.name) == word }
 }
 
 proof fn row_has_its_id(audit: Audit, row: Int) {
   require 0 <= row < audit.table.rows.size
 
   spec id = audit.table.ids[row]
-  claim audit.vocabulary.names.has_name(id, audit.table.rows[row].name)
+  claim audit.vocabulary.names.has_name(id, audit.vocabulary.word_for(audit.table.rows[row].name))
   claim audit.flagged.has(id) == audit.breaks_a_rule(row)
   claim if audit.flagged.get(id) is some(entry) {
     entry.describes(audit.table.rows[row], audit.limits, audit.tolerance)
@@ -216,7 +218,13 @@ proof fn verdict_is_right(audit: Audit) {
   unfold audit.has_clean_jobs()
   if audit.has_clean_jobs() {
     prove every name, _ in audit.missing { false } by { missing_name_is_in_a_job(audit, name) }
-    prove every id, _ in audit.flagged { not audit.used.contains(id) }
+    prove every id, _ in audit.flagged { not audit.used.contains(id) } by {
+      prove audit.table.ids.has(id)
+      if audit.table.ids.find_where(each => each == id) is some(row) {
+        row_has_its_id(audit, row)
+        uses_are_whole_names(audit, row)
+      }
+    }
   } else {
     prove every row in 0..audit.table.rows.size {
       if are_flagged_unused and audit.breaks_a_rule(row) {

@@ -89,7 +89,7 @@ proof fn series_is_picked(finder: Finder, text: [u8], at: Int) {
 // The sieve passes over no use of a name.
 pub proof fn use_is_picked(finder: Finder, text: [u8], at: Int, id: Id) {
   require finder.vocabulary().is_use(text, at, id)
-  claim finder.sieve.must_pick(text, at)
+  claim finder.sieve.must_pick(text, at) and finder.sieve.passes_name(text, at)
 
   word = names.word_at(text, at)
   if has_number(word) {
@@ -101,7 +101,7 @@ pub proof fn use_is_picked(finder: Finder, text: [u8], at: Int, id: Id) {
 
 // Nor does it pass over a missing name.
 pub proof fn missing_name_is_picked(finder: Finder, text: [u8], at: Int) {
-  require finder.vocabulary().is_missing(text, at)
+  require finder.language is none, finder.vocabulary().is_missing(text, at)
   claim finder.sieve.must_pick(text, at)
 
   word = names.word_at(text, at)

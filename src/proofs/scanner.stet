@@ -6,6 +6,7 @@ spec data Scope { vocabulary: Vocabulary, jobs: List<Job>, job: Job }
 // `text` is the job, and then spaces.
 spec fn Scope.is_of(self, finder: Finder, text: [u8]) -> Bool {
   @vocabulary == finder.vocabulary()
+    and finder.language is none
     and @jobs.has(@job)
     and @job.text.is_prefix_of(text)
     and text.size > @job.text.size
@@ -92,54 +93,33 @@ proof fn window_is_word(text: [u8], from: Int, at: Int) {
   claim if size < name_set.window { text[from..][at..at + size] == word_at(text, from + at) }
 }
 
-proof fn adds_use(
-  scope: Scope,
-  finder: Finder,
-  text: [u8],
-  at: Int,
-  id: Id,
-  was: References,
-  now: References,
-) {
-  require scope.is_of(finder, text), scope.vocabulary.is_use(text, at, id)
-  require was.are_real(scope.vocabulary, scope.jobs), now.missing == was.missing
+proof fn Scope.adds_use(self, at: Int, id: Id, was: References, now: References) {
+  require @jobs.has(@job), @vocabulary.is_use(@job.text, at, id), @vocabulary.names.has_no_repeats()
+  require was.are_real(@vocabulary, @jobs), now.missing == was.missing
   require every other: Id {
     now.used.contains(other) == (was.used.contains(other) or other == id)
   }
 
-  require if finder.names.list.has_flag(id) {
+  require if @vocabulary.names.has_flag(id) {
     now.flagged.last() is some(use)
       and now.flagged == was.flagged + [use]
       and use.id == id
-      and scope.job.is_place_of(use.place, at)
+      and @job.is_place_of(use.place, at)
   } else {
     now.flagged == was.flagged
   }
 
-  claim scope.has_grown(was, now) and scope.covers(now, at)
-
-  padding_changes_nothing(scope, finder, text, at)
+  claim @has_grown(was, now) and @covers(now, at)
 }
 
-proof fn adds_missing(
-  scope: Scope,
-  finder: Finder,
-  text: [u8],
-  at: Int,
-  was: References,
-  now: References,
-) {
-  require scope.is_of(finder, text), scope.vocabulary.is_missing(text, at)
-  require was.are_real(scope.vocabulary, scope.jobs),
-    now.flagged == was.flagged,
-    now.used == was.used
+proof fn Scope.adds_missing(self, at: Int, was: References, now: References) {
+  require @jobs.has(@job), @vocabulary.is_missing(@job.text, at)
+  require was.are_real(@vocabulary, @jobs), now.flagged == was.flagged, now.used == was.used
   require now.missing.last() is some(missing)
     and now.missing == was.missing + [missing]
-    and missing.name == word_at(text, at)
-    and scope.job.is_place_of(missing.place, at)
-  claim scope.has_grown(was, now) and scope.covers(now, at)
-
-  padding_changes_nothing(scope, finder, text, at)
+    and missing.name == word_at(@job.text, at)
+    and @job.is_place_of(missing.place, at)
+  claim @has_grown(was, now) and @covers(now, at)
 }
 
 proof fn other_word_is_covered(
@@ -182,7 +162,7 @@ proof fn stretch_is_covered(
         use_is_picked(finder, text, at, id)
       }
 
-      if scope.vocabulary.is_missing(text, at) { missing_name_is_picked(finder, text, at) }
+      if finder.vocabulary().is_missing(text, at) { missing_name_is_picked(finder, text, at) }
       other_word_is_covered(scope, finder, text, at, found)
     }
   }

@@ -108,6 +108,17 @@ proof fn groups_are_right(sieve: Sieve, job: [u8], base: Int, groups: [u8]) {
   }
 }
 
+// Only the start of a word is marked, and each that passes as a name is.
+spec fn Sieve.marks_starts(self, mask: u64, text: [u8], base: Int) -> Bool {
+  every k in 0..block {
+    if has_bit(mask, k) {
+      starts_word(text, base + k)
+    } else {
+      not (starts_word(text, base + k) and @passes_name(text, base + k))
+    }
+  }
+}
+
 // ## Lines
 
 spec fn Picks.line(self, at: Int) -> Int {
