@@ -103,7 +103,6 @@ fn LineCounter.line_at(edit self, text: [u8], at: Size) -> Size {
   claim result == sieve.line_of(text, at) and @is_right(text) and @counted == at
 
   @line += text[@counted..at].count(byte => byte == @line_end)
-  proof counts_more_lines(text, @counted, at)
   @counted = at
   @line
 }

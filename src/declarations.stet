@@ -79,8 +79,8 @@ pub fn Declarations.of(text: [u8], strings: BitSet, language: Language) -> Decla
   types = Sieve.of_words(language.position_types)
   candidates = types.starts_in(text).list()
   for done, start in candidates {
-    invariant found.own_their_bare_words(text)
-    invariant every at: Int {
+    // What's been found is just what the candidates so far declare.
+    invariant found.own_their_bare_words(text) and every at: Int {
       found.starts.has(at) == any i in 0..done { declares(text, candidates[i], at, language) }
     }
 

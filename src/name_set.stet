@@ -119,9 +119,7 @@ pub fn NameList.flag(edit self, id: Id) {
 pub fn NameList.in_lower_case(self) -> NameList {
   claim result.is_lower_case_of(self)
 
-  bytes = @bytes.lower_ascii()
-  proof lowering_keeps_names(@bytes, @id_limit, bytes)
-  NameList { bytes, size: @size, id_limit: @id_limit }
+  NameList { bytes: @bytes.lower_ascii(), size: @size, id_limit: @id_limit }
 }
 
 // Visits the names whose ids aren't in the set, in order.

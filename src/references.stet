@@ -216,7 +216,6 @@ pub fn Scanner.scan(edit self, take text: List<u8>, index: Size) {
   spec job = Job { index, text: @batch.vocabulary.text_of(text) }
   spec jobs = @batch.jobs + [job]
   spec before = @batch.found
-  proof mentions.more_jobs_keep_mentions(@batch.vocabulary, @batch.jobs, jobs)
   scope: ProofOnly<Scope> = proof_only(Scope { vocabulary: @batch.vocabulary, jobs, job })
   if @search.finder.language is some(language) {
     as_written = syntax.without_comments(text, language)

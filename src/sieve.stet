@@ -396,7 +396,6 @@ inline fn store_word_bits(
   claim has_word_bits(name_mask, job, from, at + block) and marks_words(result, job, from + at)
 
   bits = masks.bitmask_x64(k => is_name_byte(bytes[k]))
-  prove marks_words(bits, job, from + at)
   name_mask.store_le64(at / 8, bits)
   bits
 }

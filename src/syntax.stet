@@ -54,7 +54,6 @@ pub proof fn comments_are_unread(before: [u8], said: [u8], after: [u8], language
 
   claim outside_comments(job, job.size, language) == outside_comments(silent, silent.size, language)
 
-  prove line_end_of(silent) == line_end_of(job)
   same_start_reads_alike(job, silent, before.size, language)
   comment_runs_on(job, before.size, before.size + said.size, language)
   same_end_reads_alike(job, before.size + said.size, silent, before.size, after.size, language)
@@ -67,11 +66,9 @@ pub proof fn lines_keep_their_numbers(job: [u8], at: Int, language: Language) {
   spec moved_to = outside_comments(job, at, language).size
   claim line_of(text_to_audit(job, language), moved_to) == line_of(job, at)
 
-  spec kept = outside_comments(job, job.size, language)
   line_ends_are_kept(job, job.size, language)
   line_ends_are_kept(job, at, language)
   kept_bytes_stay(job, at, job.size, language)
-  case_keeps_lines(kept, moved_to)
 }
 
 // Lines end in LF or CR LF, or in CR if the job has no LF at all.

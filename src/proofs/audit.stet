@@ -174,7 +174,6 @@ proof fn earlier_word_is_kept(
   require cover(audit.used, audit.flagged, audit.missing, audit.vocabulary, job, at)
   claim cover(used, flagged, missing, audit.vocabulary, job, at)
 
-  unfold cover(audit.used, audit.flagged, audit.missing, audit.vocabulary, job, at)
   prove every id, entry in audit.flagged {
     every place in entry.places.added { has_use(flagged, id, place) }
   } by {
@@ -201,9 +200,6 @@ proof fn new_word_is_added(
     batch.found.cover(audit.vocabulary, job, at)
   claim cover(used, flagged, missing, audit.vocabulary, job, at)
 
-  unfold batch.found.cover(audit.vocabulary, job, at)
-  unfold cover(used, flagged, missing, audit.vocabulary, job, at)
-  entries_start_unused(audit.table)
   prove every id: Id { flagged.has(id) == audit.vocabulary.names.has_flag(id) }
   prove every use in batch.found.flagged { has_use(flagged, use.id, use.place) }
   prove every each in batch.found.missing { has_missing(missing, each.name, each.place) }
@@ -215,11 +211,9 @@ proof fn verdict_is_right(audit: Audit) {
   spec are_flagged_unused = every id, _ in audit.flagged { not audit.used.contains(id) }
   claim audit.has_clean_jobs() == (audit.missing.size == 0 and are_flagged_unused)
 
-  unfold audit.has_clean_jobs()
   if audit.has_clean_jobs() {
     prove every name, _ in audit.missing { false } by { missing_name_is_in_a_job(audit, name) }
     prove every id, _ in audit.flagged { not audit.used.contains(id) } by {
-      prove audit.table.ids.has(id)
       if audit.table.ids.find_where(each => each == id) is some(row) {
         row_has_its_id(audit, row)
         uses_are_whole_names(audit, row)

@@ -47,12 +47,3 @@ proof fn others_are_covered(
 spec fn LineCounter.is_right(self, text: [u8]) -> Bool {
   @line_end == sieve.line_end_of(text) and @line == sieve.line_of(text, @counted)
 }
-
-proof fn counts_more_lines(text: [u8], from: Int, to: Int) {
-  require 0 <= from <= to <= text.size
-  decreases to
-  claim sieve.line_of(text, to)
-    == sieve.line_of(text, from) + text[from..to].count(byte => byte == sieve.line_end_of(text))
-
-  if from < to { counts_more_lines(text, from, to - 1) }
-}

@@ -16,7 +16,6 @@ proof fn type_passes(types: Sieve, text: [u8], start: Int, language: Language) {
   claim types.passes_name(text, start)
 
   word = word_at(text, start)
-  names.word_is_whole(text, start)
   sieve.passes_its_prefixes(types, text, start, word[..min(word.size, sieve.depth)], true)
 }
 
@@ -51,10 +50,6 @@ proof fn candidates_declare_all(
     }
   } by {
     type_passes(types, text, start, language)
-  }
-
-  prove every at: Int { found.starts.has(at) == is_declared(text, at, language) } by {
-    unfold is_declared(text, at, language)
   }
 }
 

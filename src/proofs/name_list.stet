@@ -75,11 +75,3 @@ proof fn marking_keeps_names(was: [u8], limit: Int, id: Int, now: [u8]) {
     other == id or listed_at(now, limit, other) == listed_at(was, limit, other)
   }
 }
-
-proof fn lowering_keeps_names(was: [u8], limit: Int, now: [u8]) {
-  require is_packed(was, limit), now == was.lower_ascii()
-  claim is_packed(now, limit)
-  claim every id: Int {
-    listed_at(now, limit, id) == lowered(listed_at(was, limit, id))
-  }
-}

@@ -37,9 +37,6 @@ proof fn code_is_kept(job: [u8], from: Int, to: Int, language: Language) {
   require every at in from + 1..to { job[at] != '"' and job[at] != language.comment_mark }
   claim not is_in_comment(job, to - 1, language) and not is_after_open_quote(job, to)
   claim outside_comments(job, to, language) == outside_comments(job, from, language) + job[from..to]
-
-  no_quote_opens(job, from + 1, to)
-  run_is_kept(job, from, to, language)
 }
 
 proof fn string_is_kept(job: [u8], quote: Int, end: Int, language: Language) {
@@ -103,7 +100,6 @@ proof fn same_end_reads_alike(
   claim outside_comments(a, a_to, language) == outside_comments(b, b_to, language)
 
   if size > 0 {
-    prove a[a_to - 1] == b[b_to - 1]
     same_end_reads_alike(a, a_from, b, b_from, size - 1, language)
   }
 }
@@ -125,15 +121,4 @@ proof fn kept_bytes_stay(job: [u8], few: Int, many: Int, language: Language) {
   claim outside_comments(job, few, language).is_prefix_of(outside_comments(job, many, language))
 
   if few < many { kept_bytes_stay(job, few, many - 1, language) }
-}
-
-proof fn case_keeps_lines(text: [u8], at: Int) {
-  require 0 <= at <= text.size
-  decreases at
-
-  spec lower = text.lower_ascii()
-  claim line_end_of(lower) == line_end_of(text)
-  claim lower[..at].count_of(line_end_of(text)) == text[..at].count_of(line_end_of(text))
-
-  if at > 0 { case_keeps_lines(text, at - 1) }
 }
