@@ -30,7 +30,7 @@ It exits with 1 if a job uses a missing name or a pose that's out of limits or n
 - **The limits** are CSV with the columns `joint`, `min` and `max`, and a row for each of the table's joints. There have to be at least five.
 - **A row is one line,** in both files. A cell with an LF or a CR in it is refused, even a note, since two ditto marks (`"`) would make one cell of the rows between them. A quoted cell may have commas and doubled quotes.
 - **Angles** may have any number of digits, or an exponent, and are compared without rounding. Use one unit for the table, the limits and the tolerance.
-- **Jobs** are read as plain text, since the audit isn't told their language. They may be in any robot language that refers to positions by name.
+- **Jobs** are read as plain text, unless `--language` says that they're RAPID or KRL. They may be in any robot language that refers to positions by name.
 
 A stray file among the jobs, as from `cell/*`, would make unused positions look used. So these are refused:
 - **A position table,** such as a backup. Its first row that isn't empty, read as the table's headings are, has `name` and all of `j1` to `j5`. If that row isn't good CSV, the file is a job.
@@ -39,7 +39,7 @@ A stray file among the jobs, as from `cell/*`, would make unused positions look 
 An empty job is refused too, from a file or a pipe, since its positions would look unused. Any other text is taken for a job, even just a blank line, and the names in it count as uses.
 
 ## What counts as a reference
-A word that's exactly a name in the table is a reference, wherever it stands, even in a comment. P12 isn't found in P123 or P12_OLD. A word is a run of ASCII letters, digits and `_`, so P12 is found in P12-B and P12Ä.
+Without `--language`, a word that's exactly a name in the table is a reference, wherever it stands, even in a comment. P12 isn't found in P123 or P12_OLD. A word is a run of ASCII letters, digits and `_`, so P12 is found in P12-B and P12Ä.
 
 Any other word is reported as missing if either of these holds:
 - **It's numbered like a name in the table,** differing only in its numbers or its case. If the table has P0123 and ST1_PICK, that covers P99, p0123 and ST2_PICK. A name with no number covers nothing, so HOME doesn't cover `home`.
@@ -51,24 +51,72 @@ Any other word is reported as missing if either of these holds:
 
 So `CALL TRAY` isn't reported when the table has no TRAY, unless you pass `--move CALL`. Nor is it in `MOVC P12, TRAY`, `MoveL Offs(TRAY, …)` or `MoveL \Conc, TRAY`, since only a move's first word counts. A job's own variable or keyword is reported if it meets either rule, as TO is in `MOVE TO HOME`.
 
+## RAPID and KRL
+`--language rapid` or `--language krl` reads all of a run's jobs by that language's rules. With the table above, this RAPID job uses P12 and doesn't use P124, and only pEnd is missing:
+
+    tmp/posaudit -p demo/positions.csv -l demo/limits.csv -t 2 --language rapid demo/cell.mod
+
+```
+PROC main()
+  VAR robtarget pAbove;
+  pAbove := Offs(p12, 0, 0, 50);
+  MoveJ pAbove, v500, z10, tGun;
+  ! MoveL P124, v100, fine, tGun;
+  MoveC P12, Offs(pEnd, 0, 0, 5), v100, fine, tGun;
+ENDPROC
+```
+
+This KRL job uses HOME_1 and P12, and only XEND is missing:
+
+    tmp/posaudit -p demo/positions.csv -l demo/limits.csv -t 2 --language krl demo/cell.src
+
+```
+DEF cell()
+  DECL E6POS ABOVE, BACK
+  PTP home_1 ; was HOME_2
+  ABOVE = P12
+  CIRC ABOVE, XEND, CA 90
+END
+```
+
+| | RAPID | KRL |
+|-|-|-|
+| Comment mark | `!` | `;` |
+| Position types | robtarget, jointtarget | POS, E6POS, AXIS, E6AXIS, FRAME |
+| One-point moves | MoveJ, MoveL, MoveAbsJ, ArcL, ArcLStart, ArcLEnd, SpotL | PTP, LIN, SPTP, SLIN, SPL |
+| Two-point moves | MoveC, ArcC, ArcCEnd | CIRC, SCIRC |
+
+- **Comments and strings.** A comment runs from its mark to the line's end, and counts as white space. A string runs from `"` to the next `"` or the line's end. Neither begins inside the other. In a string, a table's name is a use, but nothing is missing. The rest is code.
+- **Case** is ignored. The report spells a position as the table does, and a missing name as it's first reported. A table is refused if two of its names differ only in case.
+- **Declarations.** A word in code is declared if just spaces or tabs part it from a position type before it. In KRL, so is each further word that's joined on by commas. It isn't a reference there, so a position that's only declared is unused. Unless `:=` or `=` comes next, it's the job's own variable, and is never missing in that job.
+- **Moves** are found only in code, and `--move WORD` adds one with one point. A RAPID move may stand anywhere, and ends at `;`. A KRL move is its line's first word, and ends with the line. Commas outside all `()`, `[]` and `{}` part a move's arguments. Its points are the first one or two that don't begin with `\`.
+- **A point names the word that it begins with,** inside any `Offs(` and `RelTool(`. It names nothing if that word begins with a digit, or if `(`, `[`, `{`, `.` or `:=` comes next, after any white space.
+- **A word in code that the table lacks is missing** if a point names it or it's numbered like a name in the table, unless it's declared there or is the job's own. It's reported at its own line.
+
+There are two limits:
+- Nothing checks that a job is in the language given.
+- A working variable that's declared with a value, or in another file, is reported as missing.
+
 ## What's proved and what's tested
 These are proved, for any rows of the table and any bytes in the jobs:
 - **Angles.** Each is read as exactly the number that it spells, and compared as that number.
 - **Limits and singularity.** A pose is marked out of limits if and only if some joint is outside its inclusive range, and near a singularity exactly when the absolute value of joint 5 is at most the tolerance. This covers every row, including those that the quick reading to eight decimal places passes. A marked pose keeps its own name, and just the offending joints, with their angles as they were written.
-- **Whole names.** A position counts as used if and only if a job has its name as a whole word. A marked pose lists each job and line that has it, and no others.
-- **Missing names.** A name is missing only if no row has it. Each word that meets one of the two rules above is listed with its job and line, and no other word is. A misspelled name that meets neither rule passes unnoticed.
+- **Whole names.** A position counts as used if and only if a job has its name as a whole word. With a language, that's in any case, outside comments and other than where it's declared. A marked pose lists each job and line that has it, and no others.
+- **Comments.** With a language, names are sought in the job with its comments taken out. That text is the same whatever a comment says, and its lines keep their numbers.
+- **Missing names.** A name is missing only if no row has it. With a language, that's in any case. Each word that meets the rules above is listed with its job and line, and no other word is. A misspelled name that meets none of them passes unnoticed. In RAPID and KRL, finding the words that moves name is only tested.
 - **The exit code.** Once the command line is accepted, 0 means that no job has a missing name or uses a marked pose, and 1 means that one does. Either way, every job that was given was read and scanned.
 - **Stray files.** No file that's empty or begins as a report does is scanned as a job, and nor is one that was found to be a position table. Telling a table by its headings is only tested.
 
 The proofs stop at these, which are only tested:
 - **Getting from the files to the rows and the limits.** The quick reader is proved to take each line of a piece of the table as one row, unless it's an empty row, and to take each name and angle from that line, in the column with its heading. Reading the headings, cutting the file into pieces and handing each one on, and refusing bad CSV aren't proved. Nor is the slower reader, which takes the limits, and any table that the quick one gives up on. The two are compared on generated and damaged tables. Getting the tolerance from the command line is only tested too.
-- **The report.** Its wording, its order and its counts aren't proved, and nor is writing out the marked poses, the missing names and the unused positions. Whole runs are compared with a plain model.
+- **RAPID's and KRL's moves.** The claims take the words that points name as they were found. Those are compared with a plain reading of the rules.
+- **The report.** Its wording, its order, its counts and the case that it gives a missing name aren't proved, and nor is writing out the marked poses, the missing names and the unused positions. Whole runs are compared with a plain model.
 - **What's refused.** It's only tested that other bad input is noticed, and that good input gets a verdict at all.
-- **The lists that the claims share with the code:** the bytes that make a word, the move instructions including those from `--move`, and the characters that may come before a move, or between it and its word.
+- **The lists that the claims share with the code:** the bytes that make a word, the move instructions including those from `--move`, each language's comment mark and position types, what's white space, and the characters that may come before a move, or between it and its word.
 
-One test audits 20,000 positions and 2 million lines of jobs (75 MB). Indexes and arithmetic that aren't proved safe are checked at run time, and so is the order in which jobs are added. If such a check fails, the run ends with 101.
+Tests audit 20,000 positions and 2 million lines of jobs, with no language and with each. Indexes and arithmetic that aren't proved safe are checked at run time, and so is the order in which jobs are added. If such a check fails, the run ends with 101.
 
-To read the claims, start with src/audit.stet and src/main.stet. Their terms are defined in src/number.stet, src/arm.stet, src/names.stet and src/mentions.stet. src/proofs/ has only the steps on the way.
+To read the claims, start with src/audit.stet and src/main.stet. Their terms are defined in src/number.stet, src/arm.stet, src/names.stet and src/mentions.stet, and for a language in src/syntax.stet and src/declarations.stet. src/proofs/ has only the steps on the way.
 
 ## Speed
 `bench/plant.py` writes a plant to time it on. On four cores, with the files in the system's cache:
@@ -78,5 +126,7 @@ To read the claims, start with src/audit.stet and src/main.stet. Their terms are
 | 20,000 | 2,000 (65 MB) | 0.03 s | 8 MB |
 | 200,000 | 20,000 (660 MB) | 0.25 s | 30 MB |
 | 600,000 | 60,000 (2 GB) | 0.8 s | 75 MB |
+
+With a language, the first of those, which has 2 million lines, takes 0.1 s. Each job is read by one core, so 2 million lines in one job take 0.35 to 0.6 s, and up to four times the job's size in memory. The slowest that was tried took about 1 s: one such job with a move on every line, and a table of names that begin in thousands of different ways.
 
 The table is read more slowly, and takes far more memory, if it comes through a pipe, its headings aren't all on its first line, or it has an empty row with the wrong number of cells, such as a line with just a space.
