@@ -1,8 +1,7 @@
 # Notes
 
 ## Open questions
-- Should B be declared in KRL's `DECL E6POS A[3], B`? Today it isn't, since the comma follows `]` and not a word. So B counts as a use there, and a move to it is reported if the table lacks it.
-- Should a CR alone end a comment in a job that also has an LF? Today it doesn't, since it doesn't end a line there. So in a job with mixed line ends, a comment hides everything up to the next LF.
+- Should `--ignore` pass over a name that the table has? The ticket says that it passes over an ignored word wherever a job has it, but that would break rule 2: `--ignore 'P1*'` would call P124 unused, and pass a job that moves to it though it's out of limits. So today such a name is still a use, is listed and is counted.
 
 ## Rules that must always hold
 1. A reference counts only as a whole name: P12 is never found inside P123.
@@ -14,6 +13,8 @@
 7. If there's a report, each line of the table after its headings, unless it's an empty row, was checked as one position, with that line's own name and angles.
 8. There's never a report if a job is empty, or begins as a position table or a report does.
 9. With a language, what a comment says never changes the report. A file that's refused still gets none, even if its NUL byte or its table's headings are in a comment.
+10. An ignored word is never reported as missing.
+11. `--ignore` never changes which lines are listed for a word that it doesn't cover, or whether that word is missing or unused.
 
 ## Other rules
 - Without a language, case matters in a name, so `p12` is never taken for `P12`.
@@ -38,6 +39,8 @@ With a language:
 - `--language` takes just `rapid` or `krl`, in lower case.
 - Whatever isn't visible ASCII counts as white space, such as a no-break space. Only spaces and tabs can part the words of a declaration.
 - The `:=` or `=` that gives a declared word its value may be on a later line.
+- An array's size doesn't end a KRL list of declared words. A word has at most one size, so `A[3][2]` ends its list. So does a size whose `]` is in a string, since what follows it isn't code. A `]` in a comment doesn't count.
+- A word with a size is the job's own variable even if `=` follows the size. The words in a size are read as any other code is.
 - A KRL line's first word is its first outside strings, whatever marks come before it.
 - Each move is read by itself, so one that lacks its `;` doesn't hide the next. The last may end with the job.
 - In a move, any closing bracket closes the last one that was opened, and is ignored if there's none. An empty argument is a point that names nothing.
