@@ -4,7 +4,7 @@ part proofs/declarations
 import bitset { BitSet }
 import ./languages { Language }
 import ./names { is_in_word, name_bytes, starts_word, word_at }
-import ./sieve { Sieve }
+import ./sieve { Sieve, line_end_of }
 import ./syntax
 
 pub data Declarations {
@@ -35,11 +35,42 @@ spec fn is_in_list(text: [u8], first: Int, at: Int, language: Language) -> Bool 
   decreases max(text.size - first, 0)
 
   if not is_in_word(text, first) { return false }
-  comma = after_word(text, first)
   at == first
     or (language is :krl
-      and text.get(comma) == ','
-      and is_in_list(text, text.skip(comma + 1, ascii_set(" \t")), at, language))
+      and after_comma(text, first) is some(next)
+      and is_in_list(text, next, at, language))
+}
+
+// Where a list goes on after the word that starts here, any size that it has, and a comma.
+spec fn after_comma(text: [u8], start: Int) -> Int? {
+  require 0 <= start <= text.size
+
+  claim if result is some(next) { start < next <= text.size }
+
+  next = after_word(text, start)
+  comma = if text.get(next) == '[' { try after_size(text, next) } else { next }
+  if text.get(comma) == ',' { text.skip(comma + 1, ascii_set(" \t")) } else { none }
+}
+
+// Where the size that opens here ends, and any spaces or tabs after it. What follows a ] in a
+// string isn't code.
+spec fn after_size(text: [u8], open: Int) -> Int? {
+  require 0 <= open <= text.size
+
+  close = close_of(text, open)
+  if text.get(close) != ']' or syntax.is_in_string(text, close) { return none }
+  text.skip(close + 1, ascii_set(" \t"))
+}
+
+// The place of the next ] or line end, or the text's size if there's neither.
+spec fn close_of(text: [u8], at: Int) -> Int {
+  require 0 <= at <= text.size
+
+  decreases text.size - at
+  claim at <= result <= text.size
+
+  if at == text.size or text[at] == ']' or text[at] == line_end_of(text) { return at }
+  close_of(text, at + 1)
 }
 
 // Where this word ends, and any spaces or tabs after it.
@@ -75,58 +106,65 @@ pub fn Declarations.of(text: [u8], strings: BitSet, language: Language) -> Decla
 
   claim result.are_of(text, language)
 
-  var found = Declarations { starts: BitSet.new(), own: Set() }
-  types = Sieve.of_words(language.position_types)
-  candidates = types.starts_in(text).list()
-  for done, start in candidates {
-    // What's been found is just what the candidates so far declare.
-    invariant found.own_their_bare_words(text) and every at: Int {
-      found.starts.has(at) == any i in 0..done { declares(text, candidates[i], at, language) }
+  var found = Declarations { starts: first_words(text, strings, language), own: Set() }
+
+  // A list may begin inside another's size, and then share the rest of it. Each word is taken once,
+  // in order, and adds the next of its list, so that the text is read only once.
+  var lists = ListReader { line_end: syntax.line_end_in(text) }, from: Size = 0
+  while found.starts.first_from(from) is some(start) {
+    end = text.skip(start, name_bytes)
+    if not is_given_value(text, end) { found.own.add(text[start..end]) }
+    if language is :krl and lists.next_word(text, end, strings) is some(next) {
+      found.starts.add(next)
     }
 
+    from = start + 1
+  }
+
+  found
+}
+
+// Where each word starts that just spaces or tabs part from a position type in code.
+fn first_words(text: [u8], strings: BitSet, language: Language) -> BitSet {
+  var firsts = BitSet.new()
+  types = Sieve.of_words(language.position_types)
+  candidates = types.starts_in(text).list()
+  for start in candidates {
     end = text.skip(start, name_bytes)
     is_type =
       language.position_types.any(name => name == text[start..end]) and not strings.has(start)
     first = text.skip(end, blanks)
-    prove starts_word(text, start) and first == after_word(text, start)
-    prove every at: Int {
-      declares(text, start, at, language) == (is_type and is_in_list(text, first, at, language))
-    }
-
-    if is_type { found.add_list(text, first, language) }
+    if is_type and has_word_at(text, first) { firsts.add(first) }
   }
 
-  proof candidates_declare_all(found, types, candidates, text, language)
-  found
+  firsts
 }
 
-// Adds the word that starts here, if one does, and in KRL those that are joined on by commas.
-fn Declarations.add_list(edit self, text: [u8], first: Size, language: Language) {
-  claim every at: Int {
-    @starts.has(at) == ((old self).starts.has(at) or is_in_list(text, first, at, language))
+// Follows KRL's lists, whose words have to be given in order. Many sizes may end at one place, so
+// the last such place is kept.
+type ListReader { line_end: u8, close: Size = 0 }
+
+// Returns the start of the word that's joined on to the one that ends here, if any is.
+fn ListReader.next_word(edit self, text: [u8], end: Size, strings: BitSet) -> Size? {
+  var at = text.skip(end, blanks)
+  if text.get(at) == '[' {
+    if @close < at { @close = size_end(text, at, @line_end) }
+    if text.get(@close) != ']' or strings.has(@close) { return none }
+    at = text.skip(@close + 1, blanks)
   }
 
-  claim if (old self).own_their_bare_words(text) { @own_their_bare_words(text) }
-
-  var start = first
-  loop {
-    invariant if (old self).own_their_bare_words(text) { @own_their_bare_words(text) }
-    invariant every at: Int {
-      (@starts.has(at) or is_in_list(text, start, at, language))
-        == ((old self).starts.has(at) or is_in_list(text, first, at, language))
-    }
-
-    end = text.skip(start, name_bytes)
-    if end == start { return }
-    proof list_goes_on(text, start, language)
-    @starts.add(start)
-    if not is_given_value(text, end) { @own.add(text[start..end]) }
-
-    comma = text.skip(end, blanks)
-    if language is not :krl or text.get(comma) != ',' { return }
-    start = text.skip(comma + 1, blanks)
-  }
+  if text.get(at) != ',' { return none }
+  next = text.skip(at + 1, blanks)
+  if has_word_at(text, next) { next } else { none }
 }
+
+// Returns the place of the next ] or line end, or the text's size if there's neither.
+fn size_end(text: [u8], open: Size, line_end: u8) -> Size {
+  size = text[open..].find_where(byte => byte == ']' or byte == line_end) else return text.size
+  open + size
+}
+
+fn has_word_at(text: [u8], at: Size) -> Bool { text.get(at) is some(byte) and name_bytes.has(byte) }
 
 fn is_given_value(text: [u8], end: Size) -> Bool {
   next = text[end + text[end..].find_in_or_end(syntax.visible)..]

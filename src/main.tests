@@ -903,6 +903,48 @@ test "KRL has its own comments, declarations and moves" with scenarios {
   })
 }
 
+test "a KRL list goes on after an array's size, if that ends on its line" with scenarios {
+  with_cell(() => {
+    write_positions("XP1 XP2^")
+    job = """
+      DEF a()
+        DECL E6POS A[3,2], B, C [4] , XP2
+        DECL E6POS D[3
+        ], E
+        PTP XP1
+        CIRC B, C
+        LIN E
+      END
+      """
+
+    write_file("a.src", "{job}\n".replace("\n", each("\n", "\r\n", "\r")))
+    stdout = """
+      Missing from the table: 1
+        E
+          a.src:7
+      Out of limits: 1
+        XP2: j2 is 150, outside -90 to 110
+          (no job uses it)
+      Near a wrist singularity (|j5| <= 2): 0
+      Unused positions: 1
+        XP2
+      FAILED: checked 2 positions, and 2 references in 1 job
+      """
+
+    expect audit_jobs("--language krl a.src")
+      == CommandResult { exit_code: 1, stdout: "{stdout}\n" }
+  })
+}
+
+test "a lone CR ends a comment only in a job that has no LF" with scenarios {
+  with_cell(() => {
+    (language, mark) = each(("rapid", "!"), ("krl", ";"))
+    (ending, exit_code) = each(("\r", 1), ("\n", 0))
+    write_file("job", "{mark} note\rx = P124{ending}")
+    expect audit_jobs("--language {language} job").exit_code == exit_code
+  })
+}
+
 test "with a language, names that differ only in case are refused as repeats" with scenarios {
   with_cell(() => {
     write_positions("XHome XP1 XHOME^")

@@ -54,8 +54,24 @@ fn is_declared(tokens: [Token], at: Int, is_krl: Bool) -> Bool {
   if at < 1 or not tokens[at].is_word() or not tokens[at].is_joined() { return false }
   before = tokens[at - 1]
   if not is_krl { return before.is_among("robtarget jointtarget") }
-  before.is_among("POS E6POS AXIS E6AXIS FRAME")
-    or (before.text == "," and before.is_joined() and is_declared(tokens, at - 2, is_krl))
+  if before.is_among("POS E6POS AXIS E6AXIS FRAME") { return true }
+  if before.text != "," or not before.is_joined() { return false }
+  for word in 0..at - 1 {
+    if (word == at - 2 or is_size(tokens[word + 1..at - 1])) and is_declared(tokens, word, is_krl) {
+      return true
+    }
+  }
+
+  false
+}
+
+fn is_size(tokens: [Token]) -> Bool {
+  (open, close) = (tokens[0], tokens[tokens.size - 1])
+  open.text == "["
+    and open.is_joined()
+    and close.text == "]"
+    and close.line == open.line
+    and tokens.count(token => token.text.has(']')) == 1
 }
 
 // GlueL is the extra move.
@@ -165,6 +181,10 @@ pub fn any_line() -> Text {
       line.add(
         sim.one_of("pHome PHOME p1 P1 p2 P12 p3 Tray TRAY bin 7 pos circ Offs".words().list())
       )
+      if Sim.below(4) == 0 {
+        line.add(sim.one_of(["[3]", " [3,2]", "[p1]", "[pos bin[1]", `["]`, "[3][2]"]))
+      }
+
       if Sim.below(3) == 0 {
         line.add(sim.one_of(`( ) ) [ ] { } . := = : " ; é`.words().list()))
       }

@@ -44,3 +44,13 @@ audit_as() {
 
 audit_as rapid '  CONST robtarget %s := pZero;' '  MoveL Offs(%s,0,0,5), v100, z10, tool0; ! was %s'
 audit_as krl 'DECL E6POS %s={X 500, Y 0, Z 400}' '  CIRC {X 10, Y 20}, %s, CA 90 ; was %s'
+
+# Half a million lists on one line, each inside the last one's size, and all with the same long end.
+# Following each list by itself would take hours.
+awk 'BEGIN {
+  for (n = 0; n < 500000; n++) printf "POS A["
+  for (n = 0; n < 500000; n++) printf "], B["
+  print "], LAST\nPTP LAST"
+}' > job
+"$PROGRAM" -p positions.csv -l limits.csv -t 1 --language krl job > out
+grep -qx 'PASSED: checked 20,000 positions, and 0 references in 1 job' out
