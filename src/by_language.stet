@@ -68,7 +68,8 @@ simd fn Finder.scan_in_language(
       proof scope.adds_use(start, id, before, found)
     } else if (layout.named.has(start) or @is_in_series(padded, start, end, edit series))
         and not layout.strings.has(start)
-        and not layout.declarations.own.has(word) {
+        and not layout.declarations.own.has(word)
+        and not @ignored.has(word) {
       name = word.utf8_lossy()
       if not found.spellings.has(name) {
         found.spellings[name] = as_written[start..end].utf8_lossy()

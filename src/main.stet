@@ -7,6 +7,7 @@ import system
 import ./angle { Angle }
 import ./arm { Limits, Tolerance }
 import ./audit { Audit, CheckedTable, Entry }
+import ./ignored { Pattern }
 import ./languages { Language }
 import ./mentions { Job }
 import ./name_set { Id, NameSet }
@@ -19,12 +20,13 @@ import ./tables
 // Checks the taught positions that robot jobs refer to. Exits with 0 if the jobs pass, 1 if they
 // fail, and 2 if the audit couldn't be done.
 data Options {
-  jobs: Jobs,           // the job files
-  positions: cli.File,  // the position table, as CSV with the columns name, j1, j2 and so on
-  limits: cli.File,     // the arm's limits, as CSV with the columns joint, min and max
-  tolerance: Text,      // flag a pose if joint 5 is at most this far from zero
-  moves: List<Name>,    // another instruction that's followed by a position's name
-  language: Language?,  // read every job by the rules of this language
+  jobs: Jobs,              // the job files
+  positions: cli.File,     // the position table, as CSV with the columns name, j1, j2 and so on
+  limits: cli.File,        // the arm's limits, as CSV with the columns joint, min and max
+  tolerance: Text,         // flag a pose if joint 5 is at most this far from zero
+  moves: List<Name>,       // another instruction that's followed by a position's name
+  language: Language?,     // read every job by the rules of this language
+  ignored: List<Pattern>,  // never report this word as missing; a * at its end matches any rest
 }
 
 type Jobs = List<cli.File> where it.size > 0
@@ -35,7 +37,8 @@ Options is cli.Cli {
   limits as "-l --limits FILE",
   tolerance as "-t --tolerance ANGLE",
   moves as "-m --move WORD",
-  language as "--language"
+  language as "--language",
+  ignored as "--ignore WORD"
 }
 
 // Each batch of jobs has a bit for every position, so there are just enough to keep the cores busy.
@@ -100,7 +103,7 @@ fn run(options: Options) -> Bool {
   limits = read_table(options.limits, text => tables.read_limits(text))
   ignores_case = options.language is not none
   (names, flagged, checked) = read_positions(options.positions, limits, tolerance, ignores_case)
-  finder = Finder.new(names, options.moves, options.language)
+  finder = Finder.new(names, options.moves, options.language, options.ignored)
   table = TableFile.of(options.positions)
 
   var audit = Audit.new(finder, flagged, limits, tolerance, checked)

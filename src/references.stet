@@ -8,6 +8,7 @@ import bitset { BitSet }
 import masks
 import parallel
 import ./declarations { Declarations }
+import ./ignored { IgnoredWords, Pattern }
 import ./languages { Language }
 import ./mentions { Job, Vocabulary, has_number, series_of }
 import ./moves
@@ -79,6 +80,9 @@ pub type Finder {
   instructions: List<Name>,
   language: Language?,
   spelled_names: NameList?,  // With a language, the names as the table spells them.
+  // These are never missing. A name in the table is a use even so, or a flagged pose could be
+  // hidden.
+  ignored: IgnoredWords,
 }
   claim are_all_series(@series, @names.list)
     and sifts_for(@sieve, @names.list, @series, @instructions)
@@ -92,7 +96,12 @@ pub fn Finder.table_names(self) -> read NameList {
   if @spelled_names is some(list) { list } else { @names.list }
 }
 
-pub fn Finder.new(take table: NameSet, extra_moves: [Name], language: Language? = none) -> Finder {
+pub fn Finder.new(
+  take table: NameSet,
+  extra_moves: [Name],
+  language: Language? = none,
+  patterns: [Pattern] = [],
+) -> Finder {
   claim result.table_names() == table.list and result.vocabulary().language == language
   claim result.vocabulary().instructions
     == if language is none { moves.built_in + extra_moves } else { extra_moves }
@@ -109,7 +118,16 @@ pub fn Finder.new(take table: NameSet, extra_moves: [Name], language: Language? 
   sieve = Sieve.new(plain + numbered, instructions.map(name => caseless_prefix(name)))
   prove every start in shapes.plain_starts { sieve.has_name(start, false) }
   prove every series in shapes.series { sieve.has_name(series_prefix(series), true) }
-  Finder { names, sieve, series: take shapes.series, instructions, language, spelled_names }
+  ignored = IgnoredWords.of(patterns, ignores_case: language is not none)
+  Finder {
+    names,
+    sieve,
+    series: take shapes.series,
+    instructions,
+    language,
+    spelled_names,
+    ignored,
+  }
 }
 
 fn in_lower_case(list: NameList) -> NameSet {
@@ -402,8 +420,9 @@ simd fn Search.add_word(
     found.count += 1
     if @finder.names.is_flagged(id, word.size) { found.flagged.push(Use { id, place }) }
     proof scope.adds_use(start, id, before, found)
-  } else if @finder.is_in_series(job, start, end, edit @series)
-      or moves.is_target(job, start, end, @finder.instructions) {
+  } else if (@finder.is_in_series(job, start, end, edit @series)
+        or moves.is_target(job, start, end, @finder.instructions))
+      and not @finder.ignored.has(word) {
     found.missing.push(Missing { name: word.utf8_lossy(), place })
     found.count += 1
     proof scope.adds_missing(start, before, found)
