@@ -984,11 +984,20 @@ test "jobs that are scanned together keep their own variables, and the first spe
 }
 
 // Works out a run in a language from the plain reading, for a table whose poses are all singular.
-fn plain_audit_as(language: Language, names: [Str], jobs: [Text]) -> CommandResult {
+fn plain_audit_as(
+  language: Language,
+  names: [Str],
+  jobs: [Text],
+  ignored: [Text] = [],
+) -> CommandResult {
   var places = Map<Text, List<Text>>(), missing = Map<Text, Text>(), count = 0
   for job, text in jobs {
     for mention in model.mentions_in(text, names, language is :krl) {
       key = mention.word.upper_ascii()
+      if mention.is_missing and model.is_ignored(key, ignored.map(word => word.upper_ascii())) {
+        continue
+      }
+
       places.get_or_insert(key, []).push_unique("    job{job}:{mention.line}\n")
       if mention.is_missing and not missing.has(key) { missing[key] = mention.word }
       count += 1
@@ -1023,6 +1032,12 @@ test "a whole run in a language matches a plain model" (language: Language, size
     trace(jobs)
     expect audit_jobs("--language {language} --move GlueL job0 job1")
       == plain_audit_as(language, ["pHome", "P1", "p12"], jobs)
+
+    patterns = "p* P1 p1* P2 p3* phome tray Tra T* BIN* circ movec pos Offs".words().list()
+    ignored = List.filled_by(Sim.below(4) + 1, _ => "{sim.one_of(patterns)}")
+    options = ignored.map(word => "--ignore '{word}'").join(" ")
+    expect audit_jobs("--language {language} --move GlueL {options} job0 job1")
+      == plain_audit_as(language, ["pHome", "P1", "p12"], jobs, ignored)
   })
 }
 

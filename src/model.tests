@@ -1,4 +1,5 @@
-// A plain reading of README.md's rules for RAPID and KRL. It shares no code with the program.
+// A plain reading of README.md's rules for RAPID, KRL and ignored words. It shares no code with the
+// program.
 import sim
 
 // A word, a mark or a whole string, with the white space before it. Comments are left out.
@@ -147,6 +148,11 @@ pub fn mentions_in(job: Str, names: [Str], is_krl: Bool) -> List<Mention> {
   }
 
   mentions
+}
+
+pub fn is_ignored(word: Str, patterns: [Text]) -> Bool {
+  forms = List.filled_by(word.size, last => "{word[..last + 1]}*") + ["{word}"]
+  forms.any(form => patterns.has(form))
 }
 
 // Pieces of both languages, in an order that's often a move or a declaration.

@@ -1,4 +1,5 @@
 import sim
+import ./model
 
 const table_names: List<Name> = ["P12", "P123", "P1", "HOME", "HOME_2", "E_2", "ST1_PICK", "Home"]
 
@@ -11,7 +12,7 @@ data Found { uses: List<NamedUse> = [], missing: List<MissingName> = [] }
 // One table, with every name flagged so that each use is listed, and with none flagged.
 type Finders { flagged: Finder, plain: Finder, ids: List<Id> }
 
-fn Finders.new(names: [Name], extra_moves: [Name] = []) -> Finders {
+fn Finders.new(names: [Name], extra_moves: [Name] = [], patterns: [Pattern] = []) -> Finders {
   var plain = NameList.new(), ids = List<Id>()
   for name in names {
     ids.push(plain.id_limit)
@@ -20,11 +21,19 @@ fn Finders.new(names: [Name], extra_moves: [Name] = []) -> Finders {
 
   var flagged = copy plain
   for id in ids { flagged.flag(id) }
-  Finders { flagged: finder_of(flagged, extra_moves), plain: finder_of(plain, extra_moves), ids }
+  Finders {
+    flagged: finder_of(flagged, extra_moves, patterns),
+    plain: finder_of(plain, extra_moves, patterns),
+    ids,
+  }
 }
 
-fn finder_of(take list: NameList, extra_moves: [Name]) -> Finder {
-  Finder.new(NameSet.of(list) else panic("the names should differ"), extra_moves)
+fn finder_of(take list: NameList, extra_moves: [Name], patterns: [Pattern]) -> Finder {
+  Finder.new(
+    NameSet.of(list) else panic("the names should differ"),
+    extra_moves,
+    patterns: patterns,
+  )
 }
 
 fn references_in(job: [u8], finder: Finder) -> References {
@@ -373,6 +382,22 @@ test "generated jobs agree with the plain version" (size: u8) {
   job = any_job(words, size / 4)
   trace((table_of_names, job))
   expect finders.scan(job) == scan_each_word(table_of_names, extra_moves, job)
+}
+
+test "ignoring words drops just the missing names that they cover" (size: u8) {
+  words = Set.of(List.filled_by(size / 4 + 1, _ => any_word())).keys()
+  table_of_names = words[..Sim.below(words.size + 1)].map(word => Name(word))
+  patterns = List.filled_by(Sim.below(6), _ => {
+    word = sim.one_of(words + ["MOVJ", "lin"])
+    start = word[..Sim.below(word.size) + 1]
+    sim.one_of(["{word}", "{start}", "{start}*"])
+  })
+
+  job = any_job(words, size / 4)
+  trace((table_of_names, patterns, job))
+  var expected = scan_each_word(table_of_names, [], job)
+  expected.missing.retain(missing => not model.is_ignored(missing.name, patterns))
+  expect Finders.new(table_of_names, [], patterns.map(text => Pattern(text))).scan(job) == expected
 }
 
 test "the last names of a large table are found like the first" {

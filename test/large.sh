@@ -67,3 +67,19 @@ code=0
 "$PROGRAM" -p empty.csv -l limits.csv -t 1 typos.job > out || code=$?
 test "$code" = 1
 cmp expected out
+
+# 10,000 words and 10,000 prefixes are ignored in 2 million lines, and just the last line is left.
+awk 'BEGIN {
+  for (line = 0; line < 2000000; line++) print "MOVJ " (line % 2 ? "CALC" : "TMP") line % 9973 (line % 2 ? "" : "_UP")
+  print "MOVJ CALC10000"
+}' > working.job
+ignored=$(awk 'BEGIN { for (n = 0; n < 10000; n++) print "--ignore CALC" n " --ignore TMP" n "_*" }')
+printf '%s\n' 'Missing from the table: 1' '  CALC10000' '    working.job:2000001' 'Out of limits: 0' \
+  'Near a wrist singularity (|j5| <= 1): 0' 'Unused positions: 0' \
+  'FAILED: checked 0 positions, and 1 reference in 1 job' > expected
+
+set -f
+code=0
+"$PROGRAM" -p empty.csv -l limits.csv -t 1 $ignored working.job > out || code=$?
+test "$code" = 1
+cmp expected out
