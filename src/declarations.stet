@@ -106,65 +106,85 @@ pub fn Declarations.of(text: [u8], strings: BitSet, language: Language) -> Decla
 
   claim result.are_of(text, language)
 
-  var found = Declarations { starts: first_words(text, strings, language), own: Set() }
-
-  // A list may begin inside another's size, and then share the rest of it. Each word is taken once,
-  // in order, and adds the next of its list, so that the text is read only once.
-  var lists = ListReader { line_end: syntax.line_end_in(text) }, from: Size = 0
-  while found.starts.first_from(from) is some(start) {
-    end = text.skip(start, name_bytes)
-    if not is_given_value(text, end) { found.own.add(text[start..end]) }
-    if language is :krl and lists.next_word(text, end, strings) is some(next) {
-      found.starts.add(next)
-    }
-
-    from = start + 1
-  }
-
-  found
-}
-
-// Where each word starts that just spaces or tabs part from a position type in code.
-fn first_words(text: [u8], strings: BitSet, language: Language) -> BitSet {
-  var firsts = BitSet.new()
+  var found = Declarations { starts: BitSet.new(), own: Set() }
+  var sizes = SizeReader { line_end: syntax.line_end_in(text) }
   types = Sieve.of_words(language.position_types)
   candidates = types.starts_in(text).list()
-  for start in candidates {
+  for done, start in candidates {
+    // What's been found is just what the candidates so far declare.
+    invariant found.own_their_bare_words(text) and every at: Int {
+      found.starts.has(at) == any i in 0..done { declares(text, candidates[i], at, language) }
+    }
+
     end = text.skip(start, name_bytes)
     is_type =
       language.position_types.any(name => name == text[start..end]) and not strings.has(start)
     first = text.skip(end, blanks)
-    if is_type and has_word_at(text, first) { firsts.add(first) }
+    prove starts_word(text, start) and first == after_word(text, start)
+    prove every at: Int {
+      declares(text, start, at, language) == (is_type and is_in_list(text, first, at, language))
+    }
+
+    if is_type { found.add_list(text, first, language, strings, edit sizes) }
   }
 
-  firsts
+  proof candidates_declare_all(found, types, candidates, text, language)
+  found
 }
 
-// Follows KRL's lists, whose words have to be given in order. Many sizes may end at one place, so
-// the last such place is kept.
-type ListReader { line_end: u8, close: Size = 0 }
-
-// Returns the start of the word that's joined on to the one that ends here, if any is.
-fn ListReader.next_word(edit self, text: [u8], end: Size, strings: BitSet) -> Size? {
-  var at = text.skip(end, blanks)
-  if text.get(at) == '[' {
-    if @close < at { @close = size_end(text, at, @line_end) }
-    if text.get(@close) != ']' or strings.has(@close) { return none }
-    at = text.skip(@close + 1, blanks)
+// Adds the word that starts here, if one does, and in KRL those that are joined on by commas.
+fn Declarations.add_list(
+  edit self,
+  text: [u8],
+  first: Size,
+  language: Language,
+  strings: BitSet,
+  edit sizes: SizeReader,
+) {
+  claim every at: Int {
+    @starts.has(at) == ((old self).starts.has(at) or is_in_list(text, first, at, language))
   }
 
-  if text.get(at) != ',' { return none }
-  next = text.skip(at + 1, blanks)
-  if has_word_at(text, next) { next } else { none }
+  claim if (old self).own_their_bare_words(text) { @own_their_bare_words(text) }
+
+  var start = first
+  loop {
+    invariant if (old self).own_their_bare_words(text) { @own_their_bare_words(text) }
+    invariant every at: Int {
+      (@starts.has(at) or is_in_list(text, start, at, language))
+        == ((old self).starts.has(at) or is_in_list(text, first, at, language))
+    }
+
+    // A list that begins inside another's size shares the rest of it, which needn't be read again.
+    end = text.skip(start, name_bytes)
+    if end == start or @starts.has(start) { return }
+    proof list_goes_on(text, start, language)
+    @starts.add(start)
+    if not is_given_value(text, end) { @own.add(text[start..end]) }
+
+    if language is not :krl { return }
+    comma = sizes.skip(text, text.skip(end, blanks), strings) else return
+    if text.get(comma) != ',' { return }
+    start = text.skip(comma + 1, blanks)
+  }
 }
 
-// Returns the place of the next ] or line end, or the text's size if there's neither.
-fn size_end(text: [u8], open: Size, line_end: u8) -> Size {
+// Many sizes on a long line may end at one place, so the last stretch that was searched is kept.
+type SizeReader { line_end: u8, open: Size = 0, close: Size = 0 }
+
+// Skips any size that opens here, and the spaces or tabs after it. Returns none if code doesn't
+// close it on its line.
+inline fn SizeReader.skip(edit self, text: [u8], at: Size, strings: BitSet) -> Size? {
+  if text.get(at) != '[' { return at }
+  if not @open <= at < @close { (@open, @close) = (at, find_close(text, at, @line_end)) }
+  if text.get(@close) != ']' or strings.has(@close) { return none }
+  text.skip(@close + 1, blanks)
+}
+
+fn find_close(text: [u8], open: Size, line_end: u8) -> Size {
   size = text[open..].find_where(byte => byte == ']' or byte == line_end) else return text.size
   open + size
 }
-
-fn has_word_at(text: [u8], at: Size) -> Bool { text.get(at) is some(byte) and name_bytes.has(byte) }
 
 fn is_given_value(text: [u8], end: Size) -> Bool {
   next = text[end + text[end..].find_in_or_end(syntax.visible)..]
