@@ -51,5 +51,7 @@ fn IgnoredWords.add(edit self, pattern: [u8]) {
 
 // If case is ignored, the word has to be in lower case.
 pub inline fn IgnoredWords.has(self, word: [u8]) -> Bool {
-  @words.has(word) or @prefix_sizes.any(size => size <= word.size and @prefixes.has(word[..size]))
+  // Even an empty set would hash the word, and most runs ignore nothing.
+  (@words.size > 0 and @words.has(word))
+    or @prefix_sizes.any(size => size <= word.size and @prefixes.has(word[..size]))
 }
