@@ -55,7 +55,11 @@ spec fn after_comma(text: [u8], start: Int) -> Int? {
 // Where the size that opens here ends, and any spaces or tabs after it. What follows a ] in a
 // string isn't code.
 spec fn after_size(text: [u8], open: Int) -> Int? {
+  opaque
+
   require 0 <= open <= text.size
+
+  claim if result is some(next) { open < next <= text.size }
 
   close = close_of(text, open)
   if text.get(close) != ']' or syntax.is_in_string(text, close) { return none }
@@ -111,6 +115,8 @@ pub fn Declarations.of(text: [u8], strings: BitSet, language: Language) -> Decla
   types = Sieve.of_words(language.position_types)
   candidates = types.starts_in(text).list()
   for done, start in candidates {
+    invariant sizes.is_right(text) and found.have_whole_lists(text, language)
+
     // What's been found is just what the candidates so far declare.
     invariant found.own_their_bare_words(text) and every at: Int {
       found.starts.has(at) == any i in 0..done { declares(text, candidates[i], at, language) }
@@ -126,6 +132,7 @@ pub fn Declarations.of(text: [u8], strings: BitSet, language: Language) -> Decla
     }
 
     if is_type { found.add_list(text, first, language, strings, edit sizes) }
+    proof lists_are_whole(text, first, language)
   }
 
   proof candidates_declare_all(found, types, candidates, text, language)
@@ -141,6 +148,10 @@ fn Declarations.add_list(
   strings: BitSet,
   edit sizes: SizeReader,
 ) {
+  proved require every at: Int { strings.has(at) == syntax.is_in_string(text, at) }
+  proved require sizes.is_right(text) and @have_whole_lists(text, language)
+
+  claim sizes.is_right(text)
   claim every at: Int {
     @starts.has(at) == ((old self).starts.has(at) or is_in_list(text, first, at, language))
   }
@@ -149,6 +160,15 @@ fn Declarations.add_list(
 
   var start = first
   loop {
+    invariant sizes.is_right(text)
+    invariant every at: Int {
+      if @starts.has(at) { (old self).starts.has(at) or at < start }
+    }
+
+    invariant every at: Int {
+      if (old self).starts.has(at) { @starts.has(at) }
+    }
+
     invariant if (old self).own_their_bare_words(text) { @own_their_bare_words(text) }
     invariant every at: Int {
       (@starts.has(at) or is_in_list(text, start, at, language))
@@ -163,7 +183,11 @@ fn Declarations.add_list(
     if not is_given_value(text, end) { @own.add(text[start..end]) }
 
     if language is not :krl { return }
-    comma = sizes.skip(text, text.skip(end, blanks), strings) else return
+    after = text.skip(end, blanks)
+    prove after == after_word(text, start)
+    comma = sizes.skip(text, after, strings) else return
+    prove after_comma(text, start)
+      == if text.get(comma) == ',' { some(text.skip(comma + 1, blanks)) } else { none }
     if text.get(comma) != ',' { return }
     start = text.skip(comma + 1, blanks)
   }
@@ -175,13 +199,24 @@ type SizeReader { line_end: u8, open: Size = 0, close: Size = 0 }
 // Skips any size that opens here, and the spaces or tabs after it. Returns none if code doesn't
 // close it on its line.
 inline fn SizeReader.skip(edit self, text: [u8], at: Size, strings: BitSet) -> Size? {
+  proved require every other: Int { strings.has(other) == syntax.is_in_string(text, other) }
+  proved require @is_right(text) and at <= text.size
+
+  claim @is_right(text)
+  claim if text.get(at) == '[' { result == after_size(text, at) } else { result == at }
+
   if text.get(at) != '[' { return at }
   if not @open <= at < @close { (@open, @close) = (at, find_close(text, at, @line_end)) }
+  proof close_is_next(text, at, @close)
   if text.get(@close) != ']' or strings.has(@close) { return none }
   text.skip(@close + 1, blanks)
 }
 
 fn find_close(text: [u8], open: Size, line_end: u8) -> Size {
+  proved require line_end == line_end_of(text) and open <= text.size
+
+  claim is_next_close(text, open, result)
+
   size = text[open..].find_where(byte => byte == ']' or byte == line_end) else return text.size
   open + size
 }

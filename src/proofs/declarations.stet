@@ -56,14 +56,56 @@ proof fn candidates_declare_all(
 proof fn list_goes_on(text: [u8], first: Int, language: Language) {
   require is_in_word(text, first)
 
-  spec comma = text.skip(text.skip(first, name_bytes), blanks)
   claim every at: Int {
     is_in_list(text, first, at, language)
       == (at == first
         or (language is :krl
-          and text.get(comma) == ','
-          and is_in_list(text, text.skip(comma + 1, blanks), at, language)))
+          and after_comma(text, first) is some(next)
+          and is_in_list(text, next, at, language)))
   } by {
     unfold is_in_list(text, first, at, language)
   }
+}
+
+// Each word that's been found has the rest of its list with it.
+spec fn Declarations.have_whole_lists(self, text: [u8], language: Language) -> Bool {
+  every word: Int {
+    every at: Int {
+      if @starts.has(word) and is_in_list(text, word, at, language) { @starts.has(at) }
+    }
+  }
+}
+
+proof fn lists_are_whole(text: [u8], first: Int, language: Language) {
+  decreases max(text.size - first, 0)
+  claim every word: Int {
+    every at: Int {
+      if is_in_list(text, first, word, language) and is_in_list(text, word, at, language) {
+        is_in_list(text, first, at, language)
+      }
+    }
+  }
+
+  if is_in_word(text, first) {
+    list_goes_on(text, first, language)
+    if after_comma(text, first) is some(next) { lists_are_whole(text, next, language) }
+  }
+}
+
+spec fn is_next_close(text: [u8], open: Int, close: Int) -> Bool {
+  0 <= open <= close <= text.size
+    and (close == text.size or text[close] == ']' or text[close] == line_end_of(text))
+    and every at in open..close { text[at] != ']' and text[at] != line_end_of(text) }
+}
+
+spec fn SizeReader.is_right(self, text: [u8]) -> Bool {
+  @line_end == line_end_of(text) and (@close <= @open or is_next_close(text, @open, @close))
+}
+
+proof fn close_is_next(text: [u8], open: Int, close: Int) {
+  require is_next_close(text, open, close)
+  decreases close - open
+  claim close_of(text, open) == close
+
+  if open < close { close_is_next(text, open + 1, close) }
 }
