@@ -279,6 +279,59 @@ pub proof fn missing_names_are_absent(audit: Audit) {
   }
 }
 
+// An ignored word is never reported as missing.
+pub proof fn ignored_words_are_not_missing(audit: Audit) {
+  require audit.has_own_batches
+  claim every name, _ in audit.missing { not audit.vocabulary.ignores(name) } by {
+    missing_name_is_in_a_job(audit, name)
+  }
+}
+
+// These audits are of the same table and jobs, and differ at most in the words that they ignore.
+pub spec fn differ_only_in_patterns(a: Audit, b: Audit) -> Bool {
+  a.has_own_batches
+    and b.has_own_batches
+    and identical(a.table, b.table)
+    and a.jobs == b.jobs
+    and b.vocabulary == Vocabulary { ..a.vocabulary, patterns: b.vocabulary.patterns }
+}
+
+// Whatever is ignored, even its own name, a position is used or not alike, at the same lines.
+pub proof fn ignoring_keeps_uses(a: Audit, b: Audit, row: Int, place: Place) {
+  require differ_only_in_patterns(a, b), 0 <= row < a.table.rows.size
+
+  spec id = a.table.ids[row]
+  claim a.used.contains(id) == b.used.contains(id)
+  claim has_use(a.flagged, id, place) == has_use(b.flagged, id, place)
+
+  uses_are_whole_names(a, row)
+  uses_are_whole_names(b, row)
+  if has_use(a.flagged, id, place) { use_is_in_both(a, b, id, place) }
+  if has_use(b.flagged, id, place) { use_is_in_both(b, a, id, place) }
+}
+
+// A word that neither audit ignores is missing from both or from neither, at the same lines.
+pub proof fn ignoring_keeps_other_words(a: Audit, b: Audit, name: Text) {
+  require differ_only_in_patterns(a, b)
+  require not a.vocabulary.ignores(name), not b.vocabulary.ignores(name)
+
+  claim a.missing.has(name) == b.missing.has(name)
+  claim every place: Place {
+    has_missing(a.missing, name, place) == has_missing(b.missing, name, place)
+  }
+
+  missing_name_is_in_both(a, b, name)
+  missing_name_is_in_both(b, a, name)
+}
+
+pub spec fn has_use(flagged: Map<Id, Entry>, id: Id, place: Place) -> Bool {
+  flagged.get(id) is some(entry) and entry.places.added.has(place)
+}
+
+pub spec fn has_missing(missing: Map<Text, Places>, name: Text, place: Place) -> Bool {
+  missing.get(name) is some(places) and places.added.has(place)
+}
+
 pub spec fn lists(places: Places, job: Job, at: Int) -> Bool {
   any place in places.added { job.is_place_of(place, at) }
 }

@@ -30,10 +30,25 @@ pub type IgnoredWords {
   prefixes: Set<List<u8>> = Set(),
   prefix_sizes: List<Size> = [],
 }
+  claim every prefix in @prefixes { @prefix_sizes.has(prefix.size) }
+
+pub spec fn IgnoredWords.cover(self, word: [u8]) -> Bool {
+  opaque
+
+  @words.has(word) or any prefix in @prefixes { prefix.is_prefix_of(word) }
+}
 
 pub fn IgnoredWords.of(patterns: [Pattern], ignores_case: Bool) -> IgnoredWords {
+  claim every word: List<u8> {
+    result.cover(word) == any_covers(patterns, ignores_case, word)
+  }
+
   var ignored = IgnoredWords {}
-  for pattern in patterns {
+  for done, pattern in patterns {
+    invariant every word: List<u8> {
+      ignored.cover(word) == any_covers(patterns[..done], ignores_case, word)
+    }
+
     ignored.add(if ignores_case { pattern.bytes.lower_ascii() } else { copy pattern.bytes })
   }
 
@@ -41,6 +56,10 @@ pub fn IgnoredWords.of(patterns: [Pattern], ignores_case: Bool) -> IgnoredWords 
 }
 
 fn IgnoredWords.add(edit self, pattern: [u8]) {
+  claim every word: List<u8> {
+    @cover(word) == ((old self).cover(word) or covers(pattern, word))
+  }
+
   if pattern.strip_suffix("*") is some(prefix) {
     @prefixes.add(prefix)
     @prefix_sizes.push_unique(prefix.size)
@@ -51,6 +70,8 @@ fn IgnoredWords.add(edit self, pattern: [u8]) {
 
 // If case is ignored, the word has to be in lower case.
 pub inline fn IgnoredWords.has(self, word: [u8]) -> Bool {
+  claim result == @cover(word)
+
   // Even an empty set would hash the word, and most runs ignore nothing.
   (@words.size > 0 and @words.has(word))
     or @prefix_sizes.any(size => size <= word.size and @prefixes.has(word[..size]))

@@ -91,8 +91,11 @@ fn run(options: Options) -> Bool {
       and any tables.read_limits(_) returned limits { limits == audit.limits }
   }
 
-  // The jobs are read in the language that was given.
-  claim before add_jobs(audit, _, _, _) { audit.vocabulary.language == options.language }
+  // The jobs are read in the language that was given, and just the words that were given are
+  // ignored.
+  claim before add_jobs(audit, _, _, _) {
+    audit.vocabulary.language == options.language and audit.vocabulary.patterns == options.ignored
+  }
 
   // There's no verdict if the tolerance, a table or a job was refused.
   claim if succeeds {

@@ -1,5 +1,6 @@
 // What counts as a reference, a word at a time. Only claims use this, so none of it is built.
 import ./declarations
+import ./ignored { Pattern }
 import ./languages { Language }
 import ./moves
 import ./name_set { Id, NameList }
@@ -16,10 +17,15 @@ pub spec fn Job.is_place_of(self, place: Place, at: Int) -> Bool {
   place.job == @index and place.line == line_of(@text, at)
 }
 
-// The table's names, the instructions that are followed by a name, and the jobs' language. With a
-// language, the names are in lower case, and the instructions are those that it doesn't have
-// itself.
-pub spec data Vocabulary { names: NameList, instructions: List<Name>, language: Language? }
+// The table's names, the instructions that are followed by a name, the jobs' language, and what
+// --ignore was given. With a language, the names are in lower case, and the instructions are those
+// that it doesn't have itself.
+pub spec data Vocabulary {
+  names: NameList,
+  instructions: List<Name>,
+  language: Language?,
+  patterns: List<Pattern>,
+}
 
 pub spec fn Vocabulary.has_names_of(self, table: NameList) -> Bool {
   if @language is none { @names == table } else { @names.is_lower_case_of(table) }
@@ -46,12 +52,17 @@ pub spec fn Vocabulary.is_use(self, text: [u8], at: Int, id: Int) -> Bool {
   @is_mention(text, at) and @names.has_name(id, word_at(text, at))
 }
 
-// The whole word at `at` isn't in the table, but is numbered like a name there, or a move goes to
-// it. With a language, it's also in code, and isn't the job's own variable.
+// With a language, case doesn't matter.
+pub spec fn Vocabulary.ignores(self, word: [u8]) -> Bool {
+  ignored.any_covers(@patterns, @language is not none, word)
+}
+
+// The whole word at `at` isn't in the table or ignored, but is numbered like a name there, or a
+// move goes to it. With a language, it's also in code, and isn't the job's own variable.
 pub spec fn Vocabulary.is_missing(self, text: [u8], at: Int) -> Bool {
   word = word_at(text, at)
   is_numbered = has_number(word) and is_series_in(series_of(word), @names)
-  @is_mention(text, at) and not @names.has_word(word) and match @language {
+  @is_mention(text, at) and not @names.has_word(word) and not @ignores(word) and match @language {
     none => is_numbered or moves.goes_to(text, at, at + word.size, @instructions)
     some(language) => (is_numbered or points.is_named(text, at, language, @instructions))
       and not syntax.is_in_string(text, at)

@@ -83,13 +83,20 @@ pub type Finder {
   // These are never missing. A name in the table is a use even so, or a flagged pose could be
   // hidden.
   ignored: IgnoredWords,
+  patterns: ProofOnly<List<Pattern>>,
 }
   claim are_all_series(@series, @names.list)
     and sifts_for(@sieve, @names.list, @series, @instructions)
   claim @vocabulary().has_names_of(@table_names())
+  claim every word: List<u8> { @ignored.cover(word) == @vocabulary().ignores(word) }
 
 pub spec fn Finder.vocabulary(self) -> Vocabulary {
-  Vocabulary { names: @names.list, instructions: @instructions, language: @language }
+  Vocabulary {
+    names: @names.list,
+    instructions: @instructions,
+    language: @language,
+    patterns: @patterns,
+  }
 }
 
 pub fn Finder.table_names(self) -> read NameList {
@@ -103,6 +110,7 @@ pub fn Finder.new(
   patterns: [Pattern] = [],
 ) -> Finder {
   claim result.table_names() == table.list and result.vocabulary().language == language
+  claim result.vocabulary().patterns == patterns
   claim result.vocabulary().instructions
     == if language is none { moves.built_in + extra_moves } else { extra_moves }
 
@@ -127,6 +135,7 @@ pub fn Finder.new(
     language,
     spelled_names,
     ignored,
+    patterns: proof_only(patterns),
   }
 }
 

@@ -12,14 +12,6 @@ spec fn have_same_findings(a: Map<Id, Entry>, b: Map<Id, Entry>) -> Bool {
   every id: Id { has_same_findings(a.get(id), b.get(id)) }
 }
 
-spec fn has_use(flagged: Map<Id, Entry>, id: Id, place: Place) -> Bool {
-  flagged.get(id) is some(entry) and entry.places.added.has(place)
-}
-
-spec fn has_missing(missing: Map<Text, Places>, name: Text, place: Place) -> Bool {
-  missing.get(name) is some(places) and places.added.has(place)
-}
-
 spec fn all_have_places(missing: Map<Text, Places>) -> Bool {
   every _, places in missing { places.added.size > 0 }
 }
@@ -230,5 +222,55 @@ proof fn verdict_is_right(audit: Audit) {
       row_has_its_id(audit, row)
       uses_are_whole_names(audit, row)
     }
+  }
+}
+
+proof fn use_is_in_both(a: Audit, b: Audit, id: Id, place: Place) {
+  require differ_only_in_patterns(a, b), has_use(a.flagged, id, place)
+  claim has_use(b.flagged, id, place)
+
+  prove a.vocabulary.is_used_in(a.jobs, id, place)
+  prove b.flagged.has(id)
+  prove every job in b.jobs {
+    every at in 0..job.text.size {
+      if a.vocabulary.is_use(job.text, at, id) and job.is_place_of(place, at) {
+        has_use(b.flagged, id, place)
+      }
+    }
+  } by {
+    unfold cover(b.used, b.flagged, b.missing, b.vocabulary, job, at)
+  }
+}
+
+proof fn missing_name_is_in_both(a: Audit, b: Audit, name: Text) {
+  require differ_only_in_patterns(a, b), not b.vocabulary.ignores(name)
+  claim every place: Place {
+    if has_missing(a.missing, name, place) { has_missing(b.missing, name, place) }
+  } by {
+    missing_line_is_in_both(a, b, name, place)
+  }
+
+  claim if a.missing.has(name) { b.missing.has(name) }
+
+  if a.missing.get(name) is some(places) { missing_line_is_in_both(a, b, name, places.added[0]) }
+}
+
+proof fn missing_line_is_in_both(a: Audit, b: Audit, name: Text, place: Place) {
+  require differ_only_in_patterns(a, b),
+    not b.vocabulary.ignores(name),
+    has_missing(a.missing, name, place)
+  claim has_missing(b.missing, name, place)
+
+  prove a.vocabulary.is_missing_in(a.jobs, name, place)
+  prove every job in b.jobs {
+    every at in 0..job.text.size {
+      if a.vocabulary.is_missing(job.text, at)
+          and word_at(job.text, at) == name
+          and job.is_place_of(place, at) {
+        has_missing(b.missing, name, place)
+      }
+    }
+  } by {
+    unfold cover(b.used, b.flagged, b.missing, b.vocabulary, job, at)
   }
 }
