@@ -282,9 +282,7 @@ pub proof fn missing_names_are_absent(audit: Audit) {
 // An ignored word is never reported as missing.
 pub proof fn ignored_words_are_not_missing(audit: Audit) {
   require audit.has_own_batches
-  claim every name, _ in audit.missing { not audit.vocabulary.ignores(name) } by {
-    missing_name_is_in_a_job(audit, name)
-  }
+  claim every name, _ in audit.missing { not audit.vocabulary.ignores(name) }
 }
 
 // These audits are of the same table and jobs, and differ at most in the words that they ignore.
@@ -306,6 +304,8 @@ pub proof fn ignoring_keeps_uses(a: Audit, b: Audit, row: Int, place: Place) {
 
   uses_are_whole_names(a, row)
   uses_are_whole_names(b, row)
+
+  // A line that either audit lists is in the jobs, so the other can't have overlooked it.
   if has_use(a.flagged, id, place) { use_is_in_both(a, b, id, place) }
   if has_use(b.flagged, id, place) { use_is_in_both(b, a, id, place) }
 }

@@ -51,7 +51,6 @@ simd fn Finder.scan_in_language(
     end = sieve.word_end(text, start)
     word = text[start..end]
     prove starts_word(text, start) and word == word_at(text, start) and padded[start..end] == word
-    proof names.word_is_whole(text, start)
     spec before = found
     if layout.declarations.starts.has(start) {
       // It isn't a reference.

@@ -44,11 +44,7 @@ pub fn IgnoredWords.of(patterns: [Pattern], ignores_case: Bool) -> IgnoredWords 
   }
 
   var ignored = IgnoredWords {}
-  for done, pattern in patterns {
-    invariant every word: List<u8> {
-      ignored.cover(word) == any_covers(patterns[..done], ignores_case, word)
-    }
-
+  for pattern in patterns {
     ignored.add(if ignores_case { pattern.bytes.lower_ascii() } else { copy pattern.bytes })
   }
 

@@ -207,7 +207,6 @@ proof fn verdict_is_right(audit: Audit) {
     prove every name, _ in audit.missing { false } by { missing_name_is_in_a_job(audit, name) }
     prove every id, _ in audit.flagged { not audit.used.contains(id) } by {
       if audit.table.ids.find_where(each => each == id) is some(row) {
-        row_has_its_id(audit, row)
         uses_are_whole_names(audit, row)
       }
     }
@@ -230,7 +229,6 @@ proof fn use_is_in_both(a: Audit, b: Audit, id: Id, place: Place) {
   claim has_use(b.flagged, id, place)
 
   prove a.vocabulary.is_used_in(a.jobs, id, place)
-  prove b.flagged.has(id)
   prove every job in b.jobs {
     every at in 0..job.text.size {
       if a.vocabulary.is_use(job.text, at, id) and job.is_place_of(place, at) {
@@ -246,8 +244,6 @@ proof fn missing_name_is_in_both(a: Audit, b: Audit, name: Text) {
   require differ_only_in_patterns(a, b), not b.vocabulary.ignores(name)
   claim every place: Place {
     if has_missing(a.missing, name, place) { has_missing(b.missing, name, place) }
-  } by {
-    missing_line_is_in_both(a, b, name, place)
   }
 
   claim if a.missing.has(name) { b.missing.has(name) }

@@ -62,8 +62,6 @@ proof fn list_goes_on(text: [u8], first: Int, language: Language) {
         or (language is :krl
           and after_comma(text, first) is some(next)
           and is_in_list(text, next, at, language)))
-  } by {
-    unfold is_in_list(text, first, at, language)
   }
 }
 
@@ -87,7 +85,6 @@ proof fn lists_are_whole(text: [u8], first: Int, language: Language) {
   }
 
   if is_in_word(text, first) {
-    list_goes_on(text, first, language)
     if after_comma(text, first) is some(next) { lists_are_whole(text, next, language) }
   }
 }
