@@ -39,7 +39,7 @@ With a language:
 - `--language` takes just `rapid` or `krl`, in lower case.
 - Whatever isn't visible ASCII counts as white space, such as a no-break space. Only spaces and tabs can part the words of a declaration.
 - The `:=` or `=` that gives a declared word its value may be on a later line.
-- An array's size doesn't end a KRL list of declared words. A word has at most one size, so `A[3][2]` ends its list. So does a size whose `]` is in a string, since what follows it isn't code. A `]` in a comment doesn't count.
+- A word in a KRL list has at most one size, so `A[3][2]` ends its list. So does a size whose `]` is in a string, since what follows it isn't code. A `]` in a comment doesn't count.
 - A word with a size is the job's own variable even if `=` follows the size. The words in a size are read as any other code is.
 - A KRL line's first word is its first outside strings, whatever marks come before it.
 - Each move is read by itself, so one that lacks its `;` doesn't hide the next. The last may end with the job.

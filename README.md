@@ -49,7 +49,7 @@ Any other word is reported as missing if either of these holds:
   - one of `; ! / ) : $ * \ [ { = .` comes between the instruction and the word, as in `PTP $POS_ACT`
   - a `#` comes between them and doesn't touch the word, as in `movej(  # comment`.
 
-So `CALL TRAY` isn't reported when the table has no TRAY, unless you pass `--move CALL`. Nor is it in `MOVC P12, TRAY`, `MoveL Offs(TRAY, …)` or `MoveL \Conc, TRAY`, since only a move's first word counts. A job's own variable or keyword is reported if it meets either rule, as TO is in `MOVE TO HOME`.
+So `CALL TRAY` isn't reported when the table has no TRAY, unless you pass `--move CALL`. Nor is it in `MOVC P12, TRAY`, `MoveL Offs(TRAY, …)` or `MoveL \Conc, TRAY`, since only a move's first word counts. A job's own variable or keyword is reported if it meets either rule, as TO is in `MOVE TO HOME`, unless you pass `--ignore TO` (see [Working variables](#working-variables)).
 
 ## RAPID and KRL
 `--language rapid` or `--language krl` reads all of a run's jobs by that language's rules. With the table above, this RAPID job uses P12 and doesn't use P124, and only pEnd is missing:
@@ -88,14 +88,25 @@ END
 
 - **Comments and strings.** A comment runs from its mark to the line's end, and counts as white space. A string runs from `"` to the next `"` or the line's end. Neither begins inside the other. In a string, a table's name is a use, but nothing is missing. The rest is code.
 - **Case** is ignored. The report spells a position as the table does, and a missing name as it's first reported. A table is refused if two of its names differ only in case.
-- **Declarations.** A word in code is declared if just spaces or tabs part it from a position type before it. In KRL, so is each further word that's joined on by commas. It isn't a reference there, so a position that's only declared is unused. Unless `:=` or `=` comes next, it's the job's own variable, and is never missing in that job.
+- **Declarations.** A word in code is declared if just spaces or tabs part it from a position type before it. In KRL, so is each further word that's joined on by commas, even after an array's size, so `DECL E6POS A[3,2], B` declares A and B. A size runs from a `[` after the word and any spaces or tabs, to that line's next `]`. Without that `]`, the list ends. A declared word isn't a reference there, so a position that's only declared is unused. Unless `:=` or `=` comes next, it's the job's own variable, and is never missing in that job.
 - **Moves** are found only in code, and `--move WORD` adds one with one point. A RAPID move may stand anywhere, and ends at `;`. A KRL move is its line's first word, and ends with the line. Commas outside all `()`, `[]` and `{}` part a move's arguments. Its points are the first one or two that don't begin with `\`.
 - **A point names the word that it begins with,** inside any `Offs(` and `RelTool(`. It names nothing if that word begins with a digit, or if `(`, `[`, `{`, `.` or `:=` comes next, after any white space.
-- **A word in code that the table lacks is missing** if a point names it or it's numbered like a name in the table, unless it's declared there or is the job's own. It's reported at its own line.
+- **A word in code that the table lacks is missing** if a point names it or it's numbered like a name in the table, unless it's declared there, is the job's own or is ignored. It's reported at its own line.
 
-There are two limits:
+There are three limits:
 - Nothing checks that a job is in the language given.
-- A working variable that's declared with a value, or in another file, is reported as missing.
+- In a job that has an LF, a lone CR doesn't end a comment. So with mixed line ends, a comment hides everything up to the next LF.
+- A working variable that's declared with a value, or in another file, is reported as missing, unless you pass it to `--ignore`.
+
+## Working variables
+`--ignore WORD` passes over a word in every job, so it's neither reported as missing nor counted among the references. It may be given many times, with or without a language. This job works out pCalc as it runs, and takes pTmp1 from another module. It passes with both ignored:
+
+    tmp/posaudit -p demo/positions.csv -l demo/limits.csv -t 2 --language rapid --ignore pCalc --ignore 'pTmp*' demo/pallet.mod
+
+- **WORD** is spelled as a position's name is, and covers just that whole word. With one `*` at its end, it covers each word that begins that way, so `pTmp*` covers pTmp and pTmp12, but not xpTmp. Any other WORD is refused, including `*` alone. It's fine if one is repeated or covers nothing.
+- **Case** matters without a language, and doesn't with one.
+- **Moves and declarations are read as before.** With pCalc ignored, `MoveC pCalc, pEnd` still has pEnd checked. With TO ignored, `MOVE TO TRAY` doesn't go to TRAY.
+- **A name in the table is never passed over.** It's still a use, and is listed and counted, so `--ignore 'P1*'` can't hide a move to a P124 that's out of limits.
 
 ## What's proved and what's tested
 These are proved, for any rows of the table and any bytes in the jobs:
@@ -103,7 +114,8 @@ These are proved, for any rows of the table and any bytes in the jobs:
 - **Limits and singularity.** A pose is marked out of limits if and only if some joint is outside its inclusive range, and near a singularity exactly when the absolute value of joint 5 is at most the tolerance. This covers every row, including those that the quick reading to eight decimal places passes. A marked pose keeps its own name, and just the offending joints, with their angles as they were written.
 - **Whole names.** A position counts as used if and only if a job has its name as a whole word. With a language, that's in any case, outside comments and other than where it's declared. A marked pose lists each job and line that has it, and no others.
 - **Comments.** With a language, names are sought in the job with its comments taken out. That text is the same whatever a comment says, and its lines keep their numbers.
-- **Missing names.** A name is missing only if no row has it. With a language, that's in any case. Each word that meets the rules above is listed with its job and line, and no other word is. A misspelled name that meets none of them passes unnoticed. In RAPID and KRL, finding the words that moves name is only tested.
+- **Missing names.** A name is missing only if no row has it. With a language, that's in any case. Each word that meets the rules above, and isn't ignored, is listed with its job and line, and no other word is. A misspelled name that meets none of them passes unnoticed. In RAPID and KRL, finding the words that moves name is only tested.
+- **Ignored words.** A word that `--ignore` covers is never missing. For any other word, the option changes neither whether it's missing nor at which lines. It never changes whether a position in the table is used, or which lines are listed for it.
 - **The exit code.** Once the command line is accepted, 0 means that no job has a missing name or uses a marked pose, and 1 means that one does. Either way, every job that was given was read and scanned.
 - **Stray files.** No file that's empty or begins as a report does is scanned as a job, and nor is one that was found to be a position table. Telling a table by its headings is only tested.
 
@@ -111,12 +123,12 @@ The proofs stop at these, which are only tested:
 - **Getting from the files to the rows and the limits.** The quick reader is proved to take each line of a piece of the table as one row, unless it's an empty row, and to take each name and angle from that line, in the column with its heading. Reading the headings, cutting the file into pieces and handing each one on, and refusing bad CSV aren't proved. Nor is the slower reader, which takes the limits, and any table that the quick one gives up on. The two are compared on generated and damaged tables. Getting the tolerance from the command line is only tested too.
 - **RAPID's and KRL's moves.** The claims take the words that points name as they were found. Those are compared with a plain reading of the rules.
 - **The report.** Its wording, its order, its counts and the case that it gives a missing name aren't proved, and nor is writing out the marked poses, the missing names and the unused positions. Whole runs are compared with a plain model.
-- **What's refused.** It's only tested that other bad input is noticed, and that good input gets a verdict at all.
+- **What's refused.** It's only tested that other bad input is noticed, such as a bad WORD for `--ignore`, and that good input gets a verdict at all.
 - **The lists that the claims share with the code:** the bytes that make a word, the move instructions including those from `--move`, each language's comment mark and position types, what's white space, and the characters that may come before a move, or between it and its word.
 
-Tests audit 20,000 positions and 2 million lines of jobs, with no language and with each. Indexes and arithmetic that aren't proved safe are checked at run time, and so is the order in which jobs are added. If such a check fails, the run ends with 101.
+Tests audit 20,000 positions and 2 million lines of jobs, with no language and with each, and 2 million lines with 20,000 ignored words. Indexes and arithmetic that aren't proved safe are checked at run time, and so is the order in which jobs are added. If such a check fails, the run ends with 101.
 
-To read the claims, start with src/audit.stet and src/main.stet. Their terms are defined in src/number.stet, src/arm.stet, src/names.stet and src/mentions.stet, and for a language in src/syntax.stet and src/declarations.stet. src/proofs/ has only the steps on the way.
+To read the claims, start with src/audit.stet and src/main.stet. Their terms are defined in src/number.stet, src/arm.stet, src/names.stet, src/ignored.stet and src/mentions.stet, and for a language in src/syntax.stet and src/declarations.stet. src/proofs/ has only the steps on the way.
 
 ## Speed
 `bench/plant.py` writes a plant to time it on. On four cores, with the files in the system's cache:
