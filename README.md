@@ -109,22 +109,24 @@ There are three limits:
 - **A name in the table is never passed over.** It's still a use, and is listed and counted, so `--ignore 'P1*'` can't hide a move to a P124 that's out of limits.
 
 ## What's proved and what's tested
-These are proved, for any rows of the table and any bytes in the jobs:
-- **Angles.** Each is read as exactly the number that it spells, and compared as that number.
-- **Limits and singularity.** A pose is marked out of limits if and only if some joint is outside its inclusive range, and near a singularity exactly when the absolute value of joint 5 is at most the tolerance. This covers every row, including those that the quick reading to eight decimal places passes. A marked pose keeps its own name, and just the offending joints, with their angles as they were written.
-- **Whole names.** A position counts as used if and only if a job has its name as a whole word. With a language, that's in any case, outside comments and other than where it's declared. A marked pose lists each job and line that has it, and no others.
-- **Comments.** With a language, names are sought in the job with its comments taken out. That text is the same whatever a comment says, and its lines keep their numbers.
-- **Missing names.** A name is missing only if no row has it. With a language, that's in any case. Each word that meets the rules above, and isn't ignored, is listed with its job and line, and no other word is. A misspelled name that meets none of them passes unnoticed. In RAPID and KRL, finding the words that moves name is only tested.
-- **Ignored words.** A word that `--ignore` covers is never missing. For any other word, the option changes neither whether it's missing nor at which lines. It never changes whether a position in the table is used, or which lines are listed for it.
-- **The exit code.** Once the command line is accepted, 0 means that no job has a missing name or uses a marked pose, and 1 means that one does. Either way, every job that was given was read and scanned.
-- **Stray files.** No file that's empty or begins as a report does is scanned as a job, and nor is one that was found to be a position table. Telling a table by its headings is only tested.
+These are proved of what the audit finds, for any rows of the table and any bytes in the jobs. Reading the CSV files and printing the report are mostly just tested, as the second list says.
+- **Angles.** Each is read as exactly the number that it spells, and compared without rounding.
+- **Limits and singularity.** A pose is flagged as out of limits if and only if some joint is outside its inclusive range. It's flagged as near a singularity exactly when the absolute value of joint 5 is at most the tolerance. Either way it has its own name, and just the offending joints, with their angles as they were written.
+- **Whole names.** A position counts as used if and only if a job has its name as a whole word. With a language, case is ignored, and a name doesn't count in a comment or where it's declared. A flagged pose has each job and line that uses it, and no others.
+- **Comments.** With a language, what a comment says never changes which names are found, or on which lines.
+- **Missing names.** A name is missing only if the table doesn't have it. With a language, case is ignored. Each word that the rules above call missing is found, with its job and line, and no other word is.
+- **Ignored words.** A word that `--ignore` covers is never missing. For any other word, the option changes neither whether it's missing nor at which lines. It never changes whether a position in the table is used, or on which lines.
+- **The exit code.** An audit exits with 0 only if no job has a missing name or uses a flagged pose, and with 1 only if one does. Either way, every job that was given was read and searched.
+- **Stray files.** A file that's empty, begins as a report does or is recognized as a position table is never audited as a job. Recognizing a table is only tested.
 
-The proofs stop at these, which are only tested:
-- **Getting from the files to the rows and the limits.** The quick reader is proved to take each line of a piece of the table as one row, unless it's an empty row, and to take each name and angle from that line, in the column with its heading. Reading the headings, cutting the file into pieces and handing each one on, and refusing bad CSV aren't proved. Nor is the slower reader, which takes the limits, and any table that the quick one gives up on. The two are compared on generated and damaged tables. Getting the tolerance from the command line is only tested too.
-- **RAPID's and KRL's moves.** The claims take the words that points name as they were found. Those are compared with a plain reading of the rules.
-- **The report.** Its wording, its order, its counts and the case that it gives a missing name aren't proved, and nor is writing out the marked poses, the missing names and the unused positions. Whole runs are compared with a plain model.
-- **What's refused.** It's only tested that other bad input is noticed, such as a bad WORD for `--ignore`, and that good input gets a verdict at all.
-- **The lists that the claims share with the code:** the bytes that make a word, the move instructions including those from `--move`, each language's comment mark and position types, what's white space, and the characters that may come before a move, or between it and its word.
+"Missing" means missing by the rules above. A misspelled name that meets none of them goes unnoticed, so an exit code of 0 doesn't prove that every name in a job exists.
+
+These are only tested:
+- **Reading the table, the limits and the tolerance.** One step is proved: in a plain table file, each line that isn't an empty row becomes one position, with its own name and angles. Reading the headings and dividing the file among the cores aren't proved. A table that comes through a pipe or is laid out unusually (see [Speed](#speed)) is read another way, which isn't proved either. The two ways are compared on generated and damaged tables.
+- **Finding the names that RAPID's and KRL's moves go to.** So with a language, it's only tested that a move to a missing name is noticed and fails the audit, unless that name is numbered like one in the table.
+- **Printing the report.** That covers the names and lines that it shows, their order and case, the counts, and the word PASSED or FAILED. Whole reports are compared with those of a simple model.
+- **What's refused.** It's only tested that other bad input is noticed, such as bad CSV or a bad WORD for `--ignore`, and that good input gets a verdict at all.
+- **The lists that the rules are built on.** The proofs use the same lists as the code, so they wouldn't catch a mistake in one. Those are the move instructions, including those from `--move`, each language's comment mark and position types, and the characters that make a word, are white space, or may come before a move or between it and its word.
 
 Tests audit 20,000 positions and 2 million lines of jobs, with no language and with each, and 2 million lines with 20,000 ignored words. Indexes and arithmetic that aren't proved safe are checked at run time, and so is the order in which jobs are added. If such a check fails, the run ends with 101.
 
