@@ -562,6 +562,17 @@ test "the command line needs a job and a tolerance" with scenarios {
   })
 }
 
+test "a second limits file or tolerance is refused, even with the same value" with scenarios {
+  with_cell(() => {
+    write_positions("HOME P124^")
+    write_file("wide", limits_csv.replace("110", "150"))
+    write_file("job", "MOVJ P124\n")
+    expect audit_jobs("-l wide job") == refusal("--limits was given more than once")
+    expect audit_jobs("--language rapid job --tolerance=2")
+      == refusal("--tolerance was given more than once")
+  })
+}
+
 type Degrees = Int where -3 <= it <= 4
 type Number = Int where 1 <= it <= 4
 
