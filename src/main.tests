@@ -573,6 +573,52 @@ test "a second limits file or tolerance is refused, even with the same value" wi
   })
 }
 
+table Option | letter: Str | values: [Str]          | may_repeat: Bool {
+  positions  | "p"         | ["table", "./table"]   | false
+  limits     | "l"         | ["limits", "./limits"] | false
+  tolerance  | "t"         | ["2", "0"]             | false
+  language   | ""          | ["rapid", "krl"]       | false
+  move       | "m"         | ["GO", "CALL"]         | true
+  ignore     | ""          | ["TO", "AT"]           | true
+}
+
+fn Option.any_spelling(self) -> Text {
+  value = sim.one_of(@values)
+  long: List<Text> = ["--{@name} {value}", "--{@name}={value}"]
+  sim.one_of(if @letter == "" { long } else { long + ["-{@letter} {value}", "-{@letter}{value}"] })
+}
+
+test "only --move and --ignore may be repeated, in any spelling or order" (
+  option: Option,
+  extra: Number,
+) with scenarios {
+  with_cell(() => {
+    var words: List<Text> = ["good"]
+    for given in Option.all[..] + List.filled(extra, option) {
+      words.insert(Sim.below(words.size + 1), given.any_spelling())
+    }
+
+    run = run_command(words.join(" "))
+    if option.may_repeat {
+      expect run.stdout.ends_with("PASSED: checked 5 positions, and 2 references in 1 job\n")
+    } else {
+      expect run == refusal("--{option.name} was given more than once")
+    }
+  })
+}
+
+test "--help lists just those options, and says which may be repeated" with scenarios {
+  with_cell(() => {
+    lines = run_command("--help").stdout.lines().filter(line => line.contains(" --"))
+    expect lines.size == Option.all.size + 1  // The other is --help itself.
+    for option in Option.all {
+      expect lines.any(line => {
+        line.contains(" --{option.name} ") and line.contains("can be repeated") == option.may_repeat
+      })
+    }
+  })
+}
+
 type Degrees = Int where -3 <= it <= 4
 type Number = Int where 1 <= it <= 4
 
