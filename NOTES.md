@@ -15,12 +15,14 @@
 9. With a language, what a comment says never changes the report. A file that's refused still gets none, even if its NUL byte or its table's headings are in a comment.
 10. An ignored word is never reported as missing.
 11. `--ignore` never changes which lines are listed for a word that it doesn't cover, or whether that word is missing or unused.
+12. No table, limits, tolerance or language that's given is silently dropped.
 
 ## Other rules
 - Without a language, case matters in a name, so `p12` is never taken for `P12`.
 - Every pose is checked and listed, and only those that a job uses fail the audit.
 - Joint 5 doesn't wrap, so 180 and 360 aren't taken for 0.
 - A file with a NUL byte is refused, since no name would be found in UTF-16 or in a compiled job.
+- A repeated option is refused before any file is read, and even if `--help` follows it.
 - A folder is refused as a job, and isn't searched.
 - A file with a table's headings is refused as a job even if it would be refused as a table too, as for a heading that's repeated or runs over two lines.
 - A job is empty only if it has no bytes, so one with just a byte-order mark is audited.

@@ -25,6 +25,8 @@ FAILED: checked 5 positions, and 7 references in 2 jobs
 
 It exits with 1 if a job uses a missing name or a pose that's out of limits or near a singularity, and otherwise with 0. If the audit can't be done, it says why and exits with 2.
 
+A run is refused if it has `--positions`, `--limits`, `--tolerance` or `--language` more than once, even with the same value. `--move` and `--ignore` may be repeated.
+
 ## The input
 - **The position table** is CSV with the columns `name`, `j1`, `j2` and so on. Other columns are ignored. A name has ASCII letters, digits and `_`, and doesn't begin with a digit.
 - **The limits** are CSV with the columns `joint`, `min` and `max`, and a row for each of the table's joints. There have to be at least five.

@@ -61,7 +61,14 @@ fn main() -> u8 {
     (result == 0) == (run returned true) and (result == 1) == (run returned false)
   }
 
-  options = cli.read<Options>("posaudit") catch e { return cli.report(e) }
+  options = cli.read<Options>("posaudit", reject_repeats: true) catch e {
+    if e.reason is :repeated {
+      return io.report(2, "posaudit: {e.name} was given more than once")
+    }
+
+    return cli.report(e)
+  }
+
   passes = run(options) catch failure {
     message = match failure {
       Refusal(refusal) => refusal.message

@@ -30,8 +30,8 @@ fn with_cell(scene: fn()) {
   scenarios.run(main, autostart: false, files: files.map(x => (x.0, x.1.bytes)), scene)
 }
 
-fn audit_jobs(arguments: Str) -> CommandResult {
-  run_command("-p table -l limits -t 2 {arguments}")
+fn audit_jobs(arguments: Str, tolerance: Str = "2") -> CommandResult {
+  run_command("-p table -l limits -t {tolerance} {arguments}")
 }
 
 fn refusal(message: Str) -> CommandResult {
@@ -77,9 +77,9 @@ test "only a flagged pose that a job uses fails the audit" with scenarios {
     expect audit_jobs("good").exit_code == 0
     expect audit_jobs("good").stdout
       .ends_with("PASSED: checked 5 positions, and 2 references in 1 job\n")
-    expect audit_jobs("good -t 2.001").exit_code == 1
+    expect audit_jobs("good", tolerance: "2.001").exit_code == 1
     write_file("spare", "MOVJ SPARE")
-    expect audit_jobs("spare -t 0").exit_code == 1
+    expect audit_jobs("spare", tolerance: "0").exit_code == 1
   })
 }
 
@@ -554,7 +554,7 @@ test "empty rows make no difference, except to a mistake's line" (count: Number)
 
 test "the command line needs a job and a tolerance" with scenarios {
   with_cell(() => {
-    expect audit_jobs("good -t {each("-1", "nan", "''")}")
+    expect audit_jobs("good", tolerance: each("-1", "nan", "''"))
       == refusal("--tolerance has to be a number, 0 or more")
     expect audit_jobs("").exit_code == 2
     expect run_command("-p table -l limits good").exit_code == 2
@@ -688,7 +688,7 @@ test "a whole run matches a plain model" (
       write_file("job{job}", if ends_with_blank_line { "{text}\n" } else { text })
     }
 
-    run = audit_jobs("job0 job1 -t {tolerance.abs()}")
+    run = audit_jobs("job0 job1", tolerance: "{tolerance.abs()}")
     if not ends_with_blank_line and jobs.find_where(lines => lines.is_empty()) is some(job) {
       expect run == refusal("job{job}: it's empty")
     } else {

@@ -43,7 +43,7 @@ ln positions.csv linked.job
 expect_exit 2 audit linked.job
 expect_text err 'the position table'
 
-audit_piped_table() { cat positions.csv | audit --positions /dev/stdin "$@"; }
+audit_piped_table() { cat positions.csv | "$PROGRAM" -p /dev/stdin -l limits.csv -t 1 "$@"; }
 expect_exit 1 audit_piped_table bad.job
 expect_text out 'bad.job:2'
 expect_exit 2 audit_piped_table /dev/stdin
