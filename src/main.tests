@@ -1253,3 +1253,46 @@ test "any other word to ignore is refused" with scenarios {
     expect run.exit_code == 2 and run.stdout == "" and run.stderr.contains("--ignore")
   })
 }
+
+const nothing_is_used = """
+  Missing from the table: 0
+  Out of limits: 1
+    P124: j2 is 150, outside -90 to 110
+      (no job uses it)
+  Near a wrist singularity (|j5| <= 2): 0
+  Unused positions: 2
+    HOME
+    P124
+  No references found: are these the right jobs, table and language?
+  """
+
+test "a run that finds no reference fails" with scenarios {
+  with_cell(() => {
+    write_positions("HOME P124^")
+    write_file("a.ls", "1:J P[124] 100% FINE ;\n")
+    write_file("b.ls", "\n")
+    stdout = "{nothing_is_used}\nFAILED: checked 2 positions, and 0 references in 2 jobs\n"
+    expect audit_jobs("a.ls b.ls") == CommandResult { exit_code: 1, stdout }
+  })
+}
+
+test "a run that finds only ignored words fails" with scenarios {
+  with_cell(() => {
+    write_positions("HOME P124^")
+    write_file("a.src", ";FOLD PTP P124\nPTP XP124\n;ENDFOLD\n")
+    stdout = "{nothing_is_used}\nFAILED: checked 2 positions, and 0 references in 1 job\n"
+    expect audit_jobs("--language krl --ignore 'XP*' a.src")
+      == CommandResult { exit_code: 1, stdout }
+  })
+}
+
+test "one reference in any job is enough to pass" with scenarios {
+  with_cell(() => {
+    write_file("one", "CALL HOME")
+    write_file("blank", "\n")
+    blanks = " blank".repeat(each(1, batch_count))
+    run = audit_jobs(each("one{blanks}", "{blanks} one"))
+    expect run.exit_code == 0
+      and run.stdout.contains("  SPARE\nPASSED: checked 5 positions, and 1 ")
+  })
+}
