@@ -412,10 +412,22 @@ pub fn Audit.spelling_of(self, missing: Str) -> Text { @spellings.get(missing) e
 pub fn Audit.passes(self) -> Bool {
   proved require @has_own_batches
 
-  claim result == @has_clean_jobs()
+  claim result == (@has_a_reference() and @has_clean_jobs())
 
   proof verdict_is_right(self)
   @missing.is_empty() and not @flagged.any((id, _) => @used.has(id))
+}
+
+// Some job has a missing name, or the name of a position in the table.
+pub spec fn Audit.has_a_reference(self) -> Bool {
+  opaque
+
+  any job in @jobs {
+    any at in 0..job.text.size {
+      @vocabulary.is_missing(job.text, at)
+        or any row in 0..@table.rows.size { @is_use_of(job, at, row) }
+    }
+  }
 }
 
 // No job has a missing name, or the name of a pose that's out of limits or near a singularity.

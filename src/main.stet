@@ -83,10 +83,11 @@ fn main() -> u8 {
 
 // Prints nothing until every file has been read, and returns whether the jobs pass.
 fn run(options: Options) -> Bool {
-  // The verdict is that of an audit of every job.
+  // The verdict is that of an audit of every job. It never passes without a reference.
   claim if succeeds {
     any add_jobs(_, _, _, _) returned audit {
-      result == audit.has_clean_jobs() and audit.jobs.size == options.jobs.size
+      result == (audit.has_a_reference() and audit.has_clean_jobs())
+        and audit.jobs.size == options.jobs.size
     }
   }
 

@@ -636,12 +636,15 @@ fn plain_places(jobs: [List<Number>], number: Int) -> Text {
   text
 }
 
+const no_references = "No references found: are these the right jobs, table and language?\n"
+
 // Works out a run from the spec's words, with integers, for joints that range from -2 to 3.
 fn plain_audit(poses: [[Degrees; 5]], jobs: [List<Number>], tolerance: Int) -> CommandResult {
   var missing = List<Text>(), outside = List<Text>(), near = List<Text>(), unused = List<Text>()
   if plain_places(jobs, 4) != "" { missing.push("  P1111\n{plain_places(jobs, 4)}") }
 
-  var is_failure = not missing.is_empty()
+  count = jobs.sum(lines => lines.size)
+  var is_failure = count == 0 or not missing.is_empty()
   for index, pose in poses {
     name = name_of(index + 1)
     places = plain_places(jobs, index + 1)
@@ -660,11 +663,12 @@ fn plain_audit(poses: [[Degrees; 5]], jobs: [List<Number>], tolerance: Int) -> C
     }
   }
 
-  references = jobs.sum(lines => lines.size).with_noun("reference", "references")
+  references = count.with_noun("reference", "references")
   stdout = "Missing from the table: {missing.size}\n{missing.join("")}"
     + "Out of limits: {outside.size}\n{outside.join("")}"
     + "Near a wrist singularity (|j5| <= {tolerance}): {near.size}\n{near.join("")}"
     + "Unused positions: {unused.size}\n{unused.join("")}"
+    + (if count == 0 { no_references } else { "" })
     + "{if is_failure { "FAILED" } else { "PASSED" }}: checked 3 positions, and {references} in 2 jobs\n"
   CommandResult { exit_code: if is_failure { 1 } else { 0 }, stdout }
 }
@@ -1071,9 +1075,10 @@ fn plain_audit_as(
   stdout = "Missing from the table: {absent.size}\n{absent.join("")}Out of limits: 0\n"
     + "Near a wrist singularity (|j5| <= 2): {near.size}\n{near.join("")}"
     + "Unused positions: {unused.size}\n{unused.join("")}"
-    + "{if count > 0 { "FAILED" } else { "PASSED" }}: checked {names.size} positions, "
+    + (if count == 0 { no_references } else { "" })
+    + "FAILED: checked {names.size} positions, "
     + "and {count.with_noun("reference", "references")} in {jobs.size} jobs\n"
-  CommandResult { exit_code: if count > 0 { 1 } else { 0 }, stdout }
+  CommandResult { exit_code: 1, stdout }
 }
 
 test "a whole run in a language matches a plain model" (language: Language, size: u8)
@@ -1263,7 +1268,6 @@ const nothing_is_used = """
   Unused positions: 2
     HOME
     P124
-  No references found: are these the right jobs, table and language?
   """
 
 test "a run that finds no reference fails" with scenarios {
@@ -1271,7 +1275,8 @@ test "a run that finds no reference fails" with scenarios {
     write_positions("HOME P124^")
     write_file("a.ls", "1:J P[124] 100% FINE ;\n")
     write_file("b.ls", "\n")
-    stdout = "{nothing_is_used}\nFAILED: checked 2 positions, and 0 references in 2 jobs\n"
+    stdout =
+      "{nothing_is_used}\n{no_references}FAILED: checked 2 positions, and 0 references in 2 jobs\n"
     expect audit_jobs("a.ls b.ls") == CommandResult { exit_code: 1, stdout }
   })
 }
@@ -1280,7 +1285,8 @@ test "a run that finds only ignored words fails" with scenarios {
   with_cell(() => {
     write_positions("HOME P124^")
     write_file("a.src", ";FOLD PTP P124\nPTP XP124\n;ENDFOLD\n")
-    stdout = "{nothing_is_used}\nFAILED: checked 2 positions, and 0 references in 1 job\n"
+    stdout =
+      "{nothing_is_used}\n{no_references}FAILED: checked 2 positions, and 0 references in 1 job\n"
     expect audit_jobs("--language krl --ignore 'XP*' a.src")
       == CommandResult { exit_code: 1, stdout }
   })
