@@ -16,10 +16,11 @@
 10. An ignored word is never reported as missing.
 11. `--ignore` never changes which lines are listed for a word that it doesn't cover, or whether that word is missing or unused.
 12. No table, limits, tolerance or language that's given is silently dropped.
+13. An audit never passes unless it found at least one reference.
 
 ## Other rules
 - Without a language, case matters in a name, so `p12` is never taken for `P12`.
-- Every pose is checked and listed, and only those that a job uses fail the audit.
+- Every pose is checked and listed, and a flagged one fails the audit only if a job uses it.
 - Joint 5 doesn't wrap, so 180 and 360 aren't taken for 0.
 - A file with a NUL byte is refused, since no name would be found in UTF-16 or in a compiled job.
 - A repeated option is refused before any file is read, and even if `--help` follows it.

@@ -23,7 +23,11 @@ Unused positions: 1
 FAILED: checked 5 positions, and 7 references in 2 jobs
 ```
 
-It exits with 1 if a job uses a missing name or a pose that's out of limits or near a singularity, and otherwise with 0. If the audit can't be done, it says why and exits with 2.
+It exits with 1 if a job uses a missing name or a pose that's out of limits or near a singularity. So it does if the whole run counts no references, and the report then has this line before its last:
+
+    No references found: are these the right jobs, table and language?
+
+Otherwise it exits with 0, even if some of the jobs have no reference. If the audit can't be done, it says why and exits with 2.
 
 A run is refused if it has `--positions`, `--limits`, `--tolerance` or `--language` more than once, even with the same value. `--move` and `--ignore` may be repeated.
 
@@ -118,7 +122,7 @@ These are proved of what the audit finds, for any rows of the table and any byte
 - **Comments.** With a language, what a comment says never changes which names are found, or on which lines.
 - **Missing names.** A name is missing only if the table doesn't have it. With a language, case is ignored. Each word that the rules above call missing is found, with its job and line, and no other word is.
 - **Ignored words.** A word that `--ignore` covers is never missing. For any other word, the option changes neither whether it's missing nor at which lines. It never changes whether a position in the table is used, or on which lines.
-- **The exit code.** An audit exits with 0 only if no job has a missing name or uses a flagged pose, and with 1 only if one does. Either way, every job that was given was read and searched.
+- **The exit code.** An audit exits with 0 only if some job uses a position, and no job has a missing name or uses a flagged pose. It exits with 1 only if that isn't so. Either way, every job that was given was read and searched.
 - **Stray files.** A file that's empty, begins as a report does or is recognized as a position table is never audited as a job. Recognizing a table is only tested.
 
 "Missing" means missing by the rules above. A misspelled name that meets none of them goes unnoticed, so an exit code of 0 doesn't prove that every name in a job exists.
@@ -126,7 +130,7 @@ These are proved of what the audit finds, for any rows of the table and any byte
 These are only tested:
 - **Reading the table, the limits and the tolerance.** One step is proved: in a plain table file, each line that isn't an empty row becomes one position, with its own name and angles. Reading the headings and dividing the file among the cores aren't proved. A table that comes through a pipe or is laid out unusually (see [Speed](#speed)) is read another way, which isn't proved either. The two ways are compared on generated and damaged tables.
 - **Finding the names that RAPID's and KRL's moves go to.** So with a language, it's only tested that a move to a missing name is noticed and fails the audit, unless that name is numbered like one in the table.
-- **Printing the report.** That covers the names and lines that it shows, their order and case, the counts, and the word PASSED or FAILED. Whole reports are compared with those of a simple model.
+- **Printing the report.** That covers the names and lines that it shows, their order and case, the counts, the line for no references, and the word PASSED or FAILED. Whole reports are compared with those of a simple model.
 - **What's refused.** It's only tested that other bad input is noticed, such as bad CSV or a bad WORD for `--ignore`, and that good input gets a verdict at all.
 - **The lists that the rules are built on.** The proofs use the same lists as the code, so they wouldn't catch a mistake in one. Those are the move instructions, including those from `--move`, each language's comment mark and position types, and the characters that make a word, are white space, or may come before a move or between it and its word.
 

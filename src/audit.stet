@@ -408,6 +408,15 @@ fn add_missing(edit missing: Map<Text, Places>, found: [Missing]) {
 // With a language, a missing name is kept in lower case, and is shown as it was first reported.
 pub fn Audit.spelling_of(self, missing: Str) -> Text { @spellings.get(missing) else missing }
 
+pub fn Audit.found_a_reference(self) -> Bool {
+  proved require @has_own_batches
+
+  claim result == @has_a_reference()
+
+  proof references_are_found(self)
+  not (@used.is_empty() and @missing.is_empty())
+}
+
 // A position that no job uses can't stop a changeover, whatever its pose.
 pub fn Audit.passes(self) -> Bool {
   proved require @has_own_batches
@@ -415,7 +424,7 @@ pub fn Audit.passes(self) -> Bool {
   claim result == (@has_a_reference() and @has_clean_jobs())
 
   proof verdict_is_right(self)
-  @missing.is_empty() and not @flagged.any((id, _) => @used.has(id))
+  @found_a_reference() and @missing.is_empty() and not @flagged.any((id, _) => @used.has(id))
 }
 
 // Some job has a missing name, or the name of a position in the table.

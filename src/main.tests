@@ -145,7 +145,7 @@ test "a misspelled name is reported whatever follows it, unless it's an expressi
 
 test "--move adds an instruction" with scenarios {
   with_cell(() => {
-    write_file("job", "approach TRAY")
+    write_file("job", "approach TRAY\nMOVJ HOME")
     expect audit_jobs("job").exit_code == 0
     expect audit_jobs("job --move APPROACH").stdout.contains("table: 1\n  TRAY\n    job:1\n")
     expect audit_jobs("job --move {each("''", "'GO TO'")}").exit_code == 2
@@ -297,7 +297,7 @@ test "a job that only looks like a report is audited" with scenarios {
       ),
     )
 
-    expect audit_jobs("job").exit_code == 0
+    expect audit_jobs("good job").exit_code == 0
   })
 }
 
@@ -1002,7 +1002,7 @@ test "a lone CR ends a comment only in a job that has no LF" with scenarios {
     (language, mark) = each(("rapid", "!"), ("krl", ";"))
     (ending, exit_code) = each(("\r", 1), ("\n", 0))
     write_file("job", "{mark} note\rx = P124{ending}")
-    expect audit_jobs("--language {language} job").exit_code == exit_code
+    expect audit_jobs("--language {language} good job").exit_code == exit_code
   })
 }
 

@@ -163,6 +163,14 @@ pub fn IdSet.has(self, id: Id) -> Bool {
   (@words[id / 64] >> (id % 64)) & 1 == 1
 }
 
+pub fn IdSet.is_empty(self) -> Bool {
+  claim result == every id: Id { not @contains(id) }
+
+  at = @words.find_where(word => word != 0) else return true
+  prove @contains(at * 64 + @words[at].trailing_zeros())
+  false
+}
+
 pub fn IdSet.count(self) -> Size { @words.sum(word => word.count_ones()) }
 
 // This takes no branch, so it suits a condition that's hard to predict.

@@ -57,6 +57,10 @@ pub fn write<E>(audit: Audit, names: NameList, jobs: JobLabels, send: fn([u8]) f
     end_line(edit out, send)
   })
 
+  if not audit.found_a_reference() {
+    out.extend("No references found: are these the right jobs, table and language?\n")
+  }
+
   out.extend(summary(audit, names.size, jobs.bounds.size - 1))
   send(out)
 }

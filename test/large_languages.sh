@@ -50,7 +50,7 @@ audit_as krl 'DECL E6POS %s={X 500, Y 0, Z 400}' '  CIRC {X 10, Y 20}, %s, CA 90
 awk 'BEGIN {
   for (n = 0; n < 500000; n++) printf "POS A["
   for (n = 0; n < 500000; n++) printf "], B["
-  print "], LAST\nPTP LAST"
+  print "], LAST\nPTP LAST\nPTP Pos1"
 }' > job
 "$PROGRAM" -p positions.csv -l limits.csv -t 1 --language krl job > out
-grep -qx 'PASSED: checked 20,000 positions, and 0 references in 1 job' out
+grep -qx 'PASSED: checked 20,000 positions, and 1 reference in 1 job' out

@@ -224,6 +224,32 @@ proof fn verdict_is_right(audit: Audit) {
   }
 }
 
+proof fn references_are_found(audit: Audit) {
+  require audit.has_own_batches
+
+  spec is_all_unused = every id: Id { not audit.used.contains(id) }
+  claim audit.has_a_reference() == (audit.missing.size > 0 or not is_all_unused)
+
+  if audit.has_a_reference() {
+    prove every row in 0..audit.table.rows.size {
+      if is_all_unused {
+        every job in audit.jobs {
+          every at in 0..job.text.size { not audit.is_use_of(job, at, row) }
+        }
+      }
+    } by {
+      uses_are_whole_names(audit, row)
+    }
+  } else {
+    prove every name, _ in audit.missing { false } by { missing_name_is_in_a_job(audit, name) }
+    prove every id: Id { not audit.used.contains(id) } by {
+      if audit.table.ids.find_where(each => each == id) is some(row) {
+        uses_are_whole_names(audit, row)
+      }
+    }
+  }
+}
+
 proof fn use_is_in_both(a: Audit, b: Audit, id: Id, place: Place) {
   require differ_only_in_patterns(a, b), has_use(a.flagged, id, place)
   claim has_use(b.flagged, id, place)
