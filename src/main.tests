@@ -911,6 +911,48 @@ test "each point of a RAPID move is checked, at its own line" with scenarios {
   })
 }
 
+test "RAPID's other moves are checked, and so are points that are given by name" with scenarios {
+  with_cell(() => {
+    write_positions("HOME P124^")
+    job = """
+      MoveLDO pGone,v100,z10,tGun,doGlue,1;
+      triggc \\Conc, pVia, Offs(pEnd,0,0,5), vSlow, gunOn, fine, tGun;
+      TriggJ HOME, vSlow, gunOn, fine, tGun;
+      MoveL \\ID:=nStep, ToPoint:=pGone, Speed:=vSlow;
+      MoveC CirPoint := RelTool(Point:=Offs(pArc,0,0,5),0,0,nLift), ToPoint ! the corner
+        := pCorner, Speed:=vSlow;
+      MoveL ToPoint:=CRobT(), Speed:=vSlow;
+      MoveL ToPoint:=pGrid\{2}, Speed:=vSlow;
+      """
+
+    write_file("a.mod", "{job}\n")
+    stdout = """
+      Missing from the table: 5
+        pGone
+          a.mod:1
+          a.mod:4
+        pVia
+          a.mod:2
+        pEnd
+          a.mod:2
+        pArc
+          a.mod:5
+        pCorner
+          a.mod:6
+      Out of limits: 1
+        P124: j2 is 150, outside -90 to 110
+          (no job uses it)
+      Near a wrist singularity (|j5| <= 2): 0
+      Unused positions: 1
+        P124
+      FAILED: checked 2 positions, and 7 references in 1 job
+      """
+
+    expect audit_jobs("--language rapid a.mod")
+      == CommandResult { exit_code: 1, stdout: "{stdout}\n" }
+  })
+}
+
 test "KRL has its own comments, declarations and moves" with scenarios {
   with_cell(() => {
     write_positions("XHOME XP1~ XP2 XP3^")
