@@ -75,12 +75,17 @@ fn is_size(tokens: [Token]) -> Bool {
     and tokens.count(token => token.text.has(']')) == 1
 }
 
+pub const rapid_one_point_moves = "MoveJ MoveL MoveAbsJ ArcL ArcLStart ArcLEnd SpotL SpotJ "
+  + "MoveJDO MoveLDO MoveJSync MoveLSync TriggJ TriggL"
+
+pub const rapid_two_point_moves = "MoveC ArcC ArcCEnd ArcCStart MoveCDO MoveCSync TriggC"
+
 // GlueL is the extra move.
 fn point_count(token: Token, is_krl: Bool) -> Int {
   (one, two) = if is_krl {
     ("PTP LIN SPTP SLIN SPL GlueL", "CIRC SCIRC")
   } else {
-    ("MoveJ MoveL MoveAbsJ ArcL ArcLStart ArcLEnd SpotL GlueL", "MoveC ArcC ArcCEnd")
+    (rapid_one_point_moves + " GlueL", rapid_two_point_moves)
   }
 
   if token.is_among(two) { 2 } else { Int(token.is_among(one)) }
@@ -102,14 +107,17 @@ fn named_by(tokens: [Token], move: Size, is_krl: Bool) -> List<Int> {
 
   starts.retain(start => start < end and tokens[start].text != `\`)
   starts.first_items(point_count(tokens[move], is_krl))
-    .filter_map(start => named(tokens[..end], start))
+    .filter_map(start => named(tokens[..end], start, is_krl))
 }
 
-fn named(tokens: [Token], at: Int) -> Int? {
+fn named(tokens: [Token], start: Int, is_krl: Bool) -> Int? {
+  has_label =
+    not is_krl and (try tokens.get(start)).is_word() and is_assignment(tokens[start + 1..])
+  at = if has_label { start + 3 } else { start }
   word = try tokens.get(at)
   if not word.is_word() or word.text[0].is_digit() { return none }
   next = tokens.get(at + 1) else return at
-  if word.is_among("Offs RelTool") and next.text == "(" { return named(tokens, at + 2) }
+  if word.is_among("Offs RelTool") and next.text == "(" { return named(tokens, at + 2, is_krl) }
   if next.is_among("( [ \{ .") or is_assignment(tokens[at + 1..]) { none } else { at }
 }
 
@@ -160,7 +168,8 @@ pub fn any_line() -> Text {
   var line: Text =
     sim.one_of(["", "", "  ", "\u{a0}", "#", "if x ", `"a" `, " ".repeat(Sim.below(99))])
   for _ in 0..Sim.below(3) {
-    keywords = "MoveL movec MOVEC ArcC gluel PTP circ SCIRC robtarget JointTarget pos E6AXIS call"
+    keywords = "MoveL movec MOVEC ArcC TriggC spotj gluel PTP circ SCIRC "
+      + "robtarget JointTarget pos E6AXIS call"
     line.add(sim.one_of(keywords.words().list()))
     for index in 0..Sim.below(5) {
       line.add(
@@ -170,6 +179,10 @@ pub fn any_line() -> Text {
           sim.one_of([", ", ",", " , ", " "])
         }
       )
+      if Sim.below(4) == 0 {
+        line.add(sim.one_of(["ToPoint:=", "p2 := ", "p1:=", "7:=", "a:=b:="]))
+      }
+
       line.add(sim.one_of([
         "",
         "",
@@ -177,6 +190,7 @@ pub fn any_line() -> Text {
         "",
         "",
         "Offs(",
+        "Offs(Point:=",
         "reltool ( OFFS(",
         `\`,
         "(",

@@ -8,12 +8,12 @@ fn named(job: Str, language: Language, extra_moves: [Name] = []) -> Text {
 
 test "each language has its own moves, of one point or two" {
   (language, one_point, two_points) = each(
-    (Language.rapid, "MoveJ MoveL MoveAbsJ ArcL ArcLStart ArcLEnd SpotL", "MoveC ArcC ArcCEnd"),
+    (Language.rapid, model.rapid_one_point_moves, model.rapid_two_point_moves),
     (Language.krl, "PTP LIN SPTP SLIN SPL", "CIRC SCIRC"),
   )
 
   other: Language = if language is :rapid { :krl } else { :rapid }
-  for (moves, expected) in [(one_point, "a"), (two_points, "a b"), ("MOVJ MoveLDO PTP_REL", "")] {
+  for (moves, expected) in [(one_point, "a"), (two_points, "a b"), ("MOVJ SearchL PTP_REL", "")] {
     for move in moves.words() {
       expect named("{move} a, b, c", language) == expected
       expect named("{move} a, b, c", other) == ""
@@ -59,8 +59,43 @@ test "only ( [ \{ . or := after its word keeps a point from naming it" {
     expect (job, named(job, :rapid) == "") == (job, `([{.`.has(u8(byte)))
   }
 
-  expect named("MoveL a{space}:=x", :rapid) == ""
+  expect named("MoveL x:=a{space}:=x", :rapid) == ""
+  expect named("PTP a {each("", " ")}:=x", :krl) == ""
   expect named("PTP {each("1a", "$a", "#a", "(a)", "-a")}", :krl) == ""
+}
+
+fn any_space() -> Text { sim.one_of(["", "", " ", "\t", "\r\n", "\u{a0}"]) }
+
+// Often a parameter's name and its :=.
+fn any_label() -> Text {
+  name = sim.one_of(["ToPoint", "p1", "7", "Offs", "MoveL"])
+  sim.one_of(["", "{name}{any_space()}:={any_space()}"])
+}
+
+test "however a RAPID move is written, each of its points names its position" (
+  has_two_points: Bool,
+) {
+  moves = if has_two_points { model.rapid_two_point_moves } else { model.rapid_one_point_moves }
+  targets = ["a", "b"].first_items(1 + Int(has_two_points))
+  var job = "{sim.one_of(moves.words().list())} "
+  for target in targets {
+    var point = "{any_label()}{target}"
+    for _ in 0..Sim.below(4) {
+      point =
+        "{any_label()}{sim.one_of(["Offs", "RelTool"])}{any_space()}({any_space()}{point}, Z:=z)"
+    }
+
+    job.add("{sim.one_of(["", `\Conc,`, `\ID:=n,`])}{any_space()}{point}{any_space()},")
+  }
+
+  trace(job)
+  expect named("{job} Speed:=v;", :rapid) == targets.join(" ")
+}
+
+test "a point that's only a parameter's name, or has no word after it, names nothing" {
+  rest = each("", "; a", `\a`, `"a"`, "[a]", "f(a)", "1a", "=a")
+  expect named("MoveL ToPoint:={rest}, v;", :rapid) == ""
+  expect named("MoveC :=a, Offs(:=b);", :rapid) == ""
 }
 
 test "a move that hasn't ended doesn't hide the next" {
