@@ -47,4 +47,5 @@ With a language:
 - A KRL line's first word is its first outside strings, whatever marks come before it.
 - Each move is read by itself, so one that lacks its `;` doesn't hide the next. The last may end with the job.
 - In a move, any closing bracket closes the last one that was opened, and is ignored if there's none. An empty argument is a point that names nothing.
+- The word that's skipped before a RAPID point's `:=` may be any word, even a number. It doesn't say which argument is the point, so `MoveL Speed:=v100, ToPoint:=pGone` names v100.
 - `--move` doesn't take the second point from a two-point move.

@@ -89,14 +89,15 @@ END
 |-|-|-|
 | Comment mark | `!` | `;` |
 | Position types | robtarget, jointtarget | POS, E6POS, AXIS, E6AXIS, FRAME |
-| One-point moves | MoveJ, MoveL, MoveAbsJ, ArcL, ArcLStart, ArcLEnd, SpotL | PTP, LIN, SPTP, SLIN, SPL |
-| Two-point moves | MoveC, ArcC, ArcCEnd | CIRC, SCIRC |
+| One-point moves | MoveJ, MoveL, MoveAbsJ, ArcL, ArcLStart, ArcLEnd, SpotJ, SpotL, MoveJDO, MoveLDO, MoveJSync, MoveLSync, TriggJ, TriggL | PTP, LIN, SPTP, SLIN, SPL |
+| Two-point moves | MoveC, ArcC, ArcCStart, ArcCEnd, MoveCDO, MoveCSync, TriggC | CIRC, SCIRC |
 
 - **Comments and strings.** A comment runs from its mark to the line's end, and counts as white space. A string runs from `"` to the next `"` or the line's end. Neither begins inside the other. In a string, a table's name is a use, but nothing is missing. The rest is code.
 - **Case** is ignored. The report spells a position as the table does, and a missing name as it's first reported. A table is refused if two of its names differ only in case.
 - **Declarations.** A word in code is declared if just spaces or tabs part it from a position type before it. In KRL, so is each further word that's joined on by commas, even after an array's size, so `DECL E6POS A[3,2], B` declares A and B. A size runs from a `[` after the word and any spaces or tabs, to that line's next `]`. Without that `]`, the list ends. A declared word isn't a reference there, so a position that's only declared is unused. Unless `:=` or `=` comes next, it's the job's own variable, and is never missing in that job.
 - **Moves** are found only in code, and `--move WORD` adds one with one point. A RAPID move may stand anywhere, and ends at `;`. A KRL move is its line's first word, and ends with the line. Commas outside all `()`, `[]` and `{}` part a move's arguments. Its points are the first one or two that don't begin with `\`.
 - **A point names the word that it begins with,** inside any `Offs(` and `RelTool(`. It names nothing if that word begins with a digit, or if `(`, `[`, `{`, `.` or `:=` comes next, after any white space.
+- **A RAPID point may be given by its parameter's name.** One word and its `:=` are skipped at the start of a point, and straight inside each `Offs(` or `RelTool(`, with any white space. So `ToPoint:=Offs(Point:=pGone,0,0,5)` names pGone. The skipped word is read as any other code is.
 - **A word in code that the table lacks is missing** if a point names it or it's numbered like a name in the table, unless it's declared there, is the job's own or is ignored. It's reported at its own line.
 
 There are three limits:

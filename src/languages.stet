@@ -7,11 +7,14 @@ pub table Language | comment_mark: u8 | position_types: [Name] {
 }
 
 pub table Language.one_point_moves(self) -> [Name] {
-  :rapid => ["movej", "movel", "moveabsj", "arcl", "arclstart", "arclend", "spotl"]
+  :rapid => [
+    "movej", "movel", "moveabsj", "arcl", "arclstart", "arclend", "spotj", "spotl", "movejdo",
+    "moveldo", "movejsync", "movelsync", "triggj", "triggl",
+  ]
   :krl   => ["ptp", "lin", "sptp", "slin", "spl"]
 }
 
 pub table Language.two_point_moves(self) -> [Name] {
-  :rapid => ["movec", "arcc", "arccend"]
+  :rapid => ["movec", "arcc", "arccend", "arccstart", "movecdo", "movecsync", "triggc"]
   :krl   => ["circ", "scirc"]
 }

@@ -37,7 +37,7 @@ pub simd fn named_in(
     :krl => line_end
   }
 
-  var reader = Reader { text, move_end }
+  var reader = Reader { text, move_end, has_labels: language is :rapid }
   var lacking: u8 = 0, lacking_outside = List<u8>()  // The list has an item for each open bracket.
   moves = language.one_point_moves() + language.two_point_moves() + extra_moves
   candidates = Sieve.of_words(moves).starts_in(text)
@@ -77,7 +77,12 @@ inline fn point_count(word: [u8], language: Language, extra_moves: [Name]) -> u8
   if is_move { 1 } else { 0 }
 }
 
-type Reader { text: [u8], move_end: u8, named: BitSet = BitSet.new() }
+type Reader {
+  text: [u8],
+  move_end: u8,
+  has_labels: Bool,  // Whether a parameter's name may come before its value, as in ToPoint:=pHome.
+  named: BitSet = BitSet.new(),
+}
   claim every at: Int {
     if @named.has(at) { starts_word(@text, at) }
   }
@@ -108,18 +113,25 @@ inline fn Reader.word_named_at(self, point: Size) -> Size? {
 
   claim if result is some(named) { starts_word(@text, named) }
 
-  var start = point
+  var start = point, may_be_label = @has_labels
   loop {
     invariant not (is_in_word(@text, start - 1) and is_in_word(@text, start))
 
     word = @word_at(start)
-    if word.is_empty() or word[0].is_digit() { return none }
+    if word.is_empty() { return none }
     next = @skip_space(start + word.size)
     match @text.get(next) {
-      some('(') if word is "offs" | "reltool" => start = @skip_space(next + 1)
+      some('(') if word is "offs" | "reltool" => {
+        start = @skip_space(next + 1)
+        may_be_label = @has_labels
+      }
       some('(' | '[' | '{' | '.') => return none
-      some(':') if @text.get(next + 1) == '=' => return none
-      else => return start
+      some(':') if @text.get(next + 1) == '=' => {
+        if not may_be_label { return none }
+        start = @skip_space(next + 2)
+        may_be_label = false
+      }
+      else => return if word[0].is_digit() { none } else { start }
     }
   }
 }
