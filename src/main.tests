@@ -1039,12 +1039,49 @@ test "a KRL list goes on after an array's size, if that ends on its line" with s
   })
 }
 
-test "a lone CR ends a comment only in a job that has no LF" with scenarios {
+test "a lone CR ends a comment in a job that has no LF" with scenarios {
   with_cell(() => {
     (language, mark) = each(("rapid", "!"), ("krl", ";"))
-    (ending, exit_code) = each(("\r", 1), ("\n", 0))
-    write_file("job", "{mark} note\rx = P124{ending}")
-    expect audit_jobs("--language {language} good job").exit_code == exit_code
+    write_file("job", "{mark} note\rx = P124\r")
+    expect audit_jobs("--language {language} good job").exit_code == 1
+  })
+}
+
+test "with a language, a job that has mixed line ends is refused" with scenarios {
+  with_cell(() => {
+    (language, job) = each(
+      ("krl", "PTP HOME\rPTP TRAY\r\n"),
+      ("krl", "; note\rx = P124\n"),
+      ("rapid", "MoveJ HOME, v100, fine, tool0; ! start\rMoveL P124, v100, fine, tool0;\n"),
+      ("rapid", "\nTPWrite \"a\rb\";"),
+    )
+
+    write_file("job", job)
+    expect audit_jobs("--language {language} good job") == refusal("job: it has mixed line ends")
+  })
+}
+
+test "a CR before another, before an LF or at the job's end is fine" with scenarios {
+  with_cell(() => {
+    write_positions("HOME P124^")
+    write_file("a.src", "PTP HOME ; start\rLIN P124\r")
+    write_file("b.src", "PTP HOME\r\r\nLIN TRAY\nLIN P124\r")
+    write_file("c.src", "TriggL pGone\r\nLIN ToPoint:=pGone\r\n")
+    stdout = """
+      Missing from the table: 1
+        TRAY
+          b.src:2
+      Out of limits: 1
+        P124: j2 is 150, outside -90 to 110
+          a.src:2
+          b.src:3
+      Near a wrist singularity (|j5| <= 2): 0
+      Unused positions: 0
+      FAILED: checked 2 positions, and 5 references in 3 jobs
+      """
+
+    expect audit_jobs("--language krl a.src b.src c.src")
+      == CommandResult { exit_code: 1, stdout: "{stdout}\n" }
   })
 }
 
