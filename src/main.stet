@@ -15,6 +15,7 @@ import ./names { Name }
 import ./references { Batch, Finder }
 import ./report { JobLabels }
 import ./skim
+import ./syntax
 import ./tables
 
 // Checks the taught positions that robot jobs refer to. Exits with 0 if the jobs pass, 1 if they
@@ -53,6 +54,11 @@ claim before references.Scanner.scan(_, text, _) {
     and not tables.begins_as_table(text)
     and not text.starts_with("Missing from the table: ")
     and not text.starts_with("\u{feff}Missing from the table: ")
+}
+
+// Nor is a job with mixed line ends ever read in a language.
+claim before references.Scanner.scan(scanner, text, _) {
+  scanner.batch.vocabulary.language is none or not syntax.mixes_line_ends(text)
 }
 
 fn main() -> u8 {

@@ -1085,6 +1085,30 @@ test "a CR before another, before an LF or at the job's end is fine" with scenar
   })
 }
 
+test "with a language, a job is refused or read as if each line ended in LF" (
+  language: Language,
+  count: Number,
+) with scenarios {
+  with_cell(() => {
+    write_positions("pHome~ P1~ p12~")
+    lines = List.filled_by(count, _ => model.any_line().replace("\r", ""))
+    job = lines.map(line => line + " " + sim.one_of(["\n", "\r\n", "\r", "\r"])).join("")
+    write_file("job", lines.join("\n") + "\n")
+    expected = audit_jobs("--language {language} job")
+
+    write_file("job", job)
+    trace(job)
+    expect audit_jobs("--language {language} job")
+      == if model.has_mixed_line_ends(job) {
+        refusal("job: it has mixed line ends")
+      } else {
+        expected
+      }
+
+    expect audit_jobs("job").stdout.ends_with(" in 1 job\n")
+  })
+}
+
 test "with a language, names that differ only in case are refused as repeats" with scenarios {
   with_cell(() => {
     write_positions("XHome XP1 XHOME^")
@@ -1102,11 +1126,13 @@ test "any other language is refused" with scenarios {
   })
 }
 
-test "a language refuses the same jobs, even for what's in a comment" with scenarios {
+test "a language refuses the same jobs, even for a comment, and before mixed line ends"
+    with scenarios {
   with_cell(() => {
     (language, mark) = each(("rapid", "!"), ("krl", ";"))
     stray = each(Stray.all)
-    write_file("job", if stray is :backup | :binary { "{mark},{stray.text}" } else { stray.text })
+    text = stray.text + if stray is :empty { "" } else { each("", "mixed\rline\nends") }
+    write_file("job", if stray is :backup | :binary { "{mark},{text}" } else { text })
     expect audit_jobs("--language {language} good job") == refusal("job: {stray.reason}")
   })
 }

@@ -128,6 +128,10 @@ fn series(word: Str) -> Text {
   text
 }
 
+pub fn has_mixed_line_ends(job: Str) -> Bool {
+  job.has('\n') and job.split('\n').any(line => line.trim_end_chars("\r").has('\r'))
+}
+
 // A use or a missing name, as the job spells it.
 pub data Mention { word: Text, line: Size, is_missing: Bool }
 

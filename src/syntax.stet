@@ -71,6 +71,11 @@ pub proof fn lines_keep_their_numbers(job: [u8], at: Int, language: Language) {
   kept_bytes_stay(job, at, job.size, language)
 }
 
+// The job has an LF, and also a CR with anything but a CR or an LF straight after it.
+pub spec fn mixes_line_ends(job: [u8]) -> Bool {
+  job.has('\n') and any at in 1..job.size { job[at - 1] == '\r' and job[at] is not '\r' | '\n' }
+}
+
 // Lines end in LF or CR LF, or in CR if the job has no LF at all.
 pub fn line_end_in(job: [u8]) -> u8 {
   claim result == line_end_of(job)
