@@ -12,11 +12,12 @@
 6. Input that can't be read or understood never passes for a clean audit.
 7. If there's a report, each line of the table after its headings, unless it's an empty row, was checked as one position, with that line's own name and angles.
 8. There's never a report if a job is empty, or begins as a position table or a report does.
-9. With a language, what a comment says never changes the report. A file that's refused still gets none, even if its NUL byte or its table's headings are in a comment.
+9. With a language, what a comment says never changes the report. A file that's refused still gets none, even if its NUL byte, its lone CR or its table's headings are in a comment.
 10. An ignored word is never reported as missing.
 11. `--ignore` never changes which lines are listed for a word that it doesn't cover, or whether that word is missing or unused.
 12. No table, limits, tolerance or language that's given is silently dropped.
 13. An audit never passes unless it found at least one reference.
+14. With a language, there's never a report if a job has mixed line ends.
 
 ## Other rules
 - Without a language, case matters in a name, so `p12` is never taken for `P12`.

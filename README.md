@@ -93,6 +93,7 @@ END
 | Two-point moves | MoveC, ArcC, ArcCStart, ArcCEnd, MoveCDO, MoveCSync, TriggC | CIRC, SCIRC |
 
 - **Comments and strings.** A comment runs from its mark to the line's end, and counts as white space. A string runs from `"` to the next `"` or the line's end. Neither begins inside the other. In a string, a table's name is a use, but nothing is missing. The rest is code.
+- **Mixed line ends are refused.** A job has them if it has an LF, and also a CR with anything but a CR or an LF straight after it, even in a comment or a string. A CR at the job's very end is fine. Any other reason to refuse that file comes first.
 - **Case** is ignored. The report spells a position as the table does, and a missing name as it's first reported. A table is refused if two of its names differ only in case.
 - **Declarations.** A word in code is declared if just spaces or tabs part it from a position type before it. In KRL, so is each further word that's joined on by commas, even after an array's size, so `DECL E6POS A[3,2], B` declares A and B. A size runs from a `[` after the word and any spaces or tabs, to that line's next `]`. Without that `]`, the list ends. A declared word isn't a reference there, so a position that's only declared is unused. Unless `:=` or `=` comes next, it's the job's own variable, and is never missing in that job.
 - **Moves** are found only in code, and `--move WORD` adds one with one point. A RAPID move may stand anywhere, and ends at `;`. A KRL move is its line's first word, and ends with the line. Commas outside all `()`, `[]` and `{}` part a move's arguments. Its points are the first one or two that don't begin with `\`.
@@ -100,9 +101,8 @@ END
 - **A RAPID point may be given by its parameter's name.** One word and its `:=` are skipped at the start of a point, and straight inside each `Offs(` or `RelTool(`, with any white space. So `ToPoint:=Offs(Point:=pGone,0,0,5)` names pGone. The skipped word is read as any other code is.
 - **A word in code that the table lacks is missing** if a point names it or it's numbered like a name in the table, unless it's declared there, is the job's own or is ignored. It's reported at its own line.
 
-There are three limits:
+There are two limits:
 - Nothing checks that a job is in the language given.
-- In a job that has an LF, a lone CR doesn't end a comment. So with mixed line ends, a comment hides everything up to the next LF.
 - A working variable that's declared with a value, or in another file, is reported as missing, unless you pass it to `--ignore`.
 
 ## Working variables
@@ -125,6 +125,7 @@ These are proved of what the audit finds, for any rows of the table and any byte
 - **Ignored words.** A word that `--ignore` covers is never missing. For any other word, the option changes neither whether it's missing nor at which lines. It never changes whether a position in the table is used, or on which lines.
 - **The exit code.** An audit exits with 0 only if some job uses a position, and no job has a missing name or uses a flagged pose. It exits with 1 only if that isn't so. Either way, every job that was given was read and searched.
 - **Stray files.** A file that's empty, begins as a report does or is recognized as a position table is never audited as a job. Recognizing a table is only tested.
+- **Mixed line ends.** With a language, a job that has them is never audited, so the run exits with neither 0 nor 1.
 
 "Missing" means missing by the rules above. A misspelled name that meets none of them goes unnoticed, so an exit code of 0 doesn't prove that every name in a job exists.
 

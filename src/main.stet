@@ -198,7 +198,9 @@ fn scan_batch(jobs: [cli.File], first: Size, finder: Finder, table: TableFile) -
   }
 
   var scanner = finder.scanner()
-  for index, job in jobs { scanner.scan(read_job(job, table), first + index) }
+  for index, job in jobs {
+    scanner.scan(read_job(job, table, finder.language), first + index)
+  }
 
   scanner.batch
 }
@@ -265,7 +267,7 @@ fn TableFile.of(file: cli.File) -> TableFile {
 
 // A pattern such as cell/* can take in the table, a backup of it or an old report, which would make
 // unused positions look used. A job that a failed transfer left empty would do the opposite.
-fn read_job(job: cli.File, table: TableFile) -> List<u8> {
+fn read_job(job: cli.File, table: TableFile, language: Language?) -> List<u8> {
   if not table.can_be_read_again { refuse_if_table(job, table) }
   contents = read_plain_text(job)
   if contents.is_empty() { fail Refusal { message: "{job.text()}: it's empty" } }
@@ -276,6 +278,11 @@ fn read_job(job: cli.File, table: TableFile) -> List<u8> {
 
   if report.begins_as_report(contents) {
     fail Refusal { message: "{job.text()}: it's an audit report, not a job" }
+  }
+
+  // A lone CR wouldn't end a comment or a KRL move, so the lines after it could be hidden.
+  if language is not none and syntax.has_mixed_line_ends(contents) {
+    fail Refusal { message: "{job.text()}: it has mixed line ends" }
   }
 
   contents

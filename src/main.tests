@@ -1190,13 +1190,23 @@ test "a whole run in a language matches a plain model" (language: Language, size
     with scenarios {
   with_cell(() => {
     write_positions("pHome~ P1~ p12~")
-    jobs = List.filled_by(2, _ => {
+    var jobs = List.filled_by(2, _ => {
       lines = List.filled_by(size / 8, _ => model.any_line())
       lines.join(sim.one_of(["\n", "\r\n", "\r"])) + sim.one_of(["\n", " ", "p1"])
     })
 
-    for job, text in jobs { write_file("job{job}", text) }
     trace(jobs)
+    for job, edit text in jobs {
+      write_file("job{job}", text)
+      if not model.has_mixed_line_ends(text) { continue }
+      expect audit_jobs("--language {language} job{job}")
+        == refusal("job{job}: it has mixed line ends")
+
+      // It's compared with form feeds for its lone CRs.
+      text = text.replace("\r", "\u{c}").replace("\u{c}\n", "\r\n")
+      write_file("job{job}", text)
+    }
+
     expect audit_jobs("--language {language} --move GlueL job0 job1")
       == plain_audit_as(language, ["pHome", "P1", "p12"], jobs)
 
@@ -1217,7 +1227,7 @@ test "what a comment says never changes the report" (language: Language, size: u
     for _ in 0..=size / 8 {
       line = model.any_line().replace("\r", "")
       closing_quote = "\"".repeat(line.count("\"") % 2)
-      said = model.any_line().replace(line_end, "")
+      said = model.any_line().replace("\r", "")
       silent.add("{line}{closing_quote}{mark}{line_end}")
       wordy.add("{line}{closing_quote}{mark}{said}{line_end}")
     }

@@ -78,7 +78,7 @@ pub type Finder {
   series: Set<List<u8>>,  // The series of each name that has a number in it.
   // A language knows its own moves, so then these are just the extra ones.
   instructions: List<Name>,
-  language: Language?,
+  pub readonly language: Language?,
   spelled_names: NameList?,  // With a language, the names as the table spells them.
   // These are never missing. A name in the table is a use even so, or a flagged pose could be
   // hidden.

@@ -76,6 +76,19 @@ pub spec fn mixes_line_ends(job: [u8]) -> Bool {
   job.has('\n') and any at in 1..job.size { job[at - 1] == '\r' and job[at] is not '\r' | '\n' }
 }
 
+// It reads every byte without a branch, so that vectors can do it.
+pub simd fn has_mixed_line_ends(job: [u8]) -> Bool {
+  claim result == mixes_line_ends(job)
+
+  if not (job.has('\n') and job.has('\r')) { return false }
+  var has_lone_cr = false
+  for at in 1..job.size {
+    has_lone_cr |= (job[at - 1] == '\r') & (job[at] != '\r') & (job[at] != '\n')
+  }
+
+  has_lone_cr
+}
+
 // Lines end in LF or CR LF, or in CR if the job has no LF at all.
 pub fn line_end_in(job: [u8]) -> u8 {
   claim result == line_end_of(job)

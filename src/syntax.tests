@@ -27,3 +27,19 @@ test "a string runs to the next quote or the line's end" {
   expect dotted("\"a{line_end}b") == "\".{line_end}b"
   expect dotted("\"a\rb\nc") == "\"...\nc"
 }
+
+test "a lone CR is found wherever it stands in a job that has an LF" {
+  for size in 0..300 {
+    for (ending, is_mixed) in [
+      ("\rb", true),
+      ("\r\r b", true),
+      ("\r\r\nb", false),
+      ("\r\r", false),
+    ] {
+      line = "a".repeat(size) + ending
+      expect has_mixed_line_ends("\n{line}") == is_mixed
+      expect has_mixed_line_ends(line + "\r\n".repeat(150)) == is_mixed
+      expect not has_mixed_line_ends(line.replace("\n", ""))
+    }
+  }
+}
