@@ -26,3 +26,25 @@ expect_whole_list 'a long word after many sizes'
 
 { million 'POS A['; printf ']'; million ' '; printf ',b\nCIRC HOME, b'; } > job
 expect_whole_list 'a long gap after many sizes'
+
+# Many declarations or moves that haven't ended, then a mark, then one long stretch that they share.
+for stretch in B ' ' ',b' ')' '['; do million "$stretch" > "stretch$stretch"; done
+
+try_lines() {
+  options=$1
+  shift
+  for start in "$@"; do
+    million "$start" > start
+    for mark in '' ']' '],'; do
+      for stretch in stretch*; do
+        { cat start; printf '%s' "$mark"; cat "$stretch"; echo ',b'; } > job
+        audit $options
+        test "$code" -le 1 || { echo "'$start', '$mark', '$stretch': exit code $code"; exit 1; }
+      done
+    done
+  done
+}
+
+try_lines '--language krl' 'POS A[' 'POS A, ' 'POS A[],B[' 'CIRC A,('
+try_lines '--language rapid' 'robtarget A ' 'MoveC A,(' 'MoveL A:=Offs('
+try_lines '' 'MOVJ '
