@@ -136,7 +136,7 @@ These are only tested:
 - **What's refused.** It's only tested that other bad input is noticed, such as bad CSV or a bad WORD for `--ignore`, and that good input gets a verdict at all.
 - **The lists that the rules are built on.** The proofs use the same lists as the code, so they wouldn't catch a mistake in one. Those are the move instructions, including those from `--move`, each language's comment mark and position types, and the characters that make a word, are white space, or may come before a move or between it and its word.
 
-Tests audit 20,000 positions and 2 million lines of jobs, with no language and with each, and 2 million lines with 20,000 ignored words. Indexes and arithmetic that aren't proved safe are checked at run time, and so is the order in which jobs are added. If such a check fails, the run ends with 101.
+Tests audit 20,000 positions and 2 million lines of jobs, with no language and with each, 2 million lines with 20,000 ignored words, and single lines of a million declarations or moves. Indexes and arithmetic that aren't proved safe are checked at run time, and so is the order in which jobs are added. If such a check fails, the run ends with 101.
 
 To read the claims, start with src/audit.stet and src/main.stet. Their terms are defined in src/number.stet, src/arm.stet, src/names.stet, src/ignored.stet and src/mentions.stet, and for a language in src/syntax.stet and src/declarations.stet. src/proofs/ has only the steps on the way.
 

@@ -176,8 +176,9 @@ fn Declarations.add_list(
     }
 
     // A list that begins inside another's size shares the rest of it, which needn't be read again.
+    if @starts.has(start) { return }
     end = text.skip(start, name_bytes)
-    if end == start or @starts.has(start) { return }
+    if end == start { return }
     proof list_goes_on(text, start, language)
     @starts.add(start)
     if not is_given_value(text, end) { @own.add(text[start..end]) }
@@ -185,31 +186,47 @@ fn Declarations.add_list(
     if language is not :krl { return }
     after = text.skip(end, blanks)
     prove after == after_word(text, start)
-    comma = sizes.skip(text, after, strings) else return
-    prove after_comma(text, start)
-      == if text.get(comma) == ',' { some(text.skip(comma + 1, blanks)) } else { none }
-    if text.get(comma) != ',' { return }
-    start = text.skip(comma + 1, blanks)
+    next = if text.get(after) == '[' {
+      sizes.skip(text, after, strings)
+    } else {
+      skip_comma(text, after)
+    }
+
+    prove next == after_comma(text, start)
+    start = next else return
   }
 }
 
-// Many sizes on a long line may end at one place, so the last stretch that was searched is kept.
-type SizeReader { line_end: u8, open: Size = 0, close: Size = 0 }
+// Many sizes on a long line may end at one place, so the last stretch that was searched is kept,
+// along with where a list goes on after it.
+type SizeReader { line_end: u8, open: Size = 0, close: Size = 0, next: Size? = none }
 
-// Skips any size that opens here, and the spaces or tabs after it. Returns none if code doesn't
-// close it on its line.
+// Skips the size that opens here, and the comma after it. Returns none if code doesn't close it on
+// its line, or there's no comma.
 inline fn SizeReader.skip(edit self, text: [u8], at: Size, strings: BitSet) -> Size? {
   proved require every other: Int { strings.has(other) == syntax.is_in_string(text, other) }
-  proved require @is_right(text) and at <= text.size
+  proved require @is_right(text) and text.get(at) == '['
 
   claim @is_right(text)
-  claim if text.get(at) == '[' { result == after_size(text, at) } else { result == at }
+  claim result == after_size_and_comma(text, at)
 
-  if text.get(at) != '[' { return at }
-  if not @open <= at < @close { (@open, @close) = (at, find_close(text, at, @line_end)) }
-  proof close_is_next(text, at, @close)
-  if text.get(@close) != ']' or strings.has(@close) { return none }
-  text.skip(@close + 1, blanks)
+  if not @open <= at < @close {
+    (@open, @close) = (at, find_close(text, at, @line_end))
+    is_closed = text.get(@close) == ']' and not strings.has(@close)
+    @next = if is_closed { skip_comma(text, text.skip(@close + 1, blanks)) } else { none }
+  }
+
+  proof {
+    close_is_next(text, at, @close)
+    close_is_next(text, @open, @close)
+  }
+
+  @next
+}
+
+// Skips the comma that's here, if there is one, and the spaces or tabs after it.
+inline fn skip_comma(text: [u8], at: Size) -> Size? {
+  if text.get(at) == ',' { text.skip(at + 1, blanks) } else { none }
 }
 
 fn find_close(text: [u8], open: Size, line_end: u8) -> Size {

@@ -96,7 +96,17 @@ spec fn is_next_close(text: [u8], open: Int, close: Int) -> Bool {
 }
 
 spec fn SizeReader.is_right(self, text: [u8]) -> Bool {
-  @line_end == line_end_of(text) and (@close <= @open or is_next_close(text, @open, @close))
+  @line_end == line_end_of(text)
+    and if @open < @close {
+      is_next_close(text, @open, @close) and @next == after_size_and_comma(text, @open)
+    }
+}
+
+spec fn after_size_and_comma(text: [u8], open: Int) -> Int? {
+  require 0 <= open <= text.size
+
+  comma = try after_size(text, open)
+  if text.get(comma) == ',' { text.skip(comma + 1, blanks) } else { none }
 }
 
 proof fn close_is_next(text: [u8], open: Int, close: Int) {
