@@ -1,8 +1,5 @@
 # Notes
 
-## Open questions
-- Should `--ignore` pass over a name that the table has? The ticket says that it passes over an ignored word wherever a job has it, but that would break rule 2: `--ignore 'P1*'` would call P124 unused, and pass a job that moves to it though it's out of limits. So today such a name is still a use, is listed and is counted.
-
 ## Rules that must always hold
 1. A reference counts only as a whole name: P12 is never found inside P123.
 2. No reference is overlooked: a position that a job names is never called unused, and each job and line that uses a flagged pose is listed. With a language, a position is used exactly when some job has its whole name, in any case, outside comments and other than where it's declared.

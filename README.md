@@ -101,10 +101,6 @@ END
 - **A RAPID point may be given by its parameter's name.** One word and its `:=` are skipped at the start of a point, and straight inside each `Offs(` or `RelTool(`, with any white space. So `ToPoint:=Offs(Point:=pGone,0,0,5)` names pGone. The skipped word is read as any other code is.
 - **A word in code that the table lacks is missing** if a point names it or it's numbered like a name in the table, unless it's declared there, is the job's own or is ignored. It's reported at its own line.
 
-There are two limits:
-- Nothing checks that a job is in the language given.
-- A working variable that's declared with a value, or in another file, is reported as missing, unless you pass it to `--ignore`.
-
 ## Working variables
 `--ignore WORD` passes over a word in every job, so it's neither reported as missing nor counted among the references. It may be given many times, with or without a language. This job works out pCalc as it runs, and takes pTmp1 from another module. It passes with both ignored:
 
@@ -114,6 +110,13 @@ There are two limits:
 - **Case** matters without a language, and doesn't with one.
 - **Moves and declarations are read as before.** With pCalc ignored, `MoveC pCalc, pEnd` still has pEnd checked. With TO ignored, `MOVE TO TRAY` doesn't go to TRAY.
 - **A name in the table is never passed over.** It's still a use, and is listed and counted, so `--ignore 'P1*'` can't hide a move to a P124 that's out of limits.
+
+## Limits
+- A job or a table that's cut short may pass. `MOVJ P124` without its last digit is a use of P12.
+- Angles that are written in a job aren't checked. Only the table's are.
+- The table has to spell a KUKA point as the code does. An inline form shows P1 but moves to XP1, so the table needs XP1.
+- Nothing checks that a job is in the language given.
+- With a language, a working variable that's declared with a value, or in another file, is reported as missing, unless you pass it to `--ignore`.
 
 ## What's proved and what's tested
 These are proved of what the audit finds, for any rows of the table and any bytes in the jobs. Reading the CSV files and printing the report are mostly just tested, as the second list says.
@@ -133,7 +136,7 @@ These are only tested:
 - **Reading the table, the limits and the tolerance.** One step is proved: in a plain table file, each line that isn't an empty row becomes one position, with its own name and angles. Reading the headings and dividing the file among the cores aren't proved. A table that comes through a pipe or is laid out unusually (see [Speed](#speed)) is read another way, which isn't proved either. The two ways are compared on generated and damaged tables.
 - **Finding the names that RAPID's and KRL's moves go to.** So with a language, it's only tested that a move to a missing name is noticed and fails the audit, unless that name is numbered like one in the table.
 - **Printing the report.** That covers the names and lines that it shows, their order and case, the counts, the line for no references, and the word PASSED or FAILED. Whole reports are compared with those of a simple model.
-- **What's refused.** It's only tested that other bad input is noticed, such as bad CSV or a bad WORD for `--ignore`, and that good input gets a verdict at all.
+- **What's refused.** It's only tested that other bad input is noticed, such as bad CSV, a repeated option or a bad WORD for `--ignore`, and that good input gets a verdict at all.
 - **The lists that the rules are built on.** The proofs use the same lists as the code, so they wouldn't catch a mistake in one. Those are the move instructions, including those from `--move`, each language's comment mark and position types, and the characters that make a word, are white space, or may come before a move or between it and its word.
 
 Tests audit 20,000 positions and 2 million lines of jobs, with no language and with each, 2 million lines with 20,000 ignored words, and single lines of a million declarations or moves. Indexes and arithmetic that aren't proved safe are checked at run time, and so is the order in which jobs are added. If such a check fails, the run ends with 101.
