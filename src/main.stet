@@ -48,18 +48,8 @@ const batch_count = 256
 // Why the audit couldn't be done.
 type Refusal { message: Text }
 
-// An empty file, a position table or an old report is never taken for a job.
-claim before references.Scanner.scan(_, text, _) {
-  not text.is_empty()
-    and not tables.begins_as_table(text)
-    and not text.starts_with("Missing from the table: ")
-    and not text.starts_with("\u{feff}Missing from the table: ")
-}
-
-// Nor is a job with mixed line ends ever read in a language.
-claim before references.Scanner.scan(scanner, text, _) {
-  scanner.batch.vocabulary.language is none or not syntax.mixes_line_ends(text)
-}
+// So scan_batch's claims on what's scanned cover every job.
+claim never uses references.Scanner.scan except [scan_batch]
 
 fn main() -> u8 {
   // Once the command line is read, 0 is only for jobs that pass, and 1 for jobs that fail.
@@ -195,6 +185,19 @@ fn scan_batch(jobs: [cli.File], first: Size, finder: Finder, table: TableFile) -
     any io.read(path, _) returned contents {
       contents == text and jobs.get(index - first)?.path() == path
     }
+  }
+
+  // An empty file, a position table or an old report is never taken for a job.
+  claim before references.Scanner.scan(_, text, _) {
+    not text.is_empty()
+      and not tables.begins_as_table(text)
+      and not text.starts_with("Missing from the table: ")
+      and not text.starts_with("\u{feff}Missing from the table: ")
+  }
+
+  // Nor is a job with mixed line ends ever read in a language.
+  claim before references.Scanner.scan(scanner, text, _) {
+    scanner.batch.vocabulary.language is none or not syntax.mixes_line_ends(text)
   }
 
   var scanner = finder.scanner()
