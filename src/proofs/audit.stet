@@ -237,8 +237,6 @@ proof fn references_are_found(audit: Audit) {
           every at in 0..job.text.size { not audit.is_use_of(job, at, row) }
         }
       }
-    } by {
-      uses_are_whole_names(audit, row)
     }
   } else {
     prove every name, _ in audit.missing { false } by { missing_name_is_in_a_job(audit, name) }
