@@ -21,7 +21,7 @@
 - Every pose is checked and listed, and a flagged one fails the audit only if a job uses it.
 - Joint 5 doesn't wrap, so 180 and 360 aren't taken for 0.
 - A file with a NUL byte is refused, since no name would be found in UTF-16 or in a compiled job.
-- A repeated option is refused before any file is read, and even if `--help` follows it.
+- A second table, limits, tolerance or language is refused before any file is read, and even if `--help` follows it.
 - A folder is refused as a job, and isn't searched.
 - A file with a table's headings is refused as a job even if it would be refused as a table too, as for a heading that's repeated or runs over two lines.
 - A job is empty only if it has no bytes, so one with just a byte-order mark is audited.

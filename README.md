@@ -23,7 +23,7 @@ Unused positions: 1
 FAILED: checked 5 positions, and 7 references in 2 jobs
 ```
 
-It exits with 1 if a job uses a missing name or a pose that's out of limits or near a singularity. So it does if the whole run counts no references, and the report then has this line before its last:
+It exits with 1 if a job uses a missing name or a pose that's out of limits or near a singularity. It also exits with 1 if the whole run counts no references, and the report then has this line before its last:
 
     No references found: are these the right jobs, table and language?
 
