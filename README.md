@@ -114,9 +114,13 @@ END
 ## Limits
 - A job or a table that's cut short may pass. `MOVJ P124` without its last digit is a use of P12.
 - Angles that are written in a job aren't checked. Only the table's are.
+- A joint under another heading, such as `E1`, isn't checked.
 - The table has to spell a KUKA point as the code does. An inline form shows P1 but moves to XP1, so the table needs XP1.
+- Shift-JIS text can hide a name, since a character's second byte may be an ASCII letter. `CALL 位置P124` uses P124 in UTF-8, but not in Shift-JIS.
 - Nothing checks that a job is in the language given.
 - With a language, a working variable that's declared with a value, or in another file, is reported as missing, unless you pass it to `--ignore`.
+- With a language, one declaration with no value hides that missing name in the whole job, even in another routine. After `PROC a(robtarget pPick)`, a `MoveL pPick` anywhere in that job passes.
+- With a language, a missing name that isn't numbered like one in the table goes unnoticed outside the points of a listed move, as in `SearchL` or `p:=Offs(pGone,0,0,5)`.
 
 ## What's proved and what's tested
 These are proved of what the audit finds, for any rows of the table and any bytes in the jobs. Reading the CSV files and printing the report are mostly just tested, as the second list says.
