@@ -25,17 +25,58 @@ const positions_csv = """
 
 const home_and_old = "name,j1,j2,j3,j4,j5,j6\nHOME,0,0,0,0,30,0\nOLD,10,0,0,0,30,0\n"
 
+// Runs the scene with the files limits, table and good, which is a job that passes.
 fn with_cell(scene: fn()) {
   files = [("limits", limits_csv), ("table", positions_csv), ("good", "MOVJ HOME\nMOVL P12\n")]
   scenarios.run(main, autostart: false, files: files.map(x => (x.0, x.1.bytes)), scene)
+}
+
+// A table of these names. A name that ends in ^ is out of limits, and one in ~ near a singularity.
+fn write_positions(names: Str) {
+  rows = names.words().map(name => {
+    j2 = if name.ends_with("^") { "150" } else { "0" }
+    j5 = if name.ends_with("~") { "-1.5" } else { "30" }
+    "{name.trim_end_chars(ascii_set("^~"))},0,{j2},0,0,{j5},0\n"
+  })
+
+  write_file("table", "name,j1,j2,j3,j4,j5,j6\n{rows.join("")}")
 }
 
 fn audit_jobs(arguments: Str, tolerance: Str = "2") -> CommandResult {
   run_command("-p table -l limits -t {tolerance} {arguments}")
 }
 
+// How a run ends: with a report, given here without its last LF, or with a refusal.
+fn passed(stdout: Str) -> CommandResult { CommandResult { exit_code: 0, stdout: "{stdout}\n" } }
+
+fn failed(stdout: Str) -> CommandResult { CommandResult { exit_code: 1, stdout: "{stdout}\n" } }
+
 fn refusal(message: Str) -> CommandResult {
   CommandResult { exit_code: 2, stderr: "posaudit: {message}\n" }
+}
+
+const no_references = "No references found: are these the right jobs, table and language?\n"
+
+// Each kind of file that's refused as a job.
+table Stray | text: Str                     | reason: Str {
+  empty     | ""                            | "it's empty"
+  backup    | "name,j1,j2,j3,j4,j5\n"       | "it's a position table, not a job"
+  report    | "Missing from the table: 0\n" | "it's an audit report, not a job"
+  binary    | "\u{0}"                       | "it has a NUL byte, so it's binary or UTF-16, not plain text"
+}
+
+// How many times a generated test does something.
+type Repeats = Int where 1 <= it <= 4
+
+// Puts this many empty rows of any kind among the text's lines.
+fn with_empty_rows(text: Str, count: Int) -> Text {
+  var rows = text.lines().map(line => "{line}")
+  for _ in 0..count {
+    cells = List.filled_by(Sim.below(9) + 1, _ => sim.one_of(["", " ", "\t", "\u{a0}", `""`]))
+    rows.insert(Sim.below(rows.size + 1), cells.join(","))
+  }
+
+  rows.join(sim.one_of(["\n", "\r\n"]))
 }
 
 test "the report lists each finding with its jobs and lines" with scenarios {
@@ -68,7 +109,7 @@ test "the report lists each finding with its jobs and lines" with scenarios {
       FAILED: checked 5 positions, and 9 references in 2 jobs
       """
 
-    expect audit_jobs("a b") == CommandResult { exit_code: 1, stdout: "{stdout}\n" }
+    expect audit_jobs("a b") == failed(stdout)
   })
 }
 
@@ -139,7 +180,7 @@ test "a misspelled name is reported whatever follows it, unless it's an expressi
       FAILED: checked 2 positions, and 7 references in 1 job
       """
 
-    expect audit_jobs("job") == CommandResult { exit_code: 1, stdout: "{stdout}\n" }
+    expect audit_jobs("job") == failed(stdout)
   })
 }
 
@@ -316,8 +357,8 @@ test "any other text is a job, even just a blank line" with scenarios {
     write_file("a", "; name,j1,j2,j3,j4,j5,j6\nMOVJ HOME\n")
     write_file("b", "\n")
     write_file("c", "PRINT \"ready\", 1\nname,j1,j2,j3,j4,j5,j6\nMissing from the table: 0\n")
-    stdout = "{old_is_unused}\nPASSED: checked 2 positions, and 1 reference in 3 jobs\n"
-    expect audit_jobs("a b c") == CommandResult { exit_code: 0, stdout }
+    stdout = "{old_is_unused}\nPASSED: checked 2 positions, and 1 reference in 3 jobs"
+    expect audit_jobs("a b c") == passed(stdout)
   })
 }
 
@@ -335,13 +376,6 @@ test "of several jobs that can't be audited, the first is reported" with scenari
     jobs = List.filled_by(2 * batch_count, i => if i < 101 { "good" } else { "absent{i}" })
     expect audit_jobs(jobs.join(" ")) == refusal("absent101: no such file or folder")
   })
-}
-
-table Stray | text: Str                     | reason: Str {
-  empty     | ""                            | "it's empty"
-  backup    | "name,j1,j2,j3,j4,j5\n"       | "it's a position table, not a job"
-  report    | "Missing from the table: 0\n" | "it's an audit report, not a job"
-  binary    | "\u{0}"                       | "it has a NUL byte, so it's binary or UTF-16, not plain text"
 }
 
 test "the first job that's refused is reported, whatever the reasons" (
@@ -420,7 +454,7 @@ test "a quoted cell on one line may have commas and doubled quotes" with scenari
       FAILED: checked 3 positions, and 2 references in 1 job
       """
 
-    expect audit_jobs("job") == CommandResult { exit_code: 1, stdout: "{stdout}\n" }
+    expect audit_jobs("job") == failed(stdout)
   })
 }
 
@@ -460,7 +494,7 @@ fn add_other_column(edit rows: [List<List<u8>>]) {
   for edit row in rows { row.insert(column, sim.one_of(texts)) }
 }
 
-test "other columns make no difference to the audit" (count: Number) with scenarios {
+test "other columns make no difference to the audit" (count: Repeats) with scenarios {
   with_cell(() => {
     expected = audit_jobs("good")
     for (file, text) in [("table", positions_csv), ("limits", limits_csv)] {
@@ -489,7 +523,7 @@ fn write_rows(file: Str, rows: [List<Text>]) {
   write_file(file, rows.map(row => row.join(",")).join(sim.one_of(["\n", "\r\n"])))
 }
 
-test "whatever is typed in the notes, a report is of each line as it stands" (count: Number)
+test "whatever is typed in the notes, a report is of each line as it stands" (count: Repeats)
     with scenarios {
   with_cell(() => {
     expected = audit_jobs("good")
@@ -526,17 +560,7 @@ test "a line's end in any cell is refused, at the line where its row begins" (is
   })
 }
 
-fn with_empty_rows(text: Str, count: Int) -> Text {
-  var rows = text.lines().map(line => "{line}")
-  for _ in 0..count {
-    cells = List.filled_by(Sim.below(9) + 1, _ => sim.one_of(["", " ", "\t", "\u{a0}", `""`]))
-    rows.insert(Sim.below(rows.size + 1), cells.join(","))
-  }
-
-  rows.join(sim.one_of(["\n", "\r\n"]))
-}
-
-test "empty rows make no difference, except to a mistake's line" (count: Number) with scenarios {
+test "empty rows make no difference, except to a mistake's line" (count: Repeats) with scenarios {
   with_cell(() => {
     expected = audit_jobs("good")
     table = with_empty_rows(positions_csv, count)
@@ -590,7 +614,7 @@ fn Option.any_spelling(self) -> Text {
 
 test "only --move and --ignore may be repeated, in any spelling or order" (
   option: Option,
-  extra: Number,
+  extra: Repeats,
 ) with scenarios {
   with_cell(() => {
     var words: List<Text> = ["good"]
@@ -620,26 +644,25 @@ test "--help lists just those options, and says which may be repeated" with scen
 }
 
 type Degrees = Int where -3 <= it <= 4
-type Number = Int where 1 <= it <= 4
 
-// The positions are P1, P11 and P111, and a job may also name P1111.
-fn name_of(number: Int) -> Text { "P{"1".repeat(number)}" }
+// A name is P and this many 1s. The positions are P1, P11 and P111, and a job may also name P1111.
+type Ones = Int where 1 <= it <= 4
 
-fn plain_places(jobs: [List<Number>], number: Int) -> Text {
+fn name_of(ones: Ones) -> Text { "P{"1".repeat(ones)}" }
+
+fn plain_places(jobs: [List<Ones>], ones: Ones) -> Text {
   var text = ""
   for job, lines in jobs {
     for index, named in lines {
-      if named == number { text.add("    job{job}:{index + 1}\n") }
+      if named == ones { text.add("    job{job}:{index + 1}\n") }
     }
   }
 
   text
 }
 
-const no_references = "No references found: are these the right jobs, table and language?\n"
-
 // Works out a run from the spec's words, with integers, for joints that range from -2 to 3.
-fn plain_audit(poses: [[Degrees; 5]], jobs: [List<Number>], tolerance: Int) -> CommandResult {
+fn plain_audit(poses: [[Degrees; 5]], jobs: [List<Ones>], tolerance: Int) -> CommandResult {
   var missing = List<Text>(), outside = List<Text>(), near = List<Text>(), unused = List<Text>()
   if plain_places(jobs, 4) != "" { missing.push("  P1111\n{plain_places(jobs, 4)}") }
 
@@ -675,7 +698,7 @@ fn plain_audit(poses: [[Degrees; 5]], jobs: [List<Number>], tolerance: Int) -> C
 
 test "a whole run matches a plain model" (
   poses: [[Degrees; 5]; 3],
-  jobs: [List<Number>; 2],
+  jobs: [List<Ones>; 2],
   tolerance: Degrees,
   ends_with_blank_line: Bool,
 ) with scenarios {
@@ -688,7 +711,7 @@ test "a whole run matches a plain model" (
 
     write_file("table", rows)
     for job, lines in jobs {
-      text = lines.map(number => "GO {name_of(number)}\n").join("")
+      text = lines.map(ones => "GO {name_of(ones)}\n").join("")
       write_file("job{job}", if ends_with_blank_line { "{text}\n" } else { text })
     }
 
@@ -699,17 +722,6 @@ test "a whole run matches a plain model" (
       expect run == plain_audit(poses, jobs, tolerance.abs())
     }
   })
-}
-
-// A table of these names. A name that ends in ^ is out of limits, and one in ~ near a singularity.
-fn write_positions(names: Str) {
-  rows = names.words().map(name => {
-    j2 = if name.ends_with("^") { "150" } else { "0" }
-    j5 = if name.ends_with("~") { "-1.5" } else { "30" }
-    "{name.trim_end_chars(ascii_set("^~"))},0,{j2},0,0,{j5},0\n"
-  })
-
-  write_file("table", "name,j1,j2,j3,j4,j5,j6\n{rows.join("")}")
 }
 
 test "RAPID's comments are ignored, and so is case" with scenarios {
@@ -751,8 +763,7 @@ test "RAPID's comments are ignored, and so is case" with scenarios {
       FAILED: checked 5 positions, and 7 references in 1 job
       """
 
-    expect audit_jobs("--language rapid cell.mod")
-      == CommandResult { exit_code: 1, stdout: "{stdout}\n" }
+    expect audit_jobs("--language rapid cell.mod") == failed(stdout)
   })
 }
 
@@ -790,8 +801,7 @@ test "a position that's only declared is unused" with scenarios {
       PASSED: checked 3 positions, and 2 references in 1 job
       """
 
-    expect audit_jobs("--language rapid pick.mod")
-      == CommandResult { exit_code: 0, stdout: "{stdout}\n" }
+    expect audit_jobs("--language rapid pick.mod") == passed(stdout)
   })
 }
 
@@ -833,8 +843,7 @@ test "a job's own variable is never missing in that job, but may be in another" 
       FAILED: checked 2 positions, and 6 references in 2 jobs
       """
 
-    expect audit_jobs("--language rapid a.mod b.mod")
-      == CommandResult { exit_code: 1, stdout: "{stdout}\n" }
+    expect audit_jobs("--language rapid a.mod b.mod") == failed(stdout)
   })
 }
 
@@ -866,8 +875,7 @@ test "a name in a string is a use, but nothing there is missing" with scenarios 
       FAILED: checked 5 positions, and 6 references in 1 job
       """
 
-    expect audit_jobs("--language rapid s.mod")
-      == CommandResult { exit_code: 1, stdout: "{stdout}\n" }
+    expect audit_jobs("--language rapid s.mod") == failed(stdout)
   })
 }
 
@@ -906,8 +914,7 @@ test "each point of a RAPID move is checked, at its own line" with scenarios {
       FAILED: checked 1 position, and 6 references in 1 job
       """
 
-    expect audit_jobs("--language rapid --move gluel m.mod")
-      == CommandResult { exit_code: 1, stdout: "{stdout}\n" }
+    expect audit_jobs("--language rapid --move gluel m.mod") == failed(stdout)
   })
 }
 
@@ -948,8 +955,7 @@ test "RAPID's other moves are checked, and so are points that are given by name"
       FAILED: checked 2 positions, and 7 references in 1 job
       """
 
-    expect audit_jobs("--language rapid a.mod")
-      == CommandResult { exit_code: 1, stdout: "{stdout}\n" }
+    expect audit_jobs("--language rapid a.mod") == failed(stdout)
   })
 }
 
@@ -1001,8 +1007,7 @@ test "KRL has its own comments, declarations and moves" with scenarios {
       FAILED: checked 4 positions, and 5 references in 2 jobs
       """
 
-    expect audit_jobs("--language krl weld.src weld.dat")
-      == CommandResult { exit_code: 1, stdout: "{stdout}\n" }
+    expect audit_jobs("--language krl weld.src weld.dat") == failed(stdout)
   })
 }
 
@@ -1034,8 +1039,7 @@ test "a KRL list goes on after an array's size, if that ends on its line" with s
       FAILED: checked 2 positions, and 2 references in 1 job
       """
 
-    expect audit_jobs("--language krl a.src")
-      == CommandResult { exit_code: 1, stdout: "{stdout}\n" }
+    expect audit_jobs("--language krl a.src") == failed(stdout)
   })
 }
 
@@ -1080,14 +1084,13 @@ test "a CR before another, before an LF or at the job's end is fine" with scenar
       FAILED: checked 2 positions, and 5 references in 3 jobs
       """
 
-    expect audit_jobs("--language krl a.src b.src c.src")
-      == CommandResult { exit_code: 1, stdout: "{stdout}\n" }
+    expect audit_jobs("--language krl a.src b.src c.src") == failed(stdout)
   })
 }
 
 test "with a language, a job is refused or read as if each line ended in LF" (
   language: Language,
-  count: Number,
+  count: Repeats,
 ) with scenarios {
   with_cell(() => {
     write_positions("pHome~ P1~ p12~")
@@ -1263,8 +1266,7 @@ test "a working variable that's ignored is neither missing nor counted" with sce
       """
 
     expect audit_jobs("--language rapid pallet.mod").exit_code == 1
-    expect audit_jobs("--language rapid --ignore pCalc pallet.mod")
-      == CommandResult { exit_code: 0, stdout: "{stdout}\n" }
+    expect audit_jobs("--language rapid --ignore pCalc pallet.mod") == passed(stdout)
   })
 }
 
@@ -1300,8 +1302,7 @@ test "--ignore covers a whole word or its start, and a move's other point is che
       """
 
     ignored = "--ignore 'pTmp*' --ignore pCalc --ignore pCalc --ignore pNever"
-    expect audit_jobs("--language rapid {ignored} a.mod")
-      == CommandResult { exit_code: 1, stdout: "{stdout}\n" }
+    expect audit_jobs("--language rapid {ignored} a.mod") == failed(stdout)
   })
 }
 
@@ -1325,8 +1326,7 @@ test "without a language, an ignored word's case matters, and a move stops at it
       FAILED: checked 2 positions, and 5 references in 1 job
       """
 
-    expect audit_jobs("--ignore TO --ignore 'P9*' a.job")
-      == CommandResult { exit_code: 1, stdout: "{stdout}\n" }
+    expect audit_jobs("--ignore TO --ignore 'P9*' a.job") == failed(stdout)
   })
 }
 
@@ -1352,7 +1352,7 @@ test "a word is ignored in every job, and an ignored instruction is still a move
       """
 
     expect audit_jobs("--language krl --ignore XCALC --ignore XP100 --ignore LIN a.src b.src")
-      == CommandResult { exit_code: 1, stdout: "{stdout}\n" }
+      == failed(stdout)
   })
 }
 
@@ -1391,8 +1391,8 @@ test "a run that finds no reference fails" with scenarios {
     write_file("a.ls", "1:J P[124] 100% FINE ;\n")
     write_file("b.ls", "\n")
     stdout =
-      "{nothing_is_used}\n{no_references}FAILED: checked 2 positions, and 0 references in 2 jobs\n"
-    expect audit_jobs("a.ls b.ls") == CommandResult { exit_code: 1, stdout }
+      "{nothing_is_used}\n{no_references}FAILED: checked 2 positions, and 0 references in 2 jobs"
+    expect audit_jobs("a.ls b.ls") == failed(stdout)
   })
 }
 
@@ -1401,9 +1401,8 @@ test "a run that finds only ignored words fails" with scenarios {
     write_positions("HOME P124^")
     write_file("a.src", ";FOLD PTP P124\nPTP XP124\n;ENDFOLD\n")
     stdout =
-      "{nothing_is_used}\n{no_references}FAILED: checked 2 positions, and 0 references in 1 job\n"
-    expect audit_jobs("--language krl --ignore 'XP*' a.src")
-      == CommandResult { exit_code: 1, stdout }
+      "{nothing_is_used}\n{no_references}FAILED: checked 2 positions, and 0 references in 1 job"
+    expect audit_jobs("--language krl --ignore 'XP*' a.src") == failed(stdout)
   })
 }
 
