@@ -43,7 +43,7 @@ Options is cli.Cli {
 }
 
 // Each batch of jobs has a bit for every position, so there are just enough to keep the cores busy.
-const batch_count = 256
+pub const batch_count = 256
 
 // Why the audit couldn't be done.
 type Refusal { message: Text }

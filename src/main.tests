@@ -4,7 +4,7 @@ import sim
 import server/scenarios { CommandResult, run_command, write_file }
 import ./model
 
-const limits_csv = """
+pub const limits_csv = """
   joint,min,max
   1,-170,170
   2,-90,110
@@ -26,13 +26,13 @@ const positions_csv = """
 const home_and_old = "name,j1,j2,j3,j4,j5,j6\nHOME,0,0,0,0,30,0\nOLD,10,0,0,0,30,0\n"
 
 // Runs the scene with the files limits, table and good, which is a job that passes.
-fn with_cell(scene: fn()) {
+pub fn with_cell(scene: fn()) {
   files = [("limits", limits_csv), ("table", positions_csv), ("good", "MOVJ HOME\nMOVL P12\n")]
   scenarios.run(main, autostart: false, files: files.map(x => (x.0, x.1.bytes)), scene)
 }
 
 // A table of these names. A name that ends in ^ is out of limits, and one in ~ near a singularity.
-fn write_positions(names: Str) {
+pub fn write_positions(names: Str) {
   rows = names.words().map(name => {
     j2 = if name.ends_with("^") { "150" } else { "0" }
     j5 = if name.ends_with("~") { "-1.5" } else { "30" }
@@ -42,20 +42,20 @@ fn write_positions(names: Str) {
   write_file("table", "name,j1,j2,j3,j4,j5,j6\n{rows.join("")}")
 }
 
-fn audit_jobs(arguments: Str, tolerance: Str = "2") -> CommandResult {
+pub fn audit_jobs(arguments: Str, tolerance: Str = "2") -> CommandResult {
   run_command("-p table -l limits -t {tolerance} {arguments}")
 }
 
 // How a run ends: with a report, given here without its last LF, or with a refusal.
 fn passed(stdout: Str) -> CommandResult { CommandResult { exit_code: 0, stdout: "{stdout}\n" } }
 
-fn failed(stdout: Str) -> CommandResult { CommandResult { exit_code: 1, stdout: "{stdout}\n" } }
+pub fn failed(stdout: Str) -> CommandResult { CommandResult { exit_code: 1, stdout: "{stdout}\n" } }
 
-fn refusal(message: Str) -> CommandResult {
+pub fn refusal(message: Str) -> CommandResult {
   CommandResult { exit_code: 2, stderr: "posaudit: {message}\n" }
 }
 
-const no_references = "No references found: are these the right jobs, table and language?\n"
+pub const no_references = "No references found: are these the right jobs, table and language?\n"
 
 // Each kind of file that's refused as a job.
 table Stray | text: Str                     | reason: Str {
@@ -66,7 +66,7 @@ table Stray | text: Str                     | reason: Str {
 }
 
 // How many times a generated test does something.
-type Repeats = Int where 1 <= it <= 4
+pub type Repeats = Int where 1 <= it <= 4
 
 // Puts this many empty rows of any kind among the text's lines.
 fn with_empty_rows(text: Str, count: Int) -> Text {
@@ -77,58 +77,6 @@ fn with_empty_rows(text: Str, count: Int) -> Text {
   }
 
   rows.join(sim.one_of(["\n", "\r\n"]))
-}
-
-test "the report lists each finding with its jobs and lines" with scenarios {
-  with_cell(() => {
-    write_file("a", "MOVJ HOME\nMOVC P123, P123\nMOVL P124\nCALL P1\n")
-    write_file("b", "P1 P1234 P1\nMOVL P123")
-    stdout = """
-      Missing from the table: 2
-        P1
-          a:4
-          b:1
-        P1234
-          b:1
-      Out of limits: 2
-        P124: j1 is -170.5, outside -170 to 170; j6 is 361, outside -360 to 360
-          a:3
-        SPARE: j2 is 111, outside -90 to 110
-          (no job uses it)
-      Near a wrist singularity (|j5| <= 2): 3
-        P123: j5 is -2
-          a:2
-          b:2
-        P124: j5 is 0.0
-          a:3
-        SPARE: j5 is 1
-          (no job uses it)
-      Unused positions: 2
-        P12
-        SPARE
-      FAILED: checked 5 positions, and 9 references in 2 jobs
-      """
-
-    expect audit_jobs("a b") == failed(stdout)
-  })
-}
-
-test "only a flagged pose that a job uses fails the audit" with scenarios {
-  with_cell(() => {
-    expect audit_jobs("good").exit_code == 0
-    expect audit_jobs("good").stdout
-      .ends_with("PASSED: checked 5 positions, and 2 references in 1 job\n")
-    expect audit_jobs("good", tolerance: "2.001").exit_code == 1
-    write_file("spare", "MOVJ SPARE")
-    expect audit_jobs("spare", tolerance: "0").exit_code == 1
-  })
-}
-
-test "a missing name fails the audit" with scenarios {
-  with_cell(() => {
-    write_file("typo", "MOVJ P13")
-    expect audit_jobs("good typo").exit_code == 1
-  })
 }
 
 test "a misspelled name fails the audit, however its move is written" with scenarios {
@@ -209,14 +157,6 @@ test "a table with a NUL byte is refused, even in a column that's ignored" with 
     write_file(file, text.replace("\n", ",\u{0}\n") + ",")
     expect audit_jobs("good")
       == refusal("{file}: it has a NUL byte, so it's binary or UTF-16, not plain text")
-  })
-}
-
-test "a job's name can't add a line to the report" with scenarios {
-  with_cell(() => {
-    write_file("a\nPASSED", "MOVJ P123")
-    run = audit_jobs("'a\nPASSED'")
-    expect run.exit_code == 1 and not run.stdout.contains("\nPASSED")
   })
 }
 
@@ -573,154 +513,6 @@ test "empty rows make no difference, except to a mistake's line" (count: Repeats
     line = positions_csv.lines().size + count + 1
     expect audit_jobs("good")
       == refusal("table:{line}: a row has a different number of cells than the header")
-  })
-}
-
-test "the command line needs a job and a tolerance" with scenarios {
-  with_cell(() => {
-    expect audit_jobs("good", tolerance: each("-1", "nan", "''"))
-      == refusal("--tolerance has to be a number, 0 or more")
-    expect audit_jobs("").exit_code == 2
-    expect run_command("-p table -l limits good").exit_code == 2
-    expect run_command("--help").stdout.contains("usage")
-  })
-}
-
-test "a second limits file or tolerance is refused, even with the same value" with scenarios {
-  with_cell(() => {
-    write_positions("HOME P124^")
-    write_file("wide", limits_csv.replace("110", "150"))
-    write_file("job", "MOVJ P124\n")
-    expect audit_jobs("-l wide job") == refusal("--limits was given more than once")
-    expect audit_jobs("--language rapid job --tolerance=2")
-      == refusal("--tolerance was given more than once")
-  })
-}
-
-table Option | letter: Str | values: [Str]          | may_repeat: Bool {
-  positions  | "p"         | ["table", "./table"]   | false
-  limits     | "l"         | ["limits", "./limits"] | false
-  tolerance  | "t"         | ["2", "0"]             | false
-  language   | ""          | ["rapid", "krl"]       | false
-  move       | "m"         | ["GO", "CALL"]         | true
-  ignore     | ""          | ["TO", "AT"]           | true
-}
-
-fn Option.any_spelling(self) -> Text {
-  value = sim.one_of(@values)
-  long: List<Text> = ["--{@name} {value}", "--{@name}={value}"]
-  sim.one_of(if @letter == "" { long } else { long + ["-{@letter} {value}", "-{@letter}{value}"] })
-}
-
-test "only --move and --ignore may be repeated, in any spelling or order" (
-  option: Option,
-  extra: Repeats,
-) with scenarios {
-  with_cell(() => {
-    var words: List<Text> = ["good"]
-    for given in Option.all[..] + List.filled(extra, option) {
-      words.insert(Sim.below(words.size + 1), given.any_spelling())
-    }
-
-    run = run_command(words.join(" "))
-    if option.may_repeat {
-      expect run.stdout.ends_with("PASSED: checked 5 positions, and 2 references in 1 job\n")
-    } else {
-      expect run == refusal("--{option.name} was given more than once")
-    }
-  })
-}
-
-test "--help lists just those options, and says which may be repeated" with scenarios {
-  with_cell(() => {
-    lines = run_command("--help").stdout.lines().filter(line => line.contains(" --"))
-    expect lines.size == Option.all.size + 1  // The other is --help itself.
-    for option in Option.all {
-      expect lines.any(line => {
-        line.contains(" --{option.name} ") and line.contains("can be repeated") == option.may_repeat
-      })
-    }
-  })
-}
-
-type Degrees = Int where -3 <= it <= 4
-
-// A name is P and this many 1s. The positions are P1, P11 and P111, and a job may also name P1111.
-type Ones = Int where 1 <= it <= 4
-
-fn name_of(ones: Ones) -> Text { "P{"1".repeat(ones)}" }
-
-fn plain_places(jobs: [List<Ones>], ones: Ones) -> Text {
-  var text = ""
-  for job, lines in jobs {
-    for index, named in lines {
-      if named == ones { text.add("    job{job}:{index + 1}\n") }
-    }
-  }
-
-  text
-}
-
-// Works out a run from the spec's words, with integers, for joints that range from -2 to 3.
-fn plain_audit(poses: [[Degrees; 5]], jobs: [List<Ones>], tolerance: Int) -> CommandResult {
-  var missing = List<Text>(), outside = List<Text>(), near = List<Text>(), unused = List<Text>()
-  if plain_places(jobs, 4) != "" { missing.push("  P1111\n{plain_places(jobs, 4)}") }
-
-  count = jobs.sum(lines => lines.size)
-  var is_failure = count == 0 or not missing.is_empty()
-  for index, pose in poses {
-    name = name_of(index + 1)
-    places = plain_places(jobs, index + 1)
-    users = if places == "" { "    (no job uses it)\n" } else { places }
-    var joints = List<Text>()
-    for joint, angle in pose {
-      if angle < -2 or angle > 3 { joints.push("j{joint + 1} is {angle}, outside -2 to 3") }
-    }
-
-    if not joints.is_empty() { outside.push("  {name}: {joints.join("; ")}\n{users}") }
-    if pose[4].abs() <= tolerance { near.push("  {name}: j5 is {pose[4]}\n{users}") }
-    if places == "" {
-      unused.push("  {name}\n")
-    } else if not joints.is_empty() or pose[4].abs() <= tolerance {
-      is_failure = true
-    }
-  }
-
-  references = count.with_noun("reference", "references")
-  stdout = "Missing from the table: {missing.size}\n{missing.join("")}"
-    + "Out of limits: {outside.size}\n{outside.join("")}"
-    + "Near a wrist singularity (|j5| <= {tolerance}): {near.size}\n{near.join("")}"
-    + "Unused positions: {unused.size}\n{unused.join("")}"
-    + (if count == 0 { no_references } else { "" })
-    + "{if is_failure { "FAILED" } else { "PASSED" }}: checked 3 positions, and {references} in 2 jobs\n"
-  CommandResult { exit_code: if is_failure { 1 } else { 0 }, stdout }
-}
-
-test "a whole run matches a plain model" (
-  poses: [[Degrees; 5]; 3],
-  jobs: [List<Ones>; 2],
-  tolerance: Degrees,
-  ends_with_blank_line: Bool,
-) with scenarios {
-  with_cell(() => {
-    write_file("limits", "joint,min,max\n1,-2,3\n2,-2,3\n3,-2,3\n4,-2,3\n5,-2,3\n")
-    var rows = "name,j1,j2,j3,j4,j5\n"
-    for index, pose in poses {
-      rows.add("{name_of(index + 1)},{pose.map(angle => "{angle}").join(",")}\n")
-    }
-
-    write_file("table", rows)
-    for job, lines in jobs {
-      text = lines.map(ones => "GO {name_of(ones)}\n").join("")
-      write_file("job{job}", if ends_with_blank_line { "{text}\n" } else { text })
-    }
-
-    run = audit_jobs("job0 job1", tolerance: "{tolerance.abs()}")
-    if not ends_with_blank_line and jobs.find_where(lines => lines.is_empty()) is some(job) {
-      expect run == refusal("job{job}: it's empty")
-    } else {
-      expect run == plain_audit(poses, jobs, tolerance.abs())
-    }
   })
 }
 
@@ -1122,13 +914,6 @@ test "with a language, names that differ only in case are refused as repeats" wi
   })
 }
 
-test "any other language is refused" with scenarios {
-  with_cell(() => {
-    run = audit_jobs("--language {each("karel", "RAPID", "''")} good")
-    expect run.exit_code == 2 and run.stdout == "" and run.stderr.contains("language")
-  })
-}
-
 test "a language refuses the same jobs, even for a comment, and before mixed line ends"
     with scenarios {
   with_cell(() => {
@@ -1371,48 +1156,5 @@ test "any other word to ignore is refused" with scenarios {
     word = each("*", "Q*1", "P**", "*P", "", "1P", "1*", "GO TO", "A,B", "TÜR", "-x")
     run = audit_jobs("{each("", "--ignore TO")} --ignore '{word}' good")
     expect run.exit_code == 2 and run.stdout == "" and run.stderr.contains("--ignore")
-  })
-}
-
-const nothing_is_used = """
-  Missing from the table: 0
-  Out of limits: 1
-    P124: j2 is 150, outside -90 to 110
-      (no job uses it)
-  Near a wrist singularity (|j5| <= 2): 0
-  Unused positions: 2
-    HOME
-    P124
-  """
-
-test "a run that finds no reference fails" with scenarios {
-  with_cell(() => {
-    write_positions("HOME P124^")
-    write_file("a.ls", "1:J P[124] 100% FINE ;\n")
-    write_file("b.ls", "\n")
-    stdout =
-      "{nothing_is_used}\n{no_references}FAILED: checked 2 positions, and 0 references in 2 jobs"
-    expect audit_jobs("a.ls b.ls") == failed(stdout)
-  })
-}
-
-test "a run that finds only ignored words fails" with scenarios {
-  with_cell(() => {
-    write_positions("HOME P124^")
-    write_file("a.src", ";FOLD PTP P124\nPTP XP124\n;ENDFOLD\n")
-    stdout =
-      "{nothing_is_used}\n{no_references}FAILED: checked 2 positions, and 0 references in 1 job"
-    expect audit_jobs("--language krl --ignore 'XP*' a.src") == failed(stdout)
-  })
-}
-
-test "one reference in any job is enough to pass" with scenarios {
-  with_cell(() => {
-    write_file("one", "CALL HOME")
-    write_file("blank", "\n")
-    blanks = " blank".repeat(each(1, batch_count))
-    run = audit_jobs(each("one{blanks}", "{blanks} one"))
-    expect run.exit_code == 0
-      and run.stdout.contains("  SPARE\nPASSED: checked 5 positions, and 1 ")
   })
 }
