@@ -116,6 +116,26 @@ test "a word is ignored in every job, and an ignored instruction is still a move
   })
 }
 
+test "a name in the table is a use in any case, even if its start is ignored" with scenarios {
+  with_cell(() => {
+    write_file("table", "name,j1,j2,j3,j4,j5,j6\nXP124,0,131.5,0,0,30,0\n")
+    write_file("a.src", "PTP XP100\nLIN xp124\nLIN XP200\n")
+    stdout = """
+      Missing from the table: 1
+        XP200
+          a.src:3
+      Out of limits: 1
+        XP124: j2 is 131.5, outside -90 to 110
+          a.src:2
+      Near a wrist singularity (|j5| <= 2): 0
+      Unused positions: 0
+      FAILED: checked 1 position, and 2 references in 1 job
+      """
+
+    expect audit_jobs("--language krl --ignore 'xp1*' a.src") == failed(stdout)
+  })
+}
+
 test "--ignore can't hide a use of a position in the table" with scenarios {
   with_cell(() => {
     write_file("job", "MOVEL HOME;\nMOVEL P123;\nMOVEL P124;\n")

@@ -1,6 +1,6 @@
 // What counts as a reference in a job that's read without a language.
 import server/scenarios { write_file }
-import ../main { audit_jobs, failed, home_and_old, with_cell }
+import ../main { audit_jobs, failed, home_and_old, with_cell, write_positions }
 
 test "a misspelled name fails the audit, however its move is written" with scenarios {
   with_cell(() => {
@@ -61,5 +61,72 @@ test "--move adds an instruction" with scenarios {
     expect audit_jobs("job").exit_code == 0
     expect audit_jobs("job --move APPROACH").stdout.contains("table: 1\n  TRAY\n    job:1\n")
     expect audit_jobs("job --move {each("''", "'GO TO'")}").exit_code == 2
+  })
+}
+
+test "only the first word after a move that begins its line can be its target" with scenarios {
+  with_cell(() => {
+    write_positions("HOME")
+    job = """
+      N10 MOVJ HOME
+      20: JMOVE #TRAY
+      30. movej("RACK")
+      CALL BIN
+      PTP $POS_ACT
+      MOVC HOME, ARC
+      ; move to the tray
+      MOVJ VJ=50
+      """
+
+    write_file("a.job", "{job}\n")
+    stdout = """
+      Missing from the table: 3
+        TRAY
+          a.job:2
+        RACK
+          a.job:3
+        BIN
+          a.job:4
+      Out of limits: 0
+      Near a wrist singularity (|j5| <= 2): 0
+      Unused positions: 0
+      FAILED: checked 1 position, and 5 references in 1 job
+      """
+
+    expect audit_jobs("--move call a.job") == failed(stdout)
+  })
+}
+
+test "only a whole name is a use, and each time that a job is given counts" with scenarios {
+  with_cell(() => {
+    table = """
+      name,j1,j2,j3,j4,j5,j6
+      P12,0,0,0,0,30,0
+      P123,0,0,0,0,1,0
+      ST1_PICK,0,0,0,0,30,0
+      """
+
+    write_file("table", "{table}\n")
+    write_file("a.job", "MOVC P123, P123\n")
+    write_file("b.job", "CALL P12_OLD XP12\rCALL st22_pick p12\r; was P123")
+    stdout = """
+      Missing from the table: 2
+        st22_pick
+          b.job:2
+        p12
+          b.job:2
+      Out of limits: 0
+      Near a wrist singularity (|j5| <= 2): 1
+        P123: j5 is 1
+          a.job:1
+          b.job:3
+          a.job:1
+      Unused positions: 2
+        P12
+        ST1_PICK
+      FAILED: checked 3 positions, and 7 references in 3 jobs
+      """
+
+    expect audit_jobs("a.job b.job a.job") == failed(stdout)
   })
 }

@@ -236,3 +236,33 @@ test "RAPID's other moves are checked, and so are points that are given by name"
     expect audit_jobs("--language rapid a.mod") == failed(stdout)
   })
 }
+
+test "another routine's parameter, or a name outside a listed move, goes unnoticed" with scenarios {
+  with_cell(() => {
+    write_positions("p10")
+    job = """
+      PROC a(robtarget pPick)
+        VAR robtarget p;
+        p:=Offs(pGone,0,0,5);
+        SearchL diHit, p, pFar, v100, tool0;
+        SearchL diHit, p, p20, v100, tool0;
+      ENDPROC
+      PROC b()
+        MoveC p10, pPick, v100, fine, tool0;
+      ENDPROC
+      """
+
+    write_file("a.mod", "{job}\n")
+    stdout = """
+      Missing from the table: 1
+        p20
+          a.mod:5
+      Out of limits: 0
+      Near a wrist singularity (|j5| <= 2): 0
+      Unused positions: 0
+      FAILED: checked 1 position, and 2 references in 1 job
+      """
+
+    expect audit_jobs("--language rapid a.mod") == failed(stdout)
+  })
+}

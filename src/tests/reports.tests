@@ -57,6 +57,41 @@ test "only a flagged pose that a job uses fails the audit" with scenarios {
   })
 }
 
+test "angles are compared without rounding, and shown as they were written" with scenarios {
+  with_cell(() => {
+    table = """
+      name,j1,j2,j3,j4,j5,j6
+      EDGE,170,-90,2e2,-190.000,2.0000000000000000001,360
+      OVER,170.00000000000000001,0,0,0,30,-3.601e2
+      FLAT,0,0,0,0,-2.0,0
+      TINY,0,0,0,0,6.123233995736766e-17,0
+      TURN,0,0,0,0,360,0
+      """
+
+    write_file("table", "{table}\n")
+    write_file("a.job", "MOVJ EDGE\nMOVL OVER\nMOVL FLAT\n")
+    stdout = """
+      Missing from the table: 0
+      Out of limits: 2
+        OVER: j1 is 170.00000000000000001, outside -170 to 170; j6 is -3.601e2, outside -360 to 360
+          a.job:2
+        TURN: j5 is 360, outside -120 to 120
+          (no job uses it)
+      Near a wrist singularity (|j5| <= 2): 2
+        FLAT: j5 is -2.0
+          a.job:3
+        TINY: j5 is 6.123233995736766e-17
+          (no job uses it)
+      Unused positions: 2
+        TINY
+        TURN
+      FAILED: checked 5 positions, and 3 references in 1 job
+      """
+
+    expect audit_jobs("a.job") == failed(stdout)
+  })
+}
+
 test "a missing name fails the audit" with scenarios {
   with_cell(() => {
     write_file("typo", "MOVJ P13")

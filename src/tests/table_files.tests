@@ -2,8 +2,8 @@
 import sim
 import server/scenarios { write_file }
 import ../main {
-  Repeats, audit_jobs, failed, limits_csv, positions_csv, refusal, with_cell, with_empty_rows,
-  write_positions,
+  Repeats, audit_jobs, failed, limits_csv, passed, positions_csv, refusal, with_cell,
+  with_empty_rows, write_positions,
 }
 
 test "a mistake in a table is reported with its file and line" with scenarios {
@@ -12,6 +12,13 @@ test "a mistake in a table is reported with its file and line" with scenarios {
     expect audit_jobs("good") == refusal("table:7: HOME is already on line 2")
     write_file("limits", "joint,min,max")
     expect audit_jobs("good") == refusal("limits: j1 has no limits")
+  })
+}
+
+test "a joint that has no limits is refused" with scenarios {
+  with_cell(() => {
+    write_file("table", "name,j1,j2,j3,j4,j5,j6,J7\nHOME,0,0,0,0,30,0,0\n")
+    expect audit_jobs("good") == refusal("table:1: j7 has no limits")
   })
 }
 
@@ -39,6 +46,34 @@ test "a table that can't be skimmed gives the same report" with scenarios {
     expected = audit_jobs("good")
     write_file("table", "\n{positions_csv}")
     expect audit_jobs("good") == expected
+  })
+}
+
+test "headings may come in any order and case, and E1 isn't checked" with scenarios {
+  with_cell(() => {
+    write_file(
+      "limits",
+      "Max,Joint,MIN\r\n120,J5,-120\r\n170,1,-170\r\n110,j2,-90\r\n200,3,-70\r\n190,4,-190\r\n",
+    )
+    write_file(
+      "table",
+      "\u{feff},,,,,,\r\nJ5,J4,J3,J2,J1, Name ,E1\r\n0.001,0,0,0,0,HOME,999\r\n \r\n-0.0,0,0,111,0,\"SPARE\",0\r\n",
+    )
+    write_file("a.job", "MOVJ HOME\r\n")
+    stdout = """
+      Missing from the table: 0
+      Out of limits: 1
+        SPARE: j2 is 111, outside -90 to 110
+          (no job uses it)
+      Near a wrist singularity (|j5| <= 0): 1
+        SPARE: j5 is -0.0
+          (no job uses it)
+      Unused positions: 1
+        SPARE
+      PASSED: checked 2 positions, and 1 reference in 1 job
+      """
+
+    expect audit_jobs("a.job", tolerance: "0") == passed(stdout)
   })
 }
 
