@@ -35,7 +35,7 @@ simd fn Finder.scan_in_language(
   padded.grow_by(name_set.window, ' ')
   text = padded[..as_written.size]
   prove text == scope.job.text
-  layout = Layout.of(text, language, @instructions)
+  layout = Layout.of(text, language, @extra_moves)
   var candidates = @sieve.starts_in(text)
   candidates.add_all(layout.named)
   proof others_are_covered(scope, self, language, layout, candidates, found)

@@ -17,12 +17,11 @@ pub spec fn Job.is_place_of(self, place: Place, at: Int) -> Bool {
   place.job == @index and place.line == line_of(@text, at)
 }
 
-// The table's names, the instructions that are followed by a name, the jobs' language, and what
-// --ignore was given. With a language, the names are in lower case, and the instructions are those
-// that it doesn't have itself.
+// The table's names, and what --move, --language and --ignore were given. With a language, the
+// names are in lower case.
 pub spec data Vocabulary {
   names: NameList,
-  instructions: List<Name>,
+  extra_moves: List<Name>,
   language: Language?,
   patterns: List<Pattern>,
 }
@@ -63,8 +62,8 @@ pub spec fn Vocabulary.is_missing(self, text: [u8], at: Int) -> Bool {
   word = word_at(text, at)
   is_numbered = has_number(word) and is_series_in(series_of(word), @names)
   @is_mention(text, at) and not @names.has_word(word) and not @ignores(word) and match @language {
-    none => is_numbered or moves.goes_to(text, at, at + word.size, @instructions)
-    some(language) => (is_numbered or points.is_named(text, at, language, @instructions))
+    none => is_numbered or moves.goes_to(text, at, at + word.size, moves.built_in + @extra_moves)
+    some(language) => (is_numbered or points.is_named(text, at, language, @extra_moves))
       and not syntax.is_in_string(text, at)
       and not declarations.is_own(text, word, language)
   }

@@ -88,10 +88,10 @@ pub proof fn padding_keeps_target(
 
 // Whether the word at start..end is what a move goes to. The move has to begin its line, since its
 // name anywhere else may be prose, as in "; move to the tray".
-pub fn is_target(job: [u8], start: Size, end: Size, instructions: [Name]) -> Bool {
+pub fn is_target(job: [u8], start: Size, end: Size, extra_moves: [Name]) -> Bool {
   require start < end <= job.size
 
-  claim result == goes_to(job, start, end, instructions)
+  claim result == goes_to(job, start, end, built_in + extra_moves)
 
   if job[start].is_digit() { return false }
   if job.get(end) is some(next) and begins_expression.has(next) { return false }
@@ -102,8 +102,12 @@ pub fn is_target(job: [u8], start: Size, end: Size, instructions: [Name]) -> Boo
   if move_end < start and job[move_end..start - 1].has('#') { return false }
 
   move_start = run_start(job, move_end, name_bytes)
-  begins_line(job, move_start)
-    and instructions.any(name => job[move_start..move_end].equals_no_case_ascii(name))
+  move = job[move_start..move_end]
+  begins_line(job, move_start) and (is_among(move, built_in) or is_among(move, extra_moves))
+}
+
+inline fn is_among(word: [u8], moves: [Name]) -> Bool {
+  moves.any(move => word.equals_no_case_ascii(move))
 }
 
 fn begins_line(job: [u8], start: Size) -> Bool {

@@ -76,8 +76,7 @@ pub type Finder {
   names: NameSet,  // With a language, they're in lower case.
   sieve: Sieve,
   series: Set<List<u8>>,  // The series of each name that has a number in it.
-  // A language knows its own moves, so then these are just the extra ones.
-  instructions: List<Name>,
+  extra_moves: List<Name>,
   pub readonly language: Language?,
   spelled_names: NameList?,  // With a language, the names as the table spells them.
   // These are never missing. A name in the table is a use even so, or a flagged pose could be
@@ -86,14 +85,14 @@ pub type Finder {
   patterns: ProofOnly<List<Pattern>>,
 }
   claim are_all_series(@series, @names.list)
-    and sifts_for(@sieve, @names.list, @series, @instructions)
+    and sifts_for(@sieve, @names.list, @series, moves.built_in + @extra_moves)
   claim @vocabulary().has_names_of(@table_names())
   claim every word: List<u8> { @ignored.cover(word) == @vocabulary().ignores(word) }
 
 pub spec fn Finder.vocabulary(self) -> Vocabulary {
   Vocabulary {
     names: @names.list,
-    instructions: @instructions,
+    extra_moves: @extra_moves,
     language: @language,
     patterns: @patterns,
   }
@@ -111,8 +110,7 @@ pub fn Finder.new(
 ) -> Finder {
   claim result.table_names() == table.list and result.vocabulary().language == language
   claim result.vocabulary().patterns == patterns
-  claim result.vocabulary().instructions
-    == if language is none { moves.built_in + extra_moves } else { extra_moves }
+  claim result.vocabulary().extra_moves == extra_moves
 
   spelled_names = language.map(_ => table.list)
   names = if language is none { take table } else { in_lower_case(table.list) }
@@ -122,7 +120,7 @@ pub fn Finder.new(
   // A number may have any length, so what follows it has no fixed place.
   numbered =
     shapes.series.map(series => caseless_prefix(series.first_items(series.find_or_end('#') + 1)))
-  instructions = if language is none { moves.built_in + extra_moves } else { extra_moves.list() }
+  instructions = moves.built_in + extra_moves
   sieve = Sieve.new(plain + numbered, instructions.map(name => caseless_prefix(name)))
   prove every start in shapes.plain_starts { sieve.has_name(start, false) }
   prove every series in shapes.series { sieve.has_name(series_prefix(series), true) }
@@ -131,7 +129,7 @@ pub fn Finder.new(
     names,
     sieve,
     series: take shapes.series,
-    instructions,
+    extra_moves,
     language,
     spelled_names,
     ignored,
@@ -430,7 +428,7 @@ simd fn Search.add_word(
     if @finder.names.is_flagged(id, word.size) { found.flagged.push(Use { id, place }) }
     proof scope.adds_use(start, id, before, found)
   } else if (@finder.is_in_series(job, start, end, edit @series)
-        or moves.is_target(job, start, end, @finder.instructions))
+        or moves.is_target(job, start, end, @finder.extra_moves))
       and not @finder.ignored.has(word) {
     found.missing.push(Missing { name: word.utf8_lossy(), place })
     found.count += 1

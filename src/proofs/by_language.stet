@@ -26,7 +26,7 @@ proof fn others_are_covered(
 ) {
   spec text = scope.job.text
 
-  require scope.is_in(finder, language), layout.is_of(text, language, finder.instructions)
+  require scope.is_in(finder, language), layout.is_of(text, language, finder.extra_moves)
   require every at: Int {
     if layout.named.has(at) or (starts_word(text, at) and finder.sieve.passes_name(text, at)) {
       candidates.has(at)

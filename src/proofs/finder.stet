@@ -105,10 +105,11 @@ pub proof fn missing_name_is_picked(finder: Finder, text: [u8], at: Int) {
   claim finder.sieve.must_pick(text, at)
 
   word = names.word_at(text, at)
-  if moves.goes_to(text, at, at + word.size, finder.instructions) {
+  instructions = moves.built_in + finder.extra_moves
+  if moves.goes_to(text, at, at + word.size, instructions) {
     move_start = moves.instruction_start(text, at)
-    moves.target_follows_instruction(text, at, at + word.size, finder.instructions)
-    prove every name in finder.instructions {
+    moves.target_follows_instruction(text, at, at + word.size, instructions)
+    prove every name in instructions {
       if move_start + name.size <= text.size and names.is_word(name) and every k in 0..name.size {
         text[move_start + k].lower_ascii() == name[k].lower_ascii()
       } {

@@ -64,7 +64,7 @@ proof fn padding_changes_nothing(scope: Scope, finder: Finder, text: [u8], at: I
 
   if starts_word(job, at) {
     end = job.skip(at, name_bytes)
-    moves.padding_keeps_target(job, text, at, end, scope.vocabulary.instructions)
+    moves.padding_keeps_target(job, text, at, end, moves.built_in + finder.extra_moves)
   }
 }
 
