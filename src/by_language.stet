@@ -55,15 +55,13 @@ simd fn Finder.scan_in_language(
     if layout.declarations.starts.has(start) {
       // It isn't a reference.
     } else if @names.find(padded, start, word.size) is some(id) {
-      found.used.add_if(id, true)
-      found.count += 1
-      if @names.is_flagged(id, word.size) {
-        found.flagged.push(Use {
-          id,
-          place: Place { job: index, line: lines.line_at(text, start) },
-        })
+      flagged_at: Place? = if @names.is_flagged(id, word.size) {
+        Place { job: index, line: lines.line_at(text, start) }
+      } else {
+        none
       }
 
+      found.add_use(id, flagged_at)
       proof scope.adds_use(start, id, before, found)
     } else if (layout.named.has(start) or @is_in_series(padded, start, end, edit series))
         and not layout.strings.has(start)
@@ -74,12 +72,7 @@ simd fn Finder.scan_in_language(
         found.spellings[name] = as_written[start..end].utf8_lossy()
       }
 
-      found.missing.push(Missing {
-        name,
-        place: Place { job: index, line: lines.line_at(text, start) },
-      })
-
-      found.count += 1
+      found.add_missing(name, Place { job: index, line: lines.line_at(text, start) })
       proof scope.adds_missing(start, before, found)
     }
 

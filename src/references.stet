@@ -33,6 +33,18 @@ pub data References {
   count: Size = 0,
 }
 
+// `flagged_at` is where the use is, if the position is flagged.
+pub inline fn References.add_use(edit self, id: Id, flagged_at: Place?) {
+  @used.add_if(id, true)
+  if flagged_at is some(place) { @flagged.push(Use { id, place }) }
+  @count += 1
+}
+
+pub inline fn References.add_missing(edit self, take name: Text, place: Place) {
+  @missing.push(Missing { name, place })
+  @count += 1
+}
+
 // The references of some jobs.
 pub type Batch {
   pub readonly found: References,
@@ -423,15 +435,12 @@ simd fn Search.add_word(
 
   spec before = found
   if @finder.names.find(job, start, word.size) is some(id) {
-    found.used.add_if(id, true)
-    found.count += 1
-    if @finder.names.is_flagged(id, word.size) { found.flagged.push(Use { id, place }) }
+    found.add_use(id, if @finder.names.is_flagged(id, word.size) { place } else { none })
     proof scope.adds_use(start, id, before, found)
   } else if (@finder.is_in_series(job, start, end, edit @series)
         or moves.is_target(job, start, end, @finder.extra_moves))
       and not @finder.ignored.has(word) {
-    found.missing.push(Missing { name: word.utf8_lossy(), place })
-    found.count += 1
+    found.add_missing(word.utf8_lossy(), place)
     proof scope.adds_missing(start, before, found)
   }
 }
