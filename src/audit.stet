@@ -2,11 +2,12 @@
 part proofs/audit
 
 import ./arm { Limits, Tolerance }
+import ./finder { Finder }
 import ./mentions { Job, Vocabulary }
 import ./name_set { Id, IdSet, Listed, NameList }
 import ./names { Name, word_at }
 import ./places { Place, Places }
-import ./references { Batch, Finder, Missing, Use }
+import ./references { Batch, Missing, Use }
 import ./tables { Position, WrittenRow }
 
 // A joint's index, and its angle as it was written.

@@ -17,15 +17,15 @@ fn Layout.of(text: [u8], language: Language, extra_moves: [Name]) -> Layout {
 }
 
 // Adds the references of a job whose comments have been taken out.
-simd fn Finder.scan_in_language(
-  self,
+simd fn scan_in_language(
+  finder: Finder,
   language: Language,
   as_written: [u8],
   index: Size,
   edit found: References,
   scope: ProofOnly<Scope>,
 ) {
-  proved require scope.is_in(self, language) and found.are_real(scope.vocabulary, scope.jobs)
+  proved require scope.is_in(finder, language) and found.are_real(scope.vocabulary, scope.jobs)
   proved require scope.job.index == index and scope.job.text == as_written.lower_ascii()
 
   claim scope.has_grown(old found, found) and scope.is_covered(found, as_written.size)
@@ -35,10 +35,10 @@ simd fn Finder.scan_in_language(
   padded.grow_by(name_set.window, ' ')
   text = padded[..as_written.size]
   prove text == scope.job.text
-  layout = Layout.of(text, language, @extra_moves)
-  var candidates = @sieve.starts_in(text)
+  layout = Layout.of(text, language, finder.extra_moves)
+  var candidates = finder.sieve.starts_in(text)
   candidates.add_all(layout.named)
-  proof others_are_covered(scope, self, language, layout, candidates, found)
+  proof others_are_covered(scope, finder, language, layout, candidates, found)
 
   var lines = LineCounter.new(text), series = List<u8>(), from: Size = 0
   while candidates.first_from(from) is some(start) {
@@ -54,8 +54,8 @@ simd fn Finder.scan_in_language(
     spec before = found
     if layout.declarations.starts.has(start) {
       // It isn't a reference.
-    } else if @names.find(padded, start, word.size) is some(id) {
-      flagged_at: Place? = if @names.is_flagged(id, word.size) {
+    } else if finder.names.find(padded, start, word.size) is some(id) {
+      flagged_at: Place? = if finder.names.is_flagged(id, word.size) {
         Place { job: index, line: lines.line_at(text, start) }
       } else {
         none
@@ -63,10 +63,10 @@ simd fn Finder.scan_in_language(
 
       found.add_use(id, flagged_at)
       proof scope.adds_use(start, id, before, found)
-    } else if (layout.named.has(start) or @is_in_series(padded, start, end, edit series))
+    } else if (layout.named.has(start) or finder.is_in_series(padded, start, end, edit series))
         and not layout.strings.has(start)
         and not layout.declarations.own.has(word)
-        and not @ignored.has(word) {
+        and not finder.ignored.has(word) {
       name = word.utf8_lossy()
       if not found.spellings.has(name) {
         found.spellings[name] = as_written[start..end].utf8_lossy()

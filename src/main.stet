@@ -7,12 +7,13 @@ import system
 import ./angle { Angle }
 import ./arm { Limits, Tolerance }
 import ./audit { Audit, CheckedTable, Entry }
+import ./finder { Finder }
 import ./ignored { Pattern }
 import ./languages { Language }
 import ./mentions { Job }
 import ./name_set { Id, NameSet }
 import ./names { Name }
-import ./references { Batch, Finder }
+import ./references { Batch, Scanner }
 import ./report { JobLabels }
 import ./skim
 import ./syntax
@@ -200,7 +201,7 @@ fn scan_batch(jobs: [cli.File], first: Size, finder: Finder, table: TableFile) -
     scanner.batch.vocabulary.language is none or not syntax.mixes_line_ends(text)
   }
 
-  var scanner = finder.scanner()
+  var scanner = Scanner.new(finder)
   for index, job in jobs {
     scanner.scan(read_job(job, table, finder.language), first + index)
   }

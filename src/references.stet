@@ -2,21 +2,19 @@
 //
 // A sieve picks out the words that might be references, and only those are looked up. The lookups
 // are made in stages, many words at a time, so that their waits for memory overlap.
-part by_language, proofs/by_language, proofs/finder, proofs/scanner
+part by_language, proofs/by_language, proofs/scanner
 
 import bitset { BitSet }
-import masks
-import parallel
 import ./declarations { Declarations }
-import ./ignored { IgnoredWords, Pattern }
+import ./finder { Finder, missing_name_is_picked, series_is_picked, use_is_picked }
 import ./languages { Language }
-import ./mentions { Job, Vocabulary, has_number, series_of }
+import ./mentions { Job, Vocabulary }
 import ./moves
-import ./name_set { Id, IdSet, NameList, NameSet }
+import ./name_set { Id, IdSet }
 import ./names { Name, name_bytes, starts_word, word_at }
 import ./places { Place }
 import ./points
-import ./sieve { Picks, Prefix, Sieve, caseless_prefix }
+import ./sieve { Picks }
 import ./syntax
 
 pub data Use { id: Id, place: Place }
@@ -84,143 +82,6 @@ pub spec fn References.cover(self, vocabulary: Vocabulary, job: Job, at: Int) ->
     }
 }
 
-pub type Finder {
-  names: NameSet,  // With a language, they're in lower case.
-  sieve: Sieve,
-  series: Set<List<u8>>,  // The series of each name that has a number in it.
-  extra_moves: List<Name>,
-  pub readonly language: Language?,
-  spelled_names: NameList?,  // With a language, the names as the table spells them.
-  // These are never missing. A name in the table is a use even so, or a flagged pose could be
-  // hidden.
-  ignored: IgnoredWords,
-  patterns: ProofOnly<List<Pattern>>,
-}
-  claim are_all_series(@series, @names.list)
-    and sifts_for(@sieve, @names.list, @series, moves.built_in + @extra_moves)
-  claim @vocabulary().has_names_of(@table_names())
-  claim every word: List<u8> { @ignored.cover(word) == @vocabulary().ignores(word) }
-
-pub spec fn Finder.vocabulary(self) -> Vocabulary {
-  Vocabulary {
-    names: @names.list,
-    extra_moves: @extra_moves,
-    language: @language,
-    patterns: @patterns,
-  }
-}
-
-pub fn Finder.table_names(self) -> read NameList {
-  if @spelled_names is some(list) { list } else { @names.list }
-}
-
-pub fn Finder.new(
-  take table: NameSet,
-  extra_moves: [Name],
-  language: Language? = none,
-  patterns: [Pattern] = [],
-) -> Finder {
-  claim result.table_names() == table.list and result.vocabulary().language == language
-  claim result.vocabulary().patterns == patterns
-  claim result.vocabulary().extra_moves == extra_moves
-
-  spelled_names = language.map(_ => table.list)
-  names = if language is none { take table } else { in_lower_case(table.list) }
-  shapes = Shapes.of(names.list)
-  plain = shapes.plain_starts.map(start => Prefix { bytes: start, ignores_case: false })
-
-  // A number may have any length, so what follows it has no fixed place.
-  numbered =
-    shapes.series.map(series => caseless_prefix(series.first_items(series.find_or_end('#') + 1)))
-  instructions = moves.built_in + extra_moves
-  sieve = Sieve.new(plain + numbered, instructions.map(name => caseless_prefix(name)))
-  prove every start in shapes.plain_starts { sieve.has_name(start, false) }
-  prove every series in shapes.series { sieve.has_name(series_prefix(series), true) }
-  ignored = IgnoredWords.of(patterns, ignores_case: language is not none)
-  Finder {
-    names,
-    sieve,
-    series: take shapes.series,
-    extra_moves,
-    language,
-    spelled_names,
-    ignored,
-    patterns: proof_only(patterns),
-  }
-}
-
-fn in_lower_case(list: NameList) -> NameSet {
-  claim result.list.is_lower_case_of(list)
-
-  NameSet.of(list.in_lower_case()) else panic("names that differ only in case have been refused")
-}
-
-// The series of the names that have a number, and the first bytes of those that have none.
-type Shapes { series: Set<List<u8>> = Set(), plain_starts: Set<List<u8>> = Set() }
-
-fn Shapes.of(list: NameList) -> Shapes {
-  claim result.are_of(list, 0, list.id_limit)
-
-  part_size = 16_384
-  parts = parallel.filled_by(list.id_limit.ceil_div(part_size), part => {
-    Shapes.of_part(list, part * part_size, min((part + 1) * part_size, list.id_limit))
-  })
-
-  var all = Shapes {}
-  for done, part in parts {
-    invariant all.are_of(list, 0, min(done * part_size, list.id_limit))
-
-    all.series.add_all(part.series)
-    all.plain_starts.add_all(part.plain_starts)
-  }
-
-  all
-}
-
-fn Shapes.of_part(list: NameList, from: Id, to: Id) -> Shapes {
-  require to <= list.id_limit
-
-  claim result.are_of(list, from, to)
-
-  var shapes = Shapes {}, series = List<u8>()
-  for id in from..to {
-    invariant shapes.are_of(list, from, id)
-
-    if not list.starts_name(id) { continue }
-    name = list.name(id)
-    if write_series(name, edit series) {
-      if not shapes.series.has(series) { shapes.series.add(series) }
-    } else if not shapes.plain_starts.has(name.first_items(sieve.depth)) {
-      shapes.plain_starts.add(name.first_items(sieve.depth))
-    }
-  }
-
-  shapes
-}
-
-// Returns false if the name has no number.
-fn write_series(name: [u8], edit series: List<u8>) -> Bool {
-  claim series == series_of(name) and result == has_number(name)
-
-  series.grow_to(name.size, 0)
-  var size: Size = 0, follows_digit = false, has_digit = false
-  for done, byte in name {
-    invariant size <= done
-      and name.size <= series.size
-      and series[..size] == series_of(name[..done])
-    invariant follows_digit == (done > 0 and name[done - 1] is '0'..='9')
-
-    is_digit = byte.is_digit()
-    series[size] = if is_digit { '#' } else { byte.lower_ascii() }
-    size += Int(not (is_digit & follows_digit))
-    follows_digit = is_digit
-    has_digit |= is_digit
-  }
-
-  series.truncate(size)
-  has_digit
-}
-
 // Scans jobs one after another, and keeps its working space between them.
 pub type Scanner { pub readonly batch: Batch, search: Search }
   claim @batch.vocabulary == @search.finder.vocabulary()
@@ -234,13 +95,13 @@ type Search {
   series: List<u8> = [],
 }
 
-pub fn Finder.scanner(self) -> Scanner {
-  claim result.batch.jobs == [] and result.batch.vocabulary == @vocabulary()
+pub fn Scanner.new(finder: Finder) -> Scanner {
+  claim result.batch.jobs == [] and result.batch.vocabulary == finder.vocabulary()
 
-  found = References { used: IdSet.new(@names.list) }
+  found = References { used: IdSet.new(finder.names.list) }
   Scanner {
-    batch: Batch { found, vocabulary: proof_only(@vocabulary()) },
-    search: Search { finder: self },
+    batch: Batch { found, vocabulary: proof_only(finder.vocabulary()) },
+    search: Search { finder },
   }
 }
 
@@ -256,7 +117,7 @@ pub fn Scanner.scan(edit self, take text: List<u8>, index: Size) {
   scope: ProofOnly<Scope> = proof_only(Scope { vocabulary: @batch.vocabulary, jobs, job })
   if @search.finder.language is some(language) {
     as_written = syntax.without_comments(text, language)
-    @search.finder.scan_in_language(language, as_written, index, edit @batch.found, scope)
+    scan_in_language(@search.finder, language, as_written, index, edit @batch.found, scope)
   } else {
     size = text.size
     text.reserve_exact(sieve.overrun)
@@ -443,30 +304,4 @@ simd fn Search.add_word(
     found.add_missing(word.utf8_lossy(), place)
     proof scope.adds_missing(start, before, found)
   }
-}
-
-inline fn Finder.is_in_series(
-  self,
-  job: [u8],
-  start: Size,
-  end: Size,
-  edit series: List<u8>,
-) -> Bool {
-  proved require start <= end <= job.size
-
-  spec word = job[start..end]
-  claim result == (has_number(word) and mentions.is_series_in(series_of(word), @names.list))
-
-  // Most words have no digit, and a vector can tell that quickly.
-  if first_digit(job[start..start + 32]) >= end - start { return false }
-  write_series(job[start..end], edit series) and @series.has(series)
-}
-
-// Returns 32 if there's none.
-inline fn first_digit(bytes: [u8]) -> Size {
-  require bytes.size == 32
-
-  claim result <= 32 and every k in 0..result { bytes[k] is not '0'..='9' }
-
-  masks.bitmask_x32(k => bytes[k] -% '0' < 10).trailing_zeros()
 }

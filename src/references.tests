@@ -1,5 +1,7 @@
 import sim
+import ./ignored { Pattern }
 import ./model
+import ./name_set { NameList, NameSet }
 
 const table_names: List<Name> = ["P12", "P123", "P1", "HOME", "HOME_2", "E_2", "ST1_PICK", "Home"]
 
@@ -37,7 +39,7 @@ fn finder_of(take list: NameList, extra_moves: [Name], patterns: [Pattern]) -> F
 }
 
 fn references_in(job: [u8], finder: Finder) -> References {
-  var scanner = finder.scanner()
+  var scanner = Scanner.new(finder)
   scanner.scan(job, 0)
   scanner.batch.found
 }

@@ -1,4 +1,4 @@
-part of references
+part of finder
 
 spec fn first_bytes(word: [u8]) -> [u8] { word[..min(word.size, sieve.depth)] }
 
@@ -74,7 +74,7 @@ proof fn follows_the_last_start(filter: Sieve, text: [u8], move_start: Int, at: 
   if at - 1 > move_start { follows_the_last_start(filter, text, move_start, at - 1) }
 }
 
-proof fn series_is_picked(finder: Finder, text: [u8], at: Int) {
+pub proof fn series_is_picked(finder: Finder, text: [u8], at: Int) {
   spec word = names.word_at(text, at)
 
   require names.starts_word(text, at), mentions.is_series_in(series_of(word), finder.names.list)
