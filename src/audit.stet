@@ -7,7 +7,8 @@ import ./mentions { Job, Vocabulary }
 import ./name_set { Id, IdSet, Listed, NameList }
 import ./names { Name, word_at }
 import ./places { Place, Places }
-import ./references { Batch, Missing, Use }
+import ./references { Missing, Use }
+import ./scanner { Batch }
 import ./tables { Position, WrittenRow }
 
 // A joint's index, and its angle as it was written.

@@ -13,8 +13,8 @@ import ./languages { Language }
 import ./mentions { Job }
 import ./name_set { Id, NameSet }
 import ./names { Name }
-import ./references { Batch, Scanner }
 import ./report { JobLabels }
+import ./scanner { Batch, Scanner }
 import ./skim
 import ./syntax
 import ./tables
@@ -50,7 +50,7 @@ pub const batch_count = 256
 type Refusal { message: Text }
 
 // So scan_batch's claims on what's scanned cover every job.
-claim never uses references.Scanner.scan except [scan_batch]
+claim never uses Scanner.scan except [scan_batch]
 
 fn main() -> u8 {
   // Once the command line is read, 0 is only for jobs that pass, and 1 for jobs that fail.
@@ -182,14 +182,14 @@ fn scan_batch(jobs: [cli.File], first: Size, finder: Finder, table: TableFile) -
   }
 
   // What's scanned is what that job's file held.
-  claim before references.Scanner.scan(_, text, index) {
+  claim before Scanner.scan(_, text, index) {
     any io.read(path, _) returned contents {
       contents == text and jobs.get(index - first)?.path() == path
     }
   }
 
   // An empty file, a position table or an old report is never taken for a job.
-  claim before references.Scanner.scan(_, text, _) {
+  claim before Scanner.scan(_, text, _) {
     not text.is_empty()
       and not tables.begins_as_table(text)
       and not text.starts_with("Missing from the table: ")
@@ -197,7 +197,7 @@ fn scan_batch(jobs: [cli.File], first: Size, finder: Finder, table: TableFile) -
   }
 
   // Nor is a job with mixed line ends ever read in a language.
-  claim before references.Scanner.scan(scanner, text, _) {
+  claim before Scanner.scan(scanner, text, _) {
     scanner.batch.vocabulary.language is none or not syntax.mixes_line_ends(text)
   }
 

@@ -1,8 +1,4 @@
-part of references
-
-spec fn Scope.is_in(self, finder: Finder, language: Language) -> Bool {
-  @vocabulary == finder.vocabulary() and finder.language == language and @jobs.has(@job)
-}
+part of scanner
 
 spec fn Layout.is_of(self, text: [u8], language: Language, extra_moves: [Name]) -> Bool {
   @declarations.are_of(text, language)
