@@ -350,7 +350,7 @@ pub fn Audit.new(
   tolerance: Tolerance,
   table: ProofOnly<CheckedTable>,
 ) -> Audit {
-  proved require finder.table_names() == table.names and identical(flagged, table.flagged)
+  proved require finder.names.as_spelled() == table.names and identical(flagged, table.flagged)
   proved require table.has_rules(limits, tolerance)
 
   claim identical(result.table, table)
@@ -360,7 +360,14 @@ pub fn Audit.new(
 
   proof entries_start_unused(table)
   vocabulary: ProofOnly<Vocabulary> = proof_only(finder.vocabulary())
-  Audit { limits, tolerance, flagged, used: IdSet.new(finder.table_names()), table, vocabulary }
+  Audit {
+    limits,
+    tolerance,
+    flagged,
+    used: IdSet.new(finder.names.as_spelled()),
+    table,
+    vocabulary,
+  }
 }
 
 // Jobs have to be added in the order that they were given.

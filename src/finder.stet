@@ -8,53 +8,49 @@ import ./ignored { IgnoredWords, Pattern }
 import ./languages { Language }
 import ./mentions { Vocabulary, has_number, series_of }
 import ./moves
-import ./name_set { Id, NameList, NameSet }
+import ./name_set { Id, NameList }
 import ./names { Name }
 import ./sieve { Prefix, Sieve, caseless_prefix }
+import ./table_names { TableNames }
 
 pub type Finder {
-  pub readonly names: NameSet,  // With a language, they're in lower case.
+  pub readonly names: TableNames,
   pub readonly sieve: Sieve,
   series: Set<List<u8>>,  // The series of each name that has a number in it.
   pub readonly extra_moves: List<Name>,
   pub readonly language: Language?,
-  spelled_names: NameList?,  // With a language, the names as the table spells them.
   // These are never missing. A name in the table is a use even so, or a flagged pose could be
   // hidden.
   pub readonly ignored: IgnoredWords,
   patterns: ProofOnly<List<Pattern>>,
 }
-  claim are_all_series(@series, @names.list)
-    and sifts_for(@sieve, @names.list, @series, moves.built_in + @extra_moves)
-  claim @vocabulary().has_names_of(@table_names())
+  claim are_all_series(@series, @names.index.list)
+    and sifts_for(@sieve, @names.index.list, @series, moves.built_in + @extra_moves)
+  claim @vocabulary().has_names_of(@names.as_spelled())
   claim every word: List<u8> { @ignored.cover(word) == @vocabulary().ignores(word) }
 
 pub spec fn Finder.vocabulary(self) -> Vocabulary {
   Vocabulary {
-    names: @names.list,
+    names: @names.index.list,
     extra_moves: @extra_moves,
     language: @language,
     patterns: @patterns,
   }
 }
 
-pub fn Finder.table_names(self) -> read NameList {
-  if @spelled_names is some(list) { list } else { @names.list }
-}
-
 pub fn Finder.new(
-  take table: NameSet,
+  take names: TableNames,
   extra_moves: [Name],
   language: Language? = none,
   patterns: [Pattern] = [],
 ) -> Finder {
-  claim result.table_names() == table.list and result.vocabulary().language == language
+  proved require names.ignores_case() == (language is not none)
+
+  claim result.names.as_spelled() == names.as_spelled() and result.vocabulary().language == language
   claim result.vocabulary().patterns == patterns
   claim result.vocabulary().extra_moves == extra_moves
 
-  spelled_names = language.map(_ => table.list)
-  names = if language is none { take table } else { in_lower_case(table.list) }
-  shapes = Shapes.of(names.list)
+  shapes = Shapes.of(names.index.list)
   plain = shapes.plain_starts.map(start => Prefix { bytes: start, ignores_case: false })
 
   // A number may have any length, so what follows it has no fixed place.
@@ -64,23 +60,16 @@ pub fn Finder.new(
   sieve = Sieve.new(plain + numbered, instructions.map(name => caseless_prefix(name)))
   prove every start in shapes.plain_starts { sieve.has_name(start, false) }
   prove every series in shapes.series { sieve.has_name(series_prefix(series), true) }
-  ignored = IgnoredWords.of(patterns, ignores_case: language is not none)
+  ignored = IgnoredWords.of(patterns, names.ignores_case())
   Finder {
     names,
     sieve,
     series: take shapes.series,
     extra_moves,
     language,
-    spelled_names,
     ignored,
     patterns: proof_only(patterns),
   }
-}
-
-fn in_lower_case(list: NameList) -> NameSet {
-  claim result.list.is_lower_case_of(list)
-
-  NameSet.of(list.in_lower_case()) else panic("names that differ only in case have been refused")
 }
 
 // Whether the word at start..end is numbered like a name in the table. `series` is working space.
@@ -94,7 +83,7 @@ pub inline fn Finder.is_in_series(
   proved require start <= end <= job.size
 
   spec word = job[start..end]
-  claim result == (has_number(word) and mentions.is_series_in(series_of(word), @names.list))
+  claim result == (has_number(word) and mentions.is_series_in(series_of(word), @names.index.list))
 
   // Most words have no digit, and a vector can tell that quickly.
   if first_digit(job[start..start + 32]) >= end - start { return false }

@@ -40,8 +40,8 @@ simd fn LanguageSearch.scan(
     spec before = found
     if layout.declarations.starts.has(start) {
       // It isn't a reference.
-    } else if @finder.names.find(padded, start, word.size) is some(id) {
-      flagged_at: Place? = if @finder.names.is_flagged(id, word.size) {
+    } else if @finder.names.index.find(padded, start, word.size) is some(id) {
+      flagged_at: Place? = if @finder.names.index.is_flagged(id, word.size) {
         Place { job: index, line: lines.line_at(text, start) }
       } else {
         none

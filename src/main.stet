@@ -11,12 +11,13 @@ import ./finder { Finder }
 import ./ignored { Pattern }
 import ./languages { Language }
 import ./mentions { Job }
-import ./name_set { Id, NameSet }
+import ./name_set { Id }
 import ./names { Name }
 import ./report { JobLabels }
 import ./scanner { Batch, Scanner }
 import ./skim
 import ./syntax
+import ./table_names { TableNames }
 import ./tables
 
 // Checks the taught positions that robot jobs refer to. Exits with 0 if the jobs pass, 1 if they
@@ -91,7 +92,7 @@ fn run(options: Options) -> Bool {
   // It's of the jobs that were given, and the table, the tolerance and the limits that were read.
   claim before add_jobs(audit, jobs, _, _) {
     jobs == options.jobs
-      and (any read_positions(_, _, _, _) returned table { identical(audit.table, table.2) })
+      and (any read_positions(_, _, _, _) returned table { identical(audit.table, table.checked) })
       and (any read_tolerance(_) returned tolerance { tolerance == audit.tolerance })
       and any tables.read_limits(_) returned limits { limits == audit.limits }
   }
@@ -110,16 +111,16 @@ fn run(options: Options) -> Bool {
   tolerance = read_tolerance(options.tolerance)
   limits = read_table(options.limits, text => tables.read_limits(text))
   ignores_case = options.language is not none
-  (names, flagged, checked) = read_positions(options.positions, limits, tolerance, ignores_case)
-  finder = Finder.new(names, options.moves, options.language, options.ignored)
-  table = TableFile.of(options.positions)
+  table = read_positions(options.positions, limits, tolerance, ignores_case)
+  finder = Finder.new(table.names, options.moves, options.language, options.ignored)
+  table_file = TableFile.of(options.positions)
 
-  var audit = Audit.new(finder, flagged, limits, tolerance, checked)
-  audit = add_jobs(audit, options.jobs, finder, table)
+  var audit = Audit.new(finder, table.flagged, limits, tolerance, table.checked)
+  audit = add_jobs(audit, options.jobs, finder, table_file)
 
   var labels = JobLabels.new()
   for job in options.jobs { labels.add(printf.replace_control_chars(job.text())) }
-  report.write(audit, finder.table_names(), labels, piece => io.write_stdout(piece))
+  report.write(audit, finder.names.as_spelled(), labels, piece => io.write_stdout(piece))
   audit.passes()
 }
 
@@ -214,29 +215,44 @@ fn read_tolerance(text: Str) -> Tolerance {
   fail Refusal { message: "--tolerance has to be a number, 0 or more" }
 }
 
+// What the audit keeps of the position table.
+type PositionTable {
+  names: TableNames,
+  flagged: Map<Id, Entry>,
+  checked: ProofOnly<CheckedTable>,  // The whole table that those two came from.
+}
+  claim @names.as_spelled() == @checked.names and identical(@flagged, @checked.flagged)
+
+// Returns none if a name is listed twice.
+fn PositionTable.of(take table: CheckedTable, ignores_case: Bool) -> PositionTable? {
+  claim if result is some(kept) {
+    identical(kept.checked, table) and kept.names.ignores_case() == ignores_case
+  }
+
+  checked: ProofOnly<CheckedTable> = proof_only(table)
+  names = try TableNames.of(table.names, ignores_case)
+  PositionTable { names, flagged: table.flagged, checked }
+}
+
+// The skim is quick, but can't say what's wrong with a table. So if it gives up, or a name is
+// repeated, the table is read again by tables.read_positions, which can.
 fn read_positions(
   file: cli.File,
   limits: Limits,
   tolerance: Tolerance,
   ignores_case: Bool,
-) -> (NameSet, Map<Id, Entry>, ProofOnly<CheckedTable>) {
+) -> PositionTable {
   claim if succeeds {
-    (names, flagged, table) = result
-    names.list == table.names
-      and identical(flagged, table.flagged)
-      and table.has_rules(limits, tolerance)
+    result.checked.has_rules(limits, tolerance) and result.names.ignores_case() == ignores_case
   }
 
-  if skim_positions(file, limits, tolerance) is some(table)
-      and not (ignores_case and NameSet.of(table.names.in_lower_case()) is none) {
-    checked: ProofOnly<CheckedTable> = proof_only(table)
-    if NameSet.of(table.names) is some(names) { return (names, table.flagged, checked) }
+  if skim_positions(file, limits, tolerance) is some(skimmed) {
+    if PositionTable.of(skimmed, ignores_case) is some(table) { return table }
   }
 
   positions = read_table(file, text => tables.read_positions(text, limits, ignores_case))
-  table = CheckedTable.of(positions, limits, tolerance)
-  checked: ProofOnly<CheckedTable> = proof_only(table)
-  (NameSet.of(table.names) else panic("a repeated name has been refused"), table.flagged, checked)
+  checked = CheckedTable.of(positions, limits, tolerance)
+  PositionTable.of(checked, ignores_case) else panic("a repeated name has been refused")
 }
 
 // If this returns none the table is read again, so it doesn't try a pipe. That second reading

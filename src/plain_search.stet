@@ -95,7 +95,7 @@ simd fn PlainSearch.settle_plain_uses(
   }
 
   text = job[from..]
-  names = @finder.names
+  names = @finder.names.index
   starts = @picks.starts[..@picks.count]
   for i, start in starts {
     invariant every done in 0..i { @sizes[done] == window_size(job, from + starts[done]) }
@@ -180,8 +180,8 @@ simd fn PlainSearch.add_word(
   proof { padding_changes_nothing(scope, @finder, job, start) }
 
   spec before = found
-  if @finder.names.find(job, start, word.size) is some(id) {
-    found.add_use(id, if @finder.names.is_flagged(id, word.size) { place } else { none })
+  if @finder.names.index.find(job, start, word.size) is some(id) {
+    found.add_use(id, if @finder.names.index.is_flagged(id, word.size) { place } else { none })
     proof scope.adds_use(start, id, before, found)
   } else if (@finder.is_in_series(job, start, end, edit @series)
         or moves.is_target(job, start, end, @finder.extra_moves))

@@ -35,7 +35,7 @@ type Search = plain(PlainSearch) | in_language(LanguageSearch)
 pub fn Scanner.new(finder: Finder) -> Scanner {
   claim result.batch.jobs == [] and result.batch.vocabulary == finder.vocabulary()
 
-  found = References { used: IdSet.new(finder.names.list) }
+  found = References { used: IdSet.new(finder.names.index.list) }
   search: Search = match finder.language {
     none => :plain(PlainSearch { finder })
     some(language) => :in_language(LanguageSearch { finder, language })

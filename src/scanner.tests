@@ -1,9 +1,10 @@
 import sim
 import ./ignored { Pattern }
 import ./model
-import ./name_set { NameList, NameSet }
+import ./name_set { NameList }
+import ./table_names { TableNames }
 
-const table_names: List<Name> = ["P12", "P123", "P1", "HOME", "HOME_2", "E_2", "ST1_PICK", "Home"]
+const sample_names: List<Name> = ["P12", "P123", "P1", "HOME", "HOME_2", "E_2", "ST1_PICK", "Home"]
 
 data NamedUse { position: Size, line: Size }
 data MissingName { name: Text, line: Size }
@@ -32,7 +33,7 @@ fn Finders.new(names: [Name], extra_moves: [Name] = [], patterns: [Pattern] = []
 
 fn finder_of(take list: NameList, extra_moves: [Name], patterns: [Pattern]) -> Finder {
   Finder.new(
-    NameSet.of(list) else panic("the names should differ"),
+    TableNames.of(list, ignores_case: false) else panic("the names should differ"),
     extra_moves,
     patterns: patterns,
   )
@@ -70,11 +71,11 @@ fn scan(names: [Name], job: [u8]) -> Found { Finders.new(names).scan(job) }
 
 // These return each reference as NAME:LINE.
 fn uses_in(job: [u8]) -> Text {
-  scan(table_names, job).uses.map(use => "{table_names[use.position]}:{use.line}").join(" ")
+  scan(sample_names, job).uses.map(use => "{sample_names[use.position]}:{use.line}").join(" ")
 }
 
 fn missing_in(job: [u8]) -> Text {
-  scan(table_names, job).missing.map(missing => "{missing.name}:{missing.line}").join(" ")
+  scan(sample_names, job).missing.map(missing => "{missing.name}:{missing.line}").join(" ")
 }
 
 test "a reference is a whole name" {
@@ -262,7 +263,7 @@ test "every short job agrees with the plain reading" {
 }
 
 test "any bytes agree with the plain version" (job: List<u8>) {
-  expect scan(table_names, job) == scan_each_word(table_names, [], job)
+  expect scan(sample_names, job) == scan_each_word(sample_names, [], job)
 }
 
 // The plain version of the search, for any bytes. It looks up every word.

@@ -36,7 +36,7 @@ spec fn sifts_for(filter: Sieve, list: NameList, all: Set<List<u8>>, instruction
 }
 
 proof fn has_each_series(finder: Finder, series: [u8]) {
-  claim finder.series.has(series) == mentions.is_series_in(series, finder.names.list)
+  claim finder.series.has(series) == mentions.is_series_in(series, finder.names.index.list)
 }
 
 proof fn series_begins_as_word(word: [u8], count: Int) {
@@ -77,7 +77,8 @@ proof fn follows_the_last_start(filter: Sieve, text: [u8], move_start: Int, at: 
 pub proof fn series_is_picked(finder: Finder, text: [u8], at: Int) {
   spec word = names.word_at(text, at)
 
-  require names.starts_word(text, at), mentions.is_series_in(series_of(word), finder.names.list)
+  require names.starts_word(text, at),
+    mentions.is_series_in(series_of(word), finder.names.index.list)
 
   claim finder.sieve.passes_name(text, at)
 
