@@ -5,19 +5,19 @@ import io
 import printf
 import system
 import ./angle { Angle }
-import ./arm { Limits, Tolerance }
-import ./audit { Audit, CheckedTable, Entry }
+import ./arm { Tolerance }
+import ./audit { Audit }
+import ./files { Refusal }
 import ./finder { Finder }
 import ./ignored { Pattern }
+import ./job_files { TableFile, read_job }
 import ./languages { Language }
 import ./mentions { Job }
-import ./name_set { Id }
 import ./names { Name }
 import ./report { JobLabels }
 import ./scanner { Batch, Scanner }
-import ./skim
 import ./syntax
-import ./table_names { TableNames }
+import ./table_files { read_positions, read_table }
 import ./tables
 
 // Checks the taught positions that robot jobs refer to. Exits with 0 if the jobs pass, 1 if they
@@ -46,9 +46,6 @@ Options is cli.Cli {
 
 // Each batch of jobs has a bit for every position, so there are just enough to keep the cores busy.
 pub const batch_count = 256
-
-// Why the audit couldn't be done.
-type Refusal { message: Text }
 
 // So scan_batch's claims on what's scanned cover every job.
 claim never uses Scanner.scan except [scan_batch]
@@ -213,117 +210,4 @@ fn scan_batch(jobs: [cli.File], first: Size, finder: Finder, table: TableFile) -
 fn read_tolerance(text: Str) -> Tolerance {
   if Angle.read(text) is some(angle) and not angle.is_negative() { return angle }
   fail Refusal { message: "--tolerance has to be a number, 0 or more" }
-}
-
-// What the audit keeps of the position table.
-type PositionTable {
-  names: TableNames,
-  flagged: Map<Id, Entry>,
-  checked: ProofOnly<CheckedTable>,  // The whole table that those two came from.
-}
-  claim @names.as_spelled() == @checked.names and identical(@flagged, @checked.flagged)
-
-// Returns none if a name is listed twice.
-fn PositionTable.of(take table: CheckedTable, ignores_case: Bool) -> PositionTable? {
-  claim if result is some(kept) {
-    identical(kept.checked, table) and kept.names.ignores_case() == ignores_case
-  }
-
-  checked: ProofOnly<CheckedTable> = proof_only(table)
-  names = try TableNames.of(table.names, ignores_case)
-  PositionTable { names, flagged: table.flagged, checked }
-}
-
-// The skim is quick, but can't say what's wrong with a table. So if it gives up, or a name is
-// repeated, the table is read again by tables.read_positions, which can.
-fn read_positions(
-  file: cli.File,
-  limits: Limits,
-  tolerance: Tolerance,
-  ignores_case: Bool,
-) -> PositionTable {
-  claim if succeeds {
-    result.checked.has_rules(limits, tolerance) and result.names.ignores_case() == ignores_case
-  }
-
-  if skim_positions(file, limits, tolerance) is some(skimmed) {
-    if PositionTable.of(skimmed, ignores_case) is some(table) { return table }
-  }
-
-  positions = read_table(file, text => tables.read_positions(text, limits, ignores_case))
-  checked = CheckedTable.of(positions, limits, tolerance)
-  PositionTable.of(checked, ignores_case) else panic("a repeated name has been refused")
-}
-
-// If this returns none the table is read again, so it doesn't try a pipe. That second reading
-// reports whatever went wrong.
-fn skim_positions(file: cli.File, limits: Limits, tolerance: Tolerance) -> CheckedTable? {
-  // A table that changed while it was skimmed isn't used.
-  claim if result is not none { io.File.fail_if_changed returned _ }
-
-  {
-    if io.stat(file.path())?.kind is not some(:file) { return none }
-    opened = io.open(file.path())
-    opened.fail_if_changed(() => skim.read(opened.reader(), limits, tolerance))
-  } catch _ {
-    none
-  }
-}
-
-fn read_table<T: Owned>(file: cli.File, parse: fn(Str) -> T fails tables.Invalid) -> T {
-  // The cells that are read are ASCII, so a column of notes can be in any code page.
-  text = read_plain_text(file).utf8_lossy()
-  parse(text) catch e {
-    line = if e.line is some(number) { ":{number}" } else { "" }
-    fail Refusal { message: "{file.text()}{line}: {e.message}" }
-  }
-}
-
-type TableFile { file: cli.File, can_be_read_again: Bool }
-
-fn TableFile.of(file: cli.File) -> TableFile {
-  TableFile { file, can_be_read_again: io.stat(file.path())?.kind is some(:file) }
-}
-
-// A pattern such as cell/* can take in the table, a backup of it or an old report, which would make
-// unused positions look used. A job that a failed transfer left empty would do the opposite.
-fn read_job(job: cli.File, table: TableFile, language: Language?) -> List<u8> {
-  if not table.can_be_read_again { refuse_if_table(job, table) }
-  contents = read_plain_text(job)
-  if contents.is_empty() { fail Refusal { message: "{job.text()}: it's empty" } }
-  if tables.begins_as_table(contents) {
-    refuse_if_table(job, table)  // Asking the system takes as long as reading a job.
-    fail Refusal { message: "{job.text()}: it's a position table, not a job" }
-  }
-
-  if report.begins_as_report(contents) {
-    fail Refusal { message: "{job.text()}: it's an audit report, not a job" }
-  }
-
-  // A lone CR wouldn't end a comment or a KRL move, so the lines after it could be hidden.
-  if language is not none and syntax.has_mixed_line_ends(contents) {
-    fail Refusal { message: "{job.text()}: it has mixed line ends" }
-  }
-
-  contents
-}
-
-fn refuse_if_table(job: cli.File, table: TableFile) {
-  if io.is_same_file(job.path(), table.file.path()) {
-    fail Refusal { message: "{job.text()}: it's the position table, not a job" }
-  }
-}
-
-// No name would be found in a UTF-16 or a compiled job, so it would pass unless it's refused.
-fn read_plain_text(file: cli.File) -> List<u8> {
-  claim if succeeds { not result.has(0) }
-
-  contents = io.read(file.path())
-  if contents.has(0) {
-    fail Refusal {
-      message: "{file.text()}: it has a NUL byte, so it's binary or UTF-16, not plain text",
-    }
-  }
-
-  contents
 }
