@@ -20,9 +20,20 @@ pub fn TableFile.of(file: cli.File) -> TableFile {
 // This takes as long as reading a job, so it's only asked of a job that may be the table.
 fn TableFile.is_same_as(self, job: cli.File) -> Bool { io.is_same_file(job.path(), @file.path()) }
 
+// It's empty, or begins as a position table or a report does.
+pub spec fn is_stray(text: [u8]) -> Bool {
+  text.is_empty()
+    or tables.begins_as_table(text)
+    or text.starts_with("Missing from the table: ")
+    or text.starts_with("\u{feff}Missing from the table: ")
+}
+
 const is_the_table = "it's the position table, not a job"
 
 pub fn read_job(job: cli.File, table: TableFile, language: Language?) -> List<u8> {
+  claim if succeeds { not is_stray(result) }
+  claim if succeeds { language is none or not syntax.mixes_line_ends(result) }
+
   // A table that came through a pipe has been used up, so it can't be known by its headings as
   // below. Reading it again would find nothing, or wait forever.
   if not table.can_be_read_again and table.is_same_as(job) { fail refusal(job, is_the_table) }

@@ -1,22 +1,20 @@
 // The command: reads the files, audits them and prints the report.
 import cli
-import cores
 import io
 import printf
 import system
 import ./angle { Angle }
 import ./arm { Tolerance }
 import ./audit { Audit }
+import ./batches { Jobs, add_jobs, scan_batch }
 import ./files { Refusal }
 import ./finder { Finder }
 import ./ignored { Pattern }
 import ./job_files { TableFile, read_job }
 import ./languages { Language }
-import ./mentions { Job }
 import ./names { Name }
 import ./report { JobLabels }
-import ./scanner { Batch, Scanner }
-import ./syntax
+import ./scanner { Scanner }
 import ./table_files { read_positions, read_table }
 import ./tables
 
@@ -32,8 +30,6 @@ data Options {
   ignored: List<Pattern>,  // never report this word as missing; a * at its end matches any rest
 }
 
-type Jobs = List<cli.File> where it.size > 0
-
 Options is cli.Cli {
   jobs as "JOB",
   positions as "-p --positions FILE",
@@ -43,9 +39,6 @@ Options is cli.Cli {
   language as "--language",
   ignored as "--ignore WORD"
 }
-
-// Each batch of jobs has a bit for every position, so there are just enough to keep the cores busy.
-pub const batch_count = 256
 
 // So scan_batch's claims on what's scanned cover every job.
 claim never uses Scanner.scan except [scan_batch]
@@ -119,92 +112,6 @@ fn run(options: Options) -> Bool {
   for job in options.jobs { labels.add(printf.replace_control_chars(job.text())) }
   report.write(audit, finder.names.as_spelled(), labels, piece => io.write_stdout(piece))
   audit.passes()
-}
-
-fn add_jobs(take audit: Audit, jobs: Jobs, finder: Finder, table: TableFile) -> Audit {
-  proved require audit.vocabulary == finder.vocabulary() and audit.has_own_batches
-  proved require audit.jobs == []
-
-  claim if succeeds {
-    result.vocabulary == finder.vocabulary() and identical(result.table, audit.table)
-  }
-
-  claim if succeeds { result.has_own_batches }
-
-  // Each job is added once, under its own index.
-  claim if succeeds { indexes_of(result.jobs) == range_list(0, jobs.size) }
-  claim before scan_batch(batch, first, _, _) {
-    every i, job in batch { jobs.get(first + i) == job }
-  }
-
-  batch_size = jobs.size.ceil_div(batch_count)
-  firsts = List.filled_by(jobs.size.ceil_div(batch_size), batch => batch * batch_size)
-  whole = cores.fold(
-    firsts,
-    :in_order,
-    audit,
-    first => scan_batch(jobs[first..].first_items(batch_size), first, finder, table),
-    (edit so_far, take batch) => so_far.add(batch),
-  )
-
-  prove indexes_of(whole.jobs) == firsts.flat_map(first => batch_at(first, batch_size, jobs.size))
-  proof batches_fill_the_range(firsts, batch_size, jobs.size)
-  whole
-}
-
-spec fn indexes_of(jobs: [Job]) -> [Int] { jobs.map(job => job.index) }
-
-spec fn batch_at(first: Int, batch_size: Int, count: Int) -> [Int] {
-  range_list(first, min(first + batch_size, count))
-}
-
-proof fn batches_fill_the_range(firsts: [Int], batch_size: Int, count: Int) {
-  require batch_size > 0, count >= 0, every batch, first in firsts { first == batch * batch_size }
-  decreases firsts.size
-  claim firsts.flat_map(first => batch_at(first, batch_size, count))
-    == range_list(0, min(firsts.size * batch_size, count))
-
-  if firsts.size > 0 {
-    batches_fill_the_range(firsts[..firsts.size - 1], batch_size, count)
-  }
-}
-
-// `first` is the index of the first of these jobs.
-fn scan_batch(jobs: [cli.File], first: Size, finder: Finder, table: TableFile) -> Batch {
-  claim if succeeds {
-    result.vocabulary == finder.vocabulary() and result.jobs.size == jobs.size
-  }
-
-  claim if succeeds {
-    indexes_of(result.jobs) == range_list(first, first + jobs.size)
-  }
-
-  // What's scanned is what that job's file held.
-  claim before Scanner.scan(_, text, index) {
-    any io.read(path, _) returned contents {
-      contents == text and jobs.get(index - first)?.path() == path
-    }
-  }
-
-  // An empty file, a position table or an old report is never taken for a job.
-  claim before Scanner.scan(_, text, _) {
-    not text.is_empty()
-      and not tables.begins_as_table(text)
-      and not text.starts_with("Missing from the table: ")
-      and not text.starts_with("\u{feff}Missing from the table: ")
-  }
-
-  // Nor is a job with mixed line ends ever read in a language.
-  claim before Scanner.scan(scanner, text, _) {
-    scanner.batch.vocabulary.language is none or not syntax.mixes_line_ends(text)
-  }
-
-  var scanner = Scanner.new(finder)
-  for index, job in jobs {
-    scanner.scan(read_job(job, table, finder.language), first + index)
-  }
-
-  scanner.batch
 }
 
 fn read_tolerance(text: Str) -> Tolerance {

@@ -1,7 +1,8 @@
 // Jobs are scanned in batches on several cores, and the answer is as if they were read in order.
 import sim
 import server/scenarios { write_file }
-import ../main { Stray, audit_jobs, batch_count, refusal, with_cell }
+import ../batches { batch_count }
+import ../main { Stray, audit_jobs, refusal, with_cell }
 
 test "jobs that are scanned together are reported in the order given" with scenarios {
   with_cell(() => {

@@ -1,8 +1,7 @@
 // What the report says, and whether the jobs pass.
 import server/scenarios { CommandResult, write_file }
-import ../main {
-  audit_jobs, batch_count, failed, no_references, refusal, with_cell, write_positions,
-}
+import ../batches { batch_count }
+import ../main { audit_jobs, failed, no_references, refusal, with_cell, write_positions }
 
 test "the report lists each finding with its jobs and lines" with scenarios {
   with_cell(() => {
