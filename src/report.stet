@@ -1,6 +1,7 @@
 // Words an audit for the engineer who reads it.
 import ./arm
-import ./audit { Audit, Entry }
+import ./audit { Audit }
+import ./checked_table { Entry }
 import ./name_set { NameList }
 import ./places { Places }
 

@@ -9,8 +9,8 @@ import cores
 import io
 import ./angle { Angle }
 import ./arm { Limits, Pose, Tolerance }
-import ./audit { CheckedTable }
 import ./cells { GaveUp, cell_at, cell_ends, cell_start, line_ends }
+import ./checked_table { CheckedTable, is_sound }
 import ./names
 import ./number { number_in }
 import ./rough { Safe }
@@ -225,7 +225,7 @@ inline fn Skimmer.skim_row(self, text: [u8], start: Size) -> Row {
   }
 
   // A row is only passed if no joint is out of limits, and it's not near a singularity.
-  claim if succeeds and result.is_safe { audit.is_sound(@row_at(text, start), @limits, @tolerance) }
+  claim if succeeds and result.is_safe { is_sound(@row_at(text, start), @limits, @tolerance) }
 
   var name = text[..0], is_safe = true, at = start
   for index, column in @columns {

@@ -3,7 +3,7 @@
 import cli
 import io
 import ./arm { Limits, Tolerance }
-import ./audit { CheckedTable, Entry }
+import ./checked_table { CheckedTable, Entry }
 import ./files { Refusal, read_plain_text }
 import ./name_set { Id }
 import ./skim

@@ -34,7 +34,7 @@ proof fn passed_row_is_sound(skimmer: Skimmer, text: [u8], start: Int) {
   }
 
   spec row = skimmer.row_at(text, start)
-  claim audit.is_sound(row, skimmer.limits, skimmer.tolerance)
+  claim is_sound(row, skimmer.limits, skimmer.tolerance)
 
   prove every joint in 0..skimmer.limits.size {
     row.angle(joint) is some(angle)
