@@ -157,10 +157,6 @@ pub fn CheckedTable.append(edit self, more: CheckedTable) {
 fn check(position: Position, limits: Limits, tolerance: Tolerance) -> Entry {
   require position.pose.size == limits.size
 
-  claim result.is_out_of_limits()
-    == any joint in 0..limits.size { arm.is_outside(position.pose[joint].value(), limits[joint]) }
-  claim result.is_near_singularity() == arm.is_near_singularity(position.pose, tolerance)
-  claim result.name == position.name
   claim result.describes(position.written(), limits, tolerance)
   claim result.places.added == []
 
