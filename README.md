@@ -145,7 +145,7 @@ These are only tested:
 
 Tests audit 20,000 positions and 2 million lines of jobs, with no language and with each, 2 million lines with 20,000 ignored words, and single lines of a million declarations or moves. Indexes and arithmetic that aren't proved safe are checked at run time, and so is the order in which jobs are added. If such a check fails, the run ends with 101.
 
-To read the claims, start with src/audit.stet and src/main.stet. Their terms are defined in src/number.stet, src/arm.stet, src/names.stet, src/ignored.stet and src/mentions.stet, and for a language in src/syntax.stet and src/declarations.stet. src/proofs/ has only the steps on the way.
+To read the claims, start with src/guarantees.stet, src/main.stet and src/batches.stet. Their terms are defined in src/number.stet, src/arm.stet, src/checked_table.stet, src/names.stet, src/ignored.stet and src/mentions.stet, and for a language in src/syntax.stet and src/declarations.stet. src/proofs/ has only the steps on the way.
 
 ## Speed
 `bench/plant.py` writes a plant to time it on. On four cores, with the files in the system's cache:
