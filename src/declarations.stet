@@ -3,8 +3,9 @@ part proofs/declarations
 
 import bitset { BitSet }
 import ./languages { Language }
+import ./lines { find_on_line, line_end_in, line_end_of }
 import ./names { is_in_word, name_bytes, starts_word, word_at }
-import ./sieve { Sieve, line_end_of }
+import ./sieve { Sieve }
 import ./syntax
 
 pub data Declarations {
@@ -111,7 +112,7 @@ pub fn Declarations.of(text: [u8], strings: BitSet, language: Language) -> Decla
   claim result.are_of(text, language)
 
   var found = Declarations { starts: BitSet.new(), own: Set() }
-  var sizes = SizeReader { line_end: syntax.line_end_in(text) }
+  var sizes = SizeReader { line_end: line_end_in(text) }
   types = Sieve.of_words(language.position_types)
   candidates = types.starts_in(text).list()
   for done, start in candidates {
@@ -211,7 +212,7 @@ inline fn SizeReader.skip(edit self, text: [u8], at: Size, strings: BitSet) -> S
   claim result == after_size_and_comma(text, at)
 
   if not @open <= at < @close {
-    (@open, @close) = (at, find_close(text, at, @line_end))
+    (@open, @close) = (at, find_on_line(text, at, ']', @line_end))
     is_closed = text.get(@close) == ']' and not strings.has(@close)
     @next = if is_closed { skip_comma(text, text.skip(@close + 1, blanks)) } else { none }
   }
@@ -227,15 +228,6 @@ inline fn SizeReader.skip(edit self, text: [u8], at: Size, strings: BitSet) -> S
 // Skips the comma that's here, if there is one, and the spaces or tabs after it.
 inline fn skip_comma(text: [u8], at: Size) -> Size? {
   if text.get(at) == ',' { text.skip(at + 1, blanks) } else { none }
-}
-
-fn find_close(text: [u8], open: Size, line_end: u8) -> Size {
-  proved require line_end == line_end_of(text) and open <= text.size
-
-  claim is_next_close(text, open, result)
-
-  size = text[open..].find_where(byte => byte == ']' or byte == line_end) else return text.size
-  open + size
 }
 
 fn is_given_value(text: [u8], end: Size) -> Bool {

@@ -82,22 +82,3 @@ fn Layout.of(text: [u8], language: Language, extra_moves: [Name]) -> Layout {
   named = points.named_in(text, strings, language, extra_moves)
   Layout { strings, declarations, named }
 }
-
-// Few words need their line, so lines are counted only when one does.
-type LineCounter { line_end: u8, counted: Size = 0, line: Size = 1 }
-
-fn LineCounter.new(text: [u8]) -> LineCounter {
-  claim result.is_right(text) and result.counted == 0
-
-  LineCounter { line_end: syntax.line_end_in(text) }
-}
-
-fn LineCounter.line_at(edit self, text: [u8], at: Size) -> Size {
-  proved require @is_right(text)
-
-  claim result == sieve.line_of(text, at) and @is_right(text) and @counted == at
-
-  @line += text[@counted..at].count(byte => byte == @line_end)
-  @counted = at
-  @line
-}

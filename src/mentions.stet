@@ -2,12 +2,12 @@
 import ./declarations
 import ./ignored { Pattern }
 import ./languages { Language }
+import ./lines { line_of }
 import ./moves
 import ./name_set { Id, NameList }
 import ./names { Name, starts_word, word_at }
 import ./places { Place }
 import ./points
-import ./sieve { line_of }
 import ./syntax
 
 // A job's text as it's audited, and its index in the order that the jobs were given.

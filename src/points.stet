@@ -1,6 +1,7 @@
 // Finds the words that the points of a job's moves name, in RAPID or KRL.
 import bitset { BitSet }
 import ./languages { Language }
+import ./lines { line_end_in }
 import ./names { Name, is_in_word, name_bytes, starts_word }
 import ./sieve { Sieve }
 import ./syntax
@@ -31,7 +32,7 @@ pub simd fn named_in(
     if result.has(at) { starts_word(text, at) }
   }
 
-  line_end = syntax.line_end_in(text)
+  line_end = line_end_in(text)
   move_end: u8 = match language {
     :rapid => ';'
     :krl => line_end

@@ -5,6 +5,7 @@ import bitset { BitSet }
 import ./declarations { Declarations }
 import ./finder { Finder, missing_name_is_picked, series_is_picked, use_is_picked }
 import ./languages { Language }
+import ./lines { LineCounter, line_of }
 import ./mentions { Job, Vocabulary }
 import ./moves
 import ./name_set { Id, IdSet }

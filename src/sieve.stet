@@ -6,6 +6,7 @@ part proofs/sieve
 
 import bitset { BitSet }
 import masks
+import ./lines { line_end_in, line_end_of, line_of }
 import ./names { Name, is_in_word, name_bytes, starts_word }
 
 // How many of a word's first bytes are tested.
@@ -159,17 +160,6 @@ pub type Picks {
 
 pub fn Picks.new() -> Picks { Picks {} }
 
-// Lines end in LF or CR LF, or in CR if the job has no LF at all.
-pub spec fn line_end_of(job: [u8]) -> u8 {
-  if job.has('\n') { '\n' } else { '\r' }
-}
-
-pub spec fn line_of(job: [u8], at: Int) -> Int {
-  opaque
-
-  1 + job[..max(0, min(at, job.size))].count_of(line_end_of(job))
-}
-
 // Whether the last word that starts before `at` passes as a move.
 pub spec fn Sieve.follows_move(self, job: [u8], at: Int) -> Bool {
   decreases max(at, 0)
@@ -199,7 +189,7 @@ pub spec fn Picks.describes(self, job: [u8], from: Int, size: Int) -> Bool {
 pub fn Picks.begin_job(edit self, job: [u8]) {
   claim every sieve: Sieve { @is_ready(sieve, job, 0) }
 
-  @line_end = if job.has('\n') { '\n' } else { '\r' }
+  @line_end = line_end_in(job)
   (@next_line, @ends_in_word, @ends_after_move) = (1, 0, 0)
 }
 

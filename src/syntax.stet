@@ -3,7 +3,7 @@ part proofs/syntax
 
 import bitset { BitSet }
 import ./languages { Language }
-import ./sieve { line_end_of, line_of }
+import ./lines { find_on_line, line_end_in, line_end_of, line_of }
 
 // An odd number of quotes come before this place on its line.
 pub spec fn is_after_open_quote(job: [u8], at: Int) -> Bool {
@@ -89,13 +89,6 @@ pub simd fn has_mixed_line_ends(job: [u8]) -> Bool {
   has_lone_cr
 }
 
-// Lines end in LF or CR LF, or in CR if the job has no LF at all.
-pub fn line_end_in(job: [u8]) -> u8 {
-  claim result == line_end_of(job)
-
-  if job.has('\n') { '\n' } else { '\r' }
-}
-
 const quote_or_mark = ascii_set("\"!;")
 
 // Each comment's line end is kept, so the lines keep their numbers and no two words are joined.
@@ -115,7 +108,7 @@ pub fn without_comments(job: [u8], language: Language) -> List<u8> {
 
     spec from = at
     if job[at] == '"' {
-      at = string_end(job, at, line_end) + 1
+      at = find_on_line(job, at + 1, '"', line_end) + 1
       proof string_is_kept(job, from, at - 1, language)
     } else if job[at] == language.comment_mark {
       kept.extend(job[copied..at])
@@ -145,7 +138,7 @@ pub fn strings_in(text: [u8]) -> BitSet {
     }
 
     quote = at + gap
-    end = string_end(text, quote, line_end)
+    end = find_on_line(text, quote + 1, '"', line_end)
     proof {
       no_quote_opens(text, at, quote)
       quote_stays_open(text, quote + 1, end)
@@ -164,12 +157,6 @@ pub fn strings_in(text: [u8]) -> BitSet {
 
   proof if at < text.size { no_quote_opens(text, at, text.size) }
   strings
-}
-
-// Returns the place of the next quote or line end, or the text's size if there's neither.
-fn string_end(text: [u8], quote: Size, line_end: u8) -> Size {
-  size = text[quote + 1..].find_where(byte => byte == '"' or byte == line_end) else return text.size
-  quote + 1 + size
 }
 
 // Whatever isn't visible ASCII counts as white space, such as a no-break space.

@@ -39,7 +39,3 @@ proof fn others_are_covered(
     if scope.vocabulary.is_missing(text, at) { series_is_picked(finder, text, at) }
   }
 }
-
-spec fn LineCounter.is_right(self, text: [u8]) -> Bool {
-  @line_end == sieve.line_end_of(text) and @line == sieve.line_of(text, @counted)
-}

@@ -14,7 +14,7 @@ proof fn padding_changes_nothing(scope: Scope, finder: Finder, text: [u8], at: I
   spec job = scope.job.text
   claim starts_word(text, at) == starts_word(job, at)
   claim if starts_word(text, at) {
-    word_at(text, at) == word_at(job, at) and sieve.line_of(text, at) == sieve.line_of(job, at)
+    word_at(text, at) == word_at(job, at) and line_of(text, at) == line_of(job, at)
   }
 
   claim scope.vocabulary.is_missing(text, at) == scope.vocabulary.is_missing(job, at)
