@@ -4,7 +4,7 @@ part proofs/declarations
 import bitset { BitSet }
 import ./languages { Language }
 import ./lines { find_on_line, line_end_in, line_end_of }
-import ./names { is_in_word, name_bytes, starts_word, word_at }
+import ./names { is_in_word, name_bytes, starts_word, visible, word_at }
 import ./sieve { Sieve }
 import ./syntax
 
@@ -94,7 +94,7 @@ pub spec fn is_own(text: [u8], word: [u8], language: Language) -> Bool {
 
 spec fn is_bare(text: [u8], at: Int, word: [u8]) -> Bool {
   if not 0 <= at <= text.size { return false }
-  next = text.skip_out(text.skip(at, name_bytes), syntax.visible)
+  next = text.skip_out(text.skip(at, name_bytes), visible)
   word_at(text, at) == word
     and text.get(next) != '='
     and not (text.get(next) == ':' and text.get(next + 1) == '=')
@@ -231,6 +231,6 @@ inline fn skip_comma(text: [u8], at: Size) -> Size? {
 }
 
 fn is_given_value(text: [u8], end: Size) -> Bool {
-  next = text[end + text[end..].find_in_or_end(syntax.visible)..]
+  next = text[end + text[end..].find_in_or_end(visible)..]
   next.starts_with(":=") or next.starts_with("=")
 }

@@ -34,7 +34,7 @@ simd fn LanguageSearch.scan(
     }
 
     from = start + 1
-    end = sieve.word_end(text, start)
+    end = word_end(text, start)
     word = text[start..end]
     prove starts_word(text, start) and word == word_at(text, start) and padded[start..end] == word
     spec before = found

@@ -1,5 +1,5 @@
 // Recognizes move instructions. What a move goes to is a position, whatever its name looks like.
-import ./names { Name, name_bytes }
+import ./names { Name, name_bytes, visible }
 
 // Those of the common robot languages. Case doesn't matter.
 pub const built_in: List<Name> = [
@@ -15,7 +15,7 @@ const ends_gap =
 // A line's margin is its indentation and a line number, such as "10:", "10." or "10)". Whatever
 // isn't visible ASCII counts as indentation, such as a no-break space or a byte-order mark.
 const ends_margin =
-  ascii_set_where(byte => byte is '\n' | '\r' | '!'..='~').without("0123456789:.)")
+  ascii_set_where(byte => visible.has(byte) or byte is '\n' | '\r').without("0123456789:.)")
 
 // These make a word a call, an array, a setting or a record, as in Offs(…), P[1] and VJ=50.
 const begins_expression = ascii_set("([=.")

@@ -2,7 +2,7 @@
 import bitset { BitSet }
 import ./languages { Language }
 import ./lines { line_end_in }
-import ./names { Name, is_in_word, name_bytes, starts_word }
+import ./names { Name, is_in_word, name_bytes, starts_word, visible, word_end }
 import ./sieve { Sieve }
 import ./syntax
 
@@ -137,10 +137,10 @@ inline fn Reader.word_named_at(self, point: Size) -> Size? {
   }
 }
 
-inline fn Reader.word_at(self, start: Size) -> [u8] { @text[start..sieve.word_end(@text, start)] }
+inline fn Reader.word_at(self, start: Size) -> [u8] { @text[start..word_end(@text, start)] }
 
 // It never passes the move's end.
 inline fn Reader.skip_space(self, from: Size) -> Size {
-  size = @text[from..].find_where(byte => syntax.visible.has(byte) or byte == @move_end)
+  size = @text[from..].find_where(byte => visible.has(byte) or byte == @move_end)
   if size is some(skipped) { from + skipped } else { @text.size }
 }

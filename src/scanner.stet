@@ -9,7 +9,7 @@ import ./lines { LineCounter, line_of }
 import ./mentions { Job, Vocabulary }
 import ./moves
 import ./name_set { Id, IdSet }
-import ./names { Name, name_bytes, starts_word, word_at }
+import ./names { Name, name_bytes, starts_word, word_at, word_end }
 import ./places { Place }
 import ./points
 import ./references { References }

@@ -7,7 +7,7 @@ part proofs/sieve
 import bitset { BitSet }
 import masks
 import ./lines { line_end_in, line_end_of, line_of }
-import ./names { Name, is_in_word, name_bytes, starts_word }
+import ./names { Name, is_in_word, is_name_byte, starts_word }
 
 // How many of a word's first bytes are tested.
 pub const depth = 3
@@ -335,20 +335,6 @@ pub simd fn Sieve.starts_in(self, text: [u8]) -> BitSet {
   BitSet.of_words(starts)
 }
 
-// Returns where the run of a name's bytes from here ends. For a short word it's quicker than
-// `skip`.
-pub inline fn word_end(text: [u8], start: Size) -> Size {
-  claim start <= text.size and result == text.skip(start, name_bytes)
-
-  if start + 32 <= text.size {
-    bytes = text[start..start + 32]
-    size = masks.bitmask_x32(k => not is_name_byte(bytes[k])).trailing_zeros()
-    if size < 32 { return start + size }
-  }
-
-  text.skip(start, name_bytes)
-}
-
 inline fn is_word_start(text: [u8], at: Size) -> Bool {
   at < text.size and is_name_byte(text[at]) and not (at > 0 and is_name_byte(text[at - 1]))
 }
@@ -419,11 +405,4 @@ inline fn write_starts(edit starts: [u16], count: Size, at: Size, picked: u64) {
   }
 
   proof counts_bits_left(picked, next)
-}
-
-// This is names.name_bytes, in a form that vectors can test.
-inline fn is_name_byte(byte: u8) -> Bool {
-  claim result == name_bytes.has(byte)
-
-  ((byte | 32) -% 'a' < 26) | (byte -% '0' < 10) | (byte == '_')
 }

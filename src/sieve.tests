@@ -34,10 +34,6 @@ test "a stretch may be all words" {
   expect picked_words("P1 ".repeat(stretch)) == "P1 ".repeat(stretch).trim()
 }
 
-test "vectors agree on which bytes make a name" {
-  for byte in u8(0)..=255 { expect is_name_byte(byte) == name_bytes.has(byte) }
-}
-
 test "a word's start and end are found wherever it lies in a text" {
   filter = Sieve.of_words(["movel"])
   word = "MoveL" + "x".repeat(each(0, 26, 27, 28, 70))
@@ -45,6 +41,6 @@ test "a word's start and end are found wherever it lies in a text" {
   for start in 0..3 * block {
     text = "{" ".repeat(start)}{word}{after}"
     expect filter.starts_in(text).list() == [start]
-    expect word_end(text, start) == start + word.size
+    expect names.word_end(text, start) == start + word.size
   }
 }

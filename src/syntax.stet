@@ -158,6 +158,3 @@ pub fn strings_in(text: [u8]) -> BitSet {
   proof if at < text.size { no_quote_opens(text, at, text.size) }
   strings
 }
-
-// Whatever isn't visible ASCII counts as white space, such as a no-break space.
-pub const visible = ascii_set_where(byte => byte is '!'..='~')

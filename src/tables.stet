@@ -3,7 +3,7 @@ import csv
 import ./angle { Angle }
 import ./arm { Limits, Pose, Range }
 import ./cells { line_ends }
-import ./names { Name }
+import ./names { Name, visible }
 import ./number { Number, number_in }
 
 pub data Position { name: Name, pose: Pose }
@@ -90,7 +90,7 @@ pub fn begins_as_table(file: [u8]) -> Bool {
 }
 
 // No empty row has one of these.
-const fills_row = ascii_set_where(byte => byte is '!'..='~').without(",\"")
+const fills_row = visible.without(",\"")
 
 // Enough of a file to hold its first row that isn't empty, and that row's LF or CR LF.
 fn through_first_row(file: [u8]) -> [u8] {
