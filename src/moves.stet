@@ -101,7 +101,7 @@ pub fn is_target(job: [u8], start: Size, end: Size, extra_moves: [Name]) -> Bool
   // A # begins a comment, unless it runs straight into the word, as in "JMOVE #HOME".
   if move_end < start and job[move_end..start - 1].has('#') { return false }
 
-  move_start = run_start(job, move_end, name_bytes)
+  move_start = job[..move_end].trim_end_chars(name_bytes).size
   move = job[move_start..move_end]
   begins_line(job, move_start) and (is_among(move, built_in) or is_among(move, extra_moves))
 }
@@ -126,11 +126,4 @@ inline fn search_back(job: [u8], end: Size, set: AsciiSet) -> Size {
   claim end <= job.size and result == after_last(job[..end], set)
 
   if job[..end].find_last_where(byte => set.has(byte)) is some(before) { before + 1 } else { 0 }
-}
-
-// Returns where the run of the set's bytes that ends at `end` starts.
-inline fn run_start(job: [u8], end: Size, set: AsciiSet) -> Size {
-  claim end <= job.size and result == job[..end].skip_back(set)
-
-  if job[..end].find_last_where(byte => not set.has(byte)) is some(before) { before + 1 } else { 0 }
 }
