@@ -3,7 +3,7 @@
     python3 bench/plant.py FOLDER SCALE
     cd FOLDER && time posaudit -p positions.csv -l limits.csv -t 1 jobs/*
 
-A scale of 1 is 20,000 positions and 2,000 jobs (70 MB).
+A scale of 1 is 20,000 positions and 2,000 jobs (65 MB).
 """
 import itertools
 import os

@@ -1,10 +1,9 @@
 #!/bin/sh
-# Audits 20,000 positions and 2 million lines of jobs, and compares the whole report with one that
-# the generator works out as it goes.
-set -eu
+# Three large audits without a language: of many positions and jobs, with a long report, and with
+# many ignored words. Each compares the whole report.
+. "$(dirname "$0")/helpers.sh"
 
-printf 'joint,min,max\n1,-170,170\n2,-90,110\n3,-70,200\n4,-190,190\n5,-120,120\n6,-360,360\n' > limits.csv
-
+# 20,000 positions and 2 million lines of jobs. The generator works out the report as it goes.
 awk -v count=20000 -v jobs=400 -v lines=5000 '
 function name(n) { return (n % 2 ? "P" : "HOME_") n }
 function is_outside(n) { return n % 997 == 0 }
@@ -48,9 +47,7 @@ BEGIN {
 }' > expected
 echo 'FAILED: checked 20,000 positions, and 2,000,000 references in 400 jobs' >> expected
 
-code=0
-"$PROGRAM" -p positions.csv -l limits.csv -t 1.5 [0-9]*.job > out || code=$?
-test "$code" = 1
+expect_exit 1 posaudit -p positions.csv -t 1.5 [0-9]*.job
 diff expected out
 
 # A report of several megabytes is written in pieces.
@@ -63,9 +60,7 @@ awk 'BEGIN {
   print "FAILED: checked 0 positions, and 200,000 references in 1 job"
 }' > expected
 
-code=0
-"$PROGRAM" -p empty.csv -l limits.csv -t 1 typos.job > out || code=$?
-test "$code" = 1
+expect_exit 1 posaudit -p empty.csv -t 1 typos.job
 cmp expected out
 
 # 10,000 words and 10,000 prefixes are ignored in 2 million lines, and just the last line is left.
@@ -79,7 +74,5 @@ printf '%s\n' 'Missing from the table: 1' '  CALC10000' '    working.job:2000001
   'FAILED: checked 0 positions, and 1 reference in 1 job' > expected
 
 set -f
-code=0
-"$PROGRAM" -p empty.csv -l limits.csv -t 1 $ignored working.job > out || code=$?
-test "$code" = 1
+expect_exit 1 posaudit -p empty.csv -t 1 $ignored working.job
 cmp expected out

@@ -1,9 +1,7 @@
 #!/bin/sh
 # Audits 20,000 positions and one job of 2 million lines in each language, and compares the whole
 # report with one that the generator works out as it goes.
-set -eu
-
-printf 'joint,min,max\n1,-9,9\n2,-9,9\n3,-9,9\n4,-9,9\n5,-9,9\n' > limits.csv
+. "$(dirname "$0")/helpers.sh"
 
 # Takes the language, and the formats of a declaration and a move.
 audit_as() {
@@ -13,9 +11,9 @@ audit_as() {
   function users(n) { return n in places ? places[n] : "    (no job uses it)\n" }
 
   BEGIN {
-    print "name,j1,j2,j3,j4,j5" > "positions.csv"
+    print "name,j1,j2,j3,j4,j5,j6" > "positions.csv"
     for (n = 0; n < count; n++) {
-      print name(n) ",0,0,0,0," (is_near(n) ? 0 : 9) > "positions.csv"
+      print name(n) ",0,0,0,0," (is_near(n) ? 0 : 9) ",0" > "positions.csv"
       printf declaration "\n", name(n) > "job"
     }
 
@@ -36,21 +34,9 @@ audit_as() {
     print "FAILED: checked 20,000 positions, and 1,980,000 references in 1 job"
   }' > expected
 
-  code=0
-  "$PROGRAM" -p positions.csv -l limits.csv -t 1 --language "$1" job > out || code=$?
-  test "$code" = 1
+  expect_exit 1 posaudit -p positions.csv -t 1 --language "$1" job
   diff expected out
 }
 
 audit_as rapid '  CONST robtarget %s := pZero;' '  MoveL Offs(%s,0,0,5), v100, z10, tool0; ! was %s'
 audit_as krl 'DECL E6POS %s={X 500, Y 0, Z 400}' '  CIRC {X 10, Y 20}, %s, CA 90 ; was %s'
-
-# Half a million lists on one line, each inside the last one's size, and all with the same long end.
-# Following each list by itself would take hours.
-awk 'BEGIN {
-  for (n = 0; n < 500000; n++) printf "POS A["
-  for (n = 0; n < 500000; n++) printf "], B["
-  print "], LAST\nPTP LAST\nPTP Pos1"
-}' > job
-"$PROGRAM" -p positions.csv -l limits.csv -t 1 --language krl job > out
-grep -qx 'PASSED: checked 20,000 positions, and 1 reference in 1 job' out

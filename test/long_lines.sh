@@ -1,31 +1,31 @@
 #!/bin/sh
 # No line stalls the audit, however long it is. Each run takes well under a second, and one that
 # read a stretch again for each word before it would take half a minute or more.
-set -eu
+. "$(dirname "$0")/helpers.sh"
+time_limit=10
 
-printf 'joint,min,max\n1,-9,9\n2,-9,9\n3,-9,9\n4,-9,9\n5,-9,9\n' > limits.csv
-printf 'name,j1,j2,j3,j4,j5\nHOME,0,0,0,0,9\n' > positions.csv
+printf 'name,j1,j2,j3,j4,j5,j6\nHOME,0,0,0,0,9,0\n' > positions.csv
 
 million() { yes "$1" | head -n 1000000 | tr -d '\n'; }
 
-# Audits the file job with these options, and sets $code.
-audit() {
-  code=0
-  timeout 10 "$PROGRAM" -p positions.csv -l limits.csv -t 1 "$@" job > out || code=$?
-}
+audit() { posaudit -p positions.csv -t 1 "$@"; }
 
-# The list's last word is the job's own, so HOME is the only reference.
+# Takes a KRL job whose list's last word is the job's own, so HOME is the only reference.
 expect_whole_list() {
-  audit --language krl
-  test "$code" = 0 || { echo "$1: exit code $code"; exit 1; }
+  expect_exit 0 audit --language krl "$1"
   grep -qx 'PASSED: checked 1 position, and 1 reference in 1 job' out
 }
 
-{ million 'POS A['; printf '],'; million B; printf '\nCIRC HOME, '; million B; } > job
-expect_whole_list 'a long word after many sizes'
+{ million 'POS A['; printf '],'; million B; printf '\nCIRC HOME, '; million B; } > long_word
+expect_whole_list long_word
 
-{ million 'POS A['; printf ']'; million ' '; printf ',b\nCIRC HOME, b'; } > job
-expect_whole_list 'a long gap after many sizes'
+{ million 'POS A['; printf ']'; million ' '; printf ',b\nCIRC HOME, b'; } > long_gap
+expect_whole_list long_gap
+
+# Each list is inside the last one's size, and all have the same long end. Following each list by
+# itself would take hours.
+{ million 'POS A['; million '], B['; printf '], LAST\nPTP LAST\nPTP HOME\n'; } > long_end
+expect_whole_list long_end
 
 # Many declarations or moves that haven't ended, then a mark, then one long stretch that they share.
 for stretch in B ' ' ',b' ')' '['; do million "$stretch" > "stretch$stretch"; done
@@ -37,9 +37,10 @@ try_lines() {
     million "$start" > start
     for mark in '' ']' '],'; do
       for stretch in stretch*; do
-        { cat start; printf '%s' "$mark"; cat "$stretch"; echo ',b'; } > job
-        audit $options
-        test "$code" -le 1 || { echo "'$start', '$mark', '$stretch': exit code $code"; exit 1; }
+        job="$start|$mark|$stretch"  # If it fails, its name says which it was.
+        { cat start; printf '%s' "$mark"; cat "$stretch"; echo ',b'; } > "$job"
+        expect_exit '[01]' audit $options "$job"
+        rm "$job"
       done
     done
   done
