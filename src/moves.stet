@@ -88,7 +88,7 @@ pub proof fn padding_keeps_target(
 
 // Whether the word at start..end is what a move goes to. The move has to begin its line, since its
 // name anywhere else may be prose, as in "; move to the tray".
-pub fn is_target(job: [u8], start: Size, end: Size, extra_moves: [Name]) -> Bool {
+pub inline fn is_target(job: [u8], start: Size, end: Size, extra_moves: [Name]) -> Bool {
   require start < end <= job.size
 
   claim result == goes_to(job, start, end, built_in + extra_moves)
@@ -99,7 +99,7 @@ pub fn is_target(job: [u8], start: Size, end: Size, extra_moves: [Name]) -> Bool
   move_end = search_back(job, start, ends_gap)
 
   // A # begins a comment, unless it runs straight into the word, as in "JMOVE #HOME".
-  if move_end < start and job[move_end..start - 1].has('#') { return false }
+  if move_end < start - 1 and job[move_end..start - 1].has('#') { return false }
 
   move_start = job[..move_end].trim_end_chars(name_bytes).size
   move = job[move_start..move_end]
