@@ -14,7 +14,6 @@
 
 ## Other rules
 The report and the command line:
-- Every pose is checked and listed, even if no job uses it.
 - Positions are reported in the table's order, missing names as first seen, and jobs in the order given.
 - A line that has a name twice is listed once, and counts as two references. A job that's given twice is audited twice.
 - A second table, limits, tolerance or language is refused before any file is read, and even if `--help` follows it.

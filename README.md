@@ -1,9 +1,50 @@
 # posaudit
 
-Audits robot job files against a table of taught positions before a changeover. It reports references to names that don't exist, poses outside the arm's limits, poses near a wrist singularity, and positions that no job uses.
+posaudit checks a robot cell's job files against its table of taught positions, so that an engineer can catch mistakes before a changeover. It reports references to names that don't exist, poses outside the arm's limits, poses near a wrist singularity, and positions that no job uses.
+
+The checks of the angles and the search for names are proved correct, except for finding where a RAPID or KRL move goes. That, reading the CSV files and printing the report are mostly just tested. [What's proved and what's tested](#whats-proved-and-whats-tested) has the details, and [Limits](#limits) says what an audit can miss.
+
+## Running an audit
+You need a position table, the arm's limits and some jobs. The folder demo/ has an example of each. Its table, demo/positions.csv, gives each position's name and joint angles:
+
+```
+name,j1,j2,j3,j4,j5,j6,note
+HOME_1,0,0,0,0,90,0,
+HOME_2,90,0,0,0,90,0,old fixture
+P12,170,25.5,40,0,-35.2,180,
+P123,35.1,42,18.75,12,-0.8,90,seam start
+P124,36.4,131.5,17.9,12,22.4,90,seam end
+```
+
+Its limits, demo/limits.csv, give the range of each joint, and both ends are allowed:
+
+```
+joint,min,max
+j1,-170,170
+j2,-90,110
+j3,-70,200
+j4,-190,190
+j5,-120,120
+j6,-360,360
+```
+
+Its two jobs are demo/clean.job and demo/weld.job. This is the second:
+
+```
+MOVJ HOME_1 VJ=50
+MOVL P123 V=250
+ARCON
+MOVL P124 V=12
+ARCOF
+MOVL P125 V=250
+```
+
+From the project's folder, build the program and audit both jobs. The tolerance says how close to zero joint 5 has to be for a pose to be near a singularity.
 
     stet build -o tmp/posaudit
     tmp/posaudit --positions demo/positions.csv --limits demo/limits.csv --tolerance 2 demo/*.job
+
+The report lists each finding, with the jobs and lines that use it:
 
 ```
 Missing from the table: 2
@@ -23,13 +64,12 @@ Unused positions: 1
 FAILED: checked 5 positions, and 7 references in 2 jobs
 ```
 
-It exits with 1 if a job uses a missing name or a pose that's out of limits or near a singularity. It also exits with 1 if the whole run counts no references, and the report then has this line before its last:
+Every pose is checked and listed, even if no job uses it. But an unused position never fails the audit. The exit code gives the verdict:
+- **It's 0 if the jobs pass.** Some of them may have no reference.
+- **It's 1 if they fail,** because a job uses a missing name or a pose that's out of limits or near a singularity. They also fail if the whole run counts no references, and the report's last line but one is then `No references found: are these the right jobs, table and language?`
+- **It's 2 if the audit can't be done.** The program then says why.
 
-    No references found: are these the right jobs, table and language?
-
-Otherwise it exits with 0, even if some of the jobs have no reference. If the audit can't be done, it says why and exits with 2.
-
-A run is refused if it has `--positions`, `--limits`, `--tolerance` or `--language` more than once, even with the same value. `--move` and `--ignore` may be repeated.
+For ABB or KUKA jobs, add `--language rapid` or `--language krl`, so that comments and declarations aren't taken for uses (see [RAPID and KRL](#rapid-and-krl)). If a job's own variable is reported as missing, pass it to `--ignore` (see [Working variables](#working-variables)). `--help` lists all the options.
 
 ## The input
 - **The position table** is CSV with the columns `name`, `j1`, `j2` and so on. Other columns are ignored. A name has ASCII letters, digits and `_`, and doesn't begin with a digit.
@@ -43,6 +83,8 @@ A stray file among the jobs, as from `cell/*`, would make unused positions look 
 - **An audit report.** It begins `Missing from the table: `, after any byte-order mark.
 
 An empty job is refused too, from a file or a pipe, since its positions would look unused. Any other text is taken for a job, even just a blank line, and the names in it count as uses.
+
+A run is refused if it has `--positions`, `--limits`, `--tolerance` or `--language` more than once, even with the same value. `--move` and `--ignore` may be repeated.
 
 ## What counts as a reference
 Without `--language`, a word that's exactly a name in the table is a reference, wherever it stands, even in a comment. P12 isn't found in P123 or P12_OLD. A word is a run of ASCII letters, digits and `_`, so P12 is found in P12-B and P12Ä.
@@ -58,7 +100,7 @@ Any other word is reported as missing if either of these holds:
 So `CALL TRAY` isn't reported when the table has no TRAY, unless you pass `--move CALL`. Nor is it in `MOVC P12, TRAY`, `MoveL Offs(TRAY, …)` or `MoveL \Conc, TRAY`, since only a move's first word counts. A job's own variable or keyword is reported if it meets either rule, as TO is in `MOVE TO HOME`, unless you pass `--ignore TO` (see [Working variables](#working-variables)).
 
 ## RAPID and KRL
-`--language rapid` or `--language krl` reads all of a run's jobs by that language's rules. With the table above, this RAPID job uses P12 and doesn't use P124, and only pEnd is missing:
+`--language rapid` or `--language krl` reads all of a run's jobs by that language's rules. With the demo's table, this RAPID job uses P12 and doesn't use P124, and only pEnd is missing:
 
     tmp/posaudit -p demo/positions.csv -l demo/limits.csv -t 2 --language rapid demo/cell.mod
 
@@ -145,7 +187,7 @@ These are only tested:
 
 Tests audit 20,000 positions and 2 million lines of jobs, with no language and with each, 2 million lines with 20,000 ignored words, and single lines of a million declarations or moves. Indexes and arithmetic that aren't proved safe are checked at run time, and so is the order in which jobs are added. If such a check fails, the run ends with 101.
 
-To read the claims, start with src/guarantees.stet, src/main.stet and src/batches.stet. Their terms are defined in src/number.stet, src/arm.stet, src/checked_table.stet, src/names.stet, src/ignored.stet and src/mentions.stet, and for a language in src/syntax.stet and src/declarations.stet. src/proofs/ has only the steps on the way.
+To read the claims, start with src/guarantees.stet, src/main.stet and src/batches.stet. Their terms are defined in src/number.stet, src/arm.stet, src/checked_table.stet, src/names.stet, src/lines.stet, src/moves.stet, src/ignored.stet, src/mentions.stet and src/job_files.stet, and for a language in src/syntax.stet and src/declarations.stet. src/proofs/ has only the steps on the way. A module's tests are beside it, the tests of the whole command are in src/tests/, and the scripts in test/ run the built program.
 
 ## Speed
 `bench/plant.py` writes a plant to time it on. On four cores, with the files in the system's cache:
