@@ -58,8 +58,13 @@ pub fn Finder.new(
     shapes.series.map(series => caseless_prefix(series.first_items(series.find_or_end('#') + 1)))
   instructions = moves.built_in + extra_moves
   sieve = Sieve.new(plain + numbered, instructions.map(name => caseless_prefix(name)))
+
+  // The names that have no number pass the sieve.
   prove every start in shapes.plain_starts { sieve.has_name(start, false) }
+
+  // So do the numbered names, in any case.
   prove every series in shapes.series { sieve.has_name(series_prefix(series), true) }
+
   ignored = IgnoredWords.of(patterns, names.ignores_case())
   Finder {
     names,

@@ -132,6 +132,7 @@ pub fn strings_in(text: [u8]) -> BitSet {
   line_end = line_end_in(text)
   var strings = BitSet.new(), at: Size = 0
   while at < text.size and text[at..].find('"') is some(gap) {
+    // Each search starts outside a string, so the quote that it finds opens one.
     invariant at >= text.size or not is_after_open_quote(text, at)
     invariant every other: Int {
       strings.has(other) == (other < at and is_in_string(text, other))
@@ -155,6 +156,5 @@ pub fn strings_in(text: [u8]) -> BitSet {
     at = end + 1
   }
 
-  proof if at < text.size { no_quote_opens(text, at, text.size) }
   strings
 }
