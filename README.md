@@ -2,7 +2,7 @@
 
 posaudit checks a robot cell's job files against its table of taught positions, so that an engineer can catch mistakes before a changeover. It reports references to names that don't exist, poses outside the arm's limits, poses near a wrist singularity, and positions that no job uses.
 
-The checks of the angles and the search for names are proved correct, except for finding where a RAPID or KRL move goes. That, reading the CSV files and printing the report are mostly just tested. [What's proved and what's tested](#whats-proved-and-whats-tested) has the details, and [Limits](#limits) says what an audit can miss.
+It's proved that poses are flagged by the exact rules, and that no use of a name in the table is overlooked. Reading the CSV files, finding where a RAPID or KRL move goes, and printing the report are mostly just tested. [What's proved and what's tested](#whats-proved-and-whats-tested) has the details, and [Limits](#limits) says what an audit can miss.
 
 ## Running an audit
 You need a position table, the arm's limits and some jobs. The folder demo/ has an example of each. Its table, demo/positions.csv, gives each position's name and joint angles:
